@@ -1,0 +1,19 @@
+import random
+import ./outline { Shape }
+import ./plain
+
+type Small = Int where 2 <= it <= 9
+
+test "a tree fills its outline" (shape: Shape, width: Small, height: Small, seed: u64) {
+  outline = Outline.of_shape(shape, width, height)
+  var rng = random.new(seed)
+  board = Tree.grow(outline, edit rng).board
+  expect plain.is_solved(plain.tiles_of(board))
+  for cell, wires in board.wires { expect (wires != 0) == outline.has(u32(cell)) }
+}
+
+test "a cross is used if the outline needs one" {
+  var rng = random.new(1)
+  board = Tree.grow(Outline.of_drawing(".#\n###\n.#"), edit rng).board
+  expect board.wires == plain.board_of([" ╷ ", "╶┼╴", " ╵ "]).wires
+}
