@@ -64,3 +64,41 @@ test "a solved board has no loose end, loop or unreached tile" {
   expect not is_solved(tiles_of(board_of(["┌┐", "└┘"])))
   expect not is_solved(tiles_of(board_of(["╷╷", "╵╵"])))
 }
+
+// The ways that each tile may still lie.
+pub type Choices = Map<Place, List<Int>>
+
+pub fn turns(wires: Int) -> List<Int> {
+  var all = [wires].map(first => first), next = wires
+  for _ in 0..3 {
+    next = next * 2 % 16 + next / 8
+    all.push_unique(next)
+  }
+
+  all.sorted()
+}
+
+pub fn all_choices(tiles: Tiles) -> Choices {
+  Map.of_pairs(tiles.map((place, wires) => (place, turns(wires))))
+}
+
+// Drops the choices that no choice of a neighbor fits, until there are none.
+pub fn drop_misfits(edit choices: Choices) {
+  var has_changed = true
+  while has_changed {
+    has_changed = false
+    for place in choices.keys() {
+      kept = choices[place].filter(wires => [0, 1, 2, 3].all(side => {
+        others = choices.get(beside(place, side)) else return not points(wires, side)
+        others.any(other => points(other, side + 2) == points(wires, side))
+      }))
+
+      if kept.size < choices[place].size { has_changed = true }
+      choices[place] = kept
+    }
+  }
+}
+
+pub fn listed(options: u16) -> List<Int> {
+  List.filled_by(16, wires => wires).filter(wires => (options >> wires) % 2 == 1)
+}
