@@ -102,3 +102,79 @@ pub fn drop_misfits(edit choices: Choices) {
 pub fn listed(options: u16) -> List<Int> {
   List.filled_by(16, wires => wires).filter(wires => (options >> wires) % 2 == 1)
 }
+
+// Whether there has to be a wire on this side.
+fn is_certain(choices: Choices, place: Place, side: Int) -> Bool {
+  choices[place].all(wires => points(wires, side))
+    or (choices.get(beside(place, side)) is some(others)
+      and others.all(wires => points(wires, side + 2)))
+}
+
+// The tiles that certain wires join to one tile, with the number of wires on the way to each.
+fn distances_from(choices: Choices, start: Place) -> Map<Place, Int> {
+  var distances = Map.of_pairs([(start, 0)]), queue: List<Place> = [start], at = 0
+  while at < queue.size {
+    for side in 0..4 {
+      next = beside(queue[at], side)
+      if distances.has(next) or not is_certain(choices, queue[at], side) { continue }
+      distances[next] = distances[queue[at]] + 1
+      queue.push(next)
+    }
+
+    at += 1
+  }
+
+  distances
+}
+
+const max_traced = 24
+
+// Whether one of the wires that this choice adds would close a loop that a reader can trace.
+fn closes_loop(choices: Choices, place: Place, wires: Int) -> Bool {
+  distances = distances_from(choices, place)
+  [0, 1, 2, 3].any(side => {
+    points(wires, side)
+      and not is_certain(choices, place, side)
+      and distances.get(beside(place, side)) is some(distance)
+      and distance < max_traced
+  })
+}
+
+// Whether this choice would finish a group that a reader can trace, without the other tiles.
+fn seals_group(edit choices: Choices, place: Place, wires: Int) -> Bool {
+  before = replace(edit choices[place], [wires])
+  group = distances_from(choices, place).keys()
+  is_finished = group.all(member => {
+    [0, 1, 2, 3].count(side => is_certain(choices, member, side)) == choices[member][0].count_ones()
+  })
+
+  choices[place] = before
+  is_finished and group.size <= max_traced and group.size < choices.size
+}
+
+// Deduces all that it can. Level 0 is easy, 1 is medium and 2 is hard.
+pub fn deduce(tiles: Tiles, level: Int) -> Choices {
+  var choices = all_choices(tiles), has_changed = true
+  while has_changed {
+    has_changed = false
+    drop_misfits(edit choices)
+    for place in choices.keys() {
+      if choices[place].size == 1 { continue }
+      for wires in copy choices[place] {
+        is_wrong = (level >= 1 and closes_loop(choices, place, wires))
+          or (level >= 2 and seals_group(edit choices, place, wires))
+        if is_wrong {
+          choices[place].retain(other => other != wires)
+          has_changed = true
+        }
+      }
+    }
+  }
+
+  choices
+}
+
+// Returns the lowest level that solves the board.
+pub fn level_of(tiles: Tiles) -> Int? {
+  [0, 1, 2].find_where(level => deduce(tiles, level).all((_, left) => left.size == 1))
+}

@@ -1,0 +1,161 @@
+// Deduces a board's turns without guessing. It always uses the simplest reasoning that makes
+// progress, so the hardest that it used is the hardest that the board needs.
+import ./board { Board }
+import ./grid { Cell, Grid }
+import ./groups { Groups }
+import ./hint { Trial }
+import ./planes { Planes, each_cell }
+import ./tile { Facts, Options, Side, Sides, common_facts, each_option, each_side, fitting }
+
+// Easy only fits tiles to their neighbors, medium adds the test for loops, and hard adds the test
+// for sealed groups.
+pub type Difficulty = easy | medium | hard
+
+// A reader is never asked to trace a loop or a sealed group of more tiles than this.
+pub const max_traced = 24
+
+// A tile lost some turns, by a trial or because they didn't fit.
+pub data Step { cell: Cell, trial: Box<Trial>? = none }
+
+pub type Solver {
+  grid: Grid,
+  tile_count: Size,
+  allowed: Difficulty,
+  pub readonly needed: Difficulty = :easy,
+  planes: Planes,
+  groups: Groups,
+  // A test is only tried again on a tile whose groups have changed, so the work stays linear.
+  loop_suspects: List<Cell> = [],
+  seal_suspects: List<Cell> = [],
+  // The tiles from here on haven't had their first test for sealed groups.
+  untested: Cell = 0,
+  steps: List<Step> = [],
+}
+
+// The board has to have a solution.
+pub fn Solver.new(board: Board, allowed: Difficulty) -> Solver {
+  Solver {
+    grid: board.grid,
+    tile_count: board.wires.count(wires => wires != 0),
+    allowed,
+    planes: Planes.new(board),
+    groups: Groups.new(board),
+  }
+}
+
+pub fn Solver.options(self, cell: Cell) -> Options { @planes.options(cell) }
+
+pub fn Solver.first_unsettled(self, from: Cell) -> Cell? { @planes.first_unsettled(from) }
+
+// Deduces all that the difficulty allows.
+pub fn Solver.deduce(edit self) {
+  loop {
+    @planes.propagate((first, cells) => each_cell(first, cells, cell => @steps.push(Step { cell })))
+    if @allowed is :easy { return }
+    @join_new_wires()
+    (cell, trial) = @next_trial() else return
+    if trial.fault is :seals_group {
+      @needed = :hard
+    } else if @needed is :easy {
+      @needed = :medium
+    }
+
+    options = @options(cell)
+    @planes.set_options(cell, options & ~fitting(options, Facts { wired: trial.supposed }))
+    @steps.push(Step { cell, trial: Box.of(trial) })
+  }
+}
+
+fn Solver.join_new_wires(edit self) {
+  var wires = List<(Cell, Side)>()
+  @planes.each_new_wire((cell, side) => wires.push((cell, side)))
+  for (cell, side) in wires {
+    // An edge that now lies within one group has an end in the smaller of the two.
+    @groups.join(cell, side, moved => {
+      if not @planes.is_settled(moved) { @loop_suspects.push(moved) }
+    })
+
+    @suspect_seals_around(cell)
+  }
+}
+
+// A group can only be sealed by one tile's turn if that tile has all of its open ends, or if it has
+// one open end and that's next to the tile.
+fn Solver.suspect_seals_around(edit self, member: Cell) {
+  if @allowed is not :hard { return }
+  group = @groups.of(member)
+  if group.size >= max_traced or group.open_ends is not 1..=3 { return }
+  holder = group.average_end()
+  if @planes.is_settled(holder) { return }
+  @seal_suspects.push(holder)
+  if group.open_ends == 1 {
+    for side in Side.all { @seal_suspects.push(@grid.neighbor(holder, side)) }
+  }
+}
+
+// A suspect stays in its list until it has no more trials.
+fn Solver.next_trial(edit self) -> (Cell, Trial)? {
+  while @loop_suspects.last() is some(cell) {
+    if @loop_trial(cell) is some(trial) { return (cell, trial) }
+    _ = @loop_suspects.pop()
+  }
+
+  if @allowed is not :hard { return none }
+  while @seal_suspects.last() is some(cell) {
+    if @seal_trial(cell) is some(trial) { return (cell, trial) }
+    _ = @seal_suspects.pop()
+  }
+
+  while @first_unsettled(@untested) is some(cell) {
+    @untested = cell
+    if @seal_trial(cell) is some(trial) { return (cell, trial) }
+    @untested += 1
+  }
+
+  @untested = u32(@grid.cell_count())
+  none
+}
+
+// Looks for an undecided edge to a tile that's already joined to this one.
+fn Solver.loop_trial(self, cell: Cell) -> Trial? {
+  if @planes.is_settled(cell) { return none }
+  decided = common_facts(@options(cell)).sides()
+  for side in Side.all {
+    if tile.has(decided, side) { continue }
+    if @groups.path(cell, @grid.neighbor(cell, side), max_traced) is some(group) {
+      return Trial { supposed: side.bit, fault: :closes_loop, group }
+    }
+  }
+
+  none
+}
+
+// Looks for a turn that would use up every open end of the groups that it joins. There are no loop
+// trials left, so those groups are all different.
+fn Solver.seal_trial(self, cell: Cell) -> Trial? {
+  if @planes.is_settled(cell) { return none }
+  var found: Trial? = none
+  each_option(@options(cell), wires => {
+    supposed = wires & ~@groups.laid(cell)
+    if found is none and @seals(cell, supposed) {
+      var group = List<Cell>()
+      @groups.list(cell, edit group)
+      each_side(supposed, side => @groups.list(@grid.neighbor(cell, side), edit group))
+      found = Trial { supposed, fault: :seals_group, group: group.sorted() }
+    }
+  })
+
+  found
+}
+
+fn Solver.seals(self, cell: Cell, supposed: Sides) -> Bool {
+  own = @groups.of(cell)
+  var size = Int(own.size), is_closed = own.open_ends == supposed.count_ones()
+  each_side(supposed, side => {
+    other = @groups.of(@grid.neighbor(cell, side))
+    size += other.size
+    is_closed = is_closed and other.open_ends == 1
+  })
+
+  is_closed and size <= max_traced and size < @tile_count
+}
