@@ -178,3 +178,34 @@ pub fn deduce(tiles: Tiles, level: Int) -> Choices {
 pub fn level_of(tiles: Tiles) -> Int? {
   [0, 1, 2].find_where(level => deduce(tiles, level).all((_, left) => left.size == 1))
 }
+
+// Counts the solutions by trying every turn of every tile.
+pub fn count_solutions(tiles: Tiles) -> Int {
+  var placed = Tiles()
+  count_completions(tiles, tiles.keys(), edit placed)
+}
+
+fn count_completions(tiles: Tiles, unplaced: [Place], edit placed: Tiles) -> Int {
+  place = unplaced.first() else return Int(is_solved(placed))
+  var count = 0
+  for wires in turns(tiles[place]) {
+    has_loose_end = [0, 1, 2, 3].any(side => {
+      next = beside(place, side)
+      if not tiles.has(next) { return points(wires, side) }
+      placed.get(next) is some(other) and points(other, side + 2) != points(wires, side)
+    })
+
+    if has_loose_end { continue }
+    placed[place] = wires
+    count += count_completions(tiles, unplaced[1..], edit placed)
+    _ = placed.swap_remove(place)
+  }
+
+  count
+}
+
+test "solutions are counted without turns that look the same" {
+  expect count_solutions(tiles_of(board_of(["╷│╷"]))) == 1
+  expect count_solutions(tiles_of(board_of(["╶┐┌╴", "┌┤├┐", "╵└┘╵"]))) == 2
+  expect count_solutions(tiles_of(board_of(["┌┐", "└┘"]))) == 0
+}

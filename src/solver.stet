@@ -29,7 +29,8 @@ pub type Solver {
   seal_suspects: List<Cell> = [],
   // The tiles from here on haven't had their first test for sealed groups.
   untested: Cell = 0,
-  steps: List<Step> = [],
+  // These only tell the whole story if no tile has been replaced or given away.
+  pub readonly steps: List<Step> = [],
 }
 
 // The board has to have a solution.
@@ -64,6 +65,22 @@ pub fn Solver.deduce(edit self) {
     @planes.set_options(cell, options & ~fitting(options, Facts { wired: trial.supposed }))
     @steps.push(Step { cell, trial: Box.of(trial) })
   }
+}
+
+// Puts another tile in a cell. Its wires have to agree with all the edges that have been decided.
+// Earlier deductions are kept, though they may have relied on the old tile.
+pub fn Solver.replace_tile(edit self, cell: Cell, wires: Sides) {
+  options = @options(cell)
+  @planes.set_options(cell, fitting(tile.turns_of(wires), common_facts(options)))
+  @groups.add_open_ends(cell, wires.count_ones() - options.trailing_zeros().count_ones())
+  @suspect_seals_around(cell)
+  @steps.clear()
+}
+
+// Tells the solver how a tile lies, so that it can go on to the rest of the board.
+pub fn Solver.give_away(edit self, cell: Cell, wires: Sides) {
+  @planes.set_options(cell, tile.only(wires))
+  @steps.clear()
 }
 
 fn Solver.join_new_wires(edit self) {

@@ -73,6 +73,23 @@ pub fn Tree.each_swap(edit self, edge: Edge, max_climb: Int, visit: fn(Swap)) {
   }
 }
 
+// The tiles that a swap changes. One that's at an end of both edges is listed twice.
+pub fn Tree.ends(self, swap: Swap) -> [Cell; 4] {
+  Swap { added, removed } = swap
+  grid = @board.grid
+  [
+    added.cell,
+    grid.neighbor(added.cell, added.side),
+    removed.cell,
+    grid.neighbor(removed.cell, removed.side),
+  ]
+}
+
+pub fn Tree.wires_gained(self, swap: Swap, cell: Cell) -> Int {
+  ends = @ends(swap)
+  Int(ends[..2].has(cell)) - Int(ends[2..].has(cell))
+}
+
 pub fn Tree.apply(edit self, swap: Swap) {
   @toggle(swap.added)
   @toggle(swap.removed)

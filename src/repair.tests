@@ -1,0 +1,42 @@
+import random
+import ./outline { Outline, Shape }
+import ./plain
+
+type Small = Int where 2 <= it <= 10
+
+fn expect_repairable(outline: Outline, difficulty: Difficulty, seed: u64) {
+  var rng = random.new(seed)
+  var tree = Tree.grow(outline, edit rng)
+  solver = repair(edit tree, difficulty, edit rng) else panic("the repair gave up")
+  tiles = plain.tiles_of(tree.board)
+  expect tiles.size == outline.tile_count and plain.is_solved(tiles)
+  expect plain.level_of(tiles) == Int(solver.needed) and Int(solver.needed) <= Int(difficulty)
+  expect plain.count_solutions(tiles) == 1
+}
+
+test "a repaired tree has one solution, which deduction finds" (
+  shape: Shape,
+  width: Small,
+  height: Small,
+  difficulty: Difficulty,
+  seed: u64,
+) {
+  expect_repairable(Outline.of_shape(shape, width, height), difficulty, seed)
+}
+
+test "a board with holes and narrow passages can be repaired" (difficulty: Difficulty, seed: u64) {
+  drawing = "####.####\n#########\n####.####\n.#.....#.\n####.####\n#########\n####.####"
+  expect_repairable(Outline.of_drawing(drawing), difficulty, seed)
+}
+
+test "each pass leaves far fewer places to repair" {
+  difficulty = each(Difficulty.all)
+  var rng = random.new(1), stall_counts = List<Int>()
+  var tree = Tree.grow(Outline.of_shape(:rectangle, 150, 150), edit rng)
+  for _ in 0..2 {
+    var solver = Solver.new(tree.board, difficulty)
+    stall_counts.push(rewire_where_stuck(edit tree, edit solver, edit rng))
+  }
+
+  expect stall_counts[0] > 100 and stall_counts[1] < stall_counts[0] / 4
+}
