@@ -5,17 +5,20 @@ import cli
 import io
 import random
 import ./grid { Length }
+import ./maker
 import ./outline { Outline, Problem, Shape }
 import ./picture
-import ./tree { Tree }
+import ./solver { Difficulty }
 
 // Makes a puzzle whose tiles must be turned until one supply reaches every lamp without loops.
 data Options {
-  outline: Shape?,     // the board's shape, which is a rectangle by default
-  width: Length?,      // columns, 7 by default
-  height: Length?,     // rows, the same as the width by default
-  drawing: cli.File?,  // take the outline from a file, with # for a tile and . for a gap
-  seed: u64?,          // make the same puzzle again
+  outline: Shape?,                   // the board's shape, a rectangle by default
+  width: Length?,                    // columns, 7 by default
+  height: Length?,                   // rows, the same as the width by default
+  drawing: cli.File?,                // read the outline from a file, with # for a tile
+  difficulty: Difficulty = :medium,  // the hardest reasoning that the board needs
+  seed: u64?,                        // make the same puzzle again
+  solution: Bool,                    // print the solution
 }
   where drawing is none or (outline is none and width is none and height is none),
     "a drawing has its own outline, width and height"
@@ -23,8 +26,7 @@ data Options {
 Options is cli.Cli {
   outline as "-o --outline",
   width as "-w --width",
-  height as "--height",
-  drawing as "--drawing",
+  difficulty as "-d --difficulty",
   seed as "-s --seed"
 }
 
@@ -38,7 +40,7 @@ fn chosen_outline(options: Options) -> Outline {
 
 fn main() -> u8 {
   options = cli.read<Options>("wires") catch e { return cli.report(e) }
-  chosen = chosen_outline(options) catch e {
+  outline = chosen_outline(options) catch e {
     return match e {
       Problem(problem) => io.report(2, "wires: {problem.message}")
       io.Error(reason) => io.report(2, "wires: {reason}")
@@ -46,7 +48,15 @@ fn main() -> u8 {
   }
 
   var rng = random.new(options.seed else u64(Random.below(1_000_000_000)))
-  board = Tree.grow(chosen, edit rng).board
+  draft = maker.draft(outline, options.difficulty, edit rng) else {
+    advice: LogLine = "try another size or difficulty"
+    return io.report(
+      1,
+      "wires: no {options.difficulty} board was found for this outline, so {advice}",
+    )
+  }
+
+  board = if options.solution { draft.solution } else { maker.scrambled(draft.solution, edit rng) }
   io.with_stdout(add => picture.draw(board, line => {
     add(line)
     add("\n")

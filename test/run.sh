@@ -3,7 +3,7 @@
 set -eu
 
 printf '###\n.#.\n' > tee
-"$PROGRAM" --drawing tee > out
+"$PROGRAM" --drawing tee --difficulty easy > out
 grep -q '■' out
 
 code=0
