@@ -104,7 +104,7 @@ pub fn listed(options: u16) -> List<Int> {
 }
 
 // Whether there has to be a wire on this side.
-fn is_certain(choices: Choices, place: Place, side: Int) -> Bool {
+pub fn is_certain(choices: Choices, place: Place, side: Int) -> Bool {
   choices[place].all(wires => points(wires, side))
     or (choices.get(beside(place, side)) is some(others)
       and others.all(wires => points(wires, side + 2)))
@@ -130,7 +130,7 @@ fn distances_from(choices: Choices, start: Place) -> Map<Place, Int> {
 const max_traced = 24
 
 // Whether one of the wires that this choice adds would close a loop that a reader can trace.
-fn closes_loop(choices: Choices, place: Place, wires: Int) -> Bool {
+pub fn closes_loop(choices: Choices, place: Place, wires: Int) -> Bool {
   distances = distances_from(choices, place)
   [0, 1, 2, 3].any(side => {
     points(wires, side)
@@ -141,7 +141,7 @@ fn closes_loop(choices: Choices, place: Place, wires: Int) -> Bool {
 }
 
 // Whether this choice would finish a group that a reader can trace, without the other tiles.
-fn seals_group(edit choices: Choices, place: Place, wires: Int) -> Bool {
+pub fn seals_group(edit choices: Choices, place: Place, wires: Int) -> Bool {
   before = replace(edit choices[place], [wires])
   group = distances_from(choices, place).keys()
   is_finished = group.all(member => {

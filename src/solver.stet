@@ -5,7 +5,7 @@ import ./grid { Cell, Grid }
 import ./groups { Groups }
 import ./hint { Trial }
 import ./planes { Planes, each_cell }
-import ./tile { Facts, Options, Side, Sides, common_facts, each_option, each_side, fitting }
+import ./tile { Options, Side, Sides, common_facts, each_option, each_side, fitting }
 
 // Easy only fits tiles to their neighbors, medium adds the test for loops, and hard adds the test
 // for sealed groups.
@@ -63,8 +63,7 @@ pub fn Solver.deduce(edit self) {
       @needed = :medium
     }
 
-    options = @options(cell)
-    @planes.set_options(cell, options & ~fitting(options, Facts { wired: trial.supposed }))
+    @planes.set_options(cell, trial.survivors(@options(cell)))
     @steps.push(Step { cell, trial: Box.of(trial) })
   }
 }

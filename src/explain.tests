@@ -1,0 +1,60 @@
+import random
+import ./outline { Outline, Shape }
+import ./plain { Choices, Place }
+import ./repair { repair }
+import ./solver { Difficulty, Solver }
+import ./tree { Tree }
+
+type Small = Int where 2 <= it <= 12
+
+// Whether a reader who knows only the choices that are left can see that this one is wrong.
+fn is_refuted(edit choices: Choices, place: Place, wires: Int, hint: Hint) -> Bool {
+  is_misfit = [0, 1, 2, 3].any(side => {
+    others = choices.get(plain.beside(place, side)) else [0]
+    plain.points(hint.facts.sides(), side)
+      and others.all(other => plain.points(other, side + 2) != plain.points(wires, side))
+  })
+
+  if is_misfit { return true }
+  trial = hint.trial else return false
+  match trial.fault {
+    :closes_loop => plain.closes_loop(choices, place, wires)
+    :seals_group => plain.seals_group(edit choices, place, wires)
+  }
+}
+
+test "a reader can check each hint, and ends up with the solution" (
+  shape: Shape,
+  width: Small,
+  height: Small,
+  difficulty: Difficulty,
+  seed: u64,
+) {
+  var rng = random.new(seed)
+  var tree = Tree.grow(Outline.of_shape(shape, width, height), edit rng)
+  solver = repair(edit tree, difficulty, edit rng) else panic("the repair gave up")
+  tiles = plain.tiles_of(tree.board)
+  var choices = plain.all_choices(tiles)
+  for hint in hints_for(tree.board, solver.steps) {
+    place = (tree.board.grid.column(hint.cell), tree.board.grid.row(hint.cell))
+    (from, left) = (plain.listed(hint.from), plain.listed(hint.left))
+    expect from == plain.turns(tiles[place]) or from == choices[place]
+    expect left.size < choices[place].size
+    for wires in from {
+      expect left.has(wires) or is_refuted(edit choices, place, wires, hint)
+    }
+
+    choices[place] = left
+  }
+
+  for place, wires in tiles { expect choices[place] == [wires] }
+}
+
+test "a hint cites the border in place of a neighbor, and a dead end is left out" {
+  board = plain.board_of(["┌─┐", "╵ ╵"])
+  var solver = Solver.new(board, :easy)
+  solver.deduce()
+  hints = hints_for(board, solver.steps)
+  expect hints.map(hint => board.grid.name(hint.cell)) == ["A1", "B1", "C1", "A2", "C2"]
+  expect hints[0].facts == Facts { bare: Side.north.bit | Side.west.bit }
+}
