@@ -38,11 +38,26 @@ pub fn Grid.offset(self, side: Side) -> Int {
 }
 
 // Names a cell as a spreadsheet does: A1, B1 and so on, with AA1 after Z1.
-pub fn Grid.name(self, cell: Cell) -> Text { "{column_name(@column(cell))}{@row(cell) + 1}" }
+pub fn Grid.add_name(self, cell: Cell, edit text: Text) {
+  add_letters(@column(cell), edit text)
+  text.add_int(@row(cell) + 1)
+}
+
+pub fn Grid.name(self, cell: Cell) -> Text {
+  var name = ""
+  @add_name(cell, edit name)
+  name
+}
 
 pub fn column_name(column: Int) -> Text {
-  letter = Char(u8(Int('A') + column % 26))
-  if column < 26 { "{letter}" } else { "{column_name(column / 26 - 1)}{letter}" }
+  var name = ""
+  add_letters(column, edit name)
+  name
+}
+
+fn add_letters(column: Int, edit text: Text) {
+  if column >= 26 { add_letters(column / 26 - 1, edit text) }
+  text.push(u8(Int('A') + column % 26))
 }
 
 test "columns are lettered as in a spreadsheet" {

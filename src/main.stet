@@ -4,11 +4,15 @@
 import cli
 import io
 import random
+import ./board { Board }
+import ./explain
 import ./grid { Length }
+import ./hint { Hint }
 import ./maker
 import ./outline { Outline, Problem, Shape }
 import ./picture
 import ./solver { Difficulty }
+import ./wording
 
 // Makes a puzzle whose tiles must be turned until one supply reaches every lamp without loops.
 data Options {
@@ -18,7 +22,8 @@ data Options {
   drawing: cli.File?,                // read the outline from a file, with # for a tile
   difficulty: Difficulty = :medium,  // the hardest reasoning that the board needs
   seed: u64?,                        // make the same puzzle again
-  solution: Bool,                    // print the solution
+  hints: Size?,                      // print only the first N hints
+  solution: Bool,                    // print the solution too
 }
   where drawing is none or (outline is none and width is none and height is none),
     "a drawing has its own outline, width and height"
@@ -38,6 +43,31 @@ fn chosen_outline(options: Options) -> Outline {
   Outline.of_shape(options.outline else :rectangle, width, options.height else width)
 }
 
+fn print_page<E>(
+  board: Board,
+  all_hints: [Hint],
+  solution: Board,
+  options: Options,
+  seed: u64,
+  print_line: fn(Str) fails E,
+) {
+  print_line("Turn the Wires Home ({options.difficulty}, seed {seed})")
+  print_line("Turn the tiles until the supply {picture.supply} reaches every lamp {picture.lamp},")
+  print_line("with no loose ends and no loops. North is up.\n")
+  picture.draw(board, print_line)
+
+  hints = if options.hints is some(count) { all_hints.first_items(count) } else { all_hints }
+  if not hints.is_empty() {
+    print_line("\nHints\n")
+    wording.write_hints(board, hints, print_line)
+  }
+
+  if options.solution {
+    print_line("\nSolution\n")
+    picture.draw(solution, print_line)
+  }
+}
+
 fn main() -> u8 {
   options = cli.read<Options>("wires") catch e { return cli.report(e) }
   outline = chosen_outline(options) catch e {
@@ -47,7 +77,8 @@ fn main() -> u8 {
     }
   }
 
-  var rng = random.new(options.seed else u64(Random.below(1_000_000_000)))
+  seed = options.seed else u64(Random.below(1_000_000_000))
+  var rng = random.new(seed)
   draft = maker.draft(outline, options.difficulty, edit rng) else {
     advice: LogLine = "try another size or difficulty"
     return io.report(
@@ -56,11 +87,14 @@ fn main() -> u8 {
     )
   }
 
-  board = if options.solution { draft.solution } else { maker.scrambled(draft.solution, edit rng) }
-  io.with_stdout(add => picture.draw(board, line => {
-    add(line)
-    add("\n")
-  })) catch e {
+  board = maker.scrambled(draft.solution, edit rng)
+  hints = explain.hints_for(board, draft.solver.steps)
+  io.with_stdout(add => {
+    print_page(board, hints, draft.solution, options, seed, line => {
+      add(line)
+      add("\n")
+    })
+  }) catch e {
     return io.report(3, "wires: the output is incomplete: {e}")
   }
 

@@ -38,3 +38,29 @@ test "it says so if the outline has no board of that difficulty" with scenarios 
       == CommandResult { exit_code: 1, stderr: "wires: {message}\n" }
   })
 }
+
+test "the hints can be cut short, and the solution added" with scenarios {
+  with_tool(() => {
+    puzzle = run_command("--drawing tee -d easy -s 1 --hints 0").stdout
+    expect puzzle.starts_with("Turn the Wires Home (easy, seed 1)\n")
+      and not puzzle.contains("Hints")
+
+    first_hint =
+      "1. The lamp at A1 has the border to its north, south and west. So it points east: ╺."
+    expect run_command("--drawing tee -d easy -s 1 --hints 1").stdout
+      == "{puzzle}\nHints\n\n{first_hint}\n"
+    expect run_command("--drawing tee -d easy -s 1 --hints 99")
+      == run_command("--drawing tee -d easy -s 1")
+
+    solution = """
+          A   B   C
+        ·   ·   ·   ·
+      1   ○━━━■━━━○
+        ·   · ┃ ·   ·
+      2       ○
+            ·   ·
+      """
+    expect run_command("--drawing tee -d easy -s 1 --hints 0 --solution").stdout
+      == "{puzzle}\nSolution\n\n{solution}\n"
+  })
+}

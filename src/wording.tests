@@ -1,0 +1,61 @@
+import ./explain
+import ./plain
+import ./solver { Solver }
+
+fn hint_lines(rows: [Str]) -> List<Text> {
+  board = plain.board_of(rows)
+  var solver = Solver.new(board, :hard), lines = List<Text>()
+  solver.deduce()
+  write_hints(board, explain.hints_for(board, solver.steps), line => lines.push(line))
+  lines
+}
+
+test "a hint names the border, a cross or the earlier hint that it relies on" {
+  expect hint_lines([" ╷ ", "╶┼┐", " ╵╵"]) == [
+    "1. The supply at B1 has the border to its north, east and west. So it points south: ╻.",
+    "2. The lamp at A2 has the border to its north, south and west. So it points east: ╺.",
+    "3. The elbow at C2 has the border to its north and east. So it points south and west: ┓.",
+    "4. The lamp at B3 has a wire from B2 (a cross). So it points north: ╹.",
+    "5. The lamp at C3 has the border to its east and south and no wire from B3 (hint 4). So it points north: ╹.",
+  ]
+}
+
+test "a trial lists its loop" {
+  expect hint_lines(["╶┬┐╷", "╶┤├┤", "╶┘╵╵"]).filter(line => line.contains("would")) == [
+    "9. The tee at C2 needs a closer look. Pointing west would close a loop through C2, C1, B1 and B2. So it points north, east and south: ┣.",
+  ]
+}
+
+test "a trial lists its sealed group" {
+  expect hint_lines(["╷╶┬╴", "└┬┤╷", "╶┤├┘", "╶┘└╴"]).filter(line => line.contains("would")) == [
+    "9. The lamp at A3 has the border to its west and no wire from A2 (hint 5). Pointing south would seal off A3 and A4. So it points east: ╺.",
+  ]
+}
+
+test "a hint that doesn't settle its tile says what it has shown" {
+  (left, expected) = each(
+    (tile.only(3) | tile.only(6), " So it is ┗ or ┏, and points east but not west."),
+    (tile.only(13) | tile.only(14), " So it is ┫ or ┳, and points south and west."),
+    (tile.only(4) | tile.only(8), " So it is ╻ or ╸, and doesn't point north or east."),
+    (tile.only(3) | tile.only(6) | tile.only(12), " So it is ┗, ┏ or ┓."),
+  )
+
+  var line = ""
+  add_conclusion(left, edit line)
+  expect line == expected
+}
+
+test "a hint can go on from an earlier one about the same tile" {
+  board = plain.board_of(["╶┐", " ╵"])
+  cell = board.grid.cell(1, 0)
+  from = tile.turns_of(3) & ~tile.only(9)
+  hints = [
+    Hint { cell, from: tile.turns_of(3), facts: tile.Facts {}, trial: none, left: from },
+    Hint { cell, from, facts: tile.Facts { bare: 2 }, trial: none, left: tile.only(12) },
+  ]
+
+  var last = ""
+  write_hints(board, hints, line => { last = line })
+  expect last
+    == "2. The elbow at B1 is ┗, ┏ or ┓ (hint 1) and has the border to its east. So it points south and west: ┓."
+}
