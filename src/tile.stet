@@ -39,11 +39,27 @@ pub fn turned(wires: Sides, quarters: Int) -> Sides {
   ((wires << quarters) | (wires >> (4 - quarters))) & 15
 }
 
+// Whether `wires` is what some number of quarter turns makes of `tile`.
+pub spec fn is_turn(tile: Sides, wires: Sides) -> Bool {
+  once = quarter_turn(tile)
+  twice = quarter_turn(once)
+  wires == tile or wires == once or wires == twice or wires == quarter_turn(twice)
+}
+
+spec fn quarter_turn(wires: Sides) -> Sides {
+  (if has(wires, :north) { Side.east.bit } else { 0 })
+    | (if has(wires, :east) { Side.south.bit } else { 0 })
+    | (if has(wires, :south) { Side.west.bit } else { 0 })
+    | (if has(wires, :west) { Side.north.bit } else { 0 })
+}
+
 pub fn only(wires: Sides) -> Options { u16(1) << wires }
 
 pub fn allows(options: Options, wires: Sides) -> Bool { (options >> wires) & 1 == 1 }
 
 pub fn turns_of(wires: Sides) -> Options {
+  claim every other: Sides { allows(result, other) == is_turn(wires, other) }
+
   only(wires) | only(turned(wires, 1)) | only(turned(wires, 2)) | only(turned(wires, 3))
 }
 

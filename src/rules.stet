@@ -1,0 +1,66 @@
+// The puzzle's rules, as the claims state them. Nothing here runs. A wiring gives the wires of each
+// cell, after a reader has turned the tiles.
+import ./board { Board }
+import ./grid { Cell, Grid }
+import ./tile { Side, Sides, has }
+
+pub spec fn is_solution(board: Board, wiring: [Sides]) -> Bool {
+  is_turning(board, wiring)
+    and (every cell in 0..wiring.size { has_no_loose_end(board.grid, wiring, cell) })
+    and (every group: List<Cell> { not is_loop(board.grid, wiring, group) })
+    and (every group: List<Cell> { not cuts_off_lamp(board, wiring, group) })
+}
+
+// Each tile has only been turned. Turns that look the same give the same wiring.
+pub spec fn is_turning(board: Board, wiring: [Sides]) -> Bool {
+  wiring.size == board.wires.size
+    and every cell in 0..wiring.size { tile.is_turn(board.wires[cell], wiring[cell]) }
+}
+
+// On each edge of the cell, there's a wire from both sides or from neither.
+pub spec fn has_no_loose_end(grid: Grid, wiring: [Sides], cell: Int) -> Bool {
+  every side: Side {
+    points(wiring, cell, side) == points(wiring, cell + grid.offset(side), side.opposite())
+  }
+}
+
+// If each tile of a group has two wires within the group, you can go on through it forever without
+// turning back. The tiles of any loop are such a group.
+pub spec fn is_loop(grid: Grid, wiring: [Sides], group: [Cell]) -> Bool {
+  group.size > 0 and every cell in group { wires_within(grid, wiring, group, cell) >= 2 }
+}
+
+// No wire leaves the group, so power can't get from the supply to some lamp.
+pub spec fn cuts_off_lamp(board: Board, wiring: [Sides], group: [Cell]) -> Bool {
+  is_sealed(board.grid, wiring, group) and separates_lamp(board, group)
+}
+
+pub spec fn is_sealed(grid: Grid, wiring: [Sides], group: [Cell]) -> Bool {
+  every cell in group {
+    every side: Side {
+      if points(wiring, cell, side) { is_in(group, cell + grid.offset(side)) }
+    }
+  }
+}
+
+// The group has a lamp and not the supply, or has the supply and lacks a lamp.
+pub spec fn separates_lamp(board: Board, group: [Cell]) -> Bool {
+  any cell in 0..board.wires.size {
+    board.wires[cell].count_ones() == 1 and is_in(group, cell) != is_in(group, board.supply)
+  }
+}
+
+pub spec fn wires_within(grid: Grid, wiring: [Sides], group: [Cell], cell: Int) -> Int {
+  Int(points(wiring, cell, :north) and is_in(group, cell + grid.offset(:north)))
+    + Int(points(wiring, cell, :east) and is_in(group, cell + grid.offset(:east)))
+    + Int(points(wiring, cell, :south) and is_in(group, cell + grid.offset(:south)))
+    + Int(points(wiring, cell, :west) and is_in(group, cell + grid.offset(:west)))
+}
+
+pub spec fn points(wiring: [Sides], cell: Int, side: Side) -> Bool {
+  0 <= cell < wiring.size and has(wiring[cell], side)
+}
+
+pub spec fn is_in(group: [Cell], cell: Int) -> Bool {
+  any member in group { member == cell }
+}
