@@ -1,6 +1,6 @@
 // A hint is a short argument about one tile, which a reader can check.
 import ./grid { Cell }
-import ./tile { Facts, Options, Sides, fitting }
+import ./tile { Facts, Options, Sides, allows, fitting }
 
 // Before the hint, the tile is known to lie in one of the ways in `from`. Its neighbors give it
 // `facts`, and a trial may rule out more. That leaves the ways in `left`.
@@ -14,5 +14,9 @@ pub type Fault = closes_loop | seals_group
 
 // Returns the options that the trial doesn't rule out.
 pub fn Trial.survivors(self, options: Options) -> Options {
+  claim every wires: Sides {
+    allows(result, wires) == (allows(options, wires) and wires & @supposed != @supposed)
+  }
+
   options & ~fitting(options, Facts { wired: @supposed })
 }

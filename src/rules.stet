@@ -2,6 +2,7 @@
 // cell, after a reader has turned the tiles.
 import ./board { Board }
 import ./grid { Cell, Grid }
+import ./hint { Hint }
 import ./tile { Side, Sides, has }
 
 pub spec fn is_solution(board: Board, wiring: [Sides]) -> Bool {
@@ -48,6 +49,44 @@ pub spec fn separates_lamp(board: Board, group: [Cell]) -> Bool {
   any cell in 0..board.wires.size {
     board.wires[cell].count_ones() == 1 and is_in(group, cell) != is_in(group, board.supply)
   }
+}
+
+// However a reader has turned the tiles, if that agrees with the earlier hints and breaks no rule
+// where this hint says to look, it agrees with this hint too. Nothing is assumed about the rest of
+// the board, so a hint can't follow just because the hidden solution is the only one.
+pub spec fn follows(board: Board, earlier: [Hint], hint: Hint) -> Bool {
+  every wiring: List<Sides> {
+    if is_turning(board, wiring)
+        and agrees_with_all(earlier, wiring)
+        and is_sound_near(board, wiring, hint) {
+      agrees_with(hint, wiring)
+    }
+  }
+}
+
+pub spec fn is_sound_near(board: Board, wiring: [Sides], hint: Hint) -> Bool {
+  has_no_loose_end(board.grid, wiring, hint.cell)
+    and if hint.trial is some(trial) {
+      (every cell in trial.group { has_no_loose_end(board.grid, wiring, cell) })
+        and match trial.fault {
+          :closes_loop => not is_loop(board.grid, wiring, trial.group)
+          :seals_group => not cuts_off_lamp(board, wiring, trial.group)
+        }
+    } else {
+      true
+    }
+}
+
+pub spec fn agrees_with_all(hints: [Hint], wiring: [Sides]) -> Bool {
+  every hint in hints { agrees_with(hint, wiring) }
+}
+
+// The hint's premises about its tile are true, and so is its conclusion.
+pub spec fn agrees_with(hint: Hint, wiring: [Sides]) -> Bool {
+  hint.cell < wiring.size
+    and tile.allows(hint.from, wiring[hint.cell])
+    and tile.has_facts(wiring[hint.cell], hint.facts)
+    and tile.allows(hint.left, wiring[hint.cell])
 }
 
 pub spec fn wires_within(grid: Grid, wiring: [Sides], group: [Cell], cell: Int) -> Int {

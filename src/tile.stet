@@ -84,6 +84,10 @@ pub data Facts { wired: Sides = 0, bare: Sides = 0 }
 
 pub fn Facts.sides(self) -> Sides { @wired | @bare }
 
+pub spec fn has_facts(wires: Sides, facts: Facts) -> Bool {
+  wires & facts.wired == facts.wired and wires & facts.bare == 0
+}
+
 // Returns what all of the options agree on.
 pub fn common_facts(options: Options) -> Facts {
   var facts = Facts {}
@@ -97,6 +101,10 @@ pub fn common_facts(options: Options) -> Facts {
 
 // Returns the options that agree with the facts.
 pub fn fitting(options: Options, facts: Facts) -> Options {
+  claim every wires: Sides {
+    allows(result, wires) == (allows(options, wires) and has_facts(wires, facts))
+  }
+
   options & with_all_wired[facts.wired] & with_all_bare[facts.bare]
 }
 
