@@ -25,6 +25,11 @@ pub fn Grid.cell(self, column: Int, row: Int) -> Cell { u32((row + 1) * @stride 
 pub fn Grid.column(self, cell: Cell) -> Int { cell % @stride }
 pub fn Grid.row(self, cell: Cell) -> Int { Int(cell / @stride) - 1 }
 
+// Whether a cell is on the board, and not in its padding.
+pub fn Grid.shows(self, cell: Size) -> Bool {
+  cell % @stride < @width and 1 <= cell / @stride <= @height
+}
+
 pub fn Grid.neighbor(self, cell: Cell, side: Side) -> Cell { u32(cell + @offset(side)) }
 
 // How much is added to a cell's number by a step toward this side.

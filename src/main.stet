@@ -3,14 +3,12 @@
 // Makes a rotating-wire puzzle, and prints it.
 import cli
 import io
-import random
 import ./board { Board }
-import ./explain
 import ./grid { Length }
-import ./hint { Hint }
 import ./maker
 import ./outline { Outline, Problem, Shape }
 import ./picture
+import ./puzzle { Puzzle }
 import ./solver { Difficulty }
 import ./wording
 
@@ -43,28 +41,24 @@ fn chosen_outline(options: Options) -> Outline {
   Outline.of_shape(options.outline else :rectangle, width, options.height else width)
 }
 
-fn print_page<E>(
-  board: Board,
-  all_hints: [Hint],
-  solution: Board,
-  options: Options,
-  seed: u64,
-  print_line: fn(Str) fails E,
-) {
+fn print_page<E>(puzzle: Puzzle, options: Options, seed: u64, print_line: fn(Str) fails E) {
   print_line("Turn the Wires Home ({options.difficulty}, seed {seed})")
   print_line("Turn the tiles until the supply {picture.supply} reaches every lamp {picture.lamp},")
   print_line("with no loose ends and no loops. North is up.\n")
-  picture.draw(board, print_line)
+  picture.draw(puzzle.board, print_line)
 
-  hints = if options.hints is some(count) { all_hints.first_items(count) } else { all_hints }
+  hints = puzzle.hints.first_items(options.hints else puzzle.hints.size)
   if not hints.is_empty() {
     print_line("\nHints\n")
-    wording.write_hints(board, hints, print_line)
+    wording.write_hints(puzzle.board, hints, print_line)
   }
 
   if options.solution {
     print_line("\nSolution\n")
-    picture.draw(solution, print_line)
+    picture.draw(
+      Board { grid: puzzle.board.grid, wires: puzzle.solution, supply: puzzle.board.supply },
+      print_line,
+    )
   }
 }
 
@@ -78,19 +72,13 @@ fn main() -> u8 {
   }
 
   seed = options.seed else u64(Random.below(1_000_000_000))
-  var rng = random.new(seed)
-  draft = maker.draft(outline, options.difficulty, edit rng) else {
-    advice: LogLine = "try another size or difficulty"
-    return io.report(
-      1,
-      "wires: no {options.difficulty} board was found for this outline, so {advice}",
-    )
+  puzzle = maker.make(outline, options.difficulty, seed) else {
+    problem: LogLine = "no {options.difficulty} board was found for this outline"
+    return io.report(1, "wires: {problem}, so try another size or difficulty")
   }
 
-  board = maker.scrambled(draft.solution, edit rng)
-  hints = explain.hints_for(board, draft.solver.steps)
   io.with_stdout(add => {
-    print_page(board, hints, draft.solution, options, seed, line => {
+    print_page(puzzle, options, seed, line => {
       add(line)
       add("\n")
     })

@@ -1,14 +1,16 @@
 // Makes a board of the difficulty that the editor asked for.
 import random { Rng }
 import ./board { Board }
+import ./explain
 import ./outline { Outline }
+import ./puzzle { Puzzle }
 import ./repair { repair }
-import ./solver { Difficulty, Solver }
+import ./solver { Difficulty, Step }
 import ./tile { turned }
 import ./tree { Tree }
 
-// A solved board, and the solver that deduced it.
-pub data Draft { solution: Board, solver: Solver }
+// A solved board, and the steps that deduce it.
+data Draft { solution: Board, steps: List<Step> }
 
 // The search for a livelier board stops after trees with this many tiles in all.
 const tiles_to_compare = 30_000
@@ -18,9 +20,18 @@ const tiles_to_compare = 30_000
 const cells_to_search = 5_000_000
 const min_attempts = 4
 
+// Returns none if no board of that difficulty was found.
+pub fn make(outline: Outline, difficulty: Difficulty, seed: u64) -> Puzzle? {
+  var rng = random.new(seed)
+  Draft { solution, steps } = take try draft(outline, difficulty, edit rng)
+  board = scrambled(solution, edit rng)
+  hints = explain.hints_for(board, steps)
+  Puzzle.checked(board, hints, take solution.wires) else panic("the puzzle failed its checks")
+}
+
 // A small board often needs its hardest reasoning just once, or not at all. So this grows many
 // trees, and keeps the one with the most trials. A large board has plenty at the first attempt.
-pub fn draft(outline: Outline, difficulty: Difficulty, edit rng: Rng) -> Draft? {
+fn draft(outline: Outline, difficulty: Difficulty, edit rng: Rng) -> Draft? {
   var best: Draft? = none, most_trials = -1
   for attempt in 1..=max(min_attempts, cells_to_search / outline.grid.cell_count()) {
     var tree = Tree.grow(outline, edit rng)
@@ -28,7 +39,7 @@ pub fn draft(outline: Outline, difficulty: Difficulty, edit rng: Rng) -> Draft? 
       trial_count = solver.trial_count()
       if trial_count > most_trials {
         most_trials = trial_count
-        best = Draft { solution: tree.board, solver }
+        best = Draft { solution: tree.board, steps: solver.steps }
       }
     }
 
@@ -49,7 +60,7 @@ fn enough_trials(difficulty: Difficulty, tile_count: Size) -> Int {
 }
 
 // Turns each tile at random. The result is never the solution itself.
-pub fn scrambled(solution: Board, edit rng: Rng) -> Board {
+fn scrambled(solution: Board, edit rng: Rng) -> Board {
   var board = copy solution
   while board.wires == solution.wires {
     for edit wires in board.wires {

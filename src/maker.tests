@@ -5,21 +5,19 @@ import ./plain
 test "a board is exactly as hard as was asked, and has one solution" {
   difficulty = each(Difficulty.all)
   outline = Outline.of_shape(each(Shape.all), 9, 8)
-  var rng = random.new(each(1, 2))
-  made = draft(outline, difficulty, edit rng) else panic("no board was found")
-  tiles = plain.tiles_of(scrambled(made.solution, edit rng))
+  puzzle = make(outline, difficulty, each(1, 2)) else panic("no board was found")
+  tiles = plain.tiles_of(puzzle.board)
   expect tiles.size == outline.tile_count and not plain.is_solved(tiles)
   expect plain.level_of(tiles) == Int(difficulty)
   expect plain.count_solutions(tiles) == 1
 }
 
 test "an outline that's too small for a difficulty gets no board" {
-  var rng = random.new(1)
-  expect draft(Outline.of_shape(:rectangle, 2, 2), each(:medium, :hard), edit rng) is none
+  expect make(Outline.of_shape(:rectangle, 2, 2), each(:medium, :hard), 1) is none
 }
 
 test "every outline within 4 by 4 has an easy board" {
-  var rng = random.new(1), outline_count = 0
+  var outline_count = 0
   for cells in 0..1 << 16 {
     rows = List.filled_by(4, row => ((cells >> (4 * row)) & 15).to_radix(2, 4))
     outline = Outline.of_drawing(rows.join("\n").replace("1", "#").replace("0", ".")) catch _ {
@@ -27,8 +25,8 @@ test "every outline within 4 by 4 has an easy board" {
     }
 
     outline_count += 1
-    made = draft(outline, :easy, edit rng) else panic("no board was found")
-    expect plain.level_of(plain.tiles_of(made.solution)) == 0
+    puzzle = make(outline, :easy, u64(cells)) else panic("no board was found")
+    expect plain.level_of(plain.tiles_of(puzzle.board)) == 0
   }
 
   // A 4 by 4 grid has 11,506 connected sets of cells, and 16 of them are single cells.

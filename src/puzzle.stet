@@ -1,0 +1,69 @@
+// A puzzle that's fit to print. The only way to get one is to pass the checks, so the code that
+// grows, solves and repairs a board can be as clever as it likes.
+import ./board { Board }
+import ./check_hints
+import ./check_solution
+import ./hint { Hint }
+import ./rules { agrees_with, agrees_with_all, follows, is_solution, is_sound_near, is_turning }
+import ./tile { Sides }
+
+pub type Puzzle {
+  pub readonly board: Board,
+  pub readonly hints: List<Hint>,
+  pub readonly solution: List<Sides>,
+}
+  // The solution has no loose ends or loops, and reaches every lamp.
+  claim is_solution(@board, @solution)
+  // There's no other.
+  claim every wiring: List<Sides> {
+    if is_solution(@board, wiring) { wiring == @solution }
+  }
+  // Each hint follows from the tiles and the earlier hints alone.
+  claim every at in 0..@hints.size { follows(@board, @hints[..at], @hints[at]) }
+  // No hint misleads, and a reader who follows them all has solved the puzzle.
+  claim agrees_with_all(@hints, @solution)
+  claim every wiring: List<Sides> {
+    if is_turning(@board, wiring) and agrees_with_all(@hints, wiring) { wiring == @solution }
+  }
+  // No tile is in the padding, where it wouldn't be drawn and could join one row to the next.
+  claim every cell in 0..@board.wires.size { @board.wires[cell] == 0 or @board.grid.shows(cell) }
+
+pub fn Puzzle.checked(
+  take board: Board,
+  take hints: List<Hint>,
+  take solution: List<Sides>,
+) -> Puzzle? {
+  claim if result is some(puzzle) {
+    puzzle.board == old board and puzzle.hints == old hints and puzzle.solution == old solution
+  }
+
+  for cell, wires in board.wires {
+    if wires != 0 and not board.grid.shows(cell) { return none }
+  }
+
+  if not check_solution.solves(board, solution) { return none }
+  if not check_hints.lead_to(board, hints, solution) { return none }
+  prove every wiring: List<Sides> {
+    if is_solution(board, wiring) { agrees_with_all(hints, wiring) }
+  } by {
+    solution_agrees(board, hints, wiring, hints.size)
+  }
+
+  Puzzle { board, hints, solution }
+}
+
+// Any solution agrees with the first hint, and so with the second, and so on.
+proof fn solution_agrees(board: Board, hints: [Hint], wiring: List<Sides>, count: Int) {
+  require 0 <= count <= hints.size, is_solution(board, wiring)
+  require every at in 0..hints.size { follows(board, hints[..at], hints[at]) }
+  decreases count
+  claim agrees_with_all(hints[..count], wiring)
+
+  if count > 0 {
+    solution_agrees(board, hints, wiring, count - 1)
+    hint = hints[count - 1]
+    prove follows(board, hints[..count - 1], hint)
+    prove is_sound_near(board, wiring, hint)
+    prove agrees_with(hint, wiring)
+  }
+}

@@ -1,0 +1,29 @@
+import ./explain
+import ./plain
+import ./solver { Solver }
+
+fn is_published(board: Board) -> Bool {
+  var solver = Solver.new(board, :hard)
+  solver.deduce()
+  Puzzle.checked(board, explain.hints_for(board, solver.steps), board.wires) is not none
+}
+
+test "a board is published only if it has one solution" {
+  expect is_published(plain.board_of(["╶┬┐╷", "╶┤├┤", "╶┘╵╵"]))
+  expect not is_published(plain.board_of(["╶┐┌╴", "┌┤├┐", "╵└┘╵"]))
+}
+
+test "a board whose tiles are all forced into a loop isn't published" {
+  board = plain.board_of(["┌┐", "└┘"])
+  var solver = Solver.new(board, :easy)
+  solver.deduce()
+  hints = explain.hints_for(board, solver.steps)
+  expect check_hints.lead_to(board, hints, board.wires)
+  expect Puzzle.checked(board, hints, board.wires) is none
+}
+
+test "a board with a tile in the padding isn't published" {
+  var board = plain.board_of(["╶─"])
+  board.wires[board.supply + 2] = 8
+  expect check_solution.solves(board, board.wires) and not is_published(board)
+}
