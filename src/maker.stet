@@ -2,53 +2,71 @@
 import random { Rng }
 import ./board { Board }
 import ./explain
+import ./grid { Cell }
+import ./hint { Hint }
 import ./outline { Outline }
 import ./puzzle { Puzzle }
-import ./repair { repair }
-import ./solver { Difficulty, Step }
+import ./repair { repair, rewire_at }
+import ./solver { Difficulty }
 import ./tile { turned }
 import ./tree { Tree }
 
-// A solved board, and the steps that deduce it.
-data Draft { solution: Board, steps: List<Step> }
-
-// The search for a livelier board stops after trees with this many tiles in all.
-const tiles_to_compare = 30_000
+// A tree whose tiles can be solved by deduction, and the hints that do it.
+data Draft { tree: Tree, hints: List<Hint>, trial_count: Int }
 
 // The search for any board of the right difficulty gives up after trees with this many cells in
 // all, but not before it has tried a few.
 const cells_to_search = 5_000_000
 const min_attempts = 4
 
+// The search for a livelier board stops after variations with this many tiles in all.
+const tiles_to_vary = 200_000
+
 // Returns none if no board of that difficulty was found.
 pub fn make(outline: Outline, difficulty: Difficulty, seed: u64) -> Puzzle? {
   var rng = random.new(seed)
-  Draft { solution, steps } = take try draft(outline, difficulty, edit rng)
-  board = scrambled(solution, edit rng)
-  hints = explain.hints_for(board, steps)
-  Puzzle.checked(board, hints, take solution.wires) else panic("the puzzle failed its checks")
+  var draft = try first_draft(outline, difficulty, edit rng)
+  enliven(edit draft, outline, difficulty, edit rng)
+  board = scrambled(draft.tree.board, edit rng)
+  Puzzle.checked(board, take draft.hints, draft.tree.board.wires)
+    else panic("the puzzle failed its checks")
 }
 
-// A small board often needs its hardest reasoning just once, or not at all. So this grows many
-// trees, and keeps the one with the most trials. A large board has plenty at the first attempt.
-fn draft(outline: Outline, difficulty: Difficulty, edit rng: Rng) -> Draft? {
-  var best: Draft? = none, most_trials = -1
-  for attempt in 1..=max(min_attempts, cells_to_search / outline.grid.cell_count()) {
-    var tree = Tree.grow(outline, edit rng)
-    if repair(edit tree, difficulty, edit rng) is some(solver) and solver.needed == difficulty {
-      trial_count = solver.trial_count()
-      if trial_count > most_trials {
-        most_trials = trial_count
-        best = Draft { solution: tree.board, steps: solver.steps }
-      }
-    }
-
-    has_compared_enough = attempt * outline.tile_count >= tiles_to_compare
-    if most_trials >= enough_trials(difficulty, outline.tile_count) { break }
-    if best is not none and has_compared_enough { break }
+// A large tree nearly always needs the hardest reasoning that's allowed, but a small one seldom
+// does.
+fn first_draft(outline: Outline, difficulty: Difficulty, edit rng: Rng) -> Draft? {
+  for _ in 0..max(min_attempts, cells_to_search / outline.grid.cell_count()) {
+    tree = Tree.grow(outline, edit rng)
+    if draft_from(tree, difficulty, edit rng) is some(draft) { return draft }
   }
 
-  best
+  none
+}
+
+// A small board that needs just one trial is hardly harder than an easy one. So this moves a wire
+// at random, again and again, and keeps each variation that needs at least as many trials.
+fn enliven(edit draft: Draft, outline: Outline, difficulty: Difficulty, edit rng: Rng) {
+  for _ in 0..tiles_to_vary / outline.tile_count {
+    if draft.trial_count >= enough_trials(difficulty, outline.tile_count) { return }
+    var tree = copy draft.tree
+    rewire_at(edit tree, random_tile(outline, edit rng), edit rng)
+    variation = draft_from(tree, difficulty, edit rng) else continue
+    if variation.trial_count >= draft.trial_count { draft = variation }
+  }
+}
+
+fn draft_from(take tree: Tree, difficulty: Difficulty, edit rng: Rng) -> Draft? {
+  solver = try repair(edit tree, difficulty, edit rng)
+  if solver.needed != difficulty { return none }
+  hints = explain.hints_for(tree.board, solver.steps)
+  Draft { trial_count: hints.count(hint => hint.trial is not none), tree, hints }
+}
+
+fn random_tile(outline: Outline, edit rng: Rng) -> Cell {
+  loop {
+    cell = u32(rng.below(outline.grid.cell_count()))
+    if outline.has(cell) { return cell }
+  }
 }
 
 fn enough_trials(difficulty: Difficulty, tile_count: Size) -> Int {

@@ -38,3 +38,10 @@ test "even two tiles are scrambled" (seed: u64) {
   solution = plain.board_of(["╶╴"])
   expect scrambled(solution, edit rng).wires != solution.wires
 }
+
+test "a board of the default size has enough trials to feel its difficulty" {
+  (difficulty, least) = each((Difficulty.medium, 2), (Difficulty.hard, 6))
+  puzzle =
+    make(Outline.of_shape(:rectangle, 7, 7), difficulty, u64(each(0..5))) else panic("no board")
+  expect puzzle.hints.count(hint => hint.trial is not none) >= least
+}

@@ -60,12 +60,14 @@ fn rewire_where_stuck(edit tree: Tree, edit solver: Solver, edit rng: Rng) -> In
   }
 
   // These need a decided edge to change, which had to wait until the solver was finished.
-  for cell in given_away {
-    found = choose_swap(edit tree, cell, Int.max_value(), edit rng, sides_with_tiles)
-    if found is some(swap) { tree.apply(swap) }
-  }
-
+  for cell in given_away { rewire_at(edit tree, cell, edit rng) }
   stall_count
+}
+
+// Gives a tile a wire more or less, if its outline allows that.
+pub fn rewire_at(edit tree: Tree, cell: Cell, edit rng: Rng) {
+  found = choose_swap(edit tree, cell, Int.max_value(), edit rng, sides_with_tiles)
+  if found is some(swap) { tree.apply(swap) }
 }
 
 fn undecided_sides(solver: Solver, cell: Cell) -> Sides {

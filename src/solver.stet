@@ -48,8 +48,6 @@ pub fn Solver.options(self, cell: Cell) -> Options { @planes.options(cell) }
 
 pub fn Solver.first_unsettled(self, from: Cell) -> Cell? { @planes.first_unsettled(from) }
 
-pub fn Solver.trial_count(self) -> Int { @steps.count(step => step.trial is not none) }
-
 // Deduces all that the difficulty allows.
 pub fn Solver.deduce(edit self) {
   loop {
