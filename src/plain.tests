@@ -140,7 +140,8 @@ pub fn closes_loop(choices: Choices, place: Place, wires: Int) -> Bool {
   })
 }
 
-// Whether this choice would finish a group that a reader can trace, without the other tiles.
+// Whether this choice would finish a group that a reader can trace, and leave out a tile that has
+// one wire.
 pub fn seals_group(edit choices: Choices, place: Place, wires: Int) -> Bool {
   before = replace(edit choices[place], [wires])
   group = distances_from(choices, place).keys()
@@ -149,7 +150,8 @@ pub fn seals_group(edit choices: Choices, place: Place, wires: Int) -> Bool {
   })
 
   choices[place] = before
-  is_finished and group.size <= max_traced and group.size < choices.size
+  leaves_one_out = choices.any((other, left) => left[0].count_ones() == 1 and not group.has(other))
+  is_finished and group.size <= max_traced and leaves_one_out
 }
 
 // Deduces all that it can. Level 0 is easy, 1 is medium and 2 is hard.

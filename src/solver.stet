@@ -19,7 +19,8 @@ pub data Step { cell: Cell, trial: Box<Trial>? = none }
 
 pub type Solver {
   grid: Grid,
-  tile_count: Size,
+  // How many tiles have one wire. These are the lamps, and sometimes the supply.
+  leaf_count: Int,
   allowed: Difficulty,
   pub readonly needed: Difficulty = :easy,
   planes: Planes,
@@ -37,7 +38,7 @@ pub type Solver {
 pub fn Solver.new(board: Board, allowed: Difficulty) -> Solver {
   Solver {
     grid: board.grid,
-    tile_count: board.wires.count(wires => wires != 0),
+    leaf_count: board.wires.count(wires => wires.count_ones() == 1),
     allowed,
     planes: Planes.new(board),
     groups: Groups.new(board),
@@ -69,9 +70,10 @@ pub fn Solver.deduce(edit self) {
 // Puts another tile in a cell. Its wires have to agree with all the edges that have been decided.
 // Earlier deductions are kept, though they may have relied on the old tile.
 pub fn Solver.replace_tile(edit self, cell: Cell, wires: Sides) {
-  options = @options(cell)
-  @planes.set_options(cell, fitting(tile.turns_of(wires), common_facts(options)))
-  @groups.add_open_ends(cell, wires.count_ones() - options.trailing_zeros().count_ones())
+  (old_count, new_count) = (@wire_count(cell), wires.count_ones())
+  @planes.set_options(cell, fitting(tile.turns_of(wires), common_facts(@options(cell))))
+  @leaf_count += Int(new_count == 1) - Int(old_count == 1)
+  @groups.add_open_ends(cell, new_count - old_count)
   @suspect_seals_around(cell)
   @steps.clear()
 }
@@ -81,6 +83,8 @@ pub fn Solver.give_away(edit self, cell: Cell, wires: Sides) {
   @planes.set_options(cell, tile.only(wires))
   @steps.clear()
 }
+
+fn Solver.wire_count(self, cell: Cell) -> Int { @options(cell).trailing_zeros().count_ones() }
 
 fn Solver.join_new_wires(edit self) {
   var wires = List<(Cell, Side)>()
@@ -157,7 +161,11 @@ fn Solver.seal_trial(self, cell: Cell) -> Trial? {
       var group = List<Cell>()
       @groups.list(cell, edit group)
       each_side(supposed, side => @groups.list(@grid.neighbor(cell, side), edit group))
-      found = Trial { supposed, fault: :seals_group, group: group.sorted() }
+
+      // With a leaf on each side of the seal, the side that lacks the supply has a dark lamp.
+      if group.count(member => @wire_count(member) == 1) < @leaf_count {
+        found = Trial { supposed, fault: :seals_group, group: group.sorted() }
+      }
     }
   })
 
@@ -173,5 +181,5 @@ fn Solver.seals(self, cell: Cell, supposed: Sides) -> Bool {
     is_closed = is_closed and other.open_ends == 1
   })
 
-  is_closed and size <= max_traced and size < @tile_count
+  is_closed and size <= max_traced
 }

@@ -49,3 +49,9 @@ test "a board needs the hardest reasoning that was used" {
 test "a board with two solutions is left unsettled" {
   expect needed_for(["╶┐┌╴", "┌┤├┐", "╵└┘╵"]) is none
 }
+
+test "a sealed group is only a trial if it would leave a lamp dark" {
+  is_trial = each(false, true)
+  board = plain.board_of(if is_trial { ["╷╷╷", "│││", "└┴┘"] } else { ["╷╷ ", "││ ", "└┘ "] })
+  expect (Solver.new(board, :hard).seal_trial(board.supply) is not none) == is_trial
+}
