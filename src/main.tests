@@ -64,3 +64,8 @@ test "the hints can be cut short, and the solution added" with scenarios {
       == "{puzzle}\nSolution\n\n{solution}\n"
   })
 }
+
+test "each outline has a board of each difficulty at the default size" with scenarios {
+  arguments = "--outline {each(Shape.all)} --difficulty {each(Difficulty.all)} --seed 1"
+  with_tool(() => { expect run_command(arguments).exit_code == 0 })
+}

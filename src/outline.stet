@@ -57,7 +57,7 @@ fn covers(shape: Shape, x: F64, y: F64) -> Bool {
     :rectangle => true
     :oval => x * x + y * y <= 1.0
     :diamond => x.abs() + y.abs() <= 1.001
-    :frame => x.abs() > 0.35 or y.abs() > 0.35
+    :frame => x.abs() > 0.25 or y.abs() > 0.25
     :house => x.abs() <= 1.001 + y and (y < 0.2 or x.abs() < 0.8)
     :bulb => x * x + ((y + 0.3) / 0.7).powi(2) <= 1.0 or (y > 0.0 and x.abs() < 0.4)
   }
