@@ -49,6 +49,9 @@ pub fn Solver.options(self, cell: Cell) -> Options { @planes.options(cell) }
 
 pub fn Solver.first_unsettled(self, from: Cell) -> Cell? { @planes.first_unsettled(from) }
 
+// Frees the solver's memory, which is most of what a large board takes.
+pub fn Solver.into_steps(take self) -> List<Step> { take @steps }
+
 // Deduces all that the difficulty allows.
 pub fn Solver.deduce(edit self) {
   loop {
