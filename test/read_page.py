@@ -1,0 +1,162 @@
+#!/usr/bin/env python3
+"""Reads printed puzzles as a reader would, and checks every sentence of every hint.
+
+The proofs end at the data that's printed, so this covers the pictures and the English.
+"""
+import os
+import re
+import subprocess
+
+STEPS = {"north": (0, -1), "east": (1, 0), "south": (0, 1), "west": (-1, 0)}
+SIDES = list(STEPS)
+GLYPHS = {
+    glyph: frozenset(side for bit, side in enumerate(SIDES) if number >> bit & 1)
+    for number, glyph in enumerate(" ╹╺┗╻┃┏┣╸┛━┻┓┫┳╋")
+}
+EXAMPLES = {"lamp": "╹", "straight": "┃", "elbow": "┗", "tee": "┣"}
+HINT = re.compile(
+    r"(\d+)\. The (\w+) at (\w+) ([^.]*)\."
+    r"(?: Pointing (.*) would (close a loop through|seal off) ([^.]*)\.)? So it ([^.]*)\."
+)
+
+
+def rotated(side, quarters):
+    return SIDES[(SIDES.index(side) + quarters) % 4]
+
+
+def turns(wires):
+    return {frozenset(rotated(side, quarters) for side in wires) for quarters in range(4)}
+
+
+def beside(place, side):
+    return (place[0] + STEPS[side][0], place[1] + STEPS[side][1])
+
+
+def sides_in(text):
+    return frozenset(re.findall("|".join(SIDES), text))
+
+
+def glyphs_in(text):
+    return {GLYPHS[char] for char in text if char != " " and char in GLYPHS}
+
+
+def place_of(name):
+    letters, row = re.fullmatch(r"([A-Z]+)(\d+)", name).groups()
+    column = 0
+    for letter in letters:
+        column = column * 26 + ord(letter) - ord("A") + 1
+    return (column - 1, int(row) - 1)
+
+
+def read_picture(text):
+    """Returns each tile's wires, and the supply's place."""
+    heading, *lines = text.splitlines()
+    left = heading.index("A")
+    columns = heading[left - 2:]
+    width = (len(columns) + 3) // 4
+    assert all(place_of(columns[4 * x:4 * x + 4].strip() + "1")[0] == x for x in range(width))
+    lines = [line.ljust(left + 4 * width) for line in lines]
+    tiles, supplies = {}, []
+    for y in range(len(lines) // 2):
+        above, line, below = lines[2 * y:2 * y + 3]
+        assert int(line[:left - 2]) == y + 1
+        for x in range(width):
+            at = left + 4 * x
+            if line[at] == " ":
+                continue
+            strokes = [above[at] in "╻┃", line[at + 1] == "━", below[at] in "╹┃", line[at - 1] == "━"]
+            wires = frozenset(side for side, is_drawn in zip(SIDES, strokes) if is_drawn)
+            tiles[x, y] = wires
+            if line[at] == "■":
+                supplies.append((x, y))
+            else:
+                assert line[at] == "○" if len(wires) == 1 else GLYPHS[line[at]] == wires
+    [supply] = supplies
+    return tiles, supply
+
+
+def check_solution(tiles, supply):
+    reached, waiting = {supply}, [supply]
+    while waiting:
+        place = waiting.pop()
+        for side in tiles[place]:
+            other = beside(place, side)
+            assert rotated(side, 2) in tiles[other], "a loose end"
+            if other not in reached:
+                reached.add(other)
+                waiting.append(other)
+    assert len(reached) == len(tiles), "a dark tile"
+    assert sum(map(len, tiles.values())) == 2 * (len(tiles) - 1), "a loop"
+
+
+def check_trial(tiles, known, place, supposed, fault, group):
+    def must_point(cell, side):
+        return (cell == place and side in supposed) or all(side in wires for wires in known[cell])
+
+    for member in group:
+        within = sum(
+            beside(member, side) in group
+            and (must_point(member, side) or must_point(beside(member, side), rotated(side, 2)))
+            for side in SIDES
+        )
+        assert within == (len(tiles[member]) if fault == "seal off" else 2)
+    assert 0 < len(group) <= 24 and (fault != "seal off" or len(group) < len(tiles))
+
+
+def check_hint(number, line, tiles, supply, known, latest):
+    label, kind, name, premises, supposed, fault, group, conclusion = HINT.fullmatch(line).groups()
+    place = place_of(name)
+    options = turns(tiles[place])
+    assert int(label) == number
+    assert kind == "supply" if place == supply else GLYPHS[EXAMPLES[kind]] in options
+
+    if earlier := re.match(r"is (.*?) \(hint (\d+)\)", premises):
+        options = glyphs_in(earlier[1])
+        assert options == known[place] and int(earlier[2]) == latest[place]
+    if border := re.search(r"the border to its (.*)", premises):
+        for side in sides_in(border[1]):
+            assert beside(place, side) not in tiles
+            options = {wires for wires in options if side not in wires}
+    for article, other, source in re.findall(r"(a|no) wire from (\w+) \((.*?)\)", premises):
+        other = place_of(other)
+        [side] = [side for side in SIDES if beside(place, side) == other]
+        assert source == (f"hint {latest[other]}" if len(tiles[other]) < 4 else "a cross")
+        assert all((rotated(side, 2) in wires) == (article == "a") for wires in known[other])
+        options = {wires for wires in options if (side in wires) == (article == "a")}
+    if fault:
+        members = {place_of(member) for member in re.findall(r"[A-Z]+\d+", group)}
+        check_trial(tiles, known, place, sides_in(supposed), fault, members)
+        options = {wires for wires in options if not sides_in(supposed) <= wires}
+
+    assert options == glyphs_in(conclusion)
+    wired, bare = re.fullmatch(r"(.*?)((?:but not|doesn't).*)?", conclusion).groups("")
+    assert all(sides_in(wired) <= wires and not sides_in(bare) & wires for wires in options)
+    known[place], latest[place] = options, number
+
+
+def check_page(arguments, difficulty):
+    command = [os.environ["PROGRAM"], *arguments.split(), "--difficulty", difficulty, "--solution"]
+    print(*command[1:])
+    page = subprocess.run(command, check=True, capture_output=True, encoding="utf-8").stdout
+    _, puzzle, _, hints, _, answer = page.split("\n\n")
+    (tiles, supply), (solution, solved_supply) = read_picture(puzzle), read_picture(answer)
+    assert tiles != solution and supply == solved_supply
+    check_solution(solution, supply)
+
+    known, latest = {place: turns(wires) for place, wires in tiles.items()}, {}
+    for number, line in enumerate(hints.splitlines(), 1):
+        try:
+            check_hint(number, line, tiles, supply, known, latest)
+        except AssertionError as error:
+            raise AssertionError(line) from error
+    assert known == {place: {wires} for place, wires in solution.items()}
+    assert ("seal off" in hints) == (difficulty == "hard")
+    assert ("would" in hints) == (difficulty != "easy")
+
+
+for difficulty in ["easy", "medium", "hard"]:
+    for outline in ["rectangle", "oval", "diamond", "frame", "house", "bulb"]:
+        for seed, width in enumerate([7, 8, 11, 16]):
+            check_page(f"--outline {outline} --width {width} --seed {seed}", difficulty)
+    check_page("--width 130 --height 101 --seed 1", difficulty)
+    check_page("--width 800 --height 5 --seed 1", difficulty)
