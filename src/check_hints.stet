@@ -24,7 +24,6 @@ pub fn lead_to(board: Board, hints: [Hint], solution: [Sides]) -> Bool {
 
   var known = board.wires.map(turns_of)
   for at, hint in hints {
-    invariant known.size == board.wires.size
     invariant every done in 0..at { follows(board, hints[..done], hints[done]) }
     invariant every wiring: List<Sides> {
       if is_turning(board, wiring) and agrees_with_all(hints[..at], wiring) {
@@ -33,7 +32,6 @@ pub fn lead_to(board: Board, hints: [Hint], solution: [Sides]) -> Bool {
     }
 
     if not is_justified(board, known, hint) { return false }
-    prove follows(board, hints[..at], hint)
     known[hint.cell] = hint.left
   }
 
@@ -141,13 +139,7 @@ fn is_certain_loop(grid: Grid, known: [Options], cell: Cell, trial: Trial) -> Bo
     }
   }
 
-  for at, member in trial.group {
-    invariant every wiring: List<Sides> {
-      if is_supposable(grid, known, cell, trial, wiring) {
-        every done in trial.group[..at] { wires_within(grid, wiring, trial.group, done) >= 2 }
-      }
-    }
-
+  for member in trial.group {
     if certain_wires_within(grid, known, cell, trial, member) < 2 { return false }
   }
 

@@ -160,7 +160,6 @@ proof fn stays_with_supply(
       is_in(group, cell) == is_in(group, board.supply)
     }
   } by {
-    prove points(wiring, cell + board.grid.offset(side), side.opposite())
     stays_with_supply(board, wiring, distances, group, cell + board.grid.offset(side))
   }
 }

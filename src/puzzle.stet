@@ -4,7 +4,7 @@ import ./board { Board }
 import ./check_hints
 import ./check_solution
 import ./hint { Hint }
-import ./rules { agrees_with, agrees_with_all, follows, is_solution, is_sound_near, is_turning }
+import ./rules { agrees_with_all, follows, is_solution, is_sound_near, is_turning }
 import ./tile { Sides }
 
 pub type Puzzle {
@@ -63,7 +63,8 @@ proof fn solution_agrees(board: Board, hints: [Hint], wiring: List<Sides>, count
     solution_agrees(board, hints, wiring, count - 1)
     hint = hints[count - 1]
     prove follows(board, hints[..count - 1], hint)
+
+    // A solution breaks no rule anywhere, so it breaks none where the hint looks.
     prove is_sound_near(board, wiring, hint)
-    prove agrees_with(hint, wiring)
   }
 }
