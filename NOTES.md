@@ -5,7 +5,8 @@
   needs: easy needs only the fit of neighboring tiles, medium also needs a loop to be ruled out, and
   hard also needs a sealed group to be ruled out.
 - Some outlines, such as a 2 by 2 square, have no board of the difficulty that's asked for. Should
-  the editor get an easier board? Here the command says that it found none, and prints nothing.
+  the editor get an easier board? Here the command says that it found none, and prints nothing. The
+  search is random and limited, so on a cramped outline another seed may find one.
 
 ## Rules that must always hold
 1. Every published board has exactly one solution. Turns of a tile that look the same count as one.
@@ -14,3 +15,14 @@
 4. A reader who follows all the hints ends up with the solution.
 5. A board fills the outline that the editor chose, and is exactly as hard as they asked.
 6. The same options and seed give the same puzzle.
+
+## Other rules
+- No hint asks the reader to trace a loop or a sealed group of more than 24 tiles. Larger ones don't
+  count toward a difficulty either.
+- The supply is the tile nearest the middle. Every other tile with one wire is a lamp.
+- The printed board is never already solved, though single tiles may be.
+- A cross can't be turned, so it gets no hint, and the maker avoids crosses where it can.
+- On a small board, the maker aims for one loop hint in 25 tiles at medium, and one loop or sealed
+  group in 8 tiles at hard. A large board gets about 1 in 150 and 1 in 80.
+- An outline has at least two tiles, all joined edge to edge. A side is at most 65,000 cells, so
+  that cell numbers fit in 32 bits, but memory runs out long before both sides reach that.

@@ -69,3 +69,13 @@ test "each outline has a board of each difficulty at the default size" with scen
   arguments = "--outline {each(Shape.all)} --difficulty {each(Difficulty.all)} --seed 1"
   with_tool(() => { expect run_command(arguments).exit_code == 0 })
 }
+
+// An editor may keep just a puzzle's seed, so a change that alters this page has to be deliberate.
+const example_page: Str = embed "../test/example.txt"
+
+test "the README's example" with scenarios {
+  with_tool(() => {
+    expect run_command("--width 4 --height 3 --seed 2 --solution")
+      == CommandResult { stdout: example_page }
+  })
+}
