@@ -23,6 +23,6 @@
 - The printed board is never already solved, though single tiles may be.
 - A cross can't be turned, so it gets no hint, and the maker avoids crosses where it can.
 - On a small board, the maker aims for one loop hint in 25 tiles at medium, and one loop or sealed
-  group in 8 tiles at hard. A large board gets about 1 in 150 and 1 in 80.
+  group in 8 tiles at hard. A large board gets about 1 in 130 and 1 in 80.
 - An outline has at least two tiles, all joined edge to edge. A side is at most 65,000 cells, so
   that cell numbers fit in 32 bits, but memory runs out long before both sides reach that.

@@ -19,8 +19,8 @@ Makes rotating-wire puzzles. The reader turns square tiles until the supply (■
 1. The tee at C1 has the border to its north. So it points east, south and west: ┳.
 2. The lamp at D1 has a wire from C1 (hint 1). So it points west: ╸.
 …
-10. The tee at C2 needs a closer look. Pointing west would close a loop through C2, C1, B1 and B2. So it points north, east and south: ┣.
-11. The supply at B2 has no wire from C2 (hint 10). So it points north, south and west: ┫.
+10. The supply at B2 needs a closer look. Pointing east would close a loop through B2, B1, C1 and C2. So it points north, south and west: ┫.
+11. The tee at C2 has no wire from B2 (hint 10). So it points north, east and south: ┣.
 …
 ```
 
@@ -41,7 +41,7 @@ Makes rotating-wire puzzles. The reader turns square tiles until the supply (■
 It exits with 1 if it finds no board of that difficulty, as on a tiny or narrow outline, with 2 for
 a bad option or drawing, and with 3 if the output couldn't be written.
 
-A hard board of 1,000 by 1,000, with its million hints, takes about 1.5 seconds and 85 MB. One of
+A hard board of 1,000 by 1,000, with its million hints, takes about 1.5 seconds and 100 MB. One of
 5,000 by 5,000 takes a minute and 2 GB. Easy boards take half as long.
 
 ## How it works

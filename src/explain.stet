@@ -38,9 +38,13 @@ fn hint_for(board: Board, known: [Options], step: Step) -> Hint? {
   all_turns = turns_of(board.wires[cell])
   from = if conclusion(all_turns, facts, step) == left { all_turns } else { known[cell] }
 
+  // A sealed group takes up all of the tile's wires, so the reader needs the ones already found.
+  is_seal = step.trial is some(trial) and trial.fault is :seals_group
+  optional = if is_seal { facts.bare } else { facts.sides() }
+
   // The facts that are hardest to see on the page are the first to go.
   for sides in [unsettled, ~(unsettled | border) & 15, border] {
-    each_side(sides & facts.sides(), side => {
+    each_side(sides & optional, side => {
       fewer = Facts { wired: facts.wired & ~side.bit, bare: facts.bare & ~side.bit }
       if conclusion(from, fewer, step) == left { facts = fewer }
     })

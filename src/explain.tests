@@ -23,15 +23,9 @@ fn is_refuted(edit choices: Choices, place: Place, wires: Int, hint: Hint) -> Bo
   }
 }
 
-test "a reader can check each hint, and ends up with the solution" (
-  shape: Shape,
-  width: Small,
-  height: Small,
-  difficulty: Difficulty,
-  seed: u64,
-) {
+fn expect_checkable(outline: Outline, difficulty: Difficulty, seed: u64) {
   var rng = random.new(seed)
-  var tree = Tree.grow(Outline.of_shape(shape, width, height), edit rng)
+  var tree = Tree.grow(outline, edit rng)
   solver = repair(edit tree, difficulty, edit rng) else panic("the repair gave up")
   tiles = plain.tiles_of(tree.board)
   var choices = plain.all_choices(tiles)
@@ -48,6 +42,20 @@ test "a reader can check each hint, and ends up with the solution" (
   }
 
   for place, wires in tiles { expect choices[place] == [wires] }
+}
+
+test "a reader can check each hint, and ends up with the solution" (
+  shape: Shape,
+  width: Small,
+  height: Small,
+  difficulty: Difficulty,
+  seed: u64,
+) {
+  expect_checkable(Outline.of_shape(shape, width, height), difficulty, seed)
+}
+
+test "a hint about a sealed group cites the wire that its tile already has" {
+  expect_checkable(Outline.of_shape(:diamond, 10, 11), :hard, 17_476)
 }
 
 test "a hint cites the border in place of a neighbor, and a dead end is left out" {

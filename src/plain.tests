@@ -129,14 +129,17 @@ fn distances_from(choices: Choices, start: Place) -> Map<Place, Int> {
 
 const max_traced = 24
 
-// Whether one of the wires that this choice adds would close a loop that a reader can trace.
+// Whether the wires that this choice adds would close a loop that a reader can trace.
 pub fn closes_loop(choices: Choices, place: Place, wires: Int) -> Bool {
-  distances = distances_from(choices, place)
-  [0, 1, 2, 3].any(side => {
-    points(wires, side)
-      and not is_certain(choices, place, side)
-      and distances.get(beside(place, side)) is some(distance)
-      and distance < max_traced
+  reached = [0, 1, 2, 3]
+    .filter(side => points(wires, side) and not is_certain(choices, place, side))
+    .map(side => beside(place, side))
+  reached.any(start => {
+    distances = distances_from(choices, start)
+    (distances.get(place) is some(back) and back + 1 <= max_traced)
+      or reached.any(
+        end => end != start and distances.get(end) is some(across) and across + 2 <= max_traced
+      )
   })
 }
 

@@ -133,6 +133,17 @@ pub fn Planes.is_settled(self, cell: Cell) -> Bool {
   (@words[cell / 64].unsettled() >> (cell % 64)) & 1 == 0
 }
 
+// The sides that have a wire in some of a cell's turns and not in others.
+pub fn Planes.undecided_sides(self, cell: Cell) -> Sides {
+  var sides: Sides = 0
+  for side in 0..4 {
+    edges = @words[cell / 64].edges(side)
+    sides |= u8(((edges.may_be_wired & edges.may_be_bare) >> (cell % 64)) & 1) << side
+  }
+
+  sides
+}
+
 // Returns the first cell, from this one on, that has more than one turn left.
 pub fn Planes.first_unsettled(self, from: Cell) -> Cell? {
   var wanted = u64.max_value() <<% (from % 64)

@@ -8,7 +8,7 @@ import random { Rng }
 import ./board { Board }
 import ./grid { Cell }
 import ./solver { Difficulty, Solver }
-import ./tile { Side, Sides, common_facts, each_side }
+import ./tile { Side, Sides, each_side }
 import ./tree { Edge, Swap, Tree }
 
 // How far a repair looks for a wire to move.
@@ -48,7 +48,7 @@ fn rewire_where_stuck(edit tree: Tree, edit solver: Solver, edit rng: Rng) -> In
       stuck,
       short_climb,
       edit rng,
-      (_, cell) => undecided_sides(solver, cell),
+      (_, cell) => solver.undecided_sides(cell),
     )
     if found is some(swap) {
       tree.apply(swap)
@@ -68,10 +68,6 @@ fn rewire_where_stuck(edit tree: Tree, edit solver: Solver, edit rng: Rng) -> In
 pub fn rewire_at(edit tree: Tree, cell: Cell, edit rng: Rng) {
   found = choose_swap(edit tree, cell, Int.max_value(), edit rng, sides_with_tiles)
   if found is some(swap) { tree.apply(swap) }
-}
-
-fn undecided_sides(solver: Solver, cell: Cell) -> Sides {
-  ~common_facts(solver.options(cell)).sides() & 15
 }
 
 fn sides_with_tiles(board: Board, cell: Cell) -> Sides {

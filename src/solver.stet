@@ -5,7 +5,7 @@ import ./grid { Cell, Grid }
 import ./groups { Groups }
 import ./hint { Trial }
 import ./planes { Planes, each_cell }
-import ./tile { Options, Side, Sides, common_facts, each_option, each_side, fitting }
+import ./tile { Facts, Options, Side, Sides, common_facts, each_option, each_side, fitting }
 
 // Easy only fits tiles to their neighbors, medium adds the test for loops, and hard adds the test
 // for sealed groups.
@@ -47,6 +47,8 @@ pub fn Solver.new(board: Board, allowed: Difficulty) -> Solver {
 
 pub fn Solver.options(self, cell: Cell) -> Options { @planes.options(cell) }
 
+pub fn Solver.undecided_sides(self, cell: Cell) -> Sides { @planes.undecided_sides(cell) }
+
 pub fn Solver.first_unsettled(self, from: Cell) -> Cell? { @planes.first_unsettled(from) }
 
 // Frees the solver's memory, which is most of what a large board takes.
@@ -77,6 +79,7 @@ pub fn Solver.replace_tile(edit self, cell: Cell, wires: Sides) {
   @planes.set_options(cell, fitting(tile.turns_of(wires), common_facts(@options(cell))))
   @leaf_count += Int(new_count == 1) - Int(old_count == 1)
   @groups.add_open_ends(cell, new_count - old_count)
+  if @allowed is not :easy { @loop_suspects.push(cell) }
   @suspect_seals_around(cell)
   @steps.clear()
 }
@@ -93,9 +96,13 @@ fn Solver.join_new_wires(edit self) {
   var wires = List<(Cell, Side)>()
   @planes.each_new_wire((cell, side) => wires.push((cell, side)))
   for (cell, side) in wires {
-    // An edge that now lies within one group has an end in the smaller of the two.
+    // Any loop that this makes possible needs a new wire at a tile of the smaller group.
     @groups.join(cell, side, moved => {
-      if not @planes.is_settled(moved) { @loop_suspects.push(moved) }
+      if @planes.is_settled(moved) { return }
+      each_side(
+        @planes.undecided_sides(moved),
+        way => @loop_suspects.push(@grid.neighbor(moved, way)),
+      )
     })
 
     @suspect_seals_around(cell)
@@ -139,19 +146,39 @@ fn Solver.next_trial(edit self) -> (Cell, Trial)? {
   none
 }
 
-// Looks for an undecided edge to a tile that's already joined to this one.
+// Looks for a new wire to a tile that's already joined to this one, or else for two new wires to
+// tiles that are already joined to each other.
 fn Solver.loop_trial(self, cell: Cell) -> Trial? {
   if @planes.is_settled(cell) { return none }
-  decided = common_facts(@options(cell)).sides()
+  undecided = @undecided_sides(cell)
   for side in Side.all {
-    if tile.has(decided, side) { continue }
+    if not tile.has(undecided, side) { continue }
     if @groups.path(cell, @grid.neighbor(cell, side), max_traced) is some(group) {
       return Trial { supposed: side.bit, fault: :closes_loop, group }
     }
   }
 
+  options = @options(cell)
+  for (first, second) in side_pairs {
+    supposed = first.bit | second.bit
+    if supposed & ~undecided != 0 or fitting(options, Facts { wired: supposed }) == 0 { continue }
+    (from, to) = (@grid.neighbor(cell, first), @grid.neighbor(cell, second))
+    var group = @groups.path(from, to, max_traced - 1) else continue
+    group.insert(0, cell)
+    return Trial { supposed, fault: :closes_loop, group }
+  }
+
   none
 }
+
+const side_pairs: [(Side, Side); 6] = [
+  (:north, :east),
+  (:north, :south),
+  (:north, :west),
+  (:east, :south),
+  (:east, :west),
+  (:south, :west),
+]
 
 // Looks for a turn that would use up every open end of the groups that it joins. There are no loop
 // trials left, so those groups are all different.

@@ -55,3 +55,9 @@ test "a sealed group is only a trial if it would leave a lamp dark" {
   board = plain.board_of(if is_trial { ["╷╷╷", "│││", "└┴┘"] } else { ["╷╷ ", "││ ", "└┘ "] })
   expect (Solver.new(board, :hard).seal_trial(board.supply) is not none) == is_trial
 }
+
+test "a turn is ruled out if two of its wires would enter one group" {
+  var rng = random.new(24)
+  board = Tree.grow(Outline.of_shape(:oval, 11, 10), edit rng).board
+  expect_same_as_plain(board, each(:medium, :hard))
+}

@@ -22,7 +22,7 @@ test "a hint names the border, a cross or the earlier hint that it relies on" {
 
 test "a trial lists its loop" {
   expect hint_lines(["╶┬┐╷", "╶┤├┤", "╶┘╵╵"]).filter(line => line.contains("would")) == [
-    "9. The tee at C2 needs a closer look. Pointing west would close a loop through C2, C1, B1 and B2. So it points north, east and south: ┣.",
+    "8. The tee at B2 needs a closer look. Pointing east would close a loop through B2, B1, C1 and C2. So it points north, south and west: ┫.",
   ]
 }
 
