@@ -15,26 +15,29 @@ import ./tree { Edge, Swap, Tree }
 const patch_size = 8
 const short_climb = 48
 
-// What a swap costs: a cross is dull, a changed elbow may undo a deduction, and noise breaks ties.
+// What a swap costs: a cross is dull, and a changed elbow may undo a deduction.
 const cross_cost = 1000
 const half_known_elbow_cost = 100
-const noise = 100
+
+// The most that chance adds to a swap's cost. At first it only breaks ties. But two repairs can
+// each be the cheapest way to undo the other, so in later passes it outweighs the costs.
+fn noise_in(pass: Int) -> Int { half_known_elbow_cost + pass.pow(3) }
 
 // Each pass needs a small fraction of the last one's repairs, so even a huge board takes few.
 const max_passes = 60
 
 // Returns a solver that solved the final tree without help, or none if it didn't come to that.
 pub fn repair(edit tree: Tree, difficulty: Difficulty, edit rng: Rng) -> Solver? {
-  for _ in 0..max_passes {
+  for pass in 0..max_passes {
     var solver = Solver.new(tree.board, difficulty)
-    if rewire_where_stuck(edit tree, edit solver, edit rng) == 0 { return solver }
+    if rewire_where_stuck(edit tree, edit solver, pass, edit rng) == 0 { return solver }
   }
 
   none
 }
 
 // Makes one pass over the board, and returns how many times the solver was stuck.
-fn rewire_where_stuck(edit tree: Tree, edit solver: Solver, edit rng: Rng) -> Int {
+fn rewire_where_stuck(edit tree: Tree, edit solver: Solver, pass: Int, edit rng: Rng) -> Int {
   var stall_count = 0, stuck: Cell = 0, given_away = List<Cell>()
   loop {
     solver.deduce()
@@ -47,6 +50,7 @@ fn rewire_where_stuck(edit tree: Tree, edit solver: Solver, edit rng: Rng) -> In
       edit tree,
       stuck,
       short_climb,
+      noise_in(pass),
       edit rng,
       (_, cell) => solver.undecided_sides(cell),
     )
@@ -60,13 +64,13 @@ fn rewire_where_stuck(edit tree: Tree, edit solver: Solver, edit rng: Rng) -> In
   }
 
   // These need a decided edge to change, which had to wait until the solver was finished.
-  for cell in given_away { rewire_at(edit tree, cell, edit rng) }
+  for cell in given_away { rewire_at(edit tree, cell, edit rng, pass) }
   stall_count
 }
 
 // Gives a tile a wire more or less, if its outline allows that.
-pub fn rewire_at(edit tree: Tree, cell: Cell, edit rng: Rng) {
-  found = choose_swap(edit tree, cell, Int.max_value(), edit rng, sides_with_tiles)
+pub fn rewire_at(edit tree: Tree, cell: Cell, edit rng: Rng, pass: Int = 0) {
+  found = choose_swap(edit tree, cell, Int.max_value(), noise_in(pass), edit rng, sides_with_tiles)
   if found is some(swap) { tree.apply(swap) }
 }
 
@@ -84,6 +88,7 @@ fn choose_swap(
   edit tree: Tree,
   stuck: Cell,
   max_climb: Int,
+  noise: Int,
   edit rng: Rng,
   free_sides: fn(Board, Cell) -> Sides,
 ) -> Swap? {

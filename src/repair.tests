@@ -33,10 +33,14 @@ test "each pass leaves far fewer places to repair" {
   difficulty = each(Difficulty.all)
   var rng = random.new(1), stall_counts = List<Int>()
   var tree = Tree.grow(Outline.of_shape(:rectangle, 150, 150), edit rng)
-  for _ in 0..2 {
+  for pass in 0..2 {
     var solver = Solver.new(tree.board, difficulty)
-    stall_counts.push(rewire_where_stuck(edit tree, edit solver, edit rng))
+    stall_counts.push(rewire_where_stuck(edit tree, edit solver, pass, edit rng))
   }
 
   expect stall_counts[0] > 100 and stall_counts[1] < stall_counts[0] / 4
+}
+
+test "two repairs that undo each other don't go on forever" {
+  expect_repairable(Outline.of_shape(:diamond, 12, 12), :medium, 29)
 }
