@@ -1,5 +1,7 @@
 // These tests run the real main on a simulated machine.
 import server/scenarios { CommandResult, run_command }
+import ./reference/outline as reference_outline
+import ./reference/page as reference
 
 fn with_tool(scene: fn()) {
   files = [("tee", "###\n.#.\n"), ("pieces", "#.#\n")]
@@ -78,4 +80,35 @@ test "the README's example" with scenarios {
     expect run_command("--width 4 --height 3 --seed 2 --solution")
       == CommandResult { stdout: example_page }
   })
+}
+
+fn expect_reference_page(
+  shape: Shape,
+  width: Length,
+  height: Length,
+  level: Difficulty,
+  seed: u64,
+) {
+  outline = reference_outline.Outline.of_shape(shape, width, height)
+  expected = reference.page(outline, level, seed) else ""
+  arguments = "-o {shape} -w {width} --height {height} -d {level} -s {seed} --solution"
+  with_tool(() => { expect run_command(arguments).stdout == expected })
+}
+
+type Magazine = Int where 7 <= it <= 14
+
+test "a magazine's page is the reference's" (
+  shape: Shape,
+  width: Magazine,
+  height: Magazine,
+  level: Difficulty,
+  seed: u64,
+) with scenarios {
+  expect_reference_page(shape, width, height, level, seed)
+}
+
+test "so is a wide, tall or large one" with scenarios {
+  set_time_limit(120s)
+  (shape, width, height) = each((Shape.rectangle, 710, 4), (:frame, 6, 300), (:oval, 140, 110))
+  expect_reference_page(shape, width, height, each(Difficulty.all), 1)
 }
