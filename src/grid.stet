@@ -20,6 +20,10 @@ pub fn Grid.new(width: Length, height: Length) -> Grid {
 
 pub fn Grid.cell_count(self) -> Size { Int(@stride) * (@height + 2) }
 
+// The size of a bit plane, and of one of its rows.
+pub fn Grid.word_count(self) -> Size { @words_per_row() * (@height + 2) }
+pub fn Grid.words_per_row(self) -> Size { @stride / 64 }
+
 // Columns and rows count from 0, at the top left.
 pub fn Grid.cell(self, column: Int, row: Int) -> Cell { u32((row + 1) * @stride + column) }
 pub fn Grid.column(self, cell: Cell) -> Int { cell % @stride }

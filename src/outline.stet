@@ -1,6 +1,6 @@
 // Which cells of a board hold tiles. An outline is one of the built-in shapes, or is drawn by hand.
+import masks
 import ./grid { Cell, Grid, Length }
-import ./tile { Side }
 
 pub type Shape = rectangle | oval | diamond | frame | house | bulb
 
@@ -14,24 +14,30 @@ pub table Problem | message: LogLine {
 // An outline is in one piece, and has at least two tiles.
 pub type Outline {
   pub readonly grid: Grid,
-  is_tile: List<Bool>,
+  // A bit plane, with a bit set for each cell that holds a tile.
+  pub readonly tiles: List<u64>,
   pub readonly tile_count: Size,
   pub readonly middle: Cell,
 }
 
-pub fn Outline.has(self, cell: Cell) -> Bool { @is_tile[cell] }
+pub fn Outline.has(self, cell: Cell) -> Bool { (@tiles[cell / 64] >> (cell % 64)) & 1 == 1 }
 
 pub fn Outline.of_shape(shape: Shape, width: Length, height: Length) -> Outline {
-  Outline.of_cells(Grid.new(width, height), (column, row) => {
-    // These cells hold a shape together however small it is.
-    is_skeleton = if shape is :frame {
-      column == 0 or column == width - 1 or row == 0 or row == height - 1
-    } else {
-      (2 * column + 1 - width).abs() <= 1
-    }
+  grid = Grid.new(width, height)
+  xs = List.filled_by(grid.stride, column => from_middle(column, width))
+  var tiles = List.filled(grid.word_count(), u64(0))
+  for row in 0..height {
+    edit words = tiles.chunk(row + 1, grid.words_per_row())
+    cover_row(shape, xs, from_middle(row, height), edit words)
 
-    is_skeleton or covers(shape, from_middle(column, width), from_middle(row, height))
-  })
+    // These cells hold a shape together however small it is.
+    skeleton = if shape is :frame { [0, width - 1] } else { [(width - 1) / 2, width / 2] }
+    for column in skeleton { words[column / 64] |= u64(1) << (column % 64) }
+    if shape is :frame and (row == 0 or row == height - 1) { words.fill(u64.max_value()) }
+    words[width / 64] &= (u64(1) << (width % 64)) - 1
+  }
+
+  Outline.of_tiles(grid, tiles)
 }
 
 pub fn Outline.of_drawing(drawing: Str) -> Outline {
@@ -43,7 +49,16 @@ pub fn Outline.of_drawing(drawing: Str) -> Outline {
   longest = lines.map(line => line.trim_end().size).max() else fail Problem.too_few_tiles
   width = Length.of(longest) else fail Problem.too_large
   height = Length.of(lines.size) else fail Problem.too_large
-  Outline.of_cells(Grid.new(width, height), (column, row) => lines[row].get(column) == '#')
+  grid = Grid.new(width, height)
+  var tiles = List.filled(grid.word_count(), u64(0))
+  for row, line in lines {
+    for column, symbol in line.trim_end().bytes {
+      cell = grid.cell(column, row)
+      tiles[cell / 64] |= u64(symbol == '#') << (cell % 64)
+    }
+  }
+
+  Outline.of_tiles(grid, tiles)
 }
 
 // Returns where a cell's center is, if the board runs from -1 to 1.
@@ -51,48 +66,87 @@ fn from_middle(position: Int, length: Length) -> F64 {
   F64(2 * position + 1 - length) / F64(length)
 }
 
-// Whether a shape covers a point. y is -1 at the top.
-fn covers(shape: Shape, x: F64, y: F64) -> Bool {
-  match shape {
-    :rectangle => true
-    :oval => x * x + y * y <= 1.0
-    :diamond => x.abs() + y.abs() <= 1.001
-    :frame => x.abs() > 0.25 or y.abs() > 0.25
-    :house => x.abs() <= 1.001 + y and (y < 0.2 or x.abs() < 0.8)
-    :bulb => x * x + ((y + 0.3) / 0.7).powi(2) <= 1.0 or (y > 0.0 and x.abs() < 0.4)
-  }
-}
-
-fn Outline.of_cells(grid: Grid, is_inside: fn(Int, Int) -> Bool) -> Outline {
-  var is_tile = List.filled(grid.cell_count(), false), tile_count = 0
-  var middle: Cell = 0, least_distance = Int.max_value()
-  for row in 0..grid.height {
-    for column in 0..grid.width {
-      if not is_inside(column, row) { continue }
-      is_tile[grid.cell(column, row)] = true
-      tile_count += 1
-      distance = (2 * column + 1 - grid.width).abs() + (2 * row + 1 - grid.height).abs()
-      if distance < least_distance {
-        (middle, least_distance) = (grid.cell(column, row), distance)
+// Sets the bits of the cells whose centers a shape covers. y is -1 at the top.
+simd fn cover_row(shape: Shape, xs: [F64], y: F64, edit words: [u64]) {
+  for at, edit word in words {
+    x = xs[at * 64..][..64]
+    word = match shape {
+      :rectangle => u64.max_value()
+      :oval => masks.bitmask_x64(k => x[k] * x[k] + y * y <= 1.0)
+      :diamond => masks.bitmask_x64(k => x[k].abs() + y.abs() <= 1.001)
+      :frame => masks.bitmask_x64(k => x[k].abs() > 0.25 or y.abs() > 0.25)
+      :house => masks.bitmask_x64(k => x[k].abs() <= 1.001 + y and (y < 0.2 or x[k].abs() < 0.8))
+      :bulb => {
+        rise = ((y + 0.3) / 0.7).powi(2)
+        masks.bitmask_x64(k => x[k] * x[k] + rise <= 1.0 or (y > 0.0 and x[k].abs() < 0.4))
       }
     }
   }
-
-  if tile_count < 2 { fail Problem.too_few_tiles }
-  if size_of_piece(grid, is_tile, middle) < tile_count { fail Problem.in_pieces }
-  Outline { grid, is_tile, tile_count, middle }
 }
 
-fn size_of_piece(grid: Grid, is_tile: [Bool], start: Cell) -> Int {
-  var is_unseen = copy is_tile, waiting: List<Cell> = [start], size = 0
-  is_unseen[start] = false
-  while waiting.pop() is some(cell) {
-    size += 1
-    for side in Side.all {
-      next = grid.neighbor(cell, side)
-      if replace(edit is_unseen[next], false) { waiting.push(next) }
+// The tiles side by side in a row, from `start` up to `end`.
+data Run { start: Cell, end: Cell }
+
+fn Outline.of_tiles(grid: Grid, take tiles: List<u64>) -> Outline {
+  runs = runs_of(tiles)
+  tile_count = runs.sum(run => Int(run.end - run.start))
+  if tile_count < 2 { fail Problem.too_few_tiles }
+  if piece_count(grid, runs) > 1 { fail Problem.in_pieces }
+
+  var middle: Cell = 0, least_distance = Int.max_value()
+  for run in runs {
+    row = grid.row(run.start)
+    cell = grid.cell((grid.width - 1) / 2, row).clamp(run.start, run.end - 1)
+    distance = (2 * grid.column(cell) + 1 - grid.width).abs() + (2 * row + 1 - grid.height).abs()
+    if distance < least_distance { (middle, least_distance) = (cell, distance) }
+  }
+
+  Outline { grid, tiles, tile_count, middle }
+}
+
+// Each row ends with a blank cell, so no run goes on into the next.
+fn runs_of(tiles: [u64]) -> List<Run> {
+  var runs = List<Run>(), start: Cell? = none
+  for at, word in tiles {
+    var changes = word ^ ((word <<% 1) | u64(start is not none))
+    while changes != 0 {
+      cell = u32(at * 64 + changes.trailing_zeros())
+      if start.take() is some(first) {
+        runs.push(Run { start: first, end: cell })
+      } else {
+        start = cell
+      }
+
+      changes &= changes - 1
     }
   }
 
-  size
+  runs
+}
+
+// Joins each run to those that it touches in the row above.
+fn piece_count(grid: Grid, runs: [Run]) -> Int {
+  var leaders = List.filled_by(runs.size, at => u32(at)), count = runs.size, first_above = 0
+  for at, run in runs {
+    while Int(runs[first_above].end) + grid.stride <= run.start { first_above += 1 }
+    var above = first_above
+    while Int(runs[above].start) + grid.stride < run.end {
+      leader = find_leader(edit leaders, above)
+      count -= Int(leader != at)
+      leaders[leader] = u32(at)
+      above += 1
+    }
+  }
+
+  count
+}
+
+fn find_leader(edit leaders: [u32], run: Int) -> Int {
+  var at = run
+  while leaders[at] != at {
+    leaders[at] = leaders[leaders[at]]
+    at = leaders[at]
+  }
+
+  at
 }

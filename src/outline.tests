@@ -1,3 +1,5 @@
+import ./reference/outline as reference
+
 fn Outline.rows(self) -> List<Text> {
   List.filled_by(@grid.height, row => {
     List
@@ -40,4 +42,31 @@ test "a bad drawing is refused" {
   expect Outline.of_drawing(each("#.#", "#.\n.#", "##\n\n##")) fails :in_pieces
   expect Outline.of_drawing(each("#x", "#\t#", "█#")) fails :unknown_symbol
   expect Outline.of_drawing(each("#".repeat(65_001), "#\n".repeat(65_001))) fails :too_large
+}
+
+fn expect_same(outline: Outline, expected: reference.Outline) {
+  expect outline.grid == expected.grid and outline.middle == expected.middle
+  expect outline.tile_count == expected.tile_count
+  for cell in 0..u32(outline.grid.cell_count()) { expect outline.has(cell) == expected.has(cell) }
+}
+
+type Few = Int where 2 <= it <= 200
+
+test "a shape has the reference's tiles and middle" (shape: Shape, width: Few, height: Few) {
+  expect_same(
+    Outline.of_shape(shape, width, height),
+    reference.Outline.of_shape(shape, width, height),
+  )
+}
+
+test "so does a drawing, or it has the same problem" (gaps: [[u8; 6]; 6], indent: u8) {
+  drawing = gaps
+    .map(row => " ".repeat(indent) + row.map(gap => if gap % 4 == 1 { "." } else { "#" }).join(""))
+    .join("\n")
+  expected = reference.Outline.of_drawing(drawing) catch problem {
+    expect Outline.of_drawing(drawing) fails found and found == problem
+    return
+  }
+
+  expect_same(Outline.of_drawing(drawing), expected)
 }
