@@ -1,6 +1,7 @@
 // Which cells of a board hold tiles. An outline is one of the built-in shapes, or is drawn by hand.
 import masks
 import ./grid { Cell, Grid, Length }
+import ./tile { Sides }
 
 pub type Shape = rectangle | oval | diamond | frame | house | bulb
 
@@ -21,6 +22,21 @@ pub type Outline {
 }
 
 pub fn Outline.has(self, cell: Cell) -> Bool { (@tiles[cell / 64] >> (cell % 64)) & 1 == 1 }
+
+// Returns a byte for each cell, with the sides where a tile has another beside it.
+pub simd fn Outline.sides_with_tiles(self) -> List<Sides> {
+  row = @grid.words_per_row()
+  var cells = List.filled(@grid.cell_count(), Sides(0))
+  for at in row..@tiles.size - row {
+    here = @tiles[at]
+    east = (here >> 1) | (@tiles[at + 1] <<% 63)
+    west = (here <<% 1) | (@tiles[at - 1] >> 63)
+    planes = [@tiles[at - row] & here, east & here, @tiles[at + row] & here, west & here]
+    tile.unslice(planes, edit cells.chunk(at, 64))
+  }
+
+  cells
+}
 
 pub fn Outline.of_shape(shape: Shape, width: Length, height: Length) -> Outline {
   grid = Grid.new(width, height)

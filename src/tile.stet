@@ -32,6 +32,25 @@ pub fn each_side(sides: Sides, visit: fn(Side)) {
   }
 }
 
+// Turns a bit plane for each side into the Sides of 64 cells.
+pub simd fn unslice(planes: [u64; 4], edit cells: [Sides]) {
+  require cells.size == 64
+
+  for at in 0..64 by 8 {
+    var eight: u64 = 0
+    for side in 0..4 { eight |= spread_bits[u8.wrap(planes[side] >> at)] <<% side }
+    bytes = eight.le_bytes()
+    for k in 0..8 { cells[at + k] = bytes[k] & 15 }
+  }
+}
+
+// Each bit of the index is the low bit of one byte.
+const spread_bits: List<u64> = List.filled_by(256, bits => {
+  var spread: u64 = 0
+  for at in 0..8 { spread |= u64((bits >> at) & 1) << (8 * at) }
+  spread
+})
+
 // Turns a tile clockwise.
 pub fn turned(wires: Sides, quarters: Int) -> Sides {
   require 0 <= quarters < 4

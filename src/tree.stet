@@ -1,7 +1,9 @@
 // The hidden wiring: a tree that starts at the supply and reaches every tile of the outline.
+import masks
 import random { Rng }
 import ./board { Board }
 import ./grid { Cell }
+import ./growth
 import ./outline { Outline }
 import ./tile { Side }
 
@@ -14,48 +16,56 @@ pub data Swap { added: Edge, removed: Edge }
 
 pub type Tree {
   pub readonly board: Board,
+  // The same wires in bit planes, by their west and north ends.
+  pub readonly east: List<u64>,
+  pub readonly south: List<u64>,
   // The side that each tile gets its power from.
   feeds: List<Side>,
   // Scratch space for `each_swap`, which leaves it all false.
   is_climbed: List<Bool>,
 }
 
-// Grows a tree from the supply, a wire at a time. Half of the wires continue from the newest tile,
-// which makes winding runs, and the others branch off anywhere.
 pub fn Tree.grow(outline: Outline, edit rng: Rng) -> Tree {
+  feeds = growth.feeds_for(outline, edit rng)
   grid = outline.grid
+  (east, south) = wire_planes(outline, feeds)
   var tree = Tree {
     board: Board { grid, wires: List.filled(grid.cell_count(), 0), supply: outline.middle },
-    feeds: List.filled(grid.cell_count(), :north),
+    east,
+    south,
+    feeds: feeds.map(feed => Side.all[feed]),
     is_climbed: List.filled(grid.cell_count(), false),
   }
 
-  // A cross looks the same however it's turned, which is dull, so it's a last resort.
-  var frontier = List<Edge>(), would_cross = List<Edge>()
-  var newest_count = tree.add_exits(outline, outline.middle, edit frontier)
-  loop {
-    is_last_resort = frontier.is_empty()
-    edge = if is_last_resort {
-      would_cross.pop() else break
-    } else {
-      choices = if newest_count > 0 and rng.below(2) == 0 { newest_count } else { frontier.size }
-      frontier.swap_remove(frontier.size - 1 - rng.below(choices))
-    }
-
-    newest_count = 0
-    next = grid.neighbor(edge.cell, edge.side)
-    if tree.reaches(next) { continue }
-    if tree.board.wires[edge.cell].count_ones() == 3 and not is_last_resort {
-      would_cross.push(edge)
-      continue
-    }
-
-    tree.toggle(edge)
-    tree.feeds[next] = edge.side.opposite()
-    newest_count = tree.add_exits(outline, next, edit frontier)
+  for at in grid.words_per_row()..grid.word_count() {
+    tile.unslice(tree.wires_in_word(at), edit tree.board.wires.chunk(at, 64))
   }
 
   tree
+}
+
+// An edge has a wire if one of its tiles is fed through it.
+simd fn wire_planes(outline: Outline, feeds: [u8]) -> (List<u64>, List<u64>) {
+  row = outline.grid.words_per_row()
+  var east = List.filled(outline.tiles.size, u64(0)), south = List.filled(east.size, u64(0))
+  for at in row..east.size {
+    cells = feeds[at * 64..][..64]
+    supply = u64(outline.middle / 64 == at) << (outline.middle % 64)
+    var fed = [outline.tiles[at] & ~supply; 4]
+    for side in 0..4 { fed[side] &= masks.bitmask_x64(k => cells[k] == side) }
+    south[at - row] |= fed[Int(Side.north)]
+    east[at - 1] |= fed[Int(Side.west)] <<% 63
+    east[at] = fed[Int(Side.east)] | (fed[Int(Side.west)] >> 1)
+    south[at] = fed[Int(Side.south)]
+  }
+
+  (east, south)
+}
+
+// Returns a bit plane for each side, for 64 cells that aren't in the blank row at the top.
+pub inline fn Tree.wires_in_word(self, at: Int) -> [u64; 4] {
+  west = (@east[at] <<% 1) | (@east[at - 1] >> 63)
+  [@south[at - @board.grid.words_per_row()], @east[at], @south[at], west]
 }
 
 // Visits each swap that lays a wire on a bare edge between two tiles, unless that closes a loop
@@ -129,21 +139,12 @@ fn Tree.meeting_point(edit self, starts: [Cell; 2], max_climb: Int) -> Cell? {
 
 fn Tree.feeder(self, cell: Cell) -> Cell { @board.grid.neighbor(cell, @feeds[cell]) }
 
-fn Tree.reaches(self, cell: Cell) -> Bool { @board.wires[cell] != 0 }
-
-// Adds the edges from a cell to tiles that haven't been reached, and returns how many there are.
-fn Tree.add_exits(self, outline: Outline, cell: Cell, edit frontier: List<Edge>) -> Int {
-  size_before = frontier.size
-  for side in Side.all {
-    next = outline.grid.neighbor(cell, side)
-    if outline.has(next) and not @reaches(next) { frontier.push(Edge { cell, side }) }
-  }
-
-  frontier.size - size_before
-}
-
 // Lays a wire across a bare edge, or takes one away.
 fn Tree.toggle(edit self, edge: Edge) {
+  next = @board.grid.neighbor(edge.cell, edge.side)
   @board.wires[edge.cell] ^= edge.side.bit
-  @board.wires[@board.grid.neighbor(edge.cell, edge.side)] ^= edge.side.opposite().bit
+  @board.wires[next] ^= edge.side.opposite().bit
+  cell = min(edge.cell, next)
+  edit plane = if edge.side is :east | :west { @east } else { @south }
+  plane[cell / 64] ^= u64(1) << (cell % 64)
 }
