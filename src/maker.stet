@@ -8,6 +8,7 @@ import ./outline { Outline }
 import ./puzzle { Puzzle }
 import ./repair { repair, rewire_at }
 import ./solver { Difficulty }
+import ./swaps { SwapSearch }
 import ./tile { turned }
 import ./tree { Tree }
 
@@ -46,10 +47,11 @@ fn first_draft(outline: Outline, difficulty: Difficulty, edit rng: Rng) -> Draft
 // A small board that needs just one trial is hardly harder than an easy one. So this moves a wire
 // at random, again and again, and keeps each variation that needs at least as many trials.
 fn enliven(edit draft: Draft, outline: Outline, difficulty: Difficulty, edit rng: Rng) {
+  var search = SwapSearch.new()
   for _ in 0..tiles_to_vary / outline.tile_count {
     if draft.trial_count >= enough_trials(difficulty, outline.tile_count) { return }
     var tree = copy draft.tree
-    rewire_at(edit tree, random_tile(outline, edit rng), edit rng)
+    rewire_at(edit tree, random_tile(outline, edit rng), edit search, edit rng)
     variation = draft_from(tree, difficulty, edit rng) else continue
     if variation.trial_count >= draft.trial_count { draft = variation }
   }

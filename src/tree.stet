@@ -19,11 +19,16 @@ pub type Tree {
   // The same wires in bit planes, by their west and north ends.
   pub readonly east: List<u64>,
   pub readonly south: List<u64>,
-  // The side that each tile gets its power from.
-  feeds: List<Side>,
-  // Scratch space for `each_swap`, which leaves it all false.
-  is_climbed: List<Bool>,
+  // The side that each tile gets its power from, or `unfed`. The top five bits are its Mark.
+  feeds: List<u8>,
+  // What a step toward each side adds to a cell's number, modulo 2^32.
+  offsets: [u32; 8],
 }
+
+const unfed = 4
+
+// A search may mark the tiles that it has climbed through, and leaves them all 0.
+pub type Mark = u8 where it < 32
 
 pub fn Tree.grow(outline: Outline, edit rng: Rng) -> Tree {
   feeds = growth.feeds_for(outline, edit rng)
@@ -33,10 +38,12 @@ pub fn Tree.grow(outline: Outline, edit rng: Rng) -> Tree {
     board: Board { grid, wires: List.filled(grid.cell_count(), 0), supply: outline.middle },
     east,
     south,
-    feeds: feeds.map(feed => Side.all[feed]),
-    is_climbed: List.filled(grid.cell_count(), false),
+    feeds,
+    offsets: [0; 8],
   }
 
+  tree.feeds[outline.middle] = unfed
+  for side in Side.all { tree.offsets[Int(side)] = u32.wrap(grid.offset(side)) }
   for at in grid.words_per_row()..grid.word_count() {
     tile.unslice(tree.wires_in_word(at), edit tree.board.wires.chunk(at, 64))
   }
@@ -68,21 +75,6 @@ pub inline fn Tree.wires_in_word(self, at: Int) -> [u64; 4] {
   [@south[at - @board.grid.words_per_row()], @east[at], @south[at], west]
 }
 
-// Visits each swap that lays a wire on a bare edge between two tiles, unless that closes a loop
-// that's too long to find in `max_climb` steps from each end.
-pub fn Tree.each_swap(edit self, edge: Edge, max_climb: Int, visit: fn(Swap)) {
-  grid = @board.grid
-  ends = [edge, Edge { cell: grid.neighbor(edge.cell, edge.side), side: edge.side.opposite() }]
-  meeting = @meeting_point([ends[0].cell, ends[1].cell], max_climb) else return
-  for added in ends {
-    var cell = added.cell
-    while cell != meeting {
-      visit(Swap { added, removed: Edge { cell, side: @feeds[cell] } })
-      cell = @feeder(cell)
-    }
-  }
-}
-
 // The tiles that a swap changes. One that's at an end of both edges is listed twice.
 pub fn Tree.ends(self, swap: Swap) -> [Cell; 4] {
   Swap { added, removed } = swap
@@ -96,8 +88,8 @@ pub fn Tree.ends(self, swap: Swap) -> [Cell; 4] {
 }
 
 pub fn Tree.wires_gained(self, swap: Swap, cell: Cell) -> Int {
-  ends = @ends(swap)
-  Int(ends[..2].has(cell)) - Int(ends[2..].has(cell))
+  [a, b, c, d] = @ends(swap)
+  Int(a == cell) + Int(b == cell) - Int(c == cell) - Int(d == cell)
 }
 
 pub fn Tree.apply(edit self, swap: Swap) {
@@ -107,37 +99,27 @@ pub fn Tree.apply(edit self, swap: Swap) {
   // Power now runs the other way between the two edges.
   var cell = swap.added.cell, feed = swap.added.side
   loop {
-    old_feed = replace(edit @feeds[cell], feed)
+    old_feed = @feed(cell).side
+    @feeds[cell] = u8(Int(feed))
     if cell == swap.removed.cell { break }
     cell = @board.grid.neighbor(cell, old_feed)
     feed = old_feed.opposite()
   }
 }
 
-// Returns the tile where two tiles' ways to the supply meet. They climb in turns, so the work
-// depends on how far apart they are, and not on how far away the supply is.
-fn Tree.meeting_point(edit self, starts: [Cell; 2], max_climb: Int) -> Cell? {
-  var tops = starts, meeting: Cell? = none, climb = 0
-  for start in starts { @is_climbed[start] = true }
-  while meeting is none and climb < max_climb {
-    for edit top in tops {
-      if top == @board.supply or meeting is not none { continue }
-      top = @feeder(top)
-      if replace(edit @is_climbed[top], true) { meeting = top }
-    }
-
-    climb += 1
-  }
-
-  for start in starts {
-    var cell = start
-    while replace(edit @is_climbed[cell], false) and cell != @board.supply { cell = @feeder(cell) }
-  }
-
-  meeting
+// The edge that a tile gets its power through.
+pub inline fn Tree.feed(self, cell: Cell) -> Edge {
+  Edge { cell, side: Side.all[@feeds[cell] & 3] }
 }
 
-fn Tree.feeder(self, cell: Cell) -> Cell { @board.grid.neighbor(cell, @feeds[cell]) }
+// The next tile on the way to the supply. That's the supply again once it's reached.
+pub inline fn Tree.feeder(self, cell: Cell) -> Cell { cell +% @offsets[@feeds[cell] & 7] }
+
+pub inline fn Tree.mark(self, cell: Cell) -> Mark { @feeds[cell] >> 3 }
+
+pub inline fn Tree.set_mark(edit self, cell: Cell, mark: Mark) {
+  @feeds[cell] = (@feeds[cell] & 7) | (mark << 3)
+}
 
 // Lays a wire across a bare edge, or takes one away.
 fn Tree.toggle(edit self, edge: Edge) {

@@ -75,7 +75,7 @@ pub fn rewire_at(edit tree: Tree, cell: Cell, edit rng: Rng, pass: Int = 0) {
   if found is some(swap) { tree.apply(swap) }
 }
 
-fn sides_with_tiles(board: Board, cell: Cell) -> Sides {
+pub fn sides_with_tiles(board: Board, cell: Cell) -> Sides {
   var sides: Sides = 0
   for side in Side.all {
     if board.wires[board.grid.neighbor(cell, side)] != 0 { sides |= side.bit }
@@ -85,7 +85,7 @@ fn sides_with_tiles(board: Board, cell: Cell) -> Sides {
 }
 
 // Picks a swap that gives the stuck tile a wire more or less, and only changes edges that are free.
-fn choose_swap(
+pub fn choose_swap(
   edit tree: Tree,
   stuck: Cell,
   max_climb: Int,
