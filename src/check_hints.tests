@@ -6,8 +6,9 @@ const needs_loop: List<Text> = ["╶┬┐╷", "╶┤├┤", "╶┘╵╵"]
 const needs_seal: List<Text> = ["╷╶┬╴", "└┬┤╷", "╶┤├┘", "╶┘└╴"]
 
 fn board_and_hints(rows: [Text]) -> (Board, List<Hint>) {
-  board = plain.board_of(rows.map(row => row[..]))
-  var solver = Solver.new(board, :hard)
+  tree = plain.tree_of(rows.map(row => row[..]))
+  board = tree.board
+  var solver = Solver.new(tree, :hard)
   solver.deduce()
   hints = explain.hints_for(board, solver.steps)
   (board, hints)

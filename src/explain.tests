@@ -59,8 +59,9 @@ test "a hint about a sealed group cites the wire that its tile already has" {
 }
 
 test "a hint cites the border in place of a neighbor, and a dead end is left out" {
-  board = plain.board_of(["┌─┐", "╵ ╵"])
-  var solver = Solver.new(board, :easy)
+  tree = plain.tree_of(["┌─┐", "╵ ╵"])
+  board = tree.board
+  var solver = Solver.new(tree, :easy)
   solver.deduce()
   hints = hints_for(board, solver.steps)
   expect hints.map(hint => board.grid.name(hint.cell)) == ["A1", "B1", "C1", "A2", "C2"]

@@ -2,7 +2,9 @@
 // program: a tile is just a number with a bit for north, east, south and west.
 import ./board { Board }
 import ./grid { Grid }
-import ./tile { Sides }
+import ./outline { Outline }
+import ./tile { Side, Sides }
+import ./tree { Tree }
 
 pub type Place = (Int, Int)
 pub type Tiles = Map<Place, Int>
@@ -56,6 +58,30 @@ pub fn board_of(rows: [Str]) -> Board {
 
   supply = wires.find_where(tile => tile != 0) else panic("no tiles")
   Board { grid, wires, supply: u32(supply) }
+}
+
+// The rows have to show a solved board.
+pub fn tree_of(rows: [Str]) -> Tree {
+  board = board_of(rows)
+  drawing =
+    rows.map(row => row.char_list().map(symbol => if symbol == ' ' { "." } else { "#" }).join(""))
+  var feeds = List.filled(board.wires.size, u8(0))
+  var reached = [board.supply].map(cell => cell)
+  var at = 0
+  while at < reached.size {
+    for side in Side.all {
+      next = board.grid.neighbor(reached[at], side)
+      if not points(board.wires[reached[at]], Int(side)) or reached.has(next) { continue }
+      feeds[next] = u8(Int(side.opposite()))
+      reached.push(next)
+    }
+
+    at += 1
+  }
+
+  tree = Tree.of_feeds(Outline.of_drawing(drawing.join("\n")), board.supply, feeds)
+  if tree.board != board { panic("not a tree") }
+  tree
 }
 
 test "a solved board has no loose end, loop or unreached tile" {

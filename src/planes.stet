@@ -1,154 +1,162 @@
 // The possible turns of a whole board's tiles, in bit planes, and the simplest deduction: a tile
 // has to fit its neighbors.
-import ./board { Board }
 import ./grid { Cell }
 import ./tile { Options, Side, Sides, allows, only, turned }
-import ./word { Word }
-
-const north = Int(Side.north)
-const east = Int(Side.east)
-const south = Int(Side.south)
-const west = Int(Side.west)
+import ./tree { Tree }
+import ./word { Word, east, north, south, west }
 
 pub type Planes {
-  words: List<Word>,
-  words_per_row: Size,
+  pub readonly words: List<Word>,
+  pub readonly words_per_row: u16,
+  // The cells that have more than one turn left.
+  pub readonly unsettled: List<u64>,
   // The words that may no longer fit their neighbors.
   stale: WordSet,
-  // The words whose wires may have become certain since `each_new_wire` last looked.
+  // The words that have changed since `pop_changed` last returned them.
   changed: WordSet,
-  // For each word, the east and south wires that `each_new_wire` has reported.
-  reported: List<[u64; 2]>,
 }
 
-pub fn Planes.new(board: Board) -> Planes {
-  words =
-    List.filled_by(board.wires.size / 64, at => Word.new(sliced(board.wires[at * 64..][..64])))
+pub fn Planes.new(tree: Tree) -> Planes {
+  size = tree.board.grid.word_count()
   var planes = Planes {
-    words_per_row: board.grid.stride / 64,
-    stale: WordSet.new(words.size),
-    changed: WordSet.new(words.size),
-    reported: List.filled(words.size, [0, 0]),
-    words,
+    words: List.filled(size, Word.new([0; 4])),
+    words_per_row: u16(tree.board.grid.words_per_row()),
+    unsettled: List.filled(size, 0),
+    stale: WordSet.new(size),
+    changed: WordSet.new(size),
   }
 
-  for at in planes.words_per_row..planes.words.size - planes.words_per_row {
-    planes.stale.add(at)
-    planes.changed.add(at)
-  }
-
+  planes.restart(tree)
   planes
 }
 
-// Turns 64 tiles into a plane for each side, eight tiles at a time. The multiplication gathers the
-// low bit of each byte into the top byte.
-fn sliced(tiles: [Sides]) -> [u64; 4] {
-  var planes = [u64(0); 4]
-  for at in 0..64 by 8 {
-    var eight: u64 = 0
-    for i in 0..8 { eight |= u64(tiles[at + i]) << (8 * i) }
-    for side in 0..4 {
-      low_bits = (eight >> side) & 0x0101_0101_0101_0101
-      planes[side] |= ((low_bits *% 0x0102_0408_1020_4080) >> 56) << at
-    }
+// Forgets all that was deduced. The tree has to be on the same grid.
+pub fn Planes.restart(edit self, tree: Tree) {
+  (start, end) = (Int(@words_per_row), @words.size - @words_per_row)
+  for at in start..end {
+    word = Word.new(tree.wires_in_word(at))
+    @words[at] = word
+    @unsettled[at] = word.unsettled()
   }
 
-  planes
+  @stale.fill(start, end)
+  @changed.fill(start, end)
 }
 
 // Drops turns that don't fit until there are none to drop, always in the highest row that has any.
-// `on_change` gets a word's first cell, and a bit for each of its cells that has just lost a turn.
-pub fn Planes.propagate(edit self, on_change: fn(Cell, u64)) {
+// `on_change` gets a word's position, and a bit for each of its cells that has just lost a turn.
+pub inline fn Planes.propagate(edit self, on_change: fn(Int, u64)) {
   while @stale.pop_first() is some(at) {
-    var word = @words[at], changed: u64 = 0
-    if word.unsettled() == 0 { continue }
-    above = @words[at - @words_per_row].edges(south)
-    below = @words[at + @words_per_row].edges(north)
-    previous = @words[at - 1].edges(east)
-    next = @words[at + 1].edges(west)
-
-    // Each time around, news travels one cell along the row.
-    loop {
-      to_east = word.edges(west).moved_west(next)
-      to_west = word.edges(east).moved_east(previous)
-      narrowed = word.narrow([above, to_east, below, to_west])
-      if narrowed == 0 { break }
-      on_change(u32(at * 64), narrowed)
-      changed |= narrowed
-    }
-
-    if changed != 0 {
-      @words[at] = word
-      @note_change(at, changed)
-    }
+    var word = copy @words[at]
+    around = @around(at)
+    if not word.narrow(around, cells => on_change(at, cells)) { continue }
+    @words[at].turns = word.turns
+    @words[at].open = word.open
+    @note_change(at, word, around)
   }
 }
 
-fn Planes.note_change(edit self, at: Int, cells: u64) {
-  @changed.add(at)
-  @stale.add(at - @words_per_row)
-  @stale.add(at + @words_per_row)
-  if cells & 1 != 0 { @stale.add(at - 1) }
-  if cells >> 63 != 0 { @stale.add(at + 1) }
+inline fn Planes.around(self, at: Int) -> [u64; 4] {
+  [
+    @words[at - @words_per_row].open[south],
+    @words[at + 1].open[west],
+    @words[at + @words_per_row].open[north],
+    @words[at - 1].open[east],
+  ]
 }
 
-pub fn Planes.options(self, cell: Cell) -> Options {
-  word = @words[cell / 64]
+// A neighbor only goes stale if it's sure to lose a turn.
+inline fn Planes.note_change(edit self, at: Int, word: Word, around: [u64; 4]) {
+  row = Int(@words_per_row)
+  @unsettled[at] = word.unsettled()
+  @changed.cover(at, at)
+  @changed.add_if(at, true)
+  @stale.cover(at - row, at + row)
+  @stale.add_if(at - row, around[north] & ~word.open[north] != 0)
+  @stale.add_if(at + row, around[south] & ~word.open[south] != 0)
+  if row > 1 {
+    @stale.add_if(at - 1, (around[west] >> 63) & ~word.open[west] != 0)
+    @stale.add_if(at + 1, around[east] & (~word.open[east] >> 63) != 0)
+  }
+}
+
+// Changes a word's wires or turns, and leaves it to `propagate` to tell its neighbors.
+pub inline fn Planes.change(edit self, at: Int, change: fn(edit Word)) {
+  edit word = @words[at]
+  change(edit word)
+  for side in 0..4 { word.reopen(side) }
+  @note_change(at, @words[at], @around(at))
+  @stale.add_if(at, true)
+}
+
+// Drops a cell's turns that have a wire on each of the supposed sides.
+pub fn Planes.rule_out(edit self, cell: Cell, supposed: Sides) {
+  @change(cell / 64, (edit word) => {
+    for turn in 1..4 {
+      var has_all = u64(1) << (cell % 64)
+      for side in 0..4 {
+        has_all &= word.turned(turn, side) | (u64((supposed >> side) & 1) -% 1)
+      }
+
+      word.turns[turn] &= ~has_all
+    }
+  })
+}
+
+// Replaces what's known about a cell. `wires` is how it lies in the hidden wiring, and needn't be a
+// turn of the tile that was there.
+pub fn Planes.set_options(edit self, cell: Cell, wires: Sides, options: Options) {
+  require allows(options, wires)
+
   bit = cell % 64
-  var wires: Sides = 0, options: Options = 0
-  for side in 0..4 { wires |= u8((word.wires[side] >> bit) & 1) << side }
+  others = ~(u64(1) << bit)
+  @change(cell / 64, (edit word) => {
+    var remaining = options
+    for at in 0..4 {
+      option = turned(wires, at)
+      word.wires[at] = (word.wires[at] & others) | (u64((wires >> at) & 1) << bit)
+      word.turns[at] = (word.turns[at] & others) | (u64(allows(remaining, option)) << bit)
+      remaining &= ~only(option)
+    }
+  })
+}
+
+// Gathers one cell's bits from four planes.
+inline fn bits_of(planes: [u64; 4], cell: Cell) -> Sides {
+  var bits: u64 = 0
+  for at in 0..4 { bits |= ((planes[at] >> (cell % 64)) & 1) << at }
+  u8(bits & 15)
+}
+
+pub inline fn Planes.wires(self, cell: Cell) -> Sides { bits_of(@words[cell / 64].wires, cell) }
+
+pub inline fn Planes.options(self, cell: Cell) -> Options {
+  options_by_turns[16 * Int(@wires(cell)) + bits_of(@words[cell / 64].turns, cell)]
+}
+
+const options_by_turns: List<Options> = List.filled_by(256, at => {
+  var options: Options = 0
   for turn in 0..4 {
-    options |= only(turned(wires, turn)) * u16((word.turns[turn] >> bit) & 1)
+    options |= only(turned(u8(at / 16), turn)) * u16((at >> turn) & 1)
   }
 
   options
-}
+})
 
-// Replaces what's known about a cell. The options are turns of one tile, which needn't be the tile
-// that was there.
-pub fn Planes.set_options(edit self, cell: Cell, options: Options) {
-  require options != 0
-
-  at = cell / 64
-  bit = cell % 64
-  others = ~(u64(1) << bit)
-  wires: Sides = u8(options.trailing_zeros())
-  edit word = @words[at]
-  for side in 0..4 {
-    word.wires[side] = (word.wires[side] & others) | (u64((wires >> side) & 1) << bit)
-  }
-
-  var remaining = options
-  for turn in 0..4 {
-    option = turned(wires, turn)
-    word.turns[turn] = (word.turns[turn] & others) | (u64(allows(remaining, option)) << bit)
-    remaining &= ~only(option)
-  }
-
-  @stale.add(at)
-  @note_change(at, ~others)
-}
-
-pub fn Planes.is_settled(self, cell: Cell) -> Bool {
-  (@words[cell / 64].unsettled() >> (cell % 64)) & 1 == 0
+pub inline fn Planes.is_settled(self, cell: Cell) -> Bool {
+  (@unsettled[cell / 64] >> (cell % 64)) & 1 == 0
 }
 
 // The sides that have a wire in some of a cell's turns and not in others.
-pub fn Planes.undecided_sides(self, cell: Cell) -> Sides {
-  var sides: Sides = 0
-  for side in 0..4 {
-    edges = @words[cell / 64].edges(side)
-    sides |= u8(((edges.may_be_wired & edges.may_be_bare) >> (cell % 64)) & 1) << side
-  }
-
-  sides
+pub inline fn Planes.undecided_sides(self, cell: Cell) -> Sides {
+  bits_of(@words[cell / 64].open, cell)
 }
 
 // Returns the first cell, from this one on, that has more than one turn left.
 pub fn Planes.first_unsettled(self, from: Cell) -> Cell? {
   var wanted = u64.max_value() <<% (from % 64)
-  for at in from / 64..@words.size {
-    found = @words[at].unsettled() & wanted
+  for at in from / 64..@unsettled.size {
+    found = @unsettled[at] & wanted
     if found != 0 { return u32(at * 64 + found.trailing_zeros()) }
     wanted = u64.max_value()
   }
@@ -156,45 +164,62 @@ pub fn Planes.first_unsettled(self, from: Cell) -> Cell? {
   none
 }
 
-// Visits each wire that has become certain since the last call, by its north or west end. Call it
-// after `propagate`, so that both ends know of it.
-pub fn Planes.each_new_wire(edit self, visit: fn(Cell, Side)) {
-  while @changed.pop_first() is some(at) {
-    for i, side in [Side.east, Side.south] {
-      certain = ~@words[at].edges(Int(side)).may_be_bare
-      each_cell(u32(at * 64), certain & ~@reported[at][i], cell => visit(cell, side))
-      @reported[at][i] = certain
-    }
-  }
-}
+// Returns the first word that has changed since it was last returned. At first they all have.
+pub inline fn Planes.pop_changed(edit self) -> Size? { @changed.pop_first() }
 
-pub fn each_cell(first: Cell, cells: u64, visit: fn(Cell)) {
+pub inline fn each_cell(at: Int, cells: u64, visit: fn(Cell)) {
   var remaining = cells
+  first = u32(at * 64)
   while remaining != 0 {
-    visit(first + u32(remaining.trailing_zeros()))
+    visit(first | u32(remaining.trailing_zeros()))
     remaining &= remaining - 1
   }
 }
 
-// A set of word positions. No member is in the part of `bits` before `start`.
-type WordSet { bits: List<u64>, size: Size = 0, start: Size = 0 }
+// A set of word positions. All of its members are in `bits[start..end]`.
+type WordSet { bits: List<u64>, start: Int, end: Int = 0 }
 
 fn WordSet.new(capacity: Size) -> WordSet {
-  WordSet { bits: List.filled(capacity.ceil_div(64), 0) }
+  WordSet { bits: List.filled(capacity / 64 + 2, 0), start: capacity }
 }
 
-inline fn WordSet.add(edit self, at: Int) {
-  bit = u64(1) << (at % 64)
-  @start = if @size == 0 { at / 64 } else { min(@start, at / 64) }
-  @size += Int(@bits[at / 64] & bit == 0)
-  @bits[at / 64] |= bit
+fn WordSet.fill(edit self, start: Int, end: Int) {
+  for at, edit bits in @bits {
+    bits = bits_below(end - 64 * at) & ~bits_below(start - 64 * at)
+  }
+
+  (@start, @end) = (start / 64, end / 64 + 1)
+}
+
+fn bits_below(count: Int) -> u64 {
+  if count >= 64 { u64.max_value() } else { (u64(1) << max(count, 0)) - 1 }
+}
+
+// Makes room for members from `first` to `last`.
+inline fn WordSet.cover(edit self, first: Int, last: Int) {
+  @start = min(@start, first >> 6)
+  @end = max(@end, (last >> 6) + 1)
+}
+
+inline fn WordSet.add_if(edit self, at: Int, is_member: Bool) {
+  @bits[at >> 6] |= u64(is_member) << (at & 63)
 }
 
 inline fn WordSet.pop_first(edit self) -> Size? {
-  if @size == 0 { return none }
-  while @bits[@start] == 0 { @start += 1 }
-  bits = @bits[@start]
-  @bits[@start] = bits & (bits - 1)
-  @size -= 1
-  @start * 64 + bits.trailing_zeros()
+  if @start >= @end { return none }
+
+  // The first member is often one further on, which isn't worth a branch.
+  var start = @start + Int(@bits[@start] == 0)
+  while @bits[start] == 0 {
+    start += 1
+    if start >= @end {
+      (@start, @end) = (@bits.size, 0)
+      return none
+    }
+  }
+
+  bits = @bits[start]
+  @bits[start] = bits & (bits - 1)
+  @start = start
+  start * 64 + bits.trailing_zeros()
 }

@@ -1,7 +1,6 @@
 import random
 import ./outline { Outline, Shape }
 import ./plain
-import ./tree { Tree }
 
 // These put a row's end on each side of a word's.
 table Width | cells: Int {
@@ -21,8 +20,9 @@ test "the planes drop the same turns as the plain version" (
   seed: u64,
 ) {
   var rng = random.new(seed)
-  board = Tree.grow(Outline.of_shape(shape, width.cells, height), edit rng).board
-  var planes = Planes.new(board), choices = plain.all_choices(plain.tiles_of(board))
+  tree = Tree.grow(Outline.of_shape(shape, width.cells, height), edit rng)
+  board = tree.board
+  var planes = Planes.new(tree), choices = plain.all_choices(plain.tiles_of(board))
   planes.propagate((_, _) => {})
   plain.drop_misfits(edit choices)
   for (column, row), expected in choices {
@@ -32,33 +32,37 @@ test "the planes drop the same turns as the plain version" (
   }
 }
 
-fn Planes.new_wire_count(edit self) -> Int {
-  var count = 0
-  @each_new_wire((_, _) => { count += 1 })
-  count
+fn Planes.changed_words(edit self) -> List<Int> {
+  var words = List<Int>()
+  while @pop_changed() is some(at) { words.push(at) }
+  words
 }
 
-test "a choice for one tile spreads, and each wire is reported once" {
-  board = plain.board_of(["╶╴", "╶╴"])
-  first = board.grid.cell(0, 0)
-  var planes = Planes.new(board)
+test "a choice for one tile spreads, and each changed word is reported once" {
+  tree = plain.tree_of(["╶┬┐╷", "╶┤├┤", "╶┘╵╵"])
+  (first, last) = (tree.board.grid.cell(0, 1), tree.board.grid.cell(2, 2))
+  var planes = Planes.new(tree)
   planes.propagate((_, _) => {})
   expect planes.first_unsettled(0) == first and planes.first_unsettled(first + 1) == first + 1
-  expect planes.new_wire_count() == 0
+  expect not planes.is_settled(last)
+  expect planes.changed_words() == [1, 2, 3] and planes.changed_words() == []
 
-  planes.set_options(first, only(Side.south.bit))
+  planes.rule_out(first + 1, Side.east.bit)
   planes.propagate((_, _) => {})
   expect planes.first_unsettled(0) is none
-  expect planes.options(board.grid.cell(1, 1)) == only(Side.north.bit)
-  expect planes.new_wire_count() == 2 and planes.new_wire_count() == 0
+  expect planes.options(last) == only(Side.north.bit)
+  expect planes.changed_words() == [2, 3] and planes.changed_words() == []
 }
 
 test "a cell can be given any turns of any tile" {
   options = tile.turns_of(u8(each(1..16))) & each(0xffff, 0xaaaa, 0xff00)
-  board = plain.board_of(["╶─╴"])
-  var planes = Planes.new(board)
-  planes.set_options(board.supply + 1, options)
-  expect planes.options(board.supply + 1) == options
-  expect planes.is_settled(board.supply + 1) == (options.count_ones() == 1)
-  expect planes.options(board.supply) == tile.turns_of(1)
+  tree = plain.tree_of(["╶─╴"])
+  supply = tree.board.supply
+  for wires in plain.listed(options) {
+    var planes = Planes.new(tree)
+    planes.set_options(supply + 1, u8(wires), options)
+    expect planes.options(supply + 1) == options
+    expect planes.is_settled(supply + 1) == (options.count_ones() == 1)
+    expect planes.options(supply) == tile.turns_of(1)
+  }
 }

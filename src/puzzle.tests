@@ -1,11 +1,8 @@
-import ./explain
 import ./plain
-import ./solver { Solver }
+import ./reference/hints { reference_hints }
 
 fn is_published(board: Board) -> Bool {
-  var solver = Solver.new(board, :hard)
-  solver.deduce()
-  Puzzle.checked(board, explain.hints_for(board, solver.steps), board.wires) is not none
+  Puzzle.checked(board, reference_hints(board, :hard), board.wires) is not none
 }
 
 test "a board is published only if it has one solution" {
@@ -15,9 +12,7 @@ test "a board is published only if it has one solution" {
 
 test "a board whose tiles are all forced into a loop isn't published" {
   board = plain.board_of(["┌┐", "└┘"])
-  var solver = Solver.new(board, :easy)
-  solver.deduce()
-  hints = explain.hints_for(board, solver.steps)
+  hints = reference_hints(board, :easy)
   expect check_hints.lead_to(board, hints, board.wires)
   expect Puzzle.checked(board, hints, board.wires) is none
 }

@@ -20,7 +20,7 @@ const max_passes = 60
 // Returns a solver that solved the final tree without help, or none if it didn't come to that.
 pub fn repair(edit tree: Tree, difficulty: Difficulty, edit rng: Rng) -> Solver? {
   for pass in 0..max_passes {
-    var solver = Solver.new(tree.board, difficulty)
+    var solver = Solver.new(tree, difficulty)
     if rewire_where_stuck(edit tree, edit solver, pass, edit rng) == 0 { return solver }
   }
 

@@ -34,7 +34,7 @@ test "each pass leaves far fewer places to repair" {
   var rng = random.new(1), stall_counts = List<Int>()
   var tree = Tree.grow(Outline.of_shape(:rectangle, 150, 150), edit rng)
   for pass in 0..2 {
-    var solver = Solver.new(tree.board, difficulty)
+    var solver = Solver.new(tree, difficulty)
     stall_counts.push(rewire_where_stuck(edit tree, edit solver, pass, edit rng))
   }
 

@@ -1,11 +1,11 @@
 // Deduces a board's turns without guessing. It always uses the simplest reasoning that makes
 // progress, so the hardest that it used is the hardest that the board needs.
-import ./board { Board }
 import ./grid { Cell, Grid }
 import ./groups { Groups }
 import ./hint { Trial }
 import ./planes { Planes, each_cell }
 import ./tile { Facts, Options, Side, Sides, common_facts, each_option, each_side, fitting }
+import ./tree { Tree }
 
 // Easy only fits tiles to their neighbors, medium adds the test for loops, and hard adds the test
 // for sealed groups.
@@ -24,6 +24,8 @@ pub type Solver {
   allowed: Difficulty,
   pub readonly needed: Difficulty = :easy,
   planes: Planes,
+  // For each word, the east and south wires that the groups know of.
+  joined: List<[u64; 2]>,
   groups: Groups,
   // A test is only tried again on a tile whose groups have changed, so the work stays linear.
   loop_suspects: List<Cell> = [],
@@ -34,13 +36,14 @@ pub type Solver {
   pub readonly steps: List<Step> = [],
 }
 
-// The board has to have a solution.
-pub fn Solver.new(board: Board, allowed: Difficulty) -> Solver {
+pub fn Solver.new(tree: Tree, allowed: Difficulty) -> Solver {
+  board = tree.board
   Solver {
     grid: board.grid,
     leaf_count: board.wires.count(wires => wires.count_ones() == 1),
     allowed,
-    planes: Planes.new(board),
+    planes: Planes.new(tree),
+    joined: List.filled(board.grid.word_count(), [0, 0]),
     groups: Groups.new(board),
   }
 }
@@ -57,7 +60,7 @@ pub fn Solver.into_steps(take self) -> List<Step> { take @steps }
 // Deduces all that the difficulty allows.
 pub fn Solver.deduce(edit self) {
   loop {
-    @planes.propagate((first, cells) => each_cell(first, cells, cell => @steps.push(Step { cell })))
+    @planes.propagate((at, cells) => each_cell(at, cells, cell => @steps.push(Step { cell })))
     if @allowed is :easy { return }
     @join_new_wires()
     (cell, trial) = @next_trial() else return
@@ -67,7 +70,7 @@ pub fn Solver.deduce(edit self) {
       @needed = :medium
     }
 
-    @planes.set_options(cell, trial.survivors(@options(cell)))
+    @planes.rule_out(cell, trial.supposed)
     @steps.push(Step { cell, trial: Box.of(trial) })
   }
 }
@@ -76,7 +79,7 @@ pub fn Solver.deduce(edit self) {
 // Earlier deductions are kept, though they may have relied on the old tile.
 pub fn Solver.replace_tile(edit self, cell: Cell, wires: Sides) {
   (old_count, new_count) = (@wire_count(cell), wires.count_ones())
-  @planes.set_options(cell, fitting(tile.turns_of(wires), common_facts(@options(cell))))
+  @planes.set_options(cell, wires, fitting(tile.turns_of(wires), common_facts(@options(cell))))
   @leaf_count += Int(new_count == 1) - Int(old_count == 1)
   @groups.add_open_ends(cell, new_count - old_count)
   if @allowed is not :easy { @loop_suspects.push(cell) }
@@ -86,7 +89,7 @@ pub fn Solver.replace_tile(edit self, cell: Cell, wires: Sides) {
 
 // Tells the solver how a tile lies, so that it can go on to the rest of the board.
 pub fn Solver.give_away(edit self, cell: Cell, wires: Sides) {
-  @planes.set_options(cell, tile.only(wires))
+  @planes.set_options(cell, wires, tile.only(wires))
   @steps.clear()
 }
 
@@ -94,7 +97,14 @@ fn Solver.wire_count(self, cell: Cell) -> Int { @options(cell).trailing_zeros().
 
 fn Solver.join_new_wires(edit self) {
   var wires = List<(Cell, Side)>()
-  @planes.each_new_wire((cell, side) => wires.push((cell, side)))
+  while @planes.pop_changed() is some(at) {
+    for i, side in [Side.east, Side.south] {
+      certain = @planes.words[at].certain(Int(side))
+      each_cell(at, certain & ~@joined[at][i], cell => wires.push((cell, side)))
+      @joined[at][i] = certain
+    }
+  }
+
   for (cell, side) in wires {
     // Any loop that this makes possible needs a new wire at a tile of the smaller group.
     @groups.join(cell, side, moved => {

@@ -1,12 +1,12 @@
 import random
 import ./outline { Outline, Shape }
 import ./plain
-import ./tree { Tree }
 
 type Small = Int where 2 <= it <= 12
 
-fn expect_same_as_plain(board: Board, allowed: Difficulty) {
-  var solver = Solver.new(board, allowed)
+fn expect_same_as_plain(tree: Tree, allowed: Difficulty) {
+  board = tree.board
+  var solver = Solver.new(tree, allowed)
   solver.deduce()
   tiles = plain.tiles_of(board)
   for (column, row), expected in plain.deduce(tiles, Int(allowed)) {
@@ -25,17 +25,17 @@ test "the solver deduces just what the plain version does" (
   seed: u64,
 ) {
   var rng = random.new(seed)
-  expect_same_as_plain(Tree.grow(Outline.of_shape(shape, width, height), edit rng).board, allowed)
+  expect_same_as_plain(Tree.grow(Outline.of_shape(shape, width, height), edit rng), allowed)
 }
 
 test "so it does on boards that are more than a word wide" {
   var rng = random.new(each(0..4))
-  board = Tree.grow(Outline.of_shape(:rectangle, 70, 9), edit rng).board
-  expect_same_as_plain(board, each(Difficulty.all))
+  tree = Tree.grow(Outline.of_shape(:rectangle, 70, 9), edit rng)
+  expect_same_as_plain(tree, each(Difficulty.all))
 }
 
 fn needed_for(rows: [Str]) -> Difficulty? {
-  var solver = Solver.new(plain.board_of(rows), :hard)
+  var solver = Solver.new(plain.tree_of(rows), :hard)
   solver.deduce()
   if solver.first_unsettled(0) is none { solver.needed } else { none }
 }
@@ -52,12 +52,12 @@ test "a board with two solutions is left unsettled" {
 
 test "a sealed group is only a trial if it would leave a lamp dark" {
   is_trial = each(false, true)
-  board = plain.board_of(if is_trial { ["╷╷╷", "│││", "└┴┘"] } else { ["╷╷ ", "││ ", "└┘ "] })
-  expect (Solver.new(board, :hard).seal_trial(board.supply) is not none) == is_trial
+  tree = plain.tree_of(if is_trial { ["╷╷╷", "│││", "└┴┘"] } else { ["╷╷", "││", "└┘"] })
+  expect (Solver.new(tree, :hard).seal_trial(tree.board.supply) is not none) == is_trial
 }
 
 test "a turn is ruled out if two of its wires would enter one group" {
   var rng = random.new(24)
-  board = Tree.grow(Outline.of_shape(:oval, 11, 10), edit rng).board
-  expect_same_as_plain(board, each(:medium, :hard))
+  tree = Tree.grow(Outline.of_shape(:oval, 11, 10), edit rng)
+  expect_same_as_plain(tree, each(:medium, :hard))
 }

@@ -31,18 +31,22 @@ const unfed = 4
 pub type Mark = u8 where it < 32
 
 pub fn Tree.grow(outline: Outline, edit rng: Rng) -> Tree {
-  feeds = growth.feeds_for(outline, edit rng)
+  Tree.of_feeds(outline, outline.middle, growth.feeds_for(outline, edit rng))
+}
+
+// `feeds` has the side that each tile gets its power from, as a number.
+pub fn Tree.of_feeds(outline: Outline, supply: Cell, take feeds: List<u8>) -> Tree {
   grid = outline.grid
-  (east, south) = wire_planes(outline, feeds)
+  (east, south) = wire_planes(outline, supply, feeds)
   var tree = Tree {
-    board: Board { grid, wires: List.filled(grid.cell_count(), 0), supply: outline.middle },
+    board: Board { grid, wires: List.filled(grid.cell_count(), 0), supply },
     east,
     south,
     feeds,
     offsets: [0; 8],
   }
 
-  tree.feeds[outline.middle] = unfed
+  tree.feeds[supply] = unfed
   for side in Side.all { tree.offsets[Int(side)] = u32.wrap(grid.offset(side)) }
   for at in grid.words_per_row()..grid.word_count() {
     tile.unslice(tree.wires_in_word(at), edit tree.board.wires.chunk(at, 64))
@@ -52,13 +56,13 @@ pub fn Tree.grow(outline: Outline, edit rng: Rng) -> Tree {
 }
 
 // An edge has a wire if one of its tiles is fed through it.
-simd fn wire_planes(outline: Outline, feeds: [u8]) -> (List<u64>, List<u64>) {
+simd fn wire_planes(outline: Outline, supply: Cell, feeds: [u8]) -> (List<u64>, List<u64>) {
   row = outline.grid.words_per_row()
   var east = List.filled(outline.tiles.size, u64(0)), south = List.filled(east.size, u64(0))
   for at in row..east.size {
     cells = feeds[at * 64..][..64]
-    supply = u64(outline.middle / 64 == at) << (outline.middle % 64)
-    var fed = [outline.tiles[at] & ~supply; 4]
+    unfed_cells = u64(supply / 64 == at) << (supply % 64)
+    var fed = [outline.tiles[at] & ~unfed_cells; 4]
     for side in 0..4 { fed[side] &= masks.bitmask_x64(k => cells[k] == side) }
     south[at - row] |= fed[Int(Side.north)]
     east[at - 1] |= fed[Int(Side.west)] <<% 63

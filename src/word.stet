@@ -1,71 +1,82 @@
 // The deduction on 64 cells of a row at once. Each cell is one bit of each plane.
+//
+// Turns are counted from the hidden wiring, which is never ruled out. So an edge is known as soon
+// as one of its tiles has no wrong turn left that differs from the right one on that side, and the
+// other tile then loses the turns that do.
+import ./tile { Side }
+
+pub const north = Int(Side.north)
+pub const east = Int(Side.east)
+pub const south = Int(Side.south)
+pub const west = Int(Side.west)
 
 pub data Word {
-  // wires[side] has the tiles that have a wire on that side before they're turned.
+  // wires[side] has the tiles that have a wire on that side in the hidden wiring.
   wires: [u64; 4],
-  // turns[n] has the tiles that may still need n quarter turns clockwise.
+  // turns[n] has the tiles that may still lie n quarter turns clockwise from there.
   turns: [u64; 4],
+  // open[side] has the tiles whose turns don't all agree about that side.
+  open: [u64; 4],
 }
-
-// What one edge of each cell may be. It's undecided where both bits are set.
-pub data Edges { may_be_wired: u64, may_be_bare: u64 }
 
 // Allows every turn but those that look the same as an earlier one. So a straight has two, and a
 // cross or a blank cell has one.
-pub fn Word.new(wires: [u64; 4]) -> Word {
+pub inline fn Word.new(wires: [u64; 4]) -> Word {
   half_differs = (wires[0] ^ wires[2]) | (wires[1] ^ wires[3])
   quarter_differs = half_differs | (wires[0] ^ wires[1])
-  Word { wires, turns: [u64.max_value(), quarter_differs, half_differs, half_differs] }
+  Word {
+    wires,
+    turns: [u64.max_value(), quarter_differs, half_differs, half_differs],
+    open: [quarter_differs; 4],
+  }
 }
 
 // The cells that have more than one turn left.
-pub inline fn Word.unsettled(self) -> u64 {
-  [a, b, c, d] = @turns
-  (a & b) | (c & d) | ((a | b) & (c | d))
+pub inline fn Word.unsettled(self) -> u64 { @turns[1] | @turns[2] | @turns[3] }
+
+// The tiles that are sure to have a wire on one side.
+pub inline fn Word.certain(self, side: Int) -> u64 { @wires[side] & ~@open[side] }
+
+// The tiles that would have a wire on one side after some turns.
+pub inline fn Word.turned(self, turn: Int, side: Int) -> u64 { @wires[(side + 4 - turn) % 4] }
+
+inline fn Word.differs(self, turn: Int, side: Int) -> u64 { @wires[side] ^ @turned(turn, side) }
+
+// Drops these tiles' turns that are wrong about one side. `open` is out of date until `reopen`.
+pub inline fn Word.decide(edit self, side: Int, cells: u64) {
+  for turn in 1..4 { @turns[turn] &= ~(cells & @differs(turn, side)) }
 }
 
-// What the turns that are left allow on one side of each cell.
-pub inline fn Word.edges(self, side: Int) -> Edges {
-  var edges = Edges { may_be_wired: 0, may_be_bare: 0 }
-  for turn in 0..4 {
-    wired = @wires[(side + 4 - turn) % 4]
-    edges.may_be_wired |= @turns[turn] & wired
-    edges.may_be_bare |= @turns[turn] & ~wired
-  }
-
-  edges
+pub inline fn Word.reopen(edit self, side: Int) {
+  @open[side] = 0
+  for turn in 1..4 { @open[side] |= @turns[turn] & @differs(turn, side) }
 }
 
-// Drops each turn that disagrees with one of the edges around its cell, and returns the cells that
-// lost one.
-pub inline fn Word.narrow(edit self, around: [Edges; 4]) -> u64 {
-  var changed: u64 = 0
-  for turn in 0..4 {
-    var fits = @turns[turn]
-    for side in 0..4 {
-      wired = @wires[(side + 4 - turn) % 4]
-      fits &= (wired & around[side].may_be_wired) | (~wired & around[side].may_be_bare)
-    }
-
-    changed |= @turns[turn] ^ fits
-    @turns[turn] = fits
+// Drops each turn that disagrees with one of the edges around its cell, until there are none.
+// `around` has the `open` plane that each neighboring word turns toward this one. Each time around,
+// news travels one cell along the row, and `on_change` gets the cells that lost a turn.
+pub inline fn Word.narrow(edit self, around: [u64; 4], on_change: fn(u64)) -> Bool {
+  (from_east, from_west) = (around[east] <<% 63, around[west] >> 63)
+  (by_north, by_south) = (@open[north] & ~around[north], @open[south] & ~around[south])
+  var by_east = @open[east] & ~((@open[west] >> 1) | from_east)
+  var by_west = @open[west] & ~((@open[east] <<% 1) | from_west)
+  var changed = by_north | by_south | by_east | by_west
+  if changed == 0 { return false }
+  @decide(north, by_north)
+  @decide(south, by_south)
+  loop {
+    on_change(changed)
+    @decide(east, by_east)
+    @decide(west, by_west)
+    @reopen(east)
+    @reopen(west)
+    by_east = @open[east] & ~((@open[west] >> 1) | from_east)
+    by_west = @open[west] & ~((@open[east] <<% 1) | from_west)
+    changed = by_east | by_west
+    if changed == 0 { break }
   }
 
-  changed
-}
-
-// Moves each cell's edge onto the cell to its west. The last cell takes the next word's first.
-pub inline fn Edges.moved_west(self, next: Edges) -> Edges {
-  Edges {
-    may_be_wired: (@may_be_wired >> 1) | (next.may_be_wired <<% 63),
-    may_be_bare: (@may_be_bare >> 1) | (next.may_be_bare <<% 63),
-  }
-}
-
-// Moves each cell's edge onto the cell to its east. The first cell takes the previous word's last.
-pub inline fn Edges.moved_east(self, previous: Edges) -> Edges {
-  Edges {
-    may_be_wired: (@may_be_wired <<% 1) | (previous.may_be_wired >> 63),
-    may_be_bare: (@may_be_bare <<% 1) | (previous.may_be_bare >> 63),
-  }
+  @reopen(north)
+  @reopen(south)
+  true
 }

@@ -4,7 +4,7 @@ import ./solver { Solver }
 
 fn hint_lines(rows: [Str]) -> List<Text> {
   board = plain.board_of(rows)
-  var solver = Solver.new(board, :hard), lines = List<Text>()
+  var solver = Solver.new(plain.tree_of(rows), :hard), lines = List<Text>()
   solver.deduce()
   write_hints(board, explain.hints_for(board, solver.steps), line => lines.push(line))
   lines
