@@ -9,8 +9,8 @@ fn board_and_hints(rows: [Text]) -> (Board, List<Hint>) {
   tree = plain.tree_of(rows.map(row => row[..]))
   board = tree.board
   var solver = Solver.new(tree, :hard)
-  solver.deduce()
-  hints = explain.hints_for(board, solver.steps)
+  solver.deduce(tree)
+  hints = explain.hints_for(board, solver)
   (board, hints)
 }
 

@@ -1,20 +1,35 @@
 // Turns the solver's steps into hints. A step only says which tile lost some turns, so this works
 // out why, cites no more than it has to, and leaves out the steps that lead nowhere.
 import ./board { Board }
-import ./hint { Hint }
-import ./solver { Step }
+import ./grid { Cell }
+import ./hint { Hint, Trial }
+import ./planes { each_cell }
+import ./solver { Solver }
 import ./tile { Facts, Options, Side, Sides, common_facts, each_side, fitting, turns_of }
 
-pub fn hints_for(board: Board, steps: [Step]) -> List<Hint> {
-  var known = board.wires.map(turns_of), hints = List<Hint>()
-  for step in steps {
-    hint = hint_for(board, known, step) else continue
-    known[hint.cell] = hint.left
-    hints.push(hint)
+data Step { cell: Cell, trial: Box<Trial>? = none }
+
+pub fn hints_for(board: Board, solver: Solver) -> List<Hint> {
+  var known = board.wires.map(turns_of), hints = List<Hint>(), trial_count = 0
+  for step in solver.steps {
+    each_cell(step.word, step.cells, cell => add_hint(board, Step { cell }, edit known, edit hints))
+    if step.cells != 0 { continue }
+    finding = solver.findings[trial_count]
+    trial_count += 1
+    tiles = finding.group.tiles()
+    group = if finding.fault is :seals_group { tiles.sorted() } else { copy tiles }
+    trial = Box.of(Trial { supposed: finding.supposed, fault: finding.fault, group })
+    add_hint(board, Step { cell: finding.cell, trial }, edit known, edit hints)
   }
 
   drop_unused(board, edit hints)
   hints
+}
+
+fn add_hint(board: Board, step: Step, edit known: [Options], edit hints: List<Hint>) {
+  hint = hint_for(board, known, step) else return
+  known[hint.cell] = hint.left
+  hints.push(hint)
 }
 
 // Returns none if an earlier hint has already said all that this one could.

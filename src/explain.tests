@@ -29,7 +29,7 @@ fn expect_checkable(outline: Outline, difficulty: Difficulty, seed: u64) {
   solver = repair(edit tree, difficulty, edit rng) else panic("the repair gave up")
   tiles = plain.tiles_of(tree.board)
   var choices = plain.all_choices(tiles)
-  for hint in hints_for(tree.board, solver.steps) {
+  for hint in hints_for(tree.board, solver) {
     place = (tree.board.grid.column(hint.cell), tree.board.grid.row(hint.cell))
     (from, left) = (plain.listed(hint.from), plain.listed(hint.left))
     expect from == plain.turns(tiles[place]) or from == choices[place]
@@ -62,8 +62,8 @@ test "a hint cites the border in place of a neighbor, and a dead end is left out
   tree = plain.tree_of(["┌─┐", "╵ ╵"])
   board = tree.board
   var solver = Solver.new(tree, :easy)
-  solver.deduce()
-  hints = hints_for(board, solver.steps)
+  solver.deduce(tree)
+  hints = hints_for(board, solver)
   expect hints.map(hint => board.grid.name(hint.cell)) == ["A1", "B1", "C1", "A2", "C2"]
   expect hints[0].facts == Facts { bare: Side.north.bit | Side.west.bit }
 }

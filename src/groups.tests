@@ -1,25 +1,37 @@
 import ./plain
+import ./tile { Side }
 
-test "joined tiles share their open ends, and have a path between them" {
-  board = plain.board_of(["┌─┐", "╵╶┘"])
-  grid = board.grid
-  var groups = Groups.new(board), moved = List<Text>()
-  for (column, row, side) in [(0, 0, Side.south), (1, 0, :east), (2, 0, :south), (0, 0, :east)] {
-    groups.join(grid.cell(column, row), side, cell => moved.push(grid.name(cell)))
-  }
+test "joined tiles share their open ends, and the smaller group's unsettled tiles move" {
+  tree = plain.tree_of(["┌─┐", "╵╶┘"])
+  grid = tree.board.grid
+  planes = Planes.new(tree)
+  var groups = Groups.new(grid.cell_count()), moved = List<Text>()
+  groups.separate(0, tree.board.wires)
+  wires = [(0, 0, Side.south), (1, 0, :east), (2, 0, :south), (0, 0, :east)].map(
+    ((column, row, side)) => {
+      first = grid.cell(column, row)
+      Wire { first, second: grid.neighbor(first, side) }
+    }
+  )
 
-  expect moved == ["A2", "C1", "C2", "A1", "A2"]
+  groups.join(wires, true, planes, (member, _, _) => moved.push(grid.name(member)), (_, _) => {})
+  groups.finish()
+  expect moved[..3] == ["A2", "C1", "C2"] and moved[3..].sorted() == ["A1", "A2"]
   (start, end) = (grid.cell(0, 1), grid.cell(2, 1))
   group = groups.of(start)
-  expect group.size == 5 and group.open_ends == 1 and group.average_end() == end
+  expect group.size() == 5 and group.open_ends() == 1 and group.average_end(start) == end
+  expect groups.label(end) == groups.label(start) and groups.of(grid.cell(1, 1)).size() == 1
+}
 
-  path = groups.path(start, end, 5) else panic("no path")
-  expect path.map(cell => grid.name(cell)) == ["A2", "A1", "B1", "C1", "C2"]
-  expect groups.path(end, start, 5) == path.reversed()
-  expect groups.path(start, end, 4) is none
-  expect groups.path(start, grid.cell(1, 1), 9) is none
-
-  var cells = List<Cell>()
-  groups.list(grid.cell(1, 0), edit cells)
-  expect cells.sorted() == path.sorted()
+test "the average end is exact on the largest board" {
+  member = each(Cell(2_000_000), 16_777_215, 4_200_000_000)
+  farthest = 23 * 65_024
+  ends = [
+    each(-farthest, 1, farthest),
+    each(-farthest, 0, farthest),
+    each(-farthest, 2, farthest),
+  ].first_items(each(1, 2, 3)).map(offset => u32(member + offset))
+  var totals: u64 = 5
+  for end in ends { totals +%= open_end(end) }
+  expect Group { totals }.average_end(member) == ends.sum(end => Int(end)) / ends.size
 }

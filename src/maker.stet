@@ -60,8 +60,7 @@ fn enliven(edit draft: Draft, outline: Outline, difficulty: Difficulty, edit rng
 fn draft_from(take tree: Tree, difficulty: Difficulty, edit rng: Rng) -> Draft? {
   solver = try repair(edit tree, difficulty, edit rng)
   if solver.needed != difficulty { return none }
-  steps = solver.into_steps()
-  hints = explain.hints_for(tree.board, steps)
+  hints = explain.hints_for(tree.board, solver)
   Draft { trial_count: hints.count(hint => hint.trial is not none), tree, hints }
 }
 

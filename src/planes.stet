@@ -49,6 +49,7 @@ pub inline fn Planes.propagate(edit self, on_change: fn(Int, u64)) {
   while @stale.pop_first() is some(at) {
     var word = copy @words[at]
     around = @around(at)
+    for rows in [-3, 3] { @words.prefetch(at + rows * @words_per_row) }
     if not word.narrow(around, cells => on_change(at, cells)) { continue }
     @words[at].turns = word.turns
     @words[at].open = word.open
@@ -143,9 +144,11 @@ const options_by_turns: List<Options> = List.filled_by(256, at => {
   options
 })
 
-pub inline fn Planes.is_settled(self, cell: Cell) -> Bool {
-  (@unsettled[cell / 64] >> (cell % 64)) & 1 == 0
+pub inline fn Planes.unsettled_bit(self, cell: Cell) -> u64 {
+  (@unsettled[cell / 64] >> (cell % 64)) & 1
 }
+
+pub inline fn Planes.is_settled(self, cell: Cell) -> Bool { @unsettled_bit(cell) == 0 }
 
 // The sides that have a wire in some of a cell's turns and not in others.
 pub inline fn Planes.undecided_sides(self, cell: Cell) -> Sides {
@@ -173,6 +176,28 @@ pub inline fn each_cell(at: Int, cells: u64, visit: fn(Cell)) {
   while remaining != 0 {
     visit(first | u32(remaining.trailing_zeros()))
     remaining &= remaining - 1
+  }
+}
+
+// Writes an item for each of a word's cells, and returns how many there are. It writes at least
+// four, since there are seldom more, and a loop's end would be hard to predict.
+pub inline fn list_cells<T: Plain>(
+  at: Int,
+  cells: u64,
+  edit out: [T],
+  item: fn(Cell) -> T,
+) -> Size {
+  var remaining = cells, written: Size = 0
+  first = u32.wrap(at *% 64)
+  loop {
+    edit four = out[written..][..4]
+    for k in 0..4 {
+      four[k] = item(first +% u32(remaining.trailing_zeros()))
+      remaining &= remaining -% 1
+    }
+
+    if remaining == 0 { return cells.count_ones() }
+    written += 4
   }
 }
 

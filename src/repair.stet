@@ -19,8 +19,9 @@ const max_passes = 60
 
 // Returns a solver that solved the final tree without help, or none if it didn't come to that.
 pub fn repair(edit tree: Tree, difficulty: Difficulty, edit rng: Rng) -> Solver? {
+  var solver = Solver.new(tree, difficulty)
   for pass in 0..max_passes {
-    var solver = Solver.new(tree, difficulty)
+    if pass > 0 { solver.restart(tree) }
     if rewire_where_stuck(edit tree, edit solver, pass, edit rng) == 0 { return solver }
   }
 
@@ -31,7 +32,7 @@ pub fn repair(edit tree: Tree, difficulty: Difficulty, edit rng: Rng) -> Solver?
 fn rewire_where_stuck(edit tree: Tree, edit solver: Solver, pass: Int, edit rng: Rng) -> Int {
   var stall_count = 0, stuck: Cell = 0, given_away = List<Cell>(), search = SwapSearch.new()
   loop {
-    solver.deduce()
+    solver.deduce(tree)
 
     // This tile's north and west edges are decided, so it's a lamp or a tee that can't tell east
     // from south. With a wire more or less, it has only one way to lie.
@@ -46,9 +47,9 @@ fn rewire_where_stuck(edit tree: Tree, edit solver: Solver, pass: Int, edit rng:
     )
     if found is some(swap) {
       tree.apply(swap)
-      for cell in tree.ends(swap) { solver.replace_tile(cell, tree.board.wires[cell]) }
+      for cell in tree.ends(swap) { solver.replace_tile(tree, cell) }
     } else {
-      solver.give_away(stuck, tree.board.wires[stuck])
+      solver.give_away(stuck)
       given_away.push(stuck)
     }
   }

@@ -1,225 +1,333 @@
 // Deduces a board's turns without guessing. It always uses the simplest reasoning that makes
 // progress, so the hardest that it used is the hardest that the board needs.
-import ./grid { Cell, Grid }
-import ./groups { Groups }
-import ./hint { Trial }
-import ./planes { Planes, each_cell }
-import ./tile { Facts, Options, Side, Sides, common_facts, each_option, each_side, fitting }
+//
+// The order of its steps is the order of the hints, so a seed's page depends on it.
+import ./grid { Cell }
+import ./groups { Group, Groups, Wire }
+import ./paths { max_traced, path }
+import ./planes { Planes, list_cells }
+import ./tile { Options, Sides, common_facts, fitting }
 import ./tree { Tree }
+import ./trials { Finding, loop_trial, possible_loops, seal_trial }
+import ./word { east, south }
 
 // Easy only fits tiles to their neighbors, medium adds the test for loops, and hard adds the test
 // for sealed groups.
 pub type Difficulty = easy | medium | hard
 
-// A reader is never asked to trace a loop or a sealed group of more tiles than this.
-pub const max_traced = 24
+// Some cells of a word lost turns that didn't fit. A step with no cells stands for the next
+// finding.
+pub data Step { word: u32, cells: u64 }
 
-// A tile lost some turns, by a trial or because they didn't fit.
-pub data Step { cell: Cell, trial: Box<Trial>? = none }
+// A tile to test for loops. If it has `sides`, it stands for its neighbors on those sides. It was
+// then in the smaller group when a wire was laid from `start`, which is in that group too, to
+// `end`.
+data Suspect { cell: Cell, sides: Sides = 0, start: Cell = 0, end: Cell = 0 }
 
+// Wires are laid once there are this many. The last word may have added two for each cell.
+const wire_batch = 128
+const wire_room = wire_batch + 2 * 64 + 4
+
+// Each method has to be given the tree that the solver was started on.
 pub type Solver {
-  grid: Grid,
-  // How many tiles have one wire. These are the lamps, and sometimes the supply.
-  leaf_count: Int,
   allowed: Difficulty,
   pub readonly needed: Difficulty = :easy,
+  // How many tiles have one wire. These are the lamps, and sometimes the supply.
+  leaf_count: Int = 0,
   planes: Planes,
   // For each word, the east and south wires that the groups know of.
   joined: List<[u64; 2]>,
   groups: Groups,
+  // Scratch space for a batch of joins.
+  wires: List<Wire> = List.filled(wire_room, Wire { first: 0, second: 0 }),
+  made: List<(Group, Cell)> = List.filled(wire_room, (Group { totals: 0 }, 0)),
   // A test is only tried again on a tile whose groups have changed, so the work stays linear.
-  loop_suspects: List<Cell> = [],
+  loop_suspects: List<Suspect> = [],
   seal_suspects: List<Cell> = [],
   // The tiles from here on haven't had their first test for sealed groups.
   untested: Cell = 0,
   // These only tell the whole story if no tile has been replaced or given away.
   pub readonly steps: List<Step> = [],
+  pub readonly findings: List<Finding> = [],
 }
 
 pub fn Solver.new(tree: Tree, allowed: Difficulty) -> Solver {
-  board = tree.board
-  Solver {
-    grid: board.grid,
-    leaf_count: board.wires.count(wires => wires.count_ones() == 1),
+  word_count = if allowed is :easy { 0 } else { tree.board.grid.word_count() }
+  var solver = Solver {
     allowed,
     planes: Planes.new(tree),
-    joined: List.filled(board.grid.word_count(), [0, 0]),
-    groups: Groups.new(board),
+    joined: List.filled(word_count, [0, 0]),
+    groups: Groups.new(64 * word_count),
   }
+
+  solver.separate_groups(tree)
+  solver
+}
+
+// Starts again, on another tree with the same outline.
+pub fn Solver.restart(edit self, tree: Tree) {
+  @planes.restart(tree)
+  @separate_groups(tree)
+  (@needed, @untested) = (:easy, 0)
+  @forget_steps()
+}
+
+fn Solver.separate_groups(edit self, tree: Tree) {
+  @leaf_count = 0
+  @groups.clear()
+  for at, edit joined in @joined {
+    joined = [0, 0]
+    word = @planes.words[at]
+    @leaf_count += word.leaves().count_ones()
+    count = word.tiles().bit_width().round_up(8)
+    @groups.separate(u32(64 * at), tree.board.wires[64 * at..][..count])
+  }
+}
+
+fn Solver.forget_steps(edit self) {
+  @steps.clear()
+  @findings.clear()
 }
 
 pub fn Solver.options(self, cell: Cell) -> Options { @planes.options(cell) }
 
-pub fn Solver.undecided_sides(self, cell: Cell) -> Sides { @planes.undecided_sides(cell) }
+pub inline fn Solver.undecided_sides(self, cell: Cell) -> Sides { @planes.undecided_sides(cell) }
 
 pub fn Solver.first_unsettled(self, from: Cell) -> Cell? { @planes.first_unsettled(from) }
 
-// Frees the solver's memory, which is most of what a large board takes.
-pub fn Solver.into_steps(take self) -> List<Step> { take @steps }
-
 // Deduces all that the difficulty allows.
-pub fn Solver.deduce(edit self) {
+pub fn Solver.deduce(edit self, tree: Tree) {
   loop {
-    @planes.propagate((at, cells) => each_cell(at, cells, cell => @steps.push(Step { cell })))
-    if @allowed is :easy { return }
-    @join_new_wires()
-    (cell, trial) = @next_trial() else return
-    if trial.fault is :seals_group {
+    @planes.propagate((at, cells) => {
+      @steps.push(Step { word: u32(at), cells })
+      @groups.prefetch(64 * at + cells.trailing_zeros())
+      @groups.prefetch(64 * at + cells.bit_width())
+    })
+
+    match @allowed {
+      :easy => return
+      :medium => @join_new_wires(false)
+      :hard => @join_new_wires(true)
+    }
+
+    finding = @next_loop(tree) else @next_seal(tree) else return
+    if finding.fault is :seals_group {
       @needed = :hard
     } else if @needed is :easy {
       @needed = :medium
     }
 
-    @planes.rule_out(cell, trial.supposed)
-    @steps.push(Step { cell, trial: Box.of(trial) })
+    @planes.rule_out(finding.cell, finding.supposed)
+    @steps.push(Step { word: 0, cells: 0 })
+    @findings.push(finding)
   }
 }
 
-// Puts another tile in a cell. Its wires have to agree with all the edges that have been decided.
-// Earlier deductions are kept, though they may have relied on the old tile.
-pub fn Solver.replace_tile(edit self, cell: Cell, wires: Sides) {
-  (old_count, new_count) = (@wire_count(cell), wires.count_ones())
+// Takes a cell's new tile from the tree. Its wires have to agree with all the edges that have been
+// decided. Earlier deductions are kept, though they may have relied on the old tile.
+pub fn Solver.replace_tile(edit self, tree: Tree, cell: Cell) {
+  wires = tree.board.wires[cell]
+  (old_count, new_count) = (@planes.wires(cell).count_ones(), wires.count_ones())
   @planes.set_options(cell, wires, fitting(tile.turns_of(wires), common_facts(@options(cell))))
+  @forget_steps()
+  if @allowed is :easy { return }
   @leaf_count += Int(new_count == 1) - Int(old_count == 1)
-  @groups.add_open_ends(cell, new_count - old_count)
-  if @allowed is not :easy { @loop_suspects.push(cell) }
-  @suspect_seals_around(cell)
-  @steps.clear()
+  group = @groups.add_open_ends(cell, new_count - old_count)
+  @loop_suspects.push(Suspect { cell })
+  if @allowed is :hard and is_nearly_sealed(group) {
+    suspect_seals(@planes, group, cell, edit @seal_suspects)
+  }
 }
 
 // Tells the solver how a tile lies, so that it can go on to the rest of the board.
-pub fn Solver.give_away(edit self, cell: Cell, wires: Sides) {
+pub fn Solver.give_away(edit self, cell: Cell) {
+  wires = @planes.wires(cell)
   @planes.set_options(cell, wires, tile.only(wires))
-  @steps.clear()
+  @forget_steps()
 }
 
-fn Solver.wire_count(self, cell: Cell) -> Int { @options(cell).trailing_zeros().count_ones() }
-
-fn Solver.join_new_wires(edit self) {
-  var wires = List<(Cell, Side)>()
+// Lays the wires that have become certain: a word's east wires, then its south wires, and so on.
+inline fn Solver.join_new_wires(edit self, is_hard: Bool) {
+  stride = u32(@planes.words_per_row) * 64
+  var count: Size = 0
   while @planes.pop_changed() is some(at) {
-    for i, side in [Side.east, Side.south] {
-      certain = @planes.words[at].certain(Int(side))
-      each_cell(at, certain & ~@joined[at][i], cell => wires.push((cell, side)))
-      @joined[at][i] = certain
+    for i in 0..2 {
+      (side, offset) = if i == 0 { (east, u32(1)) } else { (south, stride) }
+      new_wires = @planes.words[at].certain(side) & ~@joined[at][i]
+      @joined[at][i] |= new_wires
+      count += list_cells(at, new_wires, edit @wires[count..], first => Wire {
+        first,
+        second: first +% offset,
+      })
+    }
+
+    if count >= wire_batch {
+      @join_wires(count, is_hard)
+      count = 0
     }
   }
 
-  for (cell, side) in wires {
-    // Any loop that this makes possible needs a new wire at a tile of the smaller group.
-    @groups.join(cell, side, moved => {
-      if @planes.is_settled(moved) { return }
-      each_side(
-        @planes.undecided_sides(moved),
-        way => @loop_suspects.push(@grid.neighbor(moved, way)),
-      )
-    })
+  @join_wires(count, is_hard)
+  @groups.finish()
+}
 
-    @suspect_seals_around(cell)
+fn Solver.join_wires(edit self, count: Size, is_hard: Bool) {
+  wires = @wires[..count]
+  if not is_hard {
+    @groups.join(
+      wires,
+      false,
+      @planes,
+      (cell, start, end) => suspect_loops(@planes, cell, start, end, edit @loop_suspects),
+      (_, _) => {},
+    )
+    return
   }
+
+  @groups.join(
+    wires,
+    true,
+    @planes,
+    (cell, start, end) => suspect_loops(@planes, cell, start, end, edit @loop_suspects),
+    (at, group) => { @made[at] = (group, wires[at].first) },
+  )
+
+  // The groups are sifted afterward, since a branch on each would be slow.
+  var near_count: Size = 0
+  for at in 0..count {
+    made = @made[at]
+    @made[near_count] = made
+    near_count += Int(is_nearly_sealed(made.0))
+  }
+
+  for (group, member) in @made[..near_count] {
+    suspect_seals(@planes, group, member, edit @seal_suspects)
+  }
+}
+
+// Any loop that a wire makes possible needs a new wire at a tile of the smaller group.
+inline fn suspect_loops(
+  planes: Planes,
+  moved: Cell,
+  start: Cell,
+  end: Cell,
+  edit suspects: List<Suspect>,
+) {
+  suspects.push(Suspect { cell: moved, sides: planes.undecided_sides(moved), start, end })
 }
 
 // A group can only be sealed by one tile's turn if that tile has all of its open ends, or if it has
 // one open end and that's next to the tile.
-fn Solver.suspect_seals_around(edit self, member: Cell) {
-  if @allowed is not :hard { return }
-  group = @groups.of(member)
-  if group.size >= max_traced or group.open_ends is not 1..=3 { return }
-  holder = group.average_end()
-  if @planes.is_settled(holder) { return }
-  @seal_suspects.push(holder)
-  if group.open_ends == 1 {
-    for side in Side.all { @seal_suspects.push(@grid.neighbor(holder, side)) }
+inline fn is_nearly_sealed(group: Group) -> Bool {
+  (group.size() < max_traced) & (group.open_ends() -% 1 < 3)
+}
+
+inline fn suspect_seals(planes: Planes, group: Group, member: Cell, edit suspects: List<Cell>) {
+  holder = group.average_end(member)
+  if planes.is_settled(holder) { return }
+  suspects.push(holder)
+  if group.open_ends() == 1 {
+    stride = u32(planes.words_per_row) * 64
+    for next in [holder - stride, holder + 1, holder + stride, holder - 1] { suspects.push(next) }
   }
 }
 
 // A suspect stays in its list until it has no more trials.
-fn Solver.next_trial(edit self) -> (Cell, Trial)? {
-  while @loop_suspects.last() is some(cell) {
-    if @loop_trial(cell) is some(trial) { return (cell, trial) }
-    _ = @loop_suspects.pop()
+fn Solver.next_loop(edit self, tree: Tree) -> Finding? {
+  while @loop_suspects.last() is some(suspect) {
+    if suspect.sides != 0 {
+      @name_neighbors(tree)
+    } else if @loop_at(tree, suspect.cell) is some(finding) {
+      return finding
+    } else {
+      _ = @loop_suspects.pop()
+    }
   }
 
+  none
+}
+
+fn Solver.loop_at(self, tree: Tree, cell: Cell) -> Finding? {
+  if @planes.is_settled(cell) { return none }
+  possible = possible_loops(tree, @planes, @groups, cell)
+  loop_trial(tree, @planes, cell, possible, from => tree.feeder(from))
+}
+
+// Replaces the last join's suspects with those of their neighbors that may have a trial. Any trial
+// that another gains from now on is found through the later join that gives it one.
+fn Solver.name_neighbors(edit self, tree: Tree) {
+  count = @loop_suspects.size
+  Suspect { start, end, .. } = @loop_suspects[count - 1]
+  var first = count
+  while first > 0
+      and @loop_suspects[first - 1].start == start
+      and @loop_suspects[first - 1].end == end {
+    first -= 1
+  }
+
+  // Until they're in order, each neighbor's `start` is the moved tile that named it.
+  for at in first..count {
+    moved = @loop_suspects[at].cell
+    var unsettled: Sides = 0
+    for side in 0..4 {
+      unsettled |= u8(not @planes.is_settled(tree.beside(moved, side))) << side
+    }
+
+    tile.each_side(unsettled & @loop_suspects[at].sides, side => {
+      cell = tree.beside(moved, Int(side))
+      if possible_loops(tree, @planes, @groups, cell) != 0 {
+        @loop_suspects.push(Suspect { cell, start: moved })
+      }
+    })
+  }
+
+  @loop_suspects.remove_range(first, count)
+  if not has_several_starts(@loop_suspects[first..]) { return }
+  var named =
+    @loop_suspects.split_off(first).filter(suspect => @loop_at(tree, suspect.cell) is not none)
+  if has_several_starts(named) {
+    named.sort_by(suspect => walk_order(tree, start, suspect.start))
+  }
+
+  @loop_suspects.append(named)
+}
+
+fn has_several_starts(suspects: [Suspect]) -> Bool {
+  suspects.size > 1 and suspects[0].start != suspects[suspects.size - 1].start
+}
+
+// Sorts tiles as a depth-first walk from `start` meets them, if it tries west, south, east and then
+// north.
+fn walk_order(tree: Tree, start: Cell, cell: Cell) -> List<u8> {
+  way = path(tree, start, cell)
+  List.filled_by(way.size - 1, at => {
+    var rank: u8 = 0
+    for side in 0..4 {
+      rank += u8(tree.beside(way[at], side) == way[at + 1]) * u8(3 - side)
+    }
+
+    rank
+  })
+}
+
+fn Solver.next_seal(edit self, tree: Tree) -> Finding? {
   if @allowed is not :hard { return none }
   while @seal_suspects.last() is some(cell) {
-    if @seal_trial(cell) is some(trial) { return (cell, trial) }
+    if @seal_at(tree, cell) is some(finding) { return finding }
     _ = @seal_suspects.pop()
   }
 
   while @first_unsettled(@untested) is some(cell) {
     @untested = cell
-    if @seal_trial(cell) is some(trial) { return (cell, trial) }
+    if @seal_at(tree, cell) is some(finding) { return finding }
     @untested += 1
   }
 
-  @untested = u32(@grid.cell_count())
+  @untested = u32(tree.board.grid.cell_count())
   none
 }
 
-// Looks for a new wire to a tile that's already joined to this one, or else for two new wires to
-// tiles that are already joined to each other.
-fn Solver.loop_trial(self, cell: Cell) -> Trial? {
+inline fn Solver.seal_at(self, tree: Tree, cell: Cell) -> Finding? {
   if @planes.is_settled(cell) { return none }
-  undecided = @undecided_sides(cell)
-  for side in Side.all {
-    if not tile.has(undecided, side) { continue }
-    if @groups.path(cell, @grid.neighbor(cell, side), max_traced) is some(group) {
-      return Trial { supposed: side.bit, fault: :closes_loop, group }
-    }
-  }
-
-  options = @options(cell)
-  for (first, second) in side_pairs {
-    supposed = first.bit | second.bit
-    if supposed & ~undecided != 0 or fitting(options, Facts { wired: supposed }) == 0 { continue }
-    (from, to) = (@grid.neighbor(cell, first), @grid.neighbor(cell, second))
-    var group = @groups.path(from, to, max_traced - 1) else continue
-    group.insert(0, cell)
-    return Trial { supposed, fault: :closes_loop, group }
-  }
-
-  none
-}
-
-const side_pairs: [(Side, Side); 6] = [
-  (:north, :east),
-  (:north, :south),
-  (:north, :west),
-  (:east, :south),
-  (:east, :west),
-  (:south, :west),
-]
-
-// Looks for a turn that would use up every open end of the groups that it joins. There are no loop
-// trials left, so those groups are all different.
-fn Solver.seal_trial(self, cell: Cell) -> Trial? {
-  if @planes.is_settled(cell) { return none }
-  var found: Trial? = none
-  each_option(@options(cell), wires => {
-    supposed = wires & ~@groups.laid(cell)
-    if found is none and @seals(cell, supposed) {
-      var group = List<Cell>()
-      @groups.list(cell, edit group)
-      each_side(supposed, side => @groups.list(@grid.neighbor(cell, side), edit group))
-
-      // With a leaf on each side of the seal, the side that lacks the supply has a dark lamp.
-      if group.count(member => @wire_count(member) == 1) < @leaf_count {
-        found = Trial { supposed, fault: :seals_group, group: group.sorted() }
-      }
-    }
-  })
-
-  found
-}
-
-fn Solver.seals(self, cell: Cell, supposed: Sides) -> Bool {
-  own = @groups.of(cell)
-  var size = Int(own.size), is_closed = own.open_ends == supposed.count_ones()
-  each_side(supposed, side => {
-    other = @groups.of(@grid.neighbor(cell, side))
-    size += other.size
-    is_closed = is_closed and other.open_ends == 1
-  })
-
-  is_closed and size <= max_traced
+  seal_trial(tree, @planes, @groups, @leaf_count, cell)
 }

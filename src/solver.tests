@@ -1,13 +1,15 @@
 import random
 import ./outline { Outline, Shape }
 import ./plain
+import ./planes { each_cell }
+import ./reference/solver as reference
 
 type Small = Int where 2 <= it <= 12
 
 fn expect_same_as_plain(tree: Tree, allowed: Difficulty) {
   board = tree.board
   var solver = Solver.new(tree, allowed)
-  solver.deduce()
+  solver.deduce(tree)
   tiles = plain.tiles_of(board)
   for (column, row), expected in plain.deduce(tiles, Int(allowed)) {
     expect plain.listed(solver.options(board.grid.cell(column, row))) == expected
@@ -35,8 +37,9 @@ test "so it does on boards that are more than a word wide" {
 }
 
 fn needed_for(rows: [Str]) -> Difficulty? {
-  var solver = Solver.new(plain.tree_of(rows), :hard)
-  solver.deduce()
+  tree = plain.tree_of(rows)
+  var solver = Solver.new(tree, :hard)
+  solver.deduce(tree)
   if solver.first_unsettled(0) is none { solver.needed } else { none }
 }
 
@@ -53,11 +56,39 @@ test "a board with two solutions is left unsettled" {
 test "a sealed group is only a trial if it would leave a lamp dark" {
   is_trial = each(false, true)
   tree = plain.tree_of(if is_trial { ["╷╷╷", "│││", "└┴┘"] } else { ["╷╷", "││", "└┘"] })
-  expect (Solver.new(tree, :hard).seal_trial(tree.board.supply) is not none) == is_trial
+  var solver = Solver.new(tree, :hard)
+  solver.groups.separate(0, tree.board.wires)
+  expect (solver.seal_at(tree, tree.board.supply) is not none) == is_trial
 }
 
 test "a turn is ruled out if two of its wires would enter one group" {
   var rng = random.new(24)
   tree = Tree.grow(Outline.of_shape(:oval, 11, 10), edit rng)
   expect_same_as_plain(tree, each(:medium, :hard))
+}
+
+test "it takes the reference's steps, in the same order" (
+  shape: Shape,
+  allowed: Difficulty,
+  seed: u64,
+) {
+  var rng = random.new(seed)
+  tree = Tree.grow(Outline.of_shape(shape, 100, 60), edit rng)
+  var solver = Solver.new(tree, allowed), expected = reference.Solver.new(tree.board, allowed)
+  solver.deduce(tree)
+  expected.deduce()
+  var cells = List<Cell>(), trial_count = 0
+  for step in solver.steps {
+    each_cell(step.word, step.cells, cell => cells.push(cell))
+    if step.cells != 0 { continue }
+    finding = solver.findings[trial_count]
+    trial = expected.steps[cells.size].trial else panic("the reference has no trial here")
+    tiles = finding.group.tiles()
+    expect finding.supposed == trial.supposed
+    expect trial.group == if finding.fault is :seals_group { tiles.sorted() } else { copy tiles }
+    cells.push(finding.cell)
+    trial_count += 1
+  }
+
+  expect cells == expected.steps.map(step => step.cell) and solver.needed == expected.needed
 }

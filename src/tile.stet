@@ -24,7 +24,7 @@ pub table Side.opposite(self) -> Side {
 
 pub fn has(sides: Sides, side: Side) -> Bool { sides & side.bit != 0 }
 
-pub fn each_side(sides: Sides, visit: fn(Side)) {
+pub inline fn each_side(sides: Sides, visit: fn(Side)) {
   var remaining = sides
   while remaining != 0 {
     visit(Side.all[remaining.trailing_zeros()])
@@ -82,7 +82,7 @@ pub fn turns_of(wires: Sides) -> Options {
   only(wires) | only(turned(wires, 1)) | only(turned(wires, 2)) | only(turned(wires, 3))
 }
 
-pub fn each_option(options: Options, visit: fn(Sides)) {
+pub inline fn each_option(options: Options, visit: fn(Sides)) {
   var remaining = options
   while remaining != 0 {
     visit(u8(remaining.trailing_zeros()))

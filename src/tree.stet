@@ -5,7 +5,7 @@ import ./board { Board }
 import ./grid { Cell }
 import ./growth
 import ./outline { Outline }
-import ./tile { Side }
+import ./tile { Side, Sides }
 
 // The edge between a cell and its neighbor on one side.
 pub data Edge { cell: Cell, side: Side }
@@ -118,6 +118,14 @@ pub inline fn Tree.feed(self, cell: Cell) -> Edge {
 
 // The next tile on the way to the supply. That's the supply again once it's reached.
 pub inline fn Tree.feeder(self, cell: Cell) -> Cell { cell +% @offsets[@feeds[cell] & 7] }
+
+// The cell on one side of a tile.
+pub inline fn Tree.beside(self, cell: Cell, side: Int) -> Cell { cell +% @offsets[side] }
+
+// The same, or the tile itself if that isn't one of these sides.
+pub inline fn Tree.beside_if(self, cell: Cell, side: Int, sides: Sides) -> Cell {
+  cell +% (@offsets[side] & u32.wrap(-Int((sides >> side) & 1)))
+}
 
 pub inline fn Tree.mark(self, cell: Cell) -> Mark { @feeds[cell] >> 3 }
 

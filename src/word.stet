@@ -34,6 +34,14 @@ pub inline fn Word.new(wires: [u64; 4]) -> Word {
 // The cells that have more than one turn left.
 pub inline fn Word.unsettled(self) -> u64 { @turns[1] | @turns[2] | @turns[3] }
 
+pub inline fn Word.tiles(self) -> u64 { @wires[0] | @wires[1] | @wires[2] | @wires[3] }
+
+// The tiles that have one wire.
+pub inline fn Word.leaves(self) -> u64 {
+  [a, b, c, d] = @wires
+  (a ^ b ^ c ^ d) & ~((a & b) | (c & d))
+}
+
 // The tiles that are sure to have a wire on one side.
 pub inline fn Word.certain(self, side: Int) -> u64 { @wires[side] & ~@open[side] }
 

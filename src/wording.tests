@@ -3,10 +3,11 @@ import ./plain
 import ./solver { Solver }
 
 fn hint_lines(rows: [Str]) -> List<Text> {
-  board = plain.board_of(rows)
-  var solver = Solver.new(plain.tree_of(rows), :hard), lines = List<Text>()
-  solver.deduce()
-  write_hints(board, explain.hints_for(board, solver.steps), line => lines.push(line))
+  tree = plain.tree_of(rows)
+  board = tree.board
+  var solver = Solver.new(tree, :hard), lines = List<Text>()
+  solver.deduce(tree)
+  write_hints(board, explain.hints_for(board, solver), line => lines.push(line))
   lines
 }
 
