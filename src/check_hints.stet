@@ -4,16 +4,19 @@ import ./grid { Cell, Grid }
 import ./hint { Hint, Trial }
 import ./rules {
   agrees_with, agrees_with_all, cuts_off_lamp, follows, has_no_loose_end, is_in, is_loop, is_sealed,
-  is_sound_near, is_turning, points, separates_lamp, wires_within,
+  is_sound_near, is_turning, points, separates_lamp, trial_count, wires_within,
 }
 import ./tile {
   Facts, Options, Side, Sides, allows, fitting, has, has_facts, only, turns_of, with_wire,
 }
 
+// How many hints ahead the check asks for the memory that it will need.
+const look_ahead = 32
+
 // Whether each hint follows from the earlier ones, and together they leave only the solution.
-pub fn lead_to(board: Board, hints: [Hint], solution: [Sides]) -> Bool {
+pub fn lead_to(board: Board, hints: [Hint], trials: [Trial], solution: [Sides]) -> Bool {
   claim if result {
-    every at in 0..hints.size { follows(board, hints[..at], hints[at]) }
+    every at in 0..hints.size { follows(board, hints[..at], hints[at], trials) }
   }
 
   claim if result {
@@ -22,17 +25,22 @@ pub fn lead_to(board: Board, hints: [Hint], solution: [Sides]) -> Bool {
     }
   }
 
-  var known = board.wires.map(turns_of)
+  var known = board.wires.map(turns_of), trial_at = 0
   for at, hint in hints {
-    invariant every done in 0..at { follows(board, hints[..done], hints[done]) }
+    invariant every done in 0..at { follows(board, hints[..done], hints[done], trials) }
+    invariant trial_at == trial_count(hints[..at])
     invariant every wiring: List<Sides> {
       if is_turning(board, wiring) and agrees_with_all(hints[..at], wiring) {
         is_among(known, wiring)
       }
     }
 
-    if not is_justified(board, known, hint) { return false }
-    known[hint.cell] = hint.left
+    coming = Int(hints[min(at + look_ahead, hints.size - 1)].cell())
+    known.prefetch(coming - board.grid.stride)
+    known.prefetch(coming + board.grid.stride)
+    if not is_justified(board, known, hint, trials, trial_at) { return false }
+    trial_at += Int(hint.has_trial())
+    known[hint.cell()] = hint.left()
   }
 
   if solution.size != known.size { return false }
@@ -48,26 +56,33 @@ spec fn is_among(known: [Options], wiring: [Sides]) -> Bool {
   known.size == wiring.size and every cell in 0..known.size { allows(known[cell], wiring[cell]) }
 }
 
-fn is_justified(board: Board, known: [Options], hint: Hint) -> Bool {
+inline fn is_justified(
+  board: Board,
+  known: [Options],
+  hint: Hint,
+  trials: [Trial],
+  trial_at: Int,
+) -> Bool {
   claim if result {
     every wiring: List<Sides> {
       if is_turning(board, wiring)
           and is_among(known, wiring)
-          and is_sound_near(board, wiring, hint) {
+          and is_sound_near(board, wiring, hint, trials, trial_at) {
         agrees_with(hint, wiring)
       }
     }
   }
 
-  if not is_subset(known[hint.cell], hint.from) { return false }
-  if not are_told(board.grid, known, hint.cell, hint.facts) { return false }
-  fits = fitting(hint.from, hint.facts)
-  trial = hint.trial else return is_subset(fits, hint.left)
-  is_subset(trial.survivors(fits), hint.left) and refutes(board, known, hint.cell, trial.value)
+  if not is_subset(known[hint.cell()], hint.from()) { return false }
+  if not are_told(board.grid, known, hint.cell(), hint.facts()) { return false }
+  fits = fitting(hint.from(), hint.facts())
+  if not hint.has_trial() { return is_subset(fits, hint.left()) }
+  trial = trials.get(trial_at) else return false
+  is_subset(trial.survivors(fits), hint.left()) and refutes(board, known, hint.cell(), trial)
 }
 
 // Whether the neighbors of a cell vouch for each of the facts.
-fn are_told(grid: Grid, known: [Options], cell: Cell, facts: Facts) -> Bool {
+inline fn are_told(grid: Grid, known: [Options], cell: Cell, facts: Facts) -> Bool {
   claim if result {
     every wiring: List<Sides> {
       if cell < wiring.size and is_among(known, wiring) and has_no_loose_end(grid, wiring, cell) {
@@ -93,8 +108,8 @@ inline fn is_told(grid: Grid, known: [Options], cell: Cell, facts: Facts, side: 
   }
 
   other = known[grid.neighbor(cell, side)]
-  (not has(facts.wired, side) or must_point(other, side.opposite()))
-    and (not has(facts.bare, side) or cannot_point(other, side.opposite()))
+  ((not has(facts.wired, side)) | must_point(other, side.opposite()))
+    & ((not has(facts.bare, side)) | cannot_point(other, side.opposite()))
 }
 
 // Whether the trial's group would break a rule if the cell had the supposed wires.

@@ -1,52 +1,52 @@
 import ./explain
+import ./hint { reason_of }
 import ./plain
 import ./solver { Solver }
 
 const needs_loop: List<Text> = ["╶┬┐╷", "╶┤├┤", "╶┘╵╵"]
 const needs_seal: List<Text> = ["╷╶┬╴", "└┬┤╷", "╶┤├┘", "╶┘└╴"]
 
-fn board_and_hints(rows: [Text]) -> (Board, List<Hint>) {
+fn board_and_hints(rows: [Text]) -> (Board, List<Hint>, List<Trial>) {
   tree = plain.tree_of(rows.map(row => row[..]))
   board = tree.board
   var solver = Solver.new(tree, :hard)
   solver.deduce(tree)
-  hints = explain.hints_for(board, solver)
-  (board, hints)
+  hints = explain.hints_for(board, solver.steps, solver.findings)
+  (board, hints.list, hints.trials)
 }
 
 test "the solver's hints lead to its solution and to no other wiring" {
-  (board, hints) = board_and_hints(each(needs_loop, needs_seal))
-  expect lead_to(board, hints, board.wires)
-  expect not lead_to(board, hints, board.wires.map(wires => tile.turned(wires, 1)))
+  (board, hints, trials) = board_and_hints(each(needs_loop, needs_seal))
+  expect lead_to(board, hints, trials, board.wires)
+  expect not lead_to(board, hints, trials, board.wires.map(wires => tile.turned(wires, 1)))
 }
 
 test "hints that stop short of one solution are refused" {
-  (board, hints) = board_and_hints(["╶┐┌╴", "┌┤├┐", "╵└┘╵"])
-  expect not lead_to(board, hints, board.wires)
+  (board, hints, trials) = board_and_hints(["╶┐┌╴", "┌┤├┐", "╵└┘╵"])
+  expect not lead_to(board, hints, trials, board.wires)
 }
 
 test "hints in the wrong order are refused, though each is true" {
-  (board, hints) = board_and_hints(each(needs_loop, needs_seal))
-  expect not lead_to(board, hints.reversed(), board.wires)
+  (board, hints, trials) = board_and_hints(each(needs_loop, needs_seal))
+  expect not lead_to(board, hints.reversed(), trials.reversed(), board.wires)
 }
 
 test "a hint that lacks any one of its reasons is refused" {
-  (board, hints) = board_and_hints(each(needs_loop, needs_seal))
+  (board, hints, trials) = board_and_hints(each(needs_loop, needs_seal))
   for at, hint in hints {
     for side in Side.all {
-      if not has(hint.facts.sides(), side) { continue }
+      if not has(hint.sides(), side) { continue }
       var damaged = copy hints
-      damaged[at].facts.wired &= ~side.bit
-      damaged[at].facts.bare &= ~side.bit
-      expect not lead_to(board, damaged, board.wires)
+      damaged[at].reason =
+        reason_of(hint.from(), hint.sides() & ~side.bit, hint.has_trial(), hint.left())
+      expect not lead_to(board, damaged, trials, board.wires)
     }
   }
 }
 
 test "a trial with the wrong group or the wrong fault is refused" {
-  (board, hints) = board_and_hints(each(needs_loop, needs_seal))
-  at = hints.find_where(hint => hint.trial is not none) else panic("no trial")
-  trial = (hints[at].trial else panic("no trial")).value
+  (board, hints, trials) = board_and_hints(each(needs_loop, needs_seal))
+  trial = trials[0]
   wrong_trials = [
     Trial { ..trial, group: [] },
     Trial { ..trial, group: trial.group[1..] },
@@ -55,10 +55,12 @@ test "a trial with the wrong group or the wrong fault is refused" {
   ]
 
   for wrong in wrong_trials {
-    var damaged = copy hints
-    damaged[at].trial = Box.of(wrong)
-    expect not lead_to(board, damaged, board.wires)
+    var damaged = copy trials
+    damaged[0] = wrong
+    expect not lead_to(board, hints, damaged, board.wires)
   }
+
+  expect not lead_to(board, hints, [], board.wires)
 }
 
 test "a group of all the tiles isn't sealed off" {

@@ -1,22 +1,30 @@
 import random
 import ./outline { Outline, Shape }
 import ./plain { Choices, Place }
+import ./reference/hints { reference_hints }
 import ./repair { repair }
 import ./solver { Difficulty, Solver }
+import ./tile { Facts, Side }
 import ./tree { Tree }
 
 type Small = Int where 2 <= it <= 12
 
 // Whether a reader who knows only the choices that are left can see that this one is wrong.
-fn is_refuted(edit choices: Choices, place: Place, wires: Int, hint: Hint) -> Bool {
+fn is_refuted(
+  edit choices: Choices,
+  place: Place,
+  wires: Int,
+  hint: Hint,
+  found: read Trial?,
+) -> Bool {
   is_misfit = [0, 1, 2, 3].any(side => {
     others = choices.get(plain.beside(place, side)) else [0]
-    plain.points(hint.facts.sides(), side)
+    plain.points(hint.facts().sides(), side)
       and others.all(other => plain.points(other, side + 2) != plain.points(wires, side))
   })
 
   if is_misfit { return true }
-  trial = hint.trial else return false
+  trial = found else return false
   match trial.fault {
     :closes_loop => plain.closes_loop(choices, place, wires)
     :seals_group => plain.seals_group(edit choices, place, wires)
@@ -29,13 +37,17 @@ fn expect_checkable(outline: Outline, difficulty: Difficulty, seed: u64) {
   solver = repair(edit tree, difficulty, edit rng) else panic("the repair gave up")
   tiles = plain.tiles_of(tree.board)
   var choices = plain.all_choices(tiles)
-  for hint in hints_for(tree.board, solver) {
-    place = (tree.board.grid.column(hint.cell), tree.board.grid.row(hint.cell))
-    (from, left) = (plain.listed(hint.from), plain.listed(hint.left))
+  hints = hints_for(tree.board, solver.steps, solver.findings)
+  var trial_at = 0
+  for hint in hints.list {
+    trial = if hint.has_trial() { hints.trials.get(trial_at) } else { none }
+    trial_at += Int(hint.has_trial())
+    place = (tree.board.grid.column(hint.cell()), tree.board.grid.row(hint.cell()))
+    (from, left) = (plain.listed(hint.from()), plain.listed(hint.left()))
     expect from == plain.turns(tiles[place]) or from == choices[place]
     expect left.size < choices[place].size
     for wires in from {
-      expect left.has(wires) or is_refuted(edit choices, place, wires, hint)
+      expect left.has(wires) or is_refuted(edit choices, place, wires, hint, trial)
     }
 
     choices[place] = left
@@ -63,7 +75,16 @@ test "a hint cites the border in place of a neighbor, and a dead end is left out
   board = tree.board
   var solver = Solver.new(tree, :easy)
   solver.deduce(tree)
-  hints = hints_for(board, solver)
-  expect hints.map(hint => board.grid.name(hint.cell)) == ["A1", "B1", "C1", "A2", "C2"]
-  expect hints[0].facts == Facts { bare: Side.north.bit | Side.west.bit }
+  hints = hints_for(board, solver.steps, solver.findings).list
+  expect hints.map(hint => board.grid.name(hint.cell())) == ["A1", "B1", "C1", "A2", "C2"]
+  expect hints[0].facts() == Facts { bare: Side.north.bit | Side.west.bit }
+}
+
+test "the hints are the reference's" (shape: Shape, difficulty: Difficulty, seed: u64) {
+  var rng = random.new(seed)
+  tree = Tree.grow(Outline.of_shape(shape, 70, 40), edit rng)
+  var solver = Solver.new(tree, difficulty)
+  solver.deduce(tree)
+  expect hints_for(tree.board, solver.steps, solver.findings)
+    == reference_hints(tree.board, difficulty)
 }

@@ -1,10 +1,84 @@
 // A hint is a short argument about one tile, which a reader can check.
 import ./grid { Cell }
-import ./tile { Facts, Options, Sides, allows, fitting }
+import ./tile { Facts, Options, Sides, allows, fitting, only }
 
 // Before the hint, the tile is known to lie in one of the ways in `from`. Its neighbors give it
 // `facts`, and a trial may rule out more. That leaves the ways in `left`.
-pub data Hint { cell: Cell, from: Options, facts: Facts, trial: Box<Trial>?, left: Options }
+//
+// A large board has millions of hints, so each is packed into six bytes. The trials are in a list
+// of their own, in the same order.
+pub data Hint { cell_low: u16, cell_high: u16, reason: Reason }
+
+// From the lowest bits up, this has the Ways that are left, the four bits of Ways that the tile had
+// lost before, the Sides that there are facts about, and whether there's a trial.
+pub type Reason = u16
+
+// Options in six bits. The top two choose a row of `tiles_by_kind`, and the others choose from it.
+pub type Ways = u8 where it < 64
+
+// Lamps, elbows, tees, and then the two straights with the cross and the blank cell.
+const tiles_by_kind: [[Sides; 4]; 4] = [
+  [1, 2, 4, 8],
+  [3, 6, 9, 12],
+  [7, 11, 13, 14],
+  [5, 10, 15, 0],
+]
+
+const options_by_ways: List<Options> = List.filled_by(64, ways => {
+  var options: Options = 0
+  for at in 0..4 {
+    options |= only(tiles_by_kind[ways / 16][at]) * u16((ways >> at) & 1)
+  }
+
+  options
+})
+
+pub inline fn options_of(ways: Ways) -> Options { options_by_ways[ways] }
+
+// The options have to be turns of one tile.
+pub fn ways_of(options: Options) -> Ways {
+  var kind = 0
+  for row in 1..4 {
+    kind += row * Int(options & options_by_ways[16 * row + 15] != 0)
+  }
+
+  var ways = 16 * kind
+  for at in 0..4 { ways |= Int(allows(options, tiles_by_kind[kind][at])) << at }
+  u8(ways)
+}
+
+// The facts are the ones about `sides` that hold for all that's left.
+pub fn reason_of(from: Options, sides: Sides, has_trial: Bool, left: Options) -> Reason {
+  lost = ways_of(tile.turns_of(u8(left.trailing_zeros()))) & ~ways_of(from)
+  u16(ways_of(left)) | (u16(lost) << 6) | (u16(sides) << 10) | (u16(has_trial) << 14)
+}
+
+pub inline fn ways_left(reason: Reason) -> Ways { u8(reason & 63) }
+
+pub inline fn Hint.new(cell: Cell, reason: Reason) -> Hint {
+  Hint { cell_low: u16.wrap(cell), cell_high: u16(cell >> 16), reason }
+}
+
+pub inline fn Hint.cell(self) -> Cell { u32(@cell_low) | (u32(@cell_high) << 16) }
+
+pub inline fn Hint.left(self) -> Options { options_of(ways_left(@reason)) }
+
+pub inline fn Hint.from(self) -> Options {
+  all_turns = if @reason & 0x30 == 0x30 { 0x33 } else { (@reason & 0x30) | 15 }
+  options_of(u8(all_turns & ~((@reason >> 6) & 15)))
+}
+
+// Whether the hint goes on from an earlier one about the same tile.
+pub inline fn Hint.is_narrowed(self) -> Bool { (@reason >> 6) & 15 != 0 }
+
+pub inline fn Hint.sides(self) -> Sides { u8((@reason >> 10) & 15) }
+
+pub inline fn Hint.facts(self) -> Facts {
+  wires = u8(@left().trailing_zeros() & 15)
+  Facts { wired: @sides() & wires, bare: @sides() & ~wires }
+}
+
+pub inline fn Hint.has_trial(self) -> Bool { (@reason >> 14) & 1 == 1 }
 
 // An argument that a tile doesn't have wires on all of the `supposed` sides: if it did, the tiles
 // of `group` would be a loop, or be sealed off from the rest.
@@ -19,4 +93,23 @@ pub fn Trial.survivors(self, options: Options) -> Options {
   }
 
   options & ~fitting(options, Facts { wired: @supposed })
+}
+
+// All of a puzzle's hints, and a trial for each that has one.
+pub data Hints { list: List<Hint> = [], trials: List<Trial> = [] }
+
+test "a hint gives back what it was made of" (cell: Cell, has_trial: Bool) {
+  for wires in 1..u8(15) {
+    all_turns = tile.turns_of(wires)
+    for side in tile.Side.all {
+      facts = Facts { wired: wires & side.bit, bare: ~wires & side.bit }
+      left = fitting(all_turns, facts)
+      for from in [all_turns, left] {
+        hint = Hint(cell, reason_of(from, side.bit, has_trial, left))
+        expect hint.cell() == cell and hint.from() == from and hint.left() == left
+        expect hint.facts() == facts and hint.has_trial() == has_trial
+        expect hint.is_narrowed() == (from != all_turns)
+      }
+    }
+  }
 }

@@ -50,7 +50,7 @@ fn print_page<E>(puzzle: Puzzle, options: Options, seed: u64, print_line: fn(Str
   hints = puzzle.hints.first_items(options.hints else puzzle.hints.size)
   if not hints.is_empty() {
     print_line("\nHints\n")
-    wording.write_hints(puzzle.board, hints, print_line)
+    wording.write_hints(puzzle.board, hints, puzzle.trials, print_line)
   }
 
   if options.solution {

@@ -3,7 +3,7 @@ import random { Rng }
 import ./board { Board }
 import ./explain
 import ./grid { Cell }
-import ./hint { Hint }
+import ./hint { Hints }
 import ./outline { Outline }
 import ./puzzle { Puzzle }
 import ./repair { repair, rewire_at }
@@ -13,7 +13,7 @@ import ./tile { turned }
 import ./tree { Tree }
 
 // A tree whose tiles can be solved by deduction, and the hints that do it.
-data Draft { tree: Tree, hints: List<Hint>, trial_count: Int }
+data Draft { tree: Tree, hints: Hints, trial_count: Int }
 
 // The search for any board of the right difficulty gives up after trees with this many cells in
 // all, but not before it has tried a few.
@@ -29,7 +29,7 @@ pub fn make(outline: Outline, difficulty: Difficulty, seed: u64) -> Puzzle? {
   var draft = try first_draft(outline, difficulty, edit rng)
   enliven(edit draft, outline, difficulty, edit rng)
   board = scrambled(draft.tree.board, edit rng)
-  Puzzle.checked(board, take draft.hints, draft.tree.board.wires)
+  Puzzle.checked(board, take draft.hints.list, take draft.hints.trials, draft.tree.board.wires)
     else panic("the puzzle failed its checks")
 }
 
@@ -60,8 +60,8 @@ fn enliven(edit draft: Draft, outline: Outline, difficulty: Difficulty, edit rng
 fn draft_from(take tree: Tree, difficulty: Difficulty, edit rng: Rng) -> Draft? {
   solver = try repair(edit tree, difficulty, edit rng)
   if solver.needed != difficulty { return none }
-  hints = explain.hints_for(tree.board, solver)
-  Draft { trial_count: hints.count(hint => hint.trial is not none), tree, hints }
+  hints = explain.hints_for(tree.board, solver.steps, solver.findings)
+  Draft { trial_count: hints.trials.size, tree, hints }
 }
 
 fn random_tile(outline: Outline, edit rng: Rng) -> Cell {

@@ -43,5 +43,5 @@ test "a board of the default size has enough trials to feel its difficulty" {
   (difficulty, least) = each((Difficulty.medium, 2), (Difficulty.hard, 6))
   puzzle =
     make(Outline.of_shape(:rectangle, 7, 7), difficulty, u64(each(0..5))) else panic("no board")
-  expect puzzle.hints.count(hint => hint.trial is not none) >= least
+  expect puzzle.hints.count(hint => hint.has_trial()) >= least
 }

@@ -3,13 +3,14 @@
 import ./board { Board }
 import ./check_hints
 import ./check_solution
-import ./hint { Hint }
-import ./rules { agrees_with_all, follows, is_solution, is_sound_near, is_turning }
+import ./hint { Hint, Trial }
+import ./rules { agrees_with_all, follows, is_solution, is_sound_near, is_turning, trial_count }
 import ./tile { Sides }
 
 pub type Puzzle {
   pub readonly board: Board,
   pub readonly hints: List<Hint>,
+  pub readonly trials: List<Trial>,
   pub readonly solution: List<Sides>,
 }
   // The solution has no loose ends or loops, and reaches every lamp.
@@ -19,7 +20,7 @@ pub type Puzzle {
     if is_solution(@board, wiring) { wiring == @solution }
   }
   // Each hint follows from the tiles and the earlier hints alone.
-  claim every at in 0..@hints.size { follows(@board, @hints[..at], @hints[at]) }
+  claim every at in 0..@hints.size { follows(@board, @hints[..at], @hints[at], @trials) }
   // No hint misleads, and a reader who follows them all has solved the puzzle.
   claim agrees_with_all(@hints, @solution)
   claim every wiring: List<Sides> {
@@ -31,10 +32,14 @@ pub type Puzzle {
 pub fn Puzzle.checked(
   take board: Board,
   take hints: List<Hint>,
+  take trials: List<Trial>,
   take solution: List<Sides>,
 ) -> Puzzle? {
   claim if result is some(puzzle) {
-    puzzle.board == old board and puzzle.hints == old hints and puzzle.solution == old solution
+    puzzle.board == old board
+      and puzzle.hints == old hints
+      and puzzle.trials == old trials
+      and puzzle.solution == old solution
   }
 
   for cell, wires in board.wires {
@@ -42,29 +47,35 @@ pub fn Puzzle.checked(
   }
 
   if not check_solution.solves(board, solution) { return none }
-  if not check_hints.lead_to(board, hints, solution) { return none }
+  if not check_hints.lead_to(board, hints, trials, solution) { return none }
   prove every wiring: List<Sides> {
     if is_solution(board, wiring) { agrees_with_all(hints, wiring) }
   } by {
-    solution_agrees(board, hints, wiring, hints.size)
+    solution_agrees(board, hints, trials, wiring, hints.size)
   }
 
-  Puzzle { board, hints, solution }
+  Puzzle { board, hints, trials, solution }
 }
 
 // Any solution agrees with the first hint, and so with the second, and so on.
-proof fn solution_agrees(board: Board, hints: [Hint], wiring: List<Sides>, count: Int) {
+proof fn solution_agrees(
+  board: Board,
+  hints: [Hint],
+  trials: [Trial],
+  wiring: List<Sides>,
+  count: Int,
+) {
   require 0 <= count <= hints.size, is_solution(board, wiring)
-  require every at in 0..hints.size { follows(board, hints[..at], hints[at]) }
+  require every at in 0..hints.size { follows(board, hints[..at], hints[at], trials) }
   decreases count
   claim agrees_with_all(hints[..count], wiring)
 
   if count > 0 {
-    solution_agrees(board, hints, wiring, count - 1)
+    solution_agrees(board, hints, trials, wiring, count - 1)
     hint = hints[count - 1]
-    prove follows(board, hints[..count - 1], hint)
+    prove follows(board, hints[..count - 1], hint, trials)
 
     // A solution breaks no rule anywhere, so it breaks none where the hint looks.
-    prove is_sound_near(board, wiring, hint)
+    prove is_sound_near(board, wiring, hint, trials, trial_count(hints[..count - 1]))
   }
 }

@@ -2,7 +2,8 @@ import ./plain
 import ./reference/hints { reference_hints }
 
 fn is_published(board: Board) -> Bool {
-  Puzzle.checked(board, reference_hints(board, :hard), board.wires) is not none
+  hints = reference_hints(board, :hard)
+  Puzzle.checked(board, hints.list, hints.trials, board.wires) is not none
 }
 
 test "a board is published only if it has one solution" {
@@ -13,8 +14,8 @@ test "a board is published only if it has one solution" {
 test "a board whose tiles are all forced into a loop isn't published" {
   board = plain.board_of(["┌┐", "└┘"])
   hints = reference_hints(board, :easy)
-  expect check_hints.lead_to(board, hints, board.wires)
-  expect Puzzle.checked(board, hints, board.wires) is none
+  expect check_hints.lead_to(board, hints.list, hints.trials, board.wires)
+  expect Puzzle.checked(board, hints.list, hints.trials, board.wires) is none
 }
 
 test "a board with a tile in the padding isn't published" {

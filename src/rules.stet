@@ -2,7 +2,7 @@
 // cell, after a reader has turned the tiles.
 import ./board { Board }
 import ./grid { Cell, Grid }
-import ./hint { Hint }
+import ./hint { Hint, Trial }
 import ./tile { Side, Sides, has }
 
 pub spec fn is_solution(board: Board, wiring: [Sides]) -> Bool {
@@ -54,27 +54,40 @@ pub spec fn separates_lamp(board: Board, group: [Cell]) -> Bool {
 // However a reader has turned the tiles, if that agrees with the earlier hints and breaks no rule
 // where this hint says to look, it agrees with this hint too. Nothing is assumed about the rest of
 // the board, so a hint can't follow just because the hidden solution is the only one.
-pub spec fn follows(board: Board, earlier: [Hint], hint: Hint) -> Bool {
+pub spec fn follows(board: Board, earlier: [Hint], hint: Hint, trials: [Trial]) -> Bool {
   every wiring: List<Sides> {
     if is_turning(board, wiring)
         and agrees_with_all(earlier, wiring)
-        and is_sound_near(board, wiring, hint) {
+        and is_sound_near(board, wiring, hint, trials, trial_count(earlier)) {
       agrees_with(hint, wiring)
     }
   }
 }
 
-pub spec fn is_sound_near(board: Board, wiring: [Sides], hint: Hint) -> Bool {
-  has_no_loose_end(board.grid, wiring, hint.cell)
-    and if hint.trial is some(trial) {
-      (every cell in trial.group { has_no_loose_end(board.grid, wiring, cell) })
-        and match trial.fault {
-          :closes_loop => not is_loop(board.grid, wiring, trial.group)
-          :seals_group => not cuts_off_lamp(board, wiring, trial.group)
-        }
+// The trials go with the hints that have one, in order.
+pub spec fn trial_count(hints: [Hint]) -> Int { hints.count(hint => hint.has_trial()) }
+
+// If the hint has a trial, it's the one at `trial_at`.
+pub spec fn is_sound_near(
+  board: Board,
+  wiring: [Sides],
+  hint: Hint,
+  trials: [Trial],
+  trial_at: Int,
+) -> Bool {
+  has_no_loose_end(board.grid, wiring, hint.cell())
+    and if hint.has_trial() and 0 <= trial_at < trials.size {
+      is_sound_in(board, wiring, trials[trial_at])
     } else {
       true
     }
+}
+
+pub spec fn is_sound_in(board: Board, wiring: [Sides], trial: Trial) -> Bool {
+  (every cell in trial.group { has_no_loose_end(board.grid, wiring, cell) }) and match trial.fault {
+    :closes_loop => not is_loop(board.grid, wiring, trial.group)
+    :seals_group => not cuts_off_lamp(board, wiring, trial.group)
+  }
 }
 
 pub spec fn agrees_with_all(hints: [Hint], wiring: [Sides]) -> Bool {
@@ -83,10 +96,10 @@ pub spec fn agrees_with_all(hints: [Hint], wiring: [Sides]) -> Bool {
 
 // The hint's premises about its tile are true, and so is its conclusion.
 pub spec fn agrees_with(hint: Hint, wiring: [Sides]) -> Bool {
-  hint.cell < wiring.size
-    and tile.allows(hint.from, wiring[hint.cell])
-    and tile.has_facts(wiring[hint.cell], hint.facts)
-    and tile.allows(hint.left, wiring[hint.cell])
+  hint.cell() < wiring.size
+    and tile.allows(hint.from(), wiring[hint.cell()])
+    and tile.has_facts(wiring[hint.cell()], hint.facts())
+    and tile.allows(hint.left(), wiring[hint.cell()])
 }
 
 pub spec fn wires_within(grid: Grid, wiring: [Sides], group: [Cell], cell: Int) -> Int {

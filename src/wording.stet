@@ -5,18 +5,19 @@ import ./hint { Hint, Trial }
 import ./picture { glyph }
 import ./tile { Options, Side, Sides, common_facts, each_option, each_side, turns_of }
 
-pub fn write_hints<E>(board: Board, hints: [Hint], print_line: fn(Str) fails E) {
+pub fn write_hints<E>(board: Board, hints: [Hint], trials: [Trial], print_line: fn(Str) fails E) {
   // The number of the latest hint about each tile, or 0 if there hasn't been one.
-  var latest = List.filled(board.wires.size, 0), line = ""
+  var latest = List.filled(board.wires.size, 0), line = "", trial_at = 0
   for at, hint in hints {
     line.clear()
-    line.add("{at + 1}. The {tile_name(board, hint.cell)} at ")
-    board.grid.add_name(hint.cell, edit line)
+    line.add("{at + 1}. The {tile_name(board, hint.cell())} at ")
+    board.grid.add_name(hint.cell(), edit line)
     add_premises(board, hint, latest, edit line)
-    if hint.trial is some(trial) { add_trial(board, trial, edit line) }
-    add_conclusion(hint.left, edit line)
+    if hint.has_trial() { add_trial(board, trials[trial_at], edit line) }
+    trial_at += Int(hint.has_trial())
+    add_conclusion(hint.left(), edit line)
     print_line(line)
-    latest[hint.cell] = at + 1
+    latest[hint.cell()] = at + 1
   }
 }
 
@@ -35,19 +36,19 @@ fn tile_name(board: Board, cell: Cell) -> Str {
 fn add_premises(board: Board, hint: Hint, latest: [Int], edit line: Text) {
   grid = board.grid
   var border: Sides = 0
-  each_side(hint.facts.bare, side => {
-    if board.wires[grid.neighbor(hint.cell, side)] == 0 { border |= side.bit }
+  each_side(hint.facts().bare, side => {
+    if board.wires[grid.neighbor(hint.cell(), side)] == 0 { border |= side.bit }
   })
 
-  neighbors = hint.facts.sides() & ~border
-  is_narrowed = hint.from != turns_of(board.wires[hint.cell])
+  neighbors = hint.facts().sides() & ~border
+  is_narrowed = hint.from() != turns_of(board.wires[hint.cell()])
   var series = Series { size: Int(is_narrowed) + Int(border != 0) + neighbors.count_ones() }
   line.add(if series.size == 0 { " needs a closer look" } else { " " })
   if is_narrowed {
     series.next(edit line)
     line.add("is ")
-    add_options(hint.from, edit line)
-    line.add(" (hint {latest[hint.cell]})")
+    add_options(hint.from(), edit line)
+    line.add(" (hint {latest[hint.cell()]})")
   }
 
   var verb = "has "[..]
@@ -58,10 +59,10 @@ fn add_premises(board: Board, hint: Hint, latest: [Int], edit line: Text) {
   }
 
   each_side(neighbors, side => {
-    next = grid.neighbor(hint.cell, side)
+    next = grid.neighbor(hint.cell(), side)
     series.next(edit line)
     line.add(replace(edit verb, ""))
-    line.add(if tile.has(hint.facts.wired, side) { "a wire from " } else { "no wire from " })
+    line.add(if tile.has(hint.facts().wired, side) { "a wire from " } else { "no wire from " })
     grid.add_name(next, edit line)
 
     // A cross is the only tile that tells its neighbors anything before it has had a hint.

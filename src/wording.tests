@@ -1,4 +1,5 @@
 import ./explain
+import ./hint { reason_of }
 import ./plain
 import ./solver { Solver }
 
@@ -7,7 +8,8 @@ fn hint_lines(rows: [Str]) -> List<Text> {
   board = tree.board
   var solver = Solver.new(tree, :hard), lines = List<Text>()
   solver.deduce(tree)
-  write_hints(board, explain.hints_for(board, solver), line => lines.push(line))
+  hints = explain.hints_for(board, solver.steps, solver.findings)
+  write_hints(board, hints.list, hints.trials, line => lines.push(line))
   lines
 }
 
@@ -51,12 +53,12 @@ test "a hint can go on from an earlier one about the same tile" {
   cell = board.grid.cell(1, 0)
   from = tile.turns_of(3) & ~tile.only(9)
   hints = [
-    Hint { cell, from: tile.turns_of(3), facts: tile.Facts {}, trial: none, left: from },
-    Hint { cell, from, facts: tile.Facts { bare: 2 }, trial: none, left: tile.only(12) },
+    Hint(cell, reason_of(tile.turns_of(3), 0, false, from)),
+    Hint(cell, reason_of(from, 2, false, tile.only(12))),
   ]
 
   var last = ""
-  write_hints(board, hints, line => { last = line })
+  write_hints(board, hints, [], line => { last = line })
   expect last
     == "2. The elbow at B1 is ┗, ┏ or ┓ (hint 1) and has the border to its east. So it points south and west: ┓."
 }
