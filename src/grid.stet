@@ -47,16 +47,7 @@ pub fn Grid.offset(self, side: Side) -> Int {
 }
 
 // Names a cell as a spreadsheet does: A1, B1 and so on, with AA1 after Z1.
-pub fn Grid.add_name(self, cell: Cell, edit text: Text) {
-  add_letters(@column(cell), edit text)
-  text.add_int(@row(cell) + 1)
-}
-
-pub fn Grid.name(self, cell: Cell) -> Text {
-  var name = ""
-  @add_name(cell, edit name)
-  name
-}
+pub fn Grid.name(self, cell: Cell) -> Text { "{column_name(@column(cell))}{@row(cell) + 1}" }
 
 pub fn column_name(column: Int) -> Text {
   var name = ""

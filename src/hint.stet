@@ -63,9 +63,11 @@ pub inline fn Hint.cell(self) -> Cell { u32(@cell_low) | (u32(@cell_high) << 16)
 
 pub inline fn Hint.left(self) -> Options { options_of(ways_left(@reason)) }
 
-pub inline fn Hint.from(self) -> Options {
+pub inline fn Hint.from(self) -> Options { options_of(@ways_from()) }
+
+pub inline fn Hint.ways_from(self) -> Ways {
   all_turns = if @reason & 0x30 == 0x30 { 0x33 } else { (@reason & 0x30) | 15 }
-  options_of(u8(all_turns & ~((@reason >> 6) & 15)))
+  u8(all_turns & ~((@reason >> 6) & 15))
 }
 
 // Whether the hint goes on from an earlier one about the same tile.

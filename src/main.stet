@@ -3,14 +3,11 @@
 // Makes a rotating-wire puzzle, and prints it.
 import cli
 import io
-import ./board { Board }
 import ./grid { Length }
 import ./maker
 import ./outline { Outline, Problem, Shape }
-import ./picture
-import ./puzzle { Puzzle }
+import ./page
 import ./solver { Difficulty }
-import ./wording
 
 // Makes a puzzle whose tiles must be turned until one supply reaches every lamp without loops.
 data Options {
@@ -41,27 +38,6 @@ fn chosen_outline(options: Options) -> Outline {
   Outline.of_shape(options.outline else :rectangle, width, options.height else width)
 }
 
-fn print_page<E>(puzzle: Puzzle, options: Options, seed: u64, print_line: fn(Str) fails E) {
-  print_line("Turn the Wires Home ({options.difficulty}, seed {seed})")
-  print_line("Turn the tiles until the supply {picture.supply} reaches every lamp {picture.lamp},")
-  print_line("with no loose ends and no loops. North is up.\n")
-  picture.draw(puzzle.board, print_line)
-
-  hints = puzzle.hints.first_items(options.hints else puzzle.hints.size)
-  if not hints.is_empty() {
-    print_line("\nHints\n")
-    wording.write_hints(puzzle.board, hints, puzzle.trials, print_line)
-  }
-
-  if options.solution {
-    print_line("\nSolution\n")
-    picture.draw(
-      Board { grid: puzzle.board.grid, wires: puzzle.solution, supply: puzzle.board.supply },
-      print_line,
-    )
-  }
-}
-
 fn main() -> u8 {
   options = cli.read<Options>("wires") catch e { return cli.report(e) }
   outline = chosen_outline(options) catch e {
@@ -77,11 +53,9 @@ fn main() -> u8 {
     return io.report(1, "wires: {problem}, so try another size or difficulty")
   }
 
+  title = "Turn the Wires Home ({options.difficulty}, seed {seed})"
   io.with_stdout(add => {
-    print_page(puzzle, options, seed, line => {
-      add(line)
-      add("\n")
-    })
+    page.print_page(puzzle, title, options.hints else puzzle.hints.size, options.solution, add)
   }) catch e {
     return io.report(3, "wires: the output is incomplete: {e}")
   }

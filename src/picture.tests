@@ -1,9 +1,10 @@
 import ./plain
 
 test "a board is drawn with its loose ends, and with no dots outside its outline" {
-  var lines = List<Text>()
-  draw(plain.board_of(["┌┬╴", "╷│ "]), line => lines.push(line))
-  expect lines == [
+  board = plain.board_of(["┌┬╴", "╷│ "])
+  var sheet = Sheet()
+  for row in 0..2 { draw(board, board.wires, row, row + 1, edit sheet) }
+  expect sheet.text().utf8_lossy().lines() == [
     "    A   B   C",
     "  ·   ·   ·   ·",
     "1   ■━━━┳━━━○",

@@ -1,142 +1,244 @@
 // Puts hints into English.
 import ./board { Board }
-import ./grid { Cell }
-import ./hint { Hint, Trial }
+import ./grid { Cell, Grid, column_name }
+import ./hint { Hint, Trial, options_of, ways_left }
 import ./picture { glyph }
-import ./tile { Options, Side, Sides, common_facts, each_option, each_side, turns_of }
+import ./sheet { Piece, Sheet, piece, put, put_number, put_text }
+import ./tile { Options, Side, Sides, common_facts, each_option, each_side }
 
-pub fn write_hints<E>(board: Board, hints: [Hint], trials: [Trial], print_line: fn(Str) fails E) {
-  // The number of the latest hint about each tile, or 0 if there hasn't been one.
-  var latest = List.filled(board.wires.size, 0), line = "", trial_at = 0
-  for at, hint in hints {
-    line.clear()
-    line.add("{at + 1}. The {tile_name(board, hint.cell())} at ")
-    board.grid.add_name(hint.cell(), edit line)
-    add_premises(board, hint, latest, edit line)
-    if hint.has_trial() { add_trial(board, trials[trial_at], edit line) }
-    trial_at += Int(hint.has_trial())
-    add_conclusion(hint.left(), edit line)
-    print_line(line)
-    latest[hint.cell()] = at + 1
-  }
-}
+// The names of a board's columns, and of its rows, counting the blank one at the top.
+pub type Names { stride: u16, supply: Cell, columns: List<Piece<8>>, rows: List<Piece<8>> }
 
-fn tile_name(board: Board, cell: Cell) -> Str {
-  if cell == board.supply { return "supply" }
-  match board.wires[cell] {
-    1 | 2 | 4 | 8 => "lamp"
-    5 | 10 => "straight"
-    3 | 6 | 9 | 12 => "elbow"
-    7 | 11 | 13 | 14 => "tee"
-    else => panic("only a tile that can be turned has a hint")
-  }
-}
-
-// Finishes the sentence that names the tile.
-fn add_premises(board: Board, hint: Hint, latest: [Int], edit line: Text) {
+pub fn Names.new(board: Board) -> Names {
   grid = board.grid
-  var border: Sides = 0
-  each_side(hint.facts().bare, side => {
-    if board.wires[grid.neighbor(hint.cell(), side)] == 0 { border |= side.bit }
-  })
+  Names {
+    stride: grid.stride,
+    supply: board.supply,
+    columns: List.filled_by(grid.width, column => piece<8>(column_name(column))),
+    rows: List.filled_by(grid.height + 1, row => piece<8>("{row}")),
+  }
+}
 
-  neighbors = hint.facts().sides() & ~border
-  is_narrowed = hint.from() != turns_of(board.wires[hint.cell()])
-  var series = Series { size: Int(is_narrowed) + Int(border != 0) + neighbors.count_ones() }
-  line.add(if series.size == 0 { " needs a closer look" } else { " " })
-  if is_narrowed {
-    series.next(edit line)
-    line.add("is ")
-    add_options(hint.from(), edit line)
-    line.add(" (hint {latest[hint.cell()]})")
+inline fn Names.put(self, edit out: [u8], at: Int, column: Int, row: Int) -> Int {
+  middle = put(edit out, at, @columns[column])
+  put(edit out, middle, @rows[row])
+}
+
+// The numbers of the latest earlier hints about a hint's four neighbors, and then its own tile. A
+// tile that hasn't had one has 0.
+pub data Cited { numbers: [Size; 5] = [0; 5] }
+
+// The number of the latest hint about each cell. `high` is empty if they all fit in 32 bits.
+pub type Latest { stride: u16, low: List<u32>, high: List<u8> }
+
+pub fn Latest.new(grid: Grid, last_number: Size) -> Latest {
+  high_count = if last_number > u32.max_value() { grid.cell_count() } else { 0 }
+  Latest {
+    stride: grid.stride,
+    low: List.filled(grid.cell_count(), 0),
+    high: List.filled(high_count, 0),
+  }
+}
+
+// How many hints ahead `cite` asks for the memory that it will need.
+const look_ahead = 32
+
+// Looks up what the next hints cite, and notes their own numbers.
+pub fn Latest.cite(edit self, hints: [Hint], first_number: Size, edit cited: [Cited]) {
+  require cited.size == hints.size
+
+  offsets = [-Int(@stride), 1, @stride, -1, 0]
+  edit low = @low[..]
+  for at, hint in hints {
+    coming = Int(hints[min(at + look_ahead, hints.size - 1)].cell())
+    for offset in [offsets[0], 0, offsets[2]] { low.prefetch(coming + offset) }
+    cell = Int(hint.cell())
+    for k in 0..5 { cited[at].numbers[k] = low[cell + offsets[k]] }
+    low[cell] = u32.wrap(first_number + at)
   }
 
-  var verb = "has "[..]
+  if @high.is_empty() { return }
+  for at, hint in hints {
+    for k in 0..5 {
+      cited[at].numbers[k] += Int(@high[hint.cell() + offsets[k]]) << 32
+    }
+
+    @high[hint.cell()] = u8((first_number + at) >> 32)
+  }
+}
+
+// No hint's line is longer. That has room for the largest numbers and a trial of 24 tiles.
+const line_bytes = 1024
+
+// Adds a line for each hint. The trials begin with the first that these hints have.
+pub fn write_hints(
+  names: Names,
+  hints: [Hint],
+  first_number: Size,
+  cited: [Cited],
+  trials: [Trial],
+  edit sheet: Sheet,
+) {
+  var trial_at = 0
+  for index, hint in hints {
+    sheet.add(line_bytes, (edit out) => {
+      cell = hint.cell()
+      (column, row) = (Int(cell % names.stride), Int(cell / names.stride))
+      ways = ways_left(hint.reason)
+      var at = put_number(edit out, 0, first_number + index)
+      at = put(edit out, at, openings[if cell == names.supply { 4 } else { ways / 16 }])
+      at = names.put(edit out, at, column, row)
+      at = put_premises(edit out, at, names, hint, column, row, cited[index])
+      if hint.has_trial() {
+        at = put_trial(edit out, at, names, trials[trial_at])
+        trial_at += 1
+      }
+
+      put(edit out, at, conclusions[ways])
+    })
+  }
+}
+
+const openings: List<Piece<32>> =
+  ["lamp", "elbow", "tee", "straight", "supply"].map(name => piece<32>(". The {name} at "))
+
+// What comes before an item of a list such as "a, b and c", and before a list that follows a name.
+const separators: [Str; 3] = [" ", ", ", " and "]
+
+inline fn separator(done: Int, size: Int) -> Int {
+  Int(done > 0) + Int((done > 0) & (done == size - 1))
+}
+
+// By separator, then whether it's the first that the tile has, and then whether there's a wire.
+const wire_clauses: List<Piece<32>> = List.filled_by(12, at => {
+  piece<32>("{separators[at / 4]}{["", "has "][at / 2 % 2]}{["no", "a"][at % 2]} wire from ")
+})
+
+const side_lists: List<Piece<32>> =
+  List.filled_by(16, sides => piece<32>(side_list(u8(sides), "and")))
+
+const option_lists: List<Piece<32>> =
+  List.filled_by(64, ways => piece<32>(option_list(options_of(u8(ways)))))
+
+const hint_opening: Piece<8> = piece<8>(" (hint ")
+
+const column_steps: [Int; 4] = [0, 1, 0, -1]
+const row_steps: [Int; 4] = [-1, 0, 1, 0]
+
+// Goes on with the sentence that names the tile, as far as its period.
+inline fn put_premises(
+  edit out: [u8],
+  start: Int,
+  names: Names,
+  hint: Hint,
+  column: Int,
+  row: Int,
+  cited: Cited,
+) -> Int {
+  // Of the cells that haven't had a hint, only a blank one tells a neighbor that there's no wire,
+  // and only a cross that there is one.
+  facts = hint.facts()
+  var unhinted: Sides = 0
+  for side in 0..4 { unhinted |= u8(cited.numbers[side] == 0) << side }
+  border = facts.bare & unhinted
+  var neighbors = facts.sides() & ~border, at = start, done = 0, is_first = true
+  size = Int(hint.is_narrowed()) + Int(border != 0) + neighbors.count_ones()
+  if size == 0 { return put_text(edit out, at, " needs a closer look") }
+  if hint.is_narrowed() {
+    at = put(edit out, at, is_opening)
+    at = put(edit out, at, option_lists[hint.ways_from()])
+    at = put_citation(edit out, at, cited.numbers[4])
+    done = 1
+  }
+
   if border != 0 {
-    series.next(edit line)
-    line.add("{replace(edit verb, "")}the border to its ")
-    add_sides(border, "and", edit line)
+    at = put(edit out, at, border_clauses[separator(done, size)])
+    at = put(edit out, at, side_lists[border])
+    (done, is_first) = (done + 1, false)
   }
 
-  each_side(neighbors, side => {
-    next = grid.neighbor(hint.cell(), side)
-    series.next(edit line)
-    line.add(replace(edit verb, ""))
-    line.add(if tile.has(hint.facts().wired, side) { "a wire from " } else { "no wire from " })
-    grid.add_name(next, edit line)
+  while neighbors != 0 {
+    side = neighbors.trailing_zeros() & 3
+    neighbors &= neighbors - 1
+    at = put(
+      edit out,
+      at,
+      wire_clauses[4 * separator(done, size) + 2 * Int(is_first) + ((facts.wired >> side) & 1)],
+    )
+    at = names.put(edit out, at, column + column_steps[side], row + row_steps[side])
+    number = cited.numbers[side]
+    at = if number == 0 {
+      put_text(edit out, at, " (a cross)")
+    } else {
+      put_citation(edit out, at, number)
+    }
 
-    // A cross is the only tile that tells its neighbors anything before it has had a hint.
-    if latest[next] == 0 { line.add(" (a cross)") } else { line.add(" (hint {latest[next]})") }
-  })
-
-  line.add(".")
-}
-
-fn add_trial(board: Board, trial: Trial, edit line: Text) {
-  line.add(" Pointing ")
-  add_sides(trial.supposed, "and", edit line)
-  line.add(match trial.fault {
-    :closes_loop => " would close a loop through "
-    :seals_group => " would seal off "
-  })
-
-  var series = Series { size: trial.group.size }
-  for member in trial.group {
-    series.next(edit line)
-    board.grid.add_name(member, edit line)
+    (done, is_first) = (done + 1, false)
   }
 
-  line.add(".")
+  at
 }
 
-fn add_conclusion(left: Options, edit line: Text) {
+const is_opening: Piece<8> = piece<8>(" is ")
+
+const border_clauses: List<Piece<32>> =
+  separators.map(before => piece<32>("{before}has the border to its "))
+
+inline fn put_citation(edit out: [u8], start: Int, number: Size) -> Int {
+  var at = put(edit out, start, hint_opening)
+  at = put_number(edit out, at, number)
+  out[at] = ')'
+  at + 1
+}
+
+fn put_trial(edit out: [u8], start: Int, names: Names, trial: Trial) -> Int {
+  var at = put_text(edit out, start, ". Pointing ")
+  at = put(edit out, at, side_lists[trial.supposed])
+  at = put_text(edit out, at, match trial.fault {
+    :closes_loop => " would close a loop through"
+    :seals_group => " would seal off"
+  })
+
+  for done, member in trial.group {
+    at = put_text(edit out, at, separators[separator(done, trial.group.size)])
+    at = names.put(edit out, at, member % names.stride, member / names.stride)
+  }
+
+  at
+}
+
+// Each ends the sentence before it, and its own line.
+const conclusions: List<Piece<96>> = List.filled_by(64, ways => {
+  piece<96>(if ways % 16 == 0 { "" } else { ".{conclusion(options_of(u8(ways)))}\n" })
+})
+
+fn conclusion(left: Options) -> Text {
   facts = common_facts(left)
-  if left.count_ones() == 1 {
-    line.add(" So it points ")
-    add_sides(facts.wired, "and", edit line)
-    line.add(": {glyph(facts.wired)}.")
-    return
-  }
-
-  line.add(" So it is ")
-  add_options(left, edit line)
-  if facts.wired != 0 {
-    line.add(", and points ")
-    add_sides(facts.wired, "and", edit line)
-  }
-
+  wired = side_list(facts.wired, "and")
+  if left.count_ones() == 1 { return " So it points {wired}: {glyph(facts.wired)}." }
+  var text = " So it is {option_list(left)}"
+  if facts.wired != 0 { text.add(", and points {wired}") }
   if facts.bare != 0 {
-    line.add(if facts.wired != 0 { " but not " } else { ", and doesn't point " })
-    add_sides(facts.bare, "or", edit line)
+    text.add(if facts.wired != 0 { " but not " } else { ", and doesn't point " })
+    text.add(side_list(facts.bare, "or"))
   }
 
-  line.add(".")
+  "{text}."
 }
 
-fn add_sides(sides: Sides, conjunction: Str, edit line: Text) {
-  var series = Series { size: sides.count_ones(), conjunction }
-  each_side(sides, side => {
-    series.next(edit line)
-    line.add(side.name)
-  })
+fn side_list(sides: Sides, conjunction: Str) -> Text {
+  var names = List<Str>()
+  each_side(sides, side => names.push(side.name))
+  series(names, conjunction)
 }
 
-fn add_options(options: Options, edit line: Text) {
-  var series = Series { size: options.count_ones(), conjunction: "or" }
-  each_option(options, wires => {
-    series.next(edit line)
-    line.add(glyph(wires))
-  })
+fn option_list(options: Options) -> Text {
+  var glyphs = List<Str>()
+  each_option(options, wires => glyphs.push(glyph(wires)))
+  series(glyphs, "or")
 }
 
-// Punctuates a list such as "a, b and c".
-type Series { size: Int, conjunction: Str = "and", done: Int = 0 }
-
-// Adds what comes before the next item.
-fn Series.next(edit self, edit line: Text) {
-  if @done > 0 {
-    if @done < @size - 1 { line.add(", ") } else { line.add(" {@conjunction} ") }
-  }
-
-  @done += 1
+fn series(items: [Str], conjunction: Str) -> Text {
+  [.., last] = items else return ""
+  if items.size == 1 { last } else { "{items[..items.size - 1].join(", ")} {conjunction} {last}" }
 }

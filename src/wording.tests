@@ -3,14 +3,26 @@ import ./hint { reason_of }
 import ./plain
 import ./solver { Solver }
 
-fn hint_lines(rows: [Str]) -> List<Text> {
+fn lines_for(board: Board, hints: [Hint], trials: [Trial], first_number: Size = 1) -> List<Text> {
+  var latest = Latest(board.grid, first_number + hints.size), sheet = Sheet()
+  var cited = List.filled(hints.size, Cited {})
+  latest.cite(hints, first_number, edit cited)
+  write_hints(Names(board), hints, first_number, cited, trials, edit sheet)
+  sheet.text().utf8_lossy().lines().map(line => copy line)
+}
+
+fn hint_lines(rows: [Str], first_number: Size = 1) -> List<Text> {
   tree = plain.tree_of(rows)
-  board = tree.board
-  var solver = Solver.new(tree, :hard), lines = List<Text>()
+  var solver = Solver.new(tree, :hard)
   solver.deduce(tree)
-  hints = explain.hints_for(board, solver.steps, solver.findings)
-  write_hints(board, hints.list, hints.trials, line => lines.push(line))
-  lines
+  hints = explain.hints_for(tree.board, solver.steps, solver.findings)
+  lines_for(tree.board, hints.list, hints.trials, first_number)
+}
+
+test "hints' numbers can go past 32 bits" {
+  expect hint_lines(["╶┬┐╷", "╶┤├┤", "╶┘╵╵"], 5_000_000_001)[1].starts_with("5000000002. The ")
+  expect hint_lines(["╶┬┐╷", "╶┤├┤", "╶┘╵╵"], 5_000_000_001)
+    .any(line => line.contains("(hint 5000000001)"))
 }
 
 test "a hint names the border, a cross or the earlier hint that it relies on" {
@@ -43,9 +55,7 @@ test "a hint that doesn't settle its tile says what it has shown" {
     (tile.only(3) | tile.only(6) | tile.only(12), " So it is ┗, ┏ or ┓."),
   )
 
-  var line = ""
-  add_conclusion(left, edit line)
-  expect line == expected
+  expect conclusion(left) == expected
 }
 
 test "a hint can go on from an earlier one about the same tile" {
@@ -57,8 +67,6 @@ test "a hint can go on from an earlier one about the same tile" {
     Hint(cell, reason_of(from, 2, false, tile.only(12))),
   ]
 
-  var last = ""
-  write_hints(board, hints, [], line => { last = line })
-  expect last
+  expect lines_for(board, hints, [])[1]
     == "2. The elbow at B1 is ┗, ┏ or ┓ (hint 1) and has the border to its east. So it points south and west: ┓."
 }

@@ -11,7 +11,7 @@ pub fn write_hints<E>(board: Board, hints: [Hint], print_line: fn(Str) fails E) 
   for at, hint in hints {
     line.clear()
     line.add("{at + 1}. The {tile_name(board, hint.cell)} at ")
-    board.grid.add_name(hint.cell, edit line)
+    line.add(board.grid.name(hint.cell))
     add_premises(board, hint, latest, edit line)
     if hint.trial is some(trial) { add_trial(board, trial, edit line) }
     add_conclusion(hint.left, edit line)
@@ -62,7 +62,7 @@ fn add_premises(board: Board, hint: Hint, latest: [Int], edit line: Text) {
     series.next(edit line)
     line.add(replace(edit verb, ""))
     line.add(if tile.has(hint.facts.wired, side) { "a wire from " } else { "no wire from " })
-    grid.add_name(next, edit line)
+    line.add(grid.name(next))
 
     // A cross is the only tile that tells its neighbors anything before it has had a hint.
     if latest[next] == 0 { line.add(" (a cross)") } else { line.add(" (hint {latest[next]})") }
@@ -82,7 +82,7 @@ fn add_trial(board: Board, trial: Trial, edit line: Text) {
   var series = Series { size: trial.group.size }
   for member in trial.group {
     series.next(edit line)
-    board.grid.add_name(member, edit line)
+    line.add(board.grid.name(member))
   }
 
   line.add(".")

@@ -1,0 +1,81 @@
+// A part of the page, as it's being written.
+//
+// The page is made of short pieces whose sizes can't be predicted. So each is copied at a fixed
+// size, and the next one overwrites what was too much. The `put` functions take the position to
+// write at, and return the one after their piece.
+
+// The most that a `put` writes past its piece.
+const slack = 128
+
+pub type Sheet { bytes: List<u8> = [], size: Size = 0 }
+
+pub fn Sheet.new() -> Sheet { Sheet {} }
+
+pub fn Sheet.text(self) -> [u8] { @bytes[..@size] }
+
+pub fn Sheet.clear(edit self) { @size = 0 }
+
+// `fill` is given room for `most` bytes, and returns how many it wrote.
+pub inline fn Sheet.add(edit self, most: Size, fill: fn(edit [u8]) -> Int) {
+  if @bytes.size < @size + most + slack { @bytes.grow_to(@size + most + slack, 0) }
+  @size += fill(edit @bytes[@size..])
+}
+
+// Text of less than n bytes, with its size in the last.
+pub data Piece<n> { bytes: [u8; n] }
+
+pub fn piece<n>(text: Str) -> Piece<n> {
+  require text.size < n, n <= slack
+
+  var bytes = [u8(0); n]
+  bytes[..text.size].copy_from(text)
+  bytes[n - 1] = u8(text.size)
+  Piece { bytes }
+}
+
+pub inline fn put<n>(edit out: [u8], at: Int, piece: Piece<n>) -> Int {
+  out[at..][..n].copy_from(piece.bytes)
+  at +% piece.bytes[n - 1]
+}
+
+pub fn put_text(edit out: [u8], at: Int, text: Str) -> Int {
+  out[at..][..text.size].copy_from(text)
+  at + text.size
+}
+
+const four_digits: List<u32> =
+  List.filled_by(10_000, number => number.zero_pad(4).bytes.load_le32(0))
+
+const eight_zeros: u64 = 0x3030_3030_3030_3030
+
+inline fn eight_digits(number: u32) -> u64 {
+  u64(four_digits[number / 10_000]) | (u64(four_digits[number % 10_000]) << 32)
+}
+
+// The number can't be 0.
+pub inline fn put_number(edit out: [u8], at: Int, number: Size) -> Int {
+  if number >= 100_000_000 { return put_text(edit out, at, "{number}") }
+  digits = eight_digits(u32(number))
+  zeros = ((digits ^ eight_zeros).trailing_zeros() / 8) & 7
+  out.store_le64(at, digits >> (8 * zeros))
+  at +% (8 - zeros)
+}
+
+test "a number is written in full, without leading zeros" (drawn: u32) {
+  for number in [
+    1,
+    9,
+    10,
+    9_999,
+    10_000,
+    10_001,
+    99_999_999,
+    100_000_000,
+    1 << 40,
+    Int(drawn) + 1,
+  ] {
+    var sheet = Sheet()
+    sheet.add(20, (edit out) => put_number(edit out, 0, number))
+    expect sheet.text() == "{number}".bytes
+  }
+}
