@@ -7,8 +7,8 @@ import ./tile { Sides }
 import ./wording { Cited, Latest, Names }
 
 // A part is small enough to stay in the cache until it has been printed.
-const hints_per_part = 1500
-const cells_per_part = 12_000
+const hints_per_part = 128
+const cells_per_part = 2000
 
 // Prints the board, its first hints, and perhaps its solution.
 pub fn print_page<E>(
@@ -18,44 +18,53 @@ pub fn print_page<E>(
   has_solution: Bool,
   print: fn([u8]) fails E,
 ) {
-  print("{title}\n")
-  print("Turn the tiles until the supply {picture.supply} reaches every lamp {picture.lamp},\n")
-  print("with no loose ends and no loops. North is up.\n\n")
-  print_picture(puzzle, puzzle.board.wires, print)
+  var sheet = Sheet()
+  sheet.add_text("{title}\n")
+  sheet.add_text(
+    "Turn the tiles until the supply {picture.supply} reaches every lamp {picture.lamp},\n"
+  )
+  sheet.add_text("with no loose ends and no loops. North is up.\n\n")
+  print_picture(puzzle, puzzle.board.wires, edit sheet, print)
 
   hints = puzzle.hints.first_items(hint_count)
   if not hints.is_empty() {
-    print("\nHints\n\n")
-    print_hints(puzzle, hints, print)
+    sheet.add_text("\nHints\n\n")
+    print_hints(puzzle, hints, edit sheet, print)
   }
 
   if has_solution {
-    print("\nSolution\n\n")
-    print_picture(puzzle, puzzle.solution, print)
+    sheet.add_text("\nSolution\n\n")
+    print_picture(puzzle, puzzle.solution, edit sheet, print)
   }
+
+  print(sheet.text())
 }
 
-fn print_picture<E>(puzzle: Puzzle, wiring: [Sides], print: fn([u8]) fails E) {
+fn print_picture<E>(puzzle: Puzzle, wiring: [Sides], edit sheet: Sheet, print: fn([u8]) fails E) {
   grid = puzzle.board.grid
   rows = cells_per_part.ceil_div(grid.width)
-  var sheet = Sheet()
   for start in 0..grid.height by rows {
-    sheet.clear()
     picture.draw(puzzle.board, wiring, start, min(start + rows, grid.height), edit sheet)
-    print(sheet.text())
+    sheet.print_blocks(print)
   }
 }
 
-fn print_hints<E>(puzzle: Puzzle, hints: [Hint], print: fn([u8]) fails E) {
+fn print_hints<E>(puzzle: Puzzle, hints: [Hint], edit sheet: Sheet, print: fn([u8]) fails E) {
   names = Names(puzzle.board)
-  var latest = Latest(puzzle.board.grid, hints.size), sheet = Sheet(), trial_at = 0
-  var cited = List.filled(min(hints_per_part, hints.size), Cited {})
+  var latest = Latest(puzzle.board.grid, hints.size)
+  var cited = [Cited {}; hints_per_part]
+  var trial_at = 0
   for start in 0..hints.size by hints_per_part {
     part = hints[start..].first_items(hints_per_part)
-    latest.cite(part, start + 1, edit cited[..part.size])
-    sheet.clear()
-    wording.write_hints(names, part, start + 1, cited, puzzle.trials[trial_at..], edit sheet)
-    trial_at += part.count(hint => hint.has_trial())
-    print(sheet.text())
+    latest.cite(hints[start..], start + 1, edit cited[..part.size])
+    trial_at += wording.write_hints(
+      names,
+      part,
+      start + 1,
+      cited,
+      puzzle.trials[trial_at..],
+      edit sheet,
+    )
+    sheet.print_blocks(print)
   }
 }

@@ -1,4 +1,4 @@
-// A part of the page, as it's being written.
+// The part of the page that has been written and not yet printed.
 //
 // The page is made of short pieces whose sizes can't be predicted. So each is copied at a fixed
 // size, and the next one overwrites what was too much. The `put` functions take the position to
@@ -7,18 +7,33 @@
 // The most that a `put` writes past its piece.
 const slack = 128
 
-pub type Sheet { bytes: List<u8> = [], size: Size = 0 }
+// A file takes writes of this size much faster if each starts at a multiple of it.
+const block_size = 1 << 17
 
-pub fn Sheet.new() -> Sheet { Sheet {} }
+pub type Sheet { bytes: List<u8>, size: Size = 0 }
+
+// Memory that isn't written to costs nothing.
+pub fn Sheet.new() -> Sheet { Sheet { bytes: List.filled(2 * block_size, 0) } }
 
 pub fn Sheet.text(self) -> [u8] { @bytes[..@size] }
-
-pub fn Sheet.clear(edit self) { @size = 0 }
 
 // `fill` is given room for `most` bytes, and returns how many it wrote.
 pub inline fn Sheet.add(edit self, most: Size, fill: fn(edit [u8]) -> Int) {
   if @bytes.size < @size + most + slack { @bytes.grow_to(@size + most + slack, 0) }
-  @size += fill(edit @bytes[@size..])
+  @size += fill(edit @bytes[@size..][..most + slack])
+}
+
+pub fn Sheet.add_text(edit self, text: Str) {
+  @add(text.size, (edit out) => put_text(edit out, 0, text))
+}
+
+// Prints all whole blocks, and keeps the rest.
+pub fn Sheet.print_blocks<E>(edit self, print: fn([u8]) fails E) {
+  whole = @size - @size % block_size
+  if whole == 0 { return }
+  print(@bytes[..whole])
+  @size -= whole
+  @bytes.copy_items(whole, 0, @size)
 }
 
 // Text of less than n bytes, with its size in the last.
@@ -35,7 +50,7 @@ pub fn piece<n>(text: Str) -> Piece<n> {
 
 pub inline fn put<n>(edit out: [u8], at: Int, piece: Piece<n>) -> Int {
   out[at..][..n].copy_from(piece.bytes)
-  at +% piece.bytes[n - 1]
+  at + piece.bytes[n - 1]
 }
 
 pub fn put_text(edit out: [u8], at: Int, text: Str) -> Int {
@@ -58,7 +73,7 @@ pub inline fn put_number(edit out: [u8], at: Int, number: Size) -> Int {
   digits = eight_digits(u32(number))
   zeros = ((digits ^ eight_zeros).trailing_zeros() / 8) & 7
   out.store_le64(at, digits >> (8 * zeros))
-  at +% (8 - zeros)
+  at + 8 - zeros
 }
 
 test "a number is written in full, without leading zeros" (drawn: u32) {
@@ -78,4 +93,17 @@ test "a number is written in full, without leading zeros" (drawn: u32) {
     sheet.add(20, (edit out) => put_number(edit out, 0, number))
     expect sheet.text() == "{number}".bytes
   }
+}
+
+test "whole blocks are printed, and the rest is kept in order" {
+  var sheet = Sheet(), printed = List<u8>(), expected = ""
+  for size in [5, block_size - 6, 1, 3 * block_size + 7, 2] {
+    text = "{size}-".repeat(size)[..size]
+    sheet.add_text(text)
+    expected.add(text)
+    sheet.print_blocks(block => printed.extend(block))
+    expect printed.size == expected.size - expected.size % block_size
+  }
+
+  expect concat([printed, sheet.text()]) == expected.bytes
 }

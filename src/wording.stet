@@ -43,13 +43,13 @@ pub fn Latest.new(grid: Grid, last_number: Size) -> Latest {
 // How many hints ahead `cite` asks for the memory that it will need.
 const look_ahead = 32
 
-// Looks up what the next hints cite, and notes their own numbers.
-pub fn Latest.cite(edit self, hints: [Hint], first_number: Size, edit cited: [Cited]) {
-  require cited.size == hints.size
+// Looks up what the first of these hints cite, and notes their own numbers.
+pub simd fn Latest.cite(edit self, hints: [Hint], first_number: Size, edit cited: [Cited]) {
+  require cited.size <= hints.size
 
   offsets = [-Int(@stride), 1, @stride, -1, 0]
   edit low = @low[..]
-  for at, hint in hints {
+  for at, hint in hints[..cited.size] {
     coming = Int(hints[min(at + look_ahead, hints.size - 1)].cell())
     for offset in [offsets[0], 0, offsets[2]] { low.prefetch(coming + offset) }
     cell = Int(hint.cell())
@@ -58,7 +58,7 @@ pub fn Latest.cite(edit self, hints: [Hint], first_number: Size, edit cited: [Ci
   }
 
   if @high.is_empty() { return }
-  for at, hint in hints {
+  for at, hint in hints[..cited.size] {
     for k in 0..5 {
       cited[at].numbers[k] += Int(@high[hint.cell() + offsets[k]]) << 32
     }
@@ -70,15 +70,15 @@ pub fn Latest.cite(edit self, hints: [Hint], first_number: Size, edit cited: [Ci
 // No hint's line is longer. That has room for the largest numbers and a trial of 24 tiles.
 const line_bytes = 1024
 
-// Adds a line for each hint. The trials begin with the first that these hints have.
-pub fn write_hints(
+// Adds a line for each hint, and returns how many of the trials went with them.
+pub simd fn write_hints(
   names: Names,
   hints: [Hint],
   first_number: Size,
   cited: [Cited],
   trials: [Trial],
   edit sheet: Sheet,
-) {
+) -> Int {
   var trial_at = 0
   for index, hint in hints {
     sheet.add(line_bytes, (edit out) => {
@@ -97,6 +97,8 @@ pub fn write_hints(
       put(edit out, at, conclusions[ways])
     })
   }
+
+  trial_at
 }
 
 const openings: List<Piece<32>> =

@@ -7,7 +7,7 @@ fn lines_for(board: Board, hints: [Hint], trials: [Trial], first_number: Size = 
   var latest = Latest(board.grid, first_number + hints.size), sheet = Sheet()
   var cited = List.filled(hints.size, Cited {})
   latest.cite(hints, first_number, edit cited)
-  write_hints(Names(board), hints, first_number, cited, trials, edit sheet)
+  _ = write_hints(Names(board), hints, first_number, cited, trials, edit sheet)
   sheet.text().utf8_lossy().lines().map(line => copy line)
 }
 
