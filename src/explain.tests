@@ -2,7 +2,7 @@ import random
 import ./outline { Outline, Shape }
 import ./plain { Choices, Place }
 import ./reference/hints { reference_hints }
-import ./repair { repair }
+import ./repair { Repairer }
 import ./solver { Difficulty, Solver }
 import ./tile { Facts, Side }
 import ./tree { Tree }
@@ -34,7 +34,9 @@ fn is_refuted(
 fn expect_checkable(outline: Outline, difficulty: Difficulty, seed: u64) {
   var rng = random.new(seed)
   var tree = Tree.grow(outline, edit rng)
-  solver = repair(edit tree, difficulty, edit rng) else panic("the repair gave up")
+  var repairer = Repairer(outline.grid, difficulty)
+  expect repairer.repair(edit tree, edit rng)
+  solver = repairer.solver
   tiles = plain.tiles_of(tree.board)
   var choices = plain.all_choices(tiles)
   hints = hints_for(tree.board, solver.steps, solver.findings)

@@ -1,19 +1,17 @@
 // Makes a board of the difficulty that the editor asked for.
 import random { Rng }
 import ./board { Board }
-import ./explain
+import ./explain { Explainer }
 import ./grid { Cell }
-import ./hint { Hints }
 import ./outline { Outline }
 import ./puzzle { Puzzle }
-import ./repair { repair, rewire_at }
+import ./repair { Repairer }
 import ./solver { Difficulty }
-import ./swaps { SwapSearch }
 import ./tile { turned }
 import ./tree { Tree }
 
 // A tree whose tiles can be solved by deduction, and the hints that do it.
-data Draft { tree: Tree, hints: Hints, trial_count: Int }
+data Draft { tree: Tree, explainer: Explainer, trial_count: Int }
 
 // The search for any board of the right difficulty gives up after trees with this many cells in
 // all, but not before it has tried a few.
@@ -26,19 +24,25 @@ const tiles_to_vary = 200_000
 // Returns none if no board of that difficulty was found.
 pub fn make(outline: Outline, difficulty: Difficulty, seed: u64) -> Puzzle? {
   var rng = random.new(seed)
-  var draft = try first_draft(outline, difficulty, edit rng)
-  enliven(edit draft, outline, difficulty, edit rng)
-  board = scrambled(draft.tree.board, edit rng)
-  Puzzle.checked(board, take draft.hints.list, take draft.hints.trials, draft.tree.board.wires)
+  Draft { tree, explainer, .. } = try best_draft(outline, difficulty, edit rng)
+  solution = tree.into_board()
+  hints = explainer.into_hints()
+  board = scrambled(solution, edit rng)
+  Puzzle.checked(board, take hints.list, take hints.trials, take solution.wires)
     else panic("the puzzle failed its checks")
 }
 
 // A large tree nearly always needs the hardest reasoning that's allowed, but a small one seldom
 // does.
-fn first_draft(outline: Outline, difficulty: Difficulty, edit rng: Rng) -> Draft? {
+fn best_draft(outline: Outline, difficulty: Difficulty, edit rng: Rng) -> Draft? {
+  var repairer = Repairer(outline.grid, difficulty), explainer = Explainer()
   for _ in 0..max(min_attempts, cells_to_search / outline.grid.cell_count()) {
-    tree = Tree.grow(outline, edit rng)
-    if draft_from(tree, difficulty, edit rng) is some(draft) { return draft }
+    var tree = Tree.grow(outline, edit rng)
+    if not repairer.repair(edit tree, edit rng) or repairer.solver.needed != difficulty { continue }
+    trial_count = count_trials(tree, repairer, edit explainer)
+    var draft = Draft { tree, explainer, trial_count }
+    enliven(edit draft, outline, difficulty, edit repairer, edit rng)
+    return draft
   }
 
   none
@@ -46,22 +50,34 @@ fn first_draft(outline: Outline, difficulty: Difficulty, edit rng: Rng) -> Draft
 
 // A small board that needs just one trial is hardly harder than an easy one. So this moves a wire
 // at random, again and again, and keeps each variation that needs at least as many trials.
-fn enliven(edit draft: Draft, outline: Outline, difficulty: Difficulty, edit rng: Rng) {
-  var search = SwapSearch.new()
+fn enliven(
+  edit draft: Draft,
+  outline: Outline,
+  difficulty: Difficulty,
+  edit repairer: Repairer,
+  edit rng: Rng,
+) {
+  var explainer = Explainer()
   for _ in 0..tiles_to_vary / outline.tile_count {
     if draft.trial_count >= enough_trials(difficulty, outline.tile_count) { return }
     var tree = copy draft.tree
-    rewire_at(edit tree, random_tile(outline, edit rng), edit search, edit rng)
-    variation = draft_from(tree, difficulty, edit rng) else continue
-    if variation.trial_count >= draft.trial_count { draft = variation }
+    repairer.rewire_at(edit tree, random_tile(outline, edit rng), edit rng)
+    if not repairer.repair(edit tree, edit rng) or repairer.solver.needed != difficulty { continue }
+
+    // Explaining only ever leaves trials out.
+    if repairer.solver.findings.size < draft.trial_count { continue }
+    trial_count = count_trials(tree, repairer, edit explainer)
+    if trial_count < draft.trial_count { continue }
+    (draft.tree, draft.trial_count) = (tree, trial_count)
+    swap(edit draft.explainer, edit explainer)
   }
 }
 
-fn draft_from(take tree: Tree, difficulty: Difficulty, edit rng: Rng) -> Draft? {
-  solver = try repair(edit tree, difficulty, edit rng)
-  if solver.needed != difficulty { return none }
-  hints = explain.hints_for(tree.board, solver.steps, solver.findings)
-  Draft { trial_count: hints.trials.size, tree, hints }
+// Explains the tree that has just been repaired, and returns how many hints have a trial.
+fn count_trials(tree: Tree, repairer: Repairer, edit explainer: Explainer) -> Int {
+  explainer.start(tree.board)
+  explainer.add(repairer.solver.steps, repairer.solver.findings)
+  explainer.mark_unused()
 }
 
 fn random_tile(outline: Outline, edit rng: Rng) -> Cell {

@@ -17,17 +17,19 @@ pub type Planes {
 }
 
 pub fn Planes.new(tree: Tree) -> Planes {
-  size = tree.board.grid.word_count()
-  var planes = Planes {
+  var planes = Planes.blank(tree.board.grid.word_count(), u16(tree.board.grid.words_per_row()))
+  planes.restart(tree)
+  planes
+}
+
+pub fn Planes.blank(size: Size, words_per_row: u16) -> Planes {
+  Planes {
     words: List.filled(size, Word.new([0; 4])),
-    words_per_row: u16(tree.board.grid.words_per_row()),
+    words_per_row,
     unsettled: List.filled(size, 0),
     stale: WordSet.new(size),
     changed: WordSet.new(size),
   }
-
-  planes.restart(tree)
-  planes
 }
 
 // Forgets all that was deduced. The tree has to be on the same grid.

@@ -5,7 +5,7 @@
 // still true, so it carries on from there. A few of its deductions may have relied on a tile that
 // has changed, so the passes are repeated until one gets through without help.
 import random { Rng }
-import ./grid { Cell }
+import ./grid { Cell, Grid }
 import ./solver { Difficulty, Solver }
 import ./swaps { SwapSearch, half_known_elbow_cost }
 import ./tree { Tree }
@@ -17,56 +17,57 @@ fn noise_in(pass: Int) -> Int { half_known_elbow_cost + pass.pow(3) }
 // Each pass needs a small fraction of the last one's repairs, so even a huge board takes few.
 const max_passes = 60
 
-// Returns a solver that solved the final tree without help, or none if it didn't come to that.
-pub fn repair(edit tree: Tree, difficulty: Difficulty, edit rng: Rng) -> Solver? {
-  var solver = Solver.new(tree, difficulty)
+// This keeps its memory from one tree to the next, so they all have to have the same outline.
+pub type Repairer { pub readonly solver: Solver, search: SwapSearch, given_away: List<Cell> = [] }
+
+pub fn Repairer.new(grid: Grid, difficulty: Difficulty) -> Repairer {
+  Repairer { solver: Solver.on_grid(grid, difficulty), search: SwapSearch.new() }
+}
+
+// Returns whether it came to a tree that the solver solved without help. The solver then has the
+// steps that it took.
+pub fn Repairer.repair(edit self, edit tree: Tree, edit rng: Rng) -> Bool {
   for pass in 0..max_passes {
-    if pass > 0 { solver.restart(tree) }
-    if rewire_where_stuck(edit tree, edit solver, pass, edit rng) == 0 { return solver }
+    @solver.restart(tree)
+    if @rewire_where_stuck(edit tree, pass, edit rng) == 0 { return true }
   }
 
-  none
+  false
 }
 
 // Makes one pass over the board, and returns how many times the solver was stuck.
-fn rewire_where_stuck(edit tree: Tree, edit solver: Solver, pass: Int, edit rng: Rng) -> Int {
-  var stall_count = 0, stuck: Cell = 0, given_away = List<Cell>(), search = SwapSearch.new()
+fn Repairer.rewire_where_stuck(edit self, edit tree: Tree, pass: Int, edit rng: Rng) -> Int {
+  var stall_count = 0, stuck: Cell = 0
+  @given_away.clear()
   loop {
-    solver.deduce(tree)
+    @solver.deduce(tree)
 
     // This tile's north and west edges are decided, so it's a lamp or a tee that can't tell east
     // from south. With a wire more or less, it has only one way to lie.
-    stuck = solver.first_unsettled(stuck) else break
+    stuck = @solver.first_unsettled(stuck) else break
     stall_count += 1
-    found = search.nearby(
+    found = @search.nearby(
       edit tree,
       stuck,
       noise_in(pass),
       edit rng,
-      cell => solver.undecided_sides(cell),
+      cell => @solver.undecided_sides(cell),
     )
     if found is some(swap) {
       tree.apply(swap)
-      for cell in tree.ends(swap) { solver.replace_tile(tree, cell) }
+      for cell in tree.ends(swap) { @solver.replace_tile(tree, cell) }
     } else {
-      solver.give_away(stuck)
-      given_away.push(stuck)
+      @solver.give_away(stuck)
+      @given_away.push(stuck)
     }
   }
 
   // These need a decided edge to change, which had to wait until the solver was finished.
-  for cell in given_away { rewire_at(edit tree, cell, edit search, edit rng, pass) }
+  for at in 0..@given_away.size { @rewire_at(edit tree, @given_away[at], edit rng, pass) }
   stall_count
 }
 
 // Gives a tile a wire more or less, if its outline allows that.
-pub fn rewire_at(
-  edit tree: Tree,
-  cell: Cell,
-  edit search: SwapSearch,
-  edit rng: Rng,
-  pass: Int = 0,
-) {
-  found = search.anywhere(edit tree, cell, noise_in(pass), edit rng)
-  if found is some(swap) { tree.apply(swap) }
+pub fn Repairer.rewire_at(edit self, edit tree: Tree, cell: Cell, edit rng: Rng, pass: Int = 0) {
+  if @search.anywhere(edit tree, cell, noise_in(pass), edit rng) is some(swap) { tree.apply(swap) }
 }

@@ -7,7 +7,9 @@ type Small = Int where 2 <= it <= 10
 fn expect_repairable(outline: Outline, difficulty: Difficulty, seed: u64) {
   var rng = random.new(seed)
   var tree = Tree.grow(outline, edit rng)
-  solver = repair(edit tree, difficulty, edit rng) else panic("the repair gave up")
+  var repairer = Repairer(outline.grid, difficulty)
+  expect repairer.repair(edit tree, edit rng)
+  solver = repairer.solver
   tiles = plain.tiles_of(tree.board)
   expect tiles.size == outline.tile_count and plain.is_solved(tiles)
   expect plain.level_of(tiles) == Int(solver.needed) and Int(solver.needed) <= Int(difficulty)
@@ -33,9 +35,10 @@ test "each pass leaves far fewer places to repair" {
   difficulty = each(Difficulty.all)
   var rng = random.new(1), stall_counts = List<Int>()
   var tree = Tree.grow(Outline.of_shape(:rectangle, 150, 150), edit rng)
+  var repairer = Repairer(tree.board.grid, difficulty)
   for pass in 0..2 {
-    var solver = Solver.new(tree, difficulty)
-    stall_counts.push(rewire_where_stuck(edit tree, edit solver, pass, edit rng))
+    repairer.solver.restart(tree)
+    stall_counts.push(repairer.rewire_where_stuck(edit tree, pass, edit rng))
   }
 
   expect stall_counts[0] > 100 and stall_counts[1] < stall_counts[0] / 4

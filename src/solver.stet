@@ -2,7 +2,7 @@
 // progress, so the hardest that it used is the hardest that the board needs.
 //
 // The order of its steps is the order of the hints, so a seed's page depends on it.
-import ./grid { Cell }
+import ./grid { Cell, Grid }
 import ./groups { Group, Groups, Wire }
 import ./paths { max_traced, path }
 import ./planes { Planes, list_cells }
@@ -52,16 +52,20 @@ pub type Solver {
 }
 
 pub fn Solver.new(tree: Tree, allowed: Difficulty) -> Solver {
-  word_count = if allowed is :easy { 0 } else { tree.board.grid.word_count() }
-  var solver = Solver {
+  var solver = Solver.on_grid(tree.board.grid, allowed)
+  solver.restart(tree)
+  solver
+}
+
+// Returns a solver that has no tiles until it's restarted.
+pub fn Solver.on_grid(grid: Grid, allowed: Difficulty) -> Solver {
+  word_count = if allowed is :easy { 0 } else { grid.word_count() }
+  Solver {
     allowed,
-    planes: Planes.new(tree),
+    planes: Planes.blank(grid.word_count(), u16(grid.words_per_row())),
     joined: List.filled(word_count, [0, 0]),
     groups: Groups.new(64 * word_count),
   }
-
-  solver.separate_groups(tree)
-  solver
 }
 
 // Starts again, on another tree with the same outline.

@@ -79,6 +79,9 @@ pub inline fn Tree.wires_in_word(self, at: Int) -> [u64; 4] {
   [@south[at - @board.grid.words_per_row()], @east[at], @south[at], west]
 }
 
+// Frees the rest of the tree.
+pub fn Tree.into_board(take self) -> Board { take @board }
+
 // The tiles that a swap changes. One that's at an end of both edges is listed twice.
 pub fn Tree.ends(self, swap: Swap) -> [Cell; 4] {
   Swap { added, removed } = swap
