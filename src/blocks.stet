@@ -1,0 +1,194 @@
+// The same planes as in word.stet, cut into squares of 16 by 16 cells, so that a plane of a block
+// is one vector. News travels every way at once here, which is much faster, but leaves no order of
+// steps that could be explained.
+import ./grid { Cell }
+import ./tile { Sides }
+import ./tree { Tree }
+import ./word { east, north, south, west }
+
+// A plane of one block, with a number for each row.
+type Rows = [u16; 16]
+
+// `turns` leaves out the hidden wiring's own plane, which never changes.
+data Block { wires: [Rows; 4], turns: [Rows; 3], open: [Rows; 4] }
+
+// A cell of a block. Its column and row may reach into the blocks around that one.
+pub data Spot { block: Int, column: Int, row: Int }
+
+pub type Blocks {
+  // There's a blank row of blocks at each end.
+  blocks: List<Block> = [],
+  pub readonly per_row: Int = 0,
+}
+
+pub fn Blocks.new() -> Blocks { Blocks {} }
+
+pub fn Blocks.size(self) -> Size { @blocks.size }
+
+pub inline fn Blocks.spot(self, cell: Cell) -> Spot {
+  stride = u32(16 * @per_row)
+  (column, row) = (Int(cell % stride), Int(cell / stride))
+  Spot { block: (row / 16 + 1) * @per_row + column / 16, column: column % 16, row: row % 16 }
+}
+
+// Allows each of a tree's tiles all of its turns.
+pub simd fn Blocks.restart(edit self, tree: Tree) {
+  words_per_row = tree.board.grid.words_per_row()
+  row_count = (tree.board.grid.height + 2).ceil_div(16)
+  @per_row = 4 * words_per_row
+  blank = Block { wires: [[0; 16]; 4], turns: [[0; 16]; 3], open: [[0; 16]; 4] }
+  @blocks.grow_to((row_count + 2) * @per_row, blank)
+  for block_row in 0..row_count {
+    for word in 0..words_per_row {
+      var east_words = [u64(0); 16], south_words = [u64(0); 16]
+      for k in 0..min(16, tree.board.grid.height + 2 - 16 * block_row) {
+        at = (16 * block_row + k) * words_per_row + word
+        (east_words[k], south_words[k]) = (tree.east[at], tree.south[at])
+      }
+
+      for quarter in 0..4 {
+        var east_wires = [u16(0); 16], south_wires = [u16(0); 16]
+        for k in 0..16 { east_wires[k] = u16.wrap(east_words[k] >> (16 * quarter)) }
+        for k in 0..16 { south_wires[k] = u16.wrap(south_words[k] >> (16 * quarter)) }
+        @fill((block_row + 1) * @per_row + 4 * word + quarter, east_wires, south_wires)
+      }
+    }
+  }
+}
+
+// The blocks above and to the west have to be filled first.
+inline fn Blocks.fill(edit self, at: Int, east_wires: Rows, south_wires: Rows) {
+  north_wires = moved_south(south_wires, @blocks[at - @per_row].wires[south][15])
+  previous = @blocks[at - 1].wires[east]
+  var west_wires = [u16(0); 16], half_differs = [u16(0); 16], quarter_differs = [u16(0); 16]
+  for k in 0..16 {
+    west_wires[k] = (east_wires[k] <<% 1) | (previous[k] >> 15)
+    half_differs[k] = (north_wires[k] ^ south_wires[k]) | (east_wires[k] ^ west_wires[k])
+    quarter_differs[k] = half_differs[k] | (north_wires[k] ^ east_wires[k])
+  }
+
+  @blocks[at] = Block {
+    wires: [north_wires, east_wires, south_wires, west_wires],
+    turns: [quarter_differs, half_differs, half_differs],
+    open: [quarter_differs; 4],
+  }
+}
+
+inline fn moved_south(rows: Rows, first: u16) -> Rows {
+  var moved = [u16(0); 16]
+  for k in 0..16 {
+    moved[k] = if k == 0 { first } else { rows[(k + 15) % 16] }
+  }
+
+  moved
+}
+
+inline fn moved_north(rows: Rows, last: u16) -> Rows {
+  var moved = [u16(0); 16]
+  for k in 0..16 {
+    moved[k] = if k == 15 { last } else { rows[(k + 1) % 16] }
+  }
+
+  moved
+}
+
+// The tiles of a row that would differ from the hidden wiring on one side, after some turns.
+inline fn differs(wires: [Rows; 4], turn: Int, side: Int, k: Int) -> u16 {
+  wires[side][k] ^ wires[(side + 4 - turn) % 4][k]
+}
+
+// Drops a block's turns that don't fit, until there are none to drop.
+pub simd fn Blocks.narrow(edit self, at: Int) {
+  above = @blocks[at - @per_row].open[south][15]
+  below = @blocks[at + @per_row].open[north][0]
+  (previous, next) = (@blocks[at - 1].open[east], @blocks[at + 1].open[west])
+  wires = @blocks[at].wires
+  var turns = @blocks[at].turns, open = [[u16(0); 16]; 4]
+  loop {
+    for side in 0..4 {
+      for k in 0..16 {
+        open[side][k] = (turns[0][k] & differs(wires, 1, side, k))
+          | (turns[1][k] & differs(wires, 2, side, k))
+          | (turns[2][k] & differs(wires, 3, side, k))
+      }
+    }
+
+    var around = [moved_south(open[south], above), next, moved_north(open[north], below), previous]
+    for k in 0..16 {
+      around[east][k] = (open[west][k] >> 1) | (next[k] <<% 15)
+      around[west][k] = (open[east][k] <<% 1) | (previous[k] >> 15)
+    }
+
+    var lost = [u16(0); 16]
+    for turn in 1..4 {
+      for k in 0..16 {
+        var misfits: u16 = 0
+        for side in 0..4 { misfits |= differs(wires, turn, side, k) & ~around[side][k] }
+        lost[k] |= turns[turn - 1][k] & misfits
+        turns[turn - 1][k] &= ~misfits
+      }
+    }
+
+    if is_empty(lost) { break }
+  }
+
+  @blocks[at].turns = turns
+  @blocks[at].open = open
+}
+
+inline fn is_empty(rows: Rows) -> Bool {
+  var bits: u16 = 0
+  for k in 0..16 { bits |= rows[k] }
+  bits == 0
+}
+
+// The sides of a narrowed block whose neighbors have turns that no longer fit.
+pub simd fn Blocks.stale_sides(self, at: Int) -> Sides {
+  open = @blocks[at].open
+  (previous, next) = (@blocks[at - 1].open[east], @blocks[at + 1].open[west])
+  var to_east = [u16(0); 16], to_west = [u16(0); 16]
+  for k in 0..16 {
+    to_east[k] = (next[k] <<% 15) & ~open[east][k]
+    to_west[k] = (previous[k] >> 15) & ~open[west][k]
+  }
+
+  u8(@blocks[at - @per_row].open[south][15] & ~open[north][0] != 0)
+    | (u8(not is_empty(to_east)) << 1)
+    | (u8(@blocks[at + @per_row].open[north][0] & ~open[south][15] != 0) << 2)
+    | (u8(not is_empty(to_west)) << 3)
+}
+
+pub simd fn Blocks.is_settled(self, at: Int) -> Bool {
+  turns = @blocks[at].turns
+  var unsettled = [u16(0); 16]
+  for k in 0..16 { unsettled[k] = turns[0][k] | turns[1][k] | turns[2][k] }
+  is_empty(unsettled)
+}
+
+// One row of a block's planes for one, two and three turns.
+pub inline fn Blocks.turns(self, at: Int, row: Int) -> [u16; 3] {
+  turns = @blocks[at].turns
+  [turns[0][row], turns[1][row], turns[2][row]]
+}
+
+// Returns a tile's wires, and those of them that are certain.
+pub inline fn Blocks.wires(self, spot: Spot) -> (Sides, Sides) {
+  block = @blocks[spot.block + (spot.row >> 4) * @per_row + (spot.column >> 4)]
+  var wires: Sides = 0, open: Sides = 0
+  for side in 0..4 {
+    wires |= u8((block.wires[side][spot.row & 15] >> (spot.column & 15)) & 1) << side
+    open |= u8((block.open[side][spot.row & 15] >> (spot.column & 15)) & 1) << side
+  }
+
+  (wires, wires & ~open)
+}
+
+// Drops the turns of one of a block's own tiles that have a wire on each of the supposed sides. The
+// block has to be narrowed afterward.
+pub fn Blocks.rule_out(edit self, spot: Spot, supposed: Sides) {
+  (wires, _) = @wires(spot)
+  for turn in 1..4 {
+    has_all = tile.turned(wires, turn) & supposed == supposed
+    @blocks[spot.block].turns[turn - 1][spot.row] &= ~(u16(has_all) << spot.column)
+  }
+}

@@ -1,0 +1,35 @@
+import random
+import ./outline { Outline, Shape }
+import ./planes { Planes }
+
+type Few = Int where 2 <= it <= 80
+
+test "blocks end up with the same turns as the planes" (
+  shape: Shape,
+  width: Few,
+  height: Few,
+  seed: u64,
+) {
+  var rng = random.new(seed), blocks = Blocks()
+  tree = Tree.grow(Outline.of_shape(shape, width, height), edit rng)
+  var planes = Planes(tree), is_stale = true
+  planes.propagate((_, _) => {})
+  blocks.restart(tree)
+  while is_stale {
+    for at in blocks.per_row..blocks.size() - blocks.per_row { blocks.narrow(at) }
+    is_stale = false
+    for at in blocks.per_row..blocks.size() - blocks.per_row {
+      if blocks.stale_sides(at) != 0 { is_stale = true }
+    }
+  }
+
+  for cell in 0..u32(tree.board.grid.cell_count()) {
+    spot = blocks.spot(cell)
+    wires = tree.board.wires[cell]
+    expect blocks.wires(spot) == (wires, wires & ~planes.undecided_sides(cell))
+    for at, turns in blocks.turns(spot.block, spot.row) {
+      expect (turns >> spot.column) & 1
+        == (planes.words[cell / 64].turns[at + 1] >> (cell % 64)) & 1
+    }
+  }
+}
