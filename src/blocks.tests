@@ -13,7 +13,7 @@ test "blocks end up with the same turns as the planes" (
   var rng = random.new(seed), blocks = Blocks()
   tree = Tree.grow(Outline.of_shape(shape, width, height), edit rng)
   var planes = Planes(tree), is_stale = true
-  planes.propagate((_, _) => {})
+  expect planes.propagate(Int.max_value(), (_, _) => {})
   blocks.restart(tree)
   while is_stale {
     for at in blocks.per_row..blocks.size() - blocks.per_row { blocks.narrow(at) }

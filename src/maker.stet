@@ -18,6 +18,9 @@ data Draft { tree: Tree, explainer: Explainer, trial_count: Int }
 const cells_to_search = 5_000_000
 const min_attempts = 4
 
+// A smaller board takes too few passes for sweeps to pay.
+const min_swept_tiles = 4000
+
 // The search for a livelier board stops after variations with this many tiles in all.
 const tiles_to_vary = 200_000
 
@@ -38,8 +41,20 @@ fn best_draft(outline: Outline, difficulty: Difficulty, edit rng: Rng) -> Draft?
   var repairer = Repairer(outline.grid, difficulty), explainer = Explainer()
   for _ in 0..max(min_attempts, cells_to_search / outline.grid.cell_count()) {
     var tree = Tree.grow(outline, edit rng)
-    if not repairer.repair(edit tree, edit rng) or repairer.solver.needed != difficulty { continue }
-    trial_count = count_trials(tree, repairer, edit explainer)
+    if outline.tile_count < min_swept_tiles {
+      if not repairer.repair(edit tree, edit rng) or repairer.solver.needed != difficulty {
+        continue
+      }
+
+      explain_steps(tree, repairer, edit explainer)
+    } else {
+      if not repairer.repair_by_sweeps(edit tree, edit rng) { continue }
+      explainer.start(tree.board)
+      repairer.solve(tree, (steps, findings) => explainer.add(steps, findings))
+      if repairer.solver.needed != difficulty { continue }
+    }
+
+    trial_count = explainer.mark_unused()
     var draft = Draft { tree, explainer, trial_count }
     enliven(edit draft, outline, difficulty, edit repairer, edit rng)
     return draft
@@ -66,18 +81,18 @@ fn enliven(
 
     // Explaining only ever leaves trials out.
     if repairer.solver.findings.size < draft.trial_count { continue }
-    trial_count = count_trials(tree, repairer, edit explainer)
+    explain_steps(tree, repairer, edit explainer)
+    trial_count = explainer.mark_unused()
     if trial_count < draft.trial_count { continue }
     (draft.tree, draft.trial_count) = (tree, trial_count)
     swap(edit draft.explainer, edit explainer)
   }
 }
 
-// Explains the tree that has just been repaired, and returns how many hints have a trial.
-fn count_trials(tree: Tree, repairer: Repairer, edit explainer: Explainer) -> Int {
+// Explains the tree that has just been repaired.
+fn explain_steps(tree: Tree, repairer: Repairer, edit explainer: Explainer) {
   explainer.start(tree.board)
   explainer.add(repairer.solver.steps, repairer.solver.findings)
-  explainer.mark_unused()
 }
 
 fn random_tile(outline: Outline, edit rng: Rng) -> Cell {

@@ -15,6 +15,13 @@ pub inline fn Traced.push(edit self, cell: Cell) {
 
 pub inline fn Traced.tiles(self) -> [Cell] { @cells[..@size] }
 
+// The unused places hold cell 0, so don't ask about that one.
+pub inline fn Traced.has(self, cell: Cell) -> Bool {
+  var count: u32 = 0
+  for at in 0..max_traced { count += u32(@cells[at] == cell) }
+  count != 0
+}
+
 // Adds the tiles from one to another, if there's a way and it fits. `climb` gives the next tile
 // toward the supply, or the same one if it can't go on.
 pub inline fn Traced.add_path(edit self, from: Cell, to: Cell, climb: fn(Cell) -> Cell) -> Bool {

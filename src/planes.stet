@@ -45,10 +45,23 @@ pub fn Planes.restart(edit self, tree: Tree) {
   @changed.fill(start, end)
 }
 
+// Sets the wrong turns of one word's cells, which have to fit those that its neighbors will have.
+pub fn Planes.set_word(edit self, tree: Tree, at: Int, turns: [u64; 3]) {
+  var word = Word.new(tree.wires_in_word(at))
+  word.turns[1..].copy_from(turns)
+  for side in 0..4 { word.reopen(side) }
+  @words[at] = word
+  @unsettled[at] = word.unsettled()
+  @changed.cover(at, at)
+  @changed.add_if(at, true)
+}
+
 // Drops turns that don't fit until there are none to drop, always in the highest row that has any.
 // `on_change` gets a word's position, and a bit for each of its cells that has just lost a turn.
-pub inline fn Planes.propagate(edit self, on_change: fn(Int, u64)) {
-  while @stale.pop_first() is some(at) {
+// It returns false if it stopped early, after `max_visits` words.
+pub inline fn Planes.propagate(edit self, max_visits: Int, on_change: fn(Int, u64)) -> Bool {
+  for _ in 0..max_visits {
+    at = @stale.pop_first() else return true
     var word = copy @words[at]
     around = @around(at)
     for rows in [-3, 3] { @words.prefetch(at + rows * @words_per_row) }
@@ -57,6 +70,8 @@ pub inline fn Planes.propagate(edit self, on_change: fn(Int, u64)) {
     @words[at].open = word.open
     @note_change(at, word, around)
   }
+
+  false
 }
 
 inline fn Planes.around(self, at: Int) -> [u64; 4] {

@@ -23,7 +23,7 @@ test "the planes drop the same turns as the plain version" (
   tree = Tree.grow(Outline.of_shape(shape, width.cells, height), edit rng)
   board = tree.board
   var planes = Planes.new(tree), choices = plain.all_choices(plain.tiles_of(board))
-  planes.propagate((_, _) => {})
+  expect planes.propagate(Int.max_value(), (_, _) => {})
   plain.drop_misfits(edit choices)
   for (column, row), expected in choices {
     cell = board.grid.cell(column, row)
@@ -42,13 +42,13 @@ test "a choice for one tile spreads, and each changed word is reported once" {
   tree = plain.tree_of(["╶┬┐╷", "╶┤├┤", "╶┘╵╵"])
   (first, last) = (tree.board.grid.cell(0, 1), tree.board.grid.cell(2, 2))
   var planes = Planes.new(tree)
-  planes.propagate((_, _) => {})
+  expect planes.propagate(Int.max_value(), (_, _) => {})
   expect planes.first_unsettled(0) == first and planes.first_unsettled(first + 1) == first + 1
   expect not planes.is_settled(last)
   expect planes.changed_words() == [1, 2, 3] and planes.changed_words() == []
 
   planes.rule_out(first + 1, Side.east.bit)
-  planes.propagate((_, _) => {})
+  expect planes.propagate(Int.max_value(), (_, _) => {})
   expect planes.first_unsettled(0) is none
   expect planes.options(last) == only(Side.north.bit)
   expect planes.changed_words() == [2, 3] and planes.changed_words() == []

@@ -6,9 +6,11 @@
 // has changed, so the passes are repeated until one gets through without help.
 import random { Rng }
 import ./grid { Cell, Grid }
-import ./solver { Difficulty, Solver }
+import ./solver { Difficulty, Solver, Step }
 import ./swaps { SwapSearch, half_known_elbow_cost }
+import ./sweep { Sweep }
 import ./tree { Tree }
+import ./trials { Finding }
 
 // The most that chance adds to a swap's cost. At first it only breaks ties. But two repairs can
 // each be the cheapest way to undo the other, so in later passes it outweighs the costs.
@@ -29,18 +31,47 @@ pub fn Repairer.new(grid: Grid, difficulty: Difficulty) -> Repairer {
 pub fn Repairer.repair(edit self, edit tree: Tree, edit rng: Rng) -> Bool {
   for pass in 0..max_passes {
     @solver.restart(tree)
-    if @rewire_where_stuck(edit tree, pass, edit rng) == 0 { return true }
+    stall_count =
+      @rewire_where_stuck(edit tree, pass, edit rng, (edit solver, now) => solver.deduce(now))
+    if stall_count == 0 { return true }
   }
 
   false
 }
 
+// Makes the same repairs as `repair`, much faster if the board is large, but keeps no steps.
+pub fn Repairer.repair_by_sweeps(edit self, edit tree: Tree, edit rng: Rng) -> Bool {
+  var sweep = Sweep()
+  for pass in 0..max_passes {
+    if sweep.run(tree) { @solver.resume(tree, sweep) } else { @solver.restart(tree) }
+    stall_count = @rewire_where_stuck(edit tree, pass, edit rng, (edit solver, now) => {
+      solver.deduce_in_parts(now, (_, findings) => sweep.learn(now, findings))
+    })
+
+    if stall_count == 0 { return true }
+  }
+
+  false
+}
+
+// Solves a repaired tree from the start, and passes on the steps in parts.
+pub fn Repairer.solve(edit self, tree: Tree, on_steps: fn([Step], [Finding])) {
+  @solver.restart(tree)
+  @solver.deduce_in_parts(tree, on_steps)
+}
+
 // Makes one pass over the board, and returns how many times the solver was stuck.
-fn Repairer.rewire_where_stuck(edit self, edit tree: Tree, pass: Int, edit rng: Rng) -> Int {
+fn Repairer.rewire_where_stuck(
+  edit self,
+  edit tree: Tree,
+  pass: Int,
+  edit rng: Rng,
+  deduce: fn(edit Solver, Tree),
+) -> Int {
   var stall_count = 0, stuck: Cell = 0
   @given_away.clear()
   loop {
-    @solver.deduce(tree)
+    deduce(edit @solver, tree)
 
     // This tile's north and west edges are decided, so it's a lamp or a tee that can't tell east
     // from south. With a wire more or less, it has only one way to lie.

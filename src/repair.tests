@@ -38,7 +38,14 @@ test "each pass leaves far fewer places to repair" {
   var repairer = Repairer(tree.board.grid, difficulty)
   for pass in 0..2 {
     repairer.solver.restart(tree)
-    stall_counts.push(repairer.rewire_where_stuck(edit tree, pass, edit rng))
+    stall_counts.push(
+      repairer.rewire_where_stuck(
+        edit tree,
+        pass,
+        edit rng,
+        (edit solver, now) => solver.deduce(now),
+      )
+    )
   }
 
   expect stall_counts[0] > 100 and stall_counts[1] < stall_counts[0] / 4
@@ -46,4 +53,19 @@ test "each pass leaves far fewer places to repair" {
 
 test "two repairs that undo each other don't go on forever" {
   expect_repairable(Outline.of_shape(:diamond, 12, 12), :medium, 29)
+}
+
+test "sweeps lead to the same repairs" (
+  shape: Shape,
+  difficulty: Difficulty,
+  is_narrow: Bool,
+  seed: u64,
+) {
+  outline = if is_narrow { Outline.of_shape(shape, 3, 30) } else { Outline.of_shape(shape, 90, 70) }
+  var rng = random.new(seed)
+  var tree = Tree.grow(outline, edit rng), repairer = Repairer(outline.grid, difficulty)
+  var swept = copy tree, swept_rng = copy rng, sweeper = copy repairer
+  expect sweeper.repair_by_sweeps(edit swept, edit swept_rng)
+    == repairer.repair(edit tree, edit rng)
+  expect swept.board == tree.board and swept_rng.next() == rng.next()
 }

@@ -6,10 +6,11 @@ import ./grid { Cell, Grid }
 import ./groups { Group, Groups, Wire }
 import ./paths { max_traced, path }
 import ./planes { Planes, list_cells }
+import ./sweep { Sweep }
 import ./tile { Options, Sides, common_facts, fitting }
 import ./tree { Tree }
 import ./trials { Finding, loop_trial, possible_loops, seal_trial }
-import ./word { east, south }
+import ./word { east, leaves, south }
 
 // Easy only fits tiles to their neighbors, medium adds the test for loops, and hard adds the test
 // for sealed groups.
@@ -32,7 +33,10 @@ const wire_room = wire_batch + 2 * 64 + 4
 pub type Solver {
   allowed: Difficulty,
   pub readonly needed: Difficulty = :easy,
-  // How many tiles have one wire. These are the lamps, and sometimes the supply.
+  // The order of the steps doesn't matter after a sweep, since they won't be explained.
+  keeps_order: Bool = true,
+  // How many tiles have one wire. These are the lamps, and sometimes the supply. After a sweep,
+  // it only matters that there are many.
   leaf_count: Int = 0,
   planes: Planes,
   // For each word, the east and south wires that the groups know of.
@@ -72,7 +76,7 @@ pub fn Solver.on_grid(grid: Grid, allowed: Difficulty) -> Solver {
 pub fn Solver.restart(edit self, tree: Tree) {
   @planes.restart(tree)
   @separate_groups(tree)
-  (@needed, @untested) = (:easy, 0)
+  (@needed, @untested, @keeps_order) = (:easy, 0, true)
   @forget_steps()
 }
 
@@ -82,9 +86,34 @@ fn Solver.separate_groups(edit self, tree: Tree) {
   for at, edit joined in @joined {
     joined = [0, 0]
     word = @planes.words[at]
-    @leaf_count += word.leaves().count_ones()
+    @leaf_count += leaves(word.wires).count_ones()
     count = word.tiles().bit_width().round_up(8)
     @groups.separate(u32(64 * at), tree.board.wires[64 * at..][..count])
+  }
+}
+
+// Goes on from where a sweep stopped. The solver has to be new, or to have settled every tile.
+//
+// It only looks at the tiles that a trial about an unsettled one could name, and the wires between
+// them. Any group that this cuts short is too large to be sealed, and has an open end to spare.
+pub fn Solver.resume(edit self, tree: Tree, sweep: Sweep) {
+  (@needed, @untested, @keeps_order) = (:easy, 0, false)
+  @leaf_count = tree.board.grid.cell_count()
+  @forget_steps()
+  @groups.clear()
+  near = sweep.near_unsettled(tree, match @allowed {
+    :easy => 0
+    :medium => max_traced / 2
+    :hard => max_traced - 1
+  })
+
+  for at, cells in near {
+    if cells == 0 { continue }
+    @planes.set_word(tree, at, sweep.turns_in_word(at))
+    if @allowed is :easy { continue }
+    to_east = (cells >> 1) | (near[at + 1] <<% 63)
+    @joined[at] = [~(cells & to_east), ~(cells & near[at + @planes.words_per_row])]
+    @groups.separate(u32(64 * at), tree.board.wires[64 * at..][..64])
   }
 }
 
@@ -101,20 +130,39 @@ pub fn Solver.first_unsettled(self, from: Cell) -> Cell? { @planes.first_unsettl
 
 // Deduces all that the difficulty allows.
 pub fn Solver.deduce(edit self, tree: Tree) {
+  while not @deduce_some(tree, Int.max_value()) {}
+}
+
+// A part of the steps is small enough to stay in the cache.
+const steps_per_part = 2048
+
+// The same, but it passes on the steps and their findings in parts, and keeps none.
+pub inline fn Solver.deduce_in_parts(edit self, tree: Tree, on_steps: fn([Step], [Finding])) {
   loop {
-    @planes.propagate((at, cells) => {
+    is_done = @deduce_some(tree, steps_per_part)
+    on_steps(@steps, @findings)
+    @forget_steps()
+    if is_done { return }
+  }
+}
+
+// Returns false if it stopped early, once it had about this many steps.
+fn Solver.deduce_some(edit self, tree: Tree, step_count: Int) -> Bool {
+  while @steps.size < step_count {
+    is_done = @planes.propagate(step_count, (at, cells) => {
       @steps.push(Step { word: u32(at), cells })
       @groups.prefetch(64 * at + cells.trailing_zeros())
       @groups.prefetch(64 * at + cells.bit_width())
     })
 
+    if not is_done { return false }
     match @allowed {
-      :easy => return
+      :easy => return true
       :medium => @join_new_wires(false)
       :hard => @join_new_wires(true)
     }
 
-    finding = @next_loop(tree) else @next_seal(tree) else return
+    finding = @next_loop(tree) else @next_seal(tree) else return true
     if finding.fault is :seals_group {
       @needed = :hard
     } else if @needed is :easy {
@@ -125,6 +173,8 @@ pub fn Solver.deduce(edit self, tree: Tree) {
     @steps.push(Step { word: 0, cells: 0 })
     @findings.push(finding)
   }
+
+  false
 }
 
 // Takes a cell's new tile from the tree. Its wires have to agree with all the edges that have been
@@ -286,7 +336,7 @@ fn Solver.name_neighbors(edit self, tree: Tree) {
   }
 
   @loop_suspects.remove_range(first, count)
-  if not has_several_starts(@loop_suspects[first..]) { return }
+  if not @keeps_order or not has_several_starts(@loop_suspects[first..]) { return }
   var named =
     @loop_suspects.split_off(first).filter(suspect => @loop_at(tree, suspect.cell) is not none)
   if has_several_starts(named) {

@@ -37,8 +37,8 @@ pub inline fn Word.unsettled(self) -> u64 { @turns[1] | @turns[2] | @turns[3] }
 pub inline fn Word.tiles(self) -> u64 { @wires[0] | @wires[1] | @wires[2] | @wires[3] }
 
 // The tiles that have one wire.
-pub inline fn Word.leaves(self) -> u64 {
-  [a, b, c, d] = @wires
+pub inline fn leaves(wires: [u64; 4]) -> u64 {
+  [a, b, c, d] = wires
   (a ^ b ^ c ^ d) & ~((a & b) | (c & d))
 }
 

@@ -1,0 +1,78 @@
+// What a finding teaches: a trial that can be repeated on a later tree without searching for it,
+// wherever the wires that it needs are certain again.
+import ./blocks { Blocks, Spot }
+import ./paths { max_traced }
+import ./tile { Side, Sides }
+import ./tree { Tree }
+import ./trials { Finding }
+
+// From the lowest bits up, a member has its column and its row, in six bits each and counted from
+// `reach` before the lesson's tile. Then come whether it needs a certain wire to the east and to
+// the south, and one less than the most wires that it may have.
+type Member = u16
+
+const reach = 32
+
+pub data Lesson {
+  block: u32,
+  column: u8,
+  row: u8,
+  supposed: Sides,
+  was_used: Bool = false,
+  size: u8,
+  members: [Member; max_traced] = [0; max_traced],
+}
+
+// The tree has to be as it was when the solver made the finding.
+pub fn Lesson.new(tree: Tree, blocks: Blocks, finding: Finding) -> Lesson {
+  spot = blocks.spot(finding.cell)
+  tiles = finding.group.tiles()
+  var lesson = Lesson {
+    block: u32(spot.block),
+    column: u8(spot.column),
+    row: u8(spot.row),
+    supposed: finding.supposed,
+    size: finding.group.size,
+  }
+
+  stride = u32(tree.board.grid.stride)
+  for at, cell in tiles {
+    wires = tree.board.wires[cell]
+    var needed = 0
+    for i, side in [Side.east, Side.south] {
+      next = tree.beside(cell, Int(side))
+      is_supposed = ((cell == finding.cell) & tile.has(finding.supposed, side))
+        | ((next == finding.cell) & tile.has(finding.supposed, side.opposite()))
+      needed |= Int(tile.has(wires, side) & finding.group.has(next) & (not is_supposed)) << i
+    }
+
+    // A group is only sealed again if none of its tiles has gained a wire.
+    most_wires = if finding.fault is :seals_group { wires.count_ones() } else { 4 }
+    place = u32(Int(cell) - finding.cell + reach * (Int(stride) + 1))
+    lesson.members[at] = u16(
+      Int(place % stride) | (Int(place / stride) << 6) | (needed << 12) | ((most_wires - 1) << 14)
+    )
+  }
+
+  lesson
+}
+
+// Rules out the supposed wires if the trial holds and its tile is unsettled, and says if it did.
+pub inline fn Lesson.apply(edit self, edit blocks: Blocks) -> Bool {
+  [a, b, c] = blocks.turns(@block, @row)
+  if @was_used | (((a | b | c) >> @column) & 1 == 0) { return false }
+  for member in @members[..@size] {
+    (wires, certain) = blocks.wires(Spot {
+      block: @block,
+      column: Int(@column) + (member & 63) - reach,
+      row: Int(@row) + ((member >> 6) & 63) - reach,
+    })
+
+    needed = u8((member >> 12) & 3) << 1
+    if (needed & ~certain != 0) | (wires.count_ones() > (member >> 14) + 1) { return false }
+  }
+
+  blocks.rule_out(Spot { block: @block, column: @column, row: @row }, @supposed)
+  @was_used = true
+  true
+}
