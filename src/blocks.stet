@@ -1,13 +1,14 @@
-// The same planes as in word.stet, cut into squares of 16 by 16 cells, so that a plane of a block
+// The same planes as in word.stet, cut into blocks of 32 by 16 cells, so that a plane of a block
 // is one vector. News travels every way at once here, which is much faster, but leaves no order of
 // steps that could be explained.
-import ./grid { Cell }
+import masks
+import ./grid { Cell, Grid }
 import ./tile { Sides }
 import ./tree { Tree }
 import ./word { east, north, south, west }
 
 // A plane of one block, with a number for each row.
-type Rows = [u16; 16]
+type Rows = [u32; 16]
 
 // `turns` leaves out the hidden wiring's own plane, which never changes.
 data Block { wires: [Rows; 4], turns: [Rows; 3], open: [Rows; 4] }
@@ -26,32 +27,35 @@ pub fn Blocks.new() -> Blocks { Blocks {} }
 pub fn Blocks.size(self) -> Size { @blocks.size }
 
 pub inline fn Blocks.spot(self, cell: Cell) -> Spot {
-  stride = u32(16 * @per_row)
+  stride = u32(32 * @per_row)
   (column, row) = (Int(cell % stride), Int(cell / stride))
-  Spot { block: (row / 16 + 1) * @per_row + column / 16, column: column % 16, row: row % 16 }
+  Spot { block: (row / 16 + 1) * @per_row + column / 32, column: column % 32, row: row % 16 }
 }
 
-// Allows each of a tree's tiles all of its turns.
-pub simd fn Blocks.restart(edit self, tree: Tree) {
-  words_per_row = tree.board.grid.words_per_row()
-  row_count = (tree.board.grid.height + 2).ceil_div(16)
-  @per_row = 4 * words_per_row
+// Makes room for a tree's tiles, and returns how many rows of blocks they take.
+pub fn Blocks.cover(edit self, grid: Grid) -> Int {
+  row_count = (grid.height + 2).ceil_div(16)
+  @per_row = 2 * grid.words_per_row()
   blank = Block { wires: [[0; 16]; 4], turns: [[0; 16]; 3], open: [[0; 16]; 4] }
   @blocks.grow_to((row_count + 2) * @per_row, blank)
-  for block_row in 0..row_count {
-    for word in 0..words_per_row {
-      var east_words = [u64(0); 16], south_words = [u64(0); 16]
-      for k in 0..min(16, tree.board.grid.height + 2 - 16 * block_row) {
-        at = (16 * block_row + k) * words_per_row + word
-        (east_words[k], south_words[k]) = (tree.east[at], tree.south[at])
-      }
+  row_count
+}
 
-      for quarter in 0..4 {
-        var east_wires = [u16(0); 16], south_wires = [u16(0); 16]
-        for k in 0..16 { east_wires[k] = u16.wrap(east_words[k] >> (16 * quarter)) }
-        for k in 0..16 { south_wires[k] = u16.wrap(south_words[k] >> (16 * quarter)) }
-        @fill((block_row + 1) * @per_row + 4 * word + quarter, east_wires, south_wires)
-      }
+// Allows the tiles in a row of blocks all of their turns. The rows above have to be filled first.
+pub simd fn Blocks.fill_row(edit self, tree: Tree, block_row: Int) {
+  words_per_row = tree.board.grid.words_per_row()
+  for word in 0..words_per_row {
+    var east_words = [u64(0); 16], south_words = [u64(0); 16]
+    for k in 0..min(16, tree.board.grid.height + 2 - 16 * block_row) {
+      at = (16 * block_row + k) * words_per_row + word
+      (east_words[k], south_words[k]) = (tree.east[at], tree.south[at])
+    }
+
+    for half in 0..2 {
+      var east_wires = [u32(0); 16], south_wires = [u32(0); 16]
+      for k in 0..16 { east_wires[k] = u32.wrap(east_words[k] >> (32 * half)) }
+      for k in 0..16 { south_wires[k] = u32.wrap(south_words[k] >> (32 * half)) }
+      @fill((block_row + 1) * @per_row + 2 * word + half, east_wires, south_wires)
     }
   }
 }
@@ -60,9 +64,9 @@ pub simd fn Blocks.restart(edit self, tree: Tree) {
 inline fn Blocks.fill(edit self, at: Int, east_wires: Rows, south_wires: Rows) {
   north_wires = moved_south(south_wires, @blocks[at - @per_row].wires[south][15])
   previous = @blocks[at - 1].wires[east]
-  var west_wires = [u16(0); 16], half_differs = [u16(0); 16], quarter_differs = [u16(0); 16]
+  var west_wires = [u32(0); 16], half_differs = [u32(0); 16], quarter_differs = [u32(0); 16]
   for k in 0..16 {
-    west_wires[k] = (east_wires[k] <<% 1) | (previous[k] >> 15)
+    west_wires[k] = (east_wires[k] <<% 1) | (previous[k] >> 31)
     half_differs[k] = (north_wires[k] ^ south_wires[k]) | (east_wires[k] ^ west_wires[k])
     quarter_differs[k] = half_differs[k] | (north_wires[k] ^ east_wires[k])
   }
@@ -74,8 +78,8 @@ inline fn Blocks.fill(edit self, at: Int, east_wires: Rows, south_wires: Rows) {
   }
 }
 
-inline fn moved_south(rows: Rows, first: u16) -> Rows {
-  var moved = [u16(0); 16]
+inline fn moved_south(rows: Rows, first: u32) -> Rows {
+  var moved = [u32(0); 16]
   for k in 0..16 {
     moved[k] = if k == 0 { first } else { rows[(k + 15) % 16] }
   }
@@ -83,8 +87,8 @@ inline fn moved_south(rows: Rows, first: u16) -> Rows {
   moved
 }
 
-inline fn moved_north(rows: Rows, last: u16) -> Rows {
-  var moved = [u16(0); 16]
+inline fn moved_north(rows: Rows, last: u32) -> Rows {
+  var moved = [u32(0); 16]
   for k in 0..16 {
     moved[k] = if k == 15 { last } else { rows[(k + 1) % 16] }
   }
@@ -93,7 +97,7 @@ inline fn moved_north(rows: Rows, last: u16) -> Rows {
 }
 
 // The tiles of a row that would differ from the hidden wiring on one side, after some turns.
-inline fn differs(wires: [Rows; 4], turn: Int, side: Int, k: Int) -> u16 {
+inline fn differs(wires: [Rows; 4], turn: Int, side: Int, k: Int) -> u32 {
   wires[side][k] ^ wires[(side + 4 - turn) % 4][k]
 }
 
@@ -103,7 +107,7 @@ pub simd fn Blocks.narrow(edit self, at: Int) {
   below = @blocks[at + @per_row].open[north][0]
   (previous, next) = (@blocks[at - 1].open[east], @blocks[at + 1].open[west])
   wires = @blocks[at].wires
-  var turns = @blocks[at].turns, open = [[u16(0); 16]; 4]
+  var turns = @blocks[at].turns, open = [[u32(0); 16]; 4]
   loop {
     for side in 0..4 {
       for k in 0..16 {
@@ -115,14 +119,14 @@ pub simd fn Blocks.narrow(edit self, at: Int) {
 
     var around = [moved_south(open[south], above), next, moved_north(open[north], below), previous]
     for k in 0..16 {
-      around[east][k] = (open[west][k] >> 1) | (next[k] <<% 15)
-      around[west][k] = (open[east][k] <<% 1) | (previous[k] >> 15)
+      around[east][k] = (open[west][k] >> 1) | (next[k] <<% 31)
+      around[west][k] = (open[east][k] <<% 1) | (previous[k] >> 31)
     }
 
-    var lost = [u16(0); 16]
+    var lost = [u32(0); 16]
     for turn in 1..4 {
       for k in 0..16 {
-        var misfits: u16 = 0
+        var misfits: u32 = 0
         for side in 0..4 { misfits |= differs(wires, turn, side, k) & ~around[side][k] }
         lost[k] |= turns[turn - 1][k] & misfits
         turns[turn - 1][k] &= ~misfits
@@ -136,20 +140,82 @@ pub simd fn Blocks.narrow(edit self, at: Int) {
   @blocks[at].open = open
 }
 
-inline fn is_empty(rows: Rows) -> Bool {
-  var bits: u16 = 0
-  for k in 0..16 { bits |= rows[k] }
-  bits == 0
+inline fn is_empty(rows: Rows) -> Bool { masks.bitmask_x16(k => rows[k] != 0) == 0 }
+
+// Returns a plane of the block, with each cell's bit replaced by that of its neighbor on one side.
+inline fn Blocks.beside(self, at: Int, side: Int, plane: fn(Block, Int) -> u32) -> Rows {
+  var rows = [u32(0); 16]
+  for k in 0..16 { rows[k] = plane(@blocks[at], k) }
+  if side == north { return moved_south(rows, plane(@blocks[at - @per_row], 15)) }
+  if side == south { return moved_north(rows, plane(@blocks[at + @per_row], 0)) }
+  other = @blocks[if side == east { at + 1 } else { at - 1 }]
+  for k in 0..16 {
+    rows[k] = if side == east {
+      (rows[k] >> 1) | (plane(other, k) <<% 31)
+    } else {
+      (rows[k] <<% 1) | (plane(other, k) >> 31)
+    }
+  }
+
+  rows
+}
+
+// Drops the turns of `cells` that have wires on two sides, or on one if they're the same.
+inline fn drop_turns(edit block: Block, first: Int, second: Int, cells: Rows, edit lost: Rows) {
+  for turn in 1..4 {
+    for k in 0..16 {
+      dropped =
+        cells[k] & block.wires[(first + 4 - turn) % 4][k] & block.wires[(second + 4 - turn) % 4][k]
+      lost[k] |= block.turns[turn - 1][k] & dropped
+      block.turns[turn - 1][k] &= ~dropped
+    }
+  }
+}
+
+// Drops the turns that would close a loop of four tiles, and returns whether there were any. The
+// block has to be narrowed afterward.
+pub simd fn Blocks.rule_out_squares(edit self, at: Int) -> Bool {
+  var corners = [[u32(0); 16]; 4], lost = [u32(0); 16]
+  for side in 0..4 {
+    next = (side + 1) % 4
+    first = @beside(at, side, (block, k) => block.wires[next][k] & ~block.open[next][k])
+    second = @beside(at, next, (block, k) => block.wires[side][k] & ~block.open[side][k])
+    for k in 0..16 { corners[side][k] = first[k] & second[k] }
+  }
+
+  for side in 0..4 {
+    drop_turns(edit @blocks[at], side, (side + 1) % 4, corners[side], edit lost)
+  }
+
+  not is_empty(lost)
+}
+
+// The same, for turns that would seal off two leaves together.
+pub simd fn Blocks.rule_out_pairs(edit self, at: Int) {
+  var pairs = [[u32(0); 16]; 4], lost = [u32(0); 16]
+  for side in 0..4 {
+    others = @beside(at, side, leaves)
+    for k in 0..16 { pairs[side][k] = others[k] & leaves(@blocks[at], k) }
+  }
+
+  for side in 0..4 {
+    drop_turns(edit @blocks[at], side, side, pairs[side], edit lost)
+  }
+}
+
+inline fn leaves(block: Block, k: Int) -> u32 {
+  (a, b, c, d) = (block.wires[0][k], block.wires[1][k], block.wires[2][k], block.wires[3][k])
+  (a ^ b ^ c ^ d) & ~((a & b) | (c & d))
 }
 
 // The sides of a narrowed block whose neighbors have turns that no longer fit.
 pub simd fn Blocks.stale_sides(self, at: Int) -> Sides {
   open = @blocks[at].open
   (previous, next) = (@blocks[at - 1].open[east], @blocks[at + 1].open[west])
-  var to_east = [u16(0); 16], to_west = [u16(0); 16]
+  var to_east = [u32(0); 16], to_west = [u32(0); 16]
   for k in 0..16 {
-    to_east[k] = (next[k] <<% 15) & ~open[east][k]
-    to_west[k] = (previous[k] >> 15) & ~open[west][k]
+    to_east[k] = (next[k] <<% 31) & ~open[east][k]
+    to_west[k] = (previous[k] >> 31) & ~open[west][k]
   }
 
   u8(@blocks[at - @per_row].open[south][15] & ~open[north][0] != 0)
@@ -160,35 +226,42 @@ pub simd fn Blocks.stale_sides(self, at: Int) -> Sides {
 
 pub simd fn Blocks.is_settled(self, at: Int) -> Bool {
   turns = @blocks[at].turns
-  var unsettled = [u16(0); 16]
+  var unsettled = [u32(0); 16]
   for k in 0..16 { unsettled[k] = turns[0][k] | turns[1][k] | turns[2][k] }
   is_empty(unsettled)
 }
 
 // One row of a block's planes for one, two and three turns.
-pub inline fn Blocks.turns(self, at: Int, row: Int) -> [u16; 3] {
+pub inline fn Blocks.turns(self, at: Int, row: Int) -> [u32; 3] {
   turns = @blocks[at].turns
   [turns[0][row], turns[1][row], turns[2][row]]
 }
 
-// Returns a tile's wires, and those of them that are certain.
-pub inline fn Blocks.wires(self, spot: Spot) -> (Sides, Sides) {
-  block = @blocks[spot.block + (spot.row >> 4) * @per_row + (spot.column >> 4)]
-  var wires: Sides = 0, open: Sides = 0
+inline fn Blocks.bit(self, spot: Spot, plane: fn(Block, Int) -> u32) -> u8 {
+  block = @blocks[spot.block + (spot.row >> 4) * @per_row + (spot.column >> 5)]
+  u8((plane(block, spot.row & 15) >> (spot.column & 31)) & 1)
+}
+
+pub inline fn Blocks.wires(self, spot: Spot) -> Sides {
+  var wires: Sides = 0
   for side in 0..4 {
-    wires |= u8((block.wires[side][spot.row & 15] >> (spot.column & 15)) & 1) << side
-    open |= u8((block.open[side][spot.row & 15] >> (spot.column & 15)) & 1) << side
+    wires |= @bit(spot, (block, row) => block.wires[side][row]) << side
   }
 
-  (wires, wires & ~open)
+  wires
+}
+
+// Returns 1 if a tile is sure to have a wire on one side.
+pub inline fn Blocks.certain(self, spot: Spot, side: Int) -> u8 {
+  @bit(spot, (block, row) => block.wires[side][row] & ~block.open[side][row])
 }
 
 // Drops the turns of one of a block's own tiles that have a wire on each of the supposed sides. The
 // block has to be narrowed afterward.
 pub fn Blocks.rule_out(edit self, spot: Spot, supposed: Sides) {
-  (wires, _) = @wires(spot)
+  wires = @wires(spot)
   for turn in 1..4 {
     has_all = tile.turned(wires, turn) & supposed == supposed
-    @blocks[spot.block].turns[turn - 1][spot.row] &= ~(u16(has_all) << spot.column)
+    @blocks[spot.block].turns[turn - 1][spot.row] &= ~(u32(has_all) << spot.column)
   }
 }

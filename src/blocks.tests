@@ -14,7 +14,7 @@ test "blocks end up with the same turns as the planes" (
   tree = Tree.grow(Outline.of_shape(shape, width, height), edit rng)
   var planes = Planes(tree), is_stale = true
   expect planes.propagate(Int.max_value(), (_, _) => {})
-  blocks.restart(tree)
+  for row in 0..blocks.cover(tree.board.grid) { blocks.fill_row(tree, row) }
   while is_stale {
     for at in blocks.per_row..blocks.size() - blocks.per_row { blocks.narrow(at) }
     is_stale = false
@@ -26,7 +26,9 @@ test "blocks end up with the same turns as the planes" (
   for cell in 0..u32(tree.board.grid.cell_count()) {
     spot = blocks.spot(cell)
     wires = tree.board.wires[cell]
-    expect blocks.wires(spot) == (wires, wires & ~planes.undecided_sides(cell))
+    certain = wires & ~planes.undecided_sides(cell)
+    expect blocks.wires(spot) == wires
+    for side in 0..4 { expect blocks.certain(spot, side) == (certain >> side) & 1 }
     for at, turns in blocks.turns(spot.block, spot.row) {
       expect (turns >> spot.column) & 1
         == (planes.words[cell / 64].turns[at + 1] >> (cell % 64)) & 1

@@ -5,6 +5,7 @@ import ./paths { max_traced }
 import ./tile { Side, Sides }
 import ./tree { Tree }
 import ./trials { Finding }
+import ./word { east, south }
 
 // From the lowest bits up, a member has its column and its row, in six bits each and counted from
 // `reach` before the lesson's tile. Then come whether it needs a certain wire to the east and to
@@ -20,6 +21,8 @@ pub data Lesson {
   supposed: Sides,
   was_used: Bool = false,
   size: u8,
+  // The members before this one have been found to be as they need to be, in this sweep.
+  ready: u8 = 0,
   members: [Member; max_traced] = [0; max_traced],
 }
 
@@ -57,19 +60,33 @@ pub fn Lesson.new(tree: Tree, blocks: Blocks, finding: Finding) -> Lesson {
   lesson
 }
 
-// Rules out the supposed wires if the trial holds and its tile is unsettled, and says if it did.
-pub inline fn Lesson.apply(edit self, edit blocks: Blocks) -> Bool {
+// Whether the tile is unsettled, and the first member that wasn't ready now has its wires.
+pub inline fn Lesson.may_apply(self, blocks: Blocks) -> Bool {
   [a, b, c] = blocks.turns(@block, @row)
-  if @was_used | (((a | b | c) >> @column) & 1 == 0) { return false }
-  for member in @members[..@size] {
-    (wires, certain) = blocks.wires(Spot {
-      block: @block,
-      column: Int(@column) + (member & 63) - reach,
-      row: Int(@row) + ((member >> 6) & 63) - reach,
-    })
+  (not @was_used) & (((a | b | c) >> @column) & 1 == 1) & @has_wires(blocks, @members[@ready])
+}
 
-    needed = u8((member >> 12) & 3) << 1
-    if (needed & ~certain != 0) | (wires.count_ones() > (member >> 14) + 1) { return false }
+inline fn Lesson.spot_of(self, member: Member) -> Spot {
+  Spot {
+    block: @block,
+    column: Int(@column) + (member & 63) - reach,
+    row: Int(@row) + ((member >> 6) & 63) - reach,
+  }
+}
+
+inline fn Lesson.has_wires(self, blocks: Blocks, member: Member) -> Bool {
+  spot = @spot_of(member)
+  u8((member >> 12) & 3) & ~(blocks.certain(spot, east) | (blocks.certain(spot, south) << 1)) == 0
+}
+
+// Rules out the supposed wires if the trial holds, and returns whether it does.
+pub inline fn Lesson.apply(edit self, edit blocks: Blocks) -> Bool {
+  for at in @ready..@size {
+    member = @members[at]
+    most_wires = (member >> 14) + 1
+    @ready = at
+    if not @has_wires(blocks, member) { return false }
+    if most_wires < 4 and blocks.wires(@spot_of(member)).count_ones() > most_wires { return false }
   }
 
   blocks.rule_out(Spot { block: @block, column: @column, row: @row }, @supposed)

@@ -41,7 +41,7 @@ pub fn Repairer.repair(edit self, edit tree: Tree, edit rng: Rng) -> Bool {
 
 // Makes the same repairs as `repair`, much faster if the board is large, but keeps no steps.
 pub fn Repairer.repair_by_sweeps(edit self, edit tree: Tree, edit rng: Rng) -> Bool {
-  var sweep = Sweep()
+  var sweep = Sweep(@solver.allowed)
   for pass in 0..max_passes {
     if sweep.run(tree) { @solver.resume(tree, sweep) } else { @solver.restart(tree) }
     stall_count = @rewire_where_stuck(edit tree, pass, edit rng, (edit solver, now) => {

@@ -31,7 +31,7 @@ const wire_room = wire_batch + 2 * 64 + 4
 
 // Each method has to be given the tree that the solver was started on.
 pub type Solver {
-  allowed: Difficulty,
+  pub readonly allowed: Difficulty,
   pub readonly needed: Difficulty = :easy,
   // The order of the steps doesn't matter after a sweep, since they won't be explained.
   keeps_order: Bool = true,

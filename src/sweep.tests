@@ -1,7 +1,7 @@
 import random
 import ./outline { Outline, Shape }
 import ./repair { Repairer }
-import ./solver { Difficulty, Solver }
+import ./solver { Solver }
 
 test "a solver that goes on from a sweep gets stuck in the same place" (
   shape: Shape,
@@ -9,7 +9,7 @@ test "a solver that goes on from a sweep gets stuck in the same place" (
   seed: u64,
 ) {
   outline = Outline.of_shape(shape, 80, 50)
-  var rng = random.new(seed), sweep = Sweep(), repairer = Repairer(outline.grid, allowed)
+  var rng = random.new(seed), sweep = Sweep(allowed), repairer = Repairer(outline.grid, allowed)
   var tree = Tree.grow(outline, edit rng)
   for _ in 0..4 {
     var resumed = Solver.on_grid(outline.grid, allowed), expected = Solver.new(tree, allowed)
@@ -37,7 +37,7 @@ test "a sweep repeats all of the solver's trials on the same tree" (
   allowed: Difficulty,
   seed: u64,
 ) {
-  var rng = random.new(seed), sweep = Sweep()
+  var rng = random.new(seed), sweep = Sweep(allowed)
   tree = Tree.grow(Outline.of_shape(:oval, 70, 40), edit rng)
   var solver = Solver.new(tree, allowed)
   solver.deduce(tree)
@@ -51,6 +51,6 @@ test "a sweep repeats all of the solver's trials on the same tree" (
 }
 
 test "a board with few lamps is left to the solver" {
-  var rng = random.new(1), sweep = Sweep()
+  var rng = random.new(1), sweep = Sweep(:hard)
   expect not sweep.run(Tree.grow(Outline.of_shape(:rectangle, 1, 500), edit rng))
 }
