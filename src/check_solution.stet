@@ -1,27 +1,21 @@
 // Checks that a wiring solves a board, without trusting the code that made either.
 import ./board { Board }
+import ./distances { distances_from }
 import ./grid { Cell, Grid }
 import ./rules {
   cuts_off_lamp, has_no_loose_end, is_in, is_loop, is_sealed, is_solution, is_turning, points,
   wires_within,
 }
-import ./tile { Side, Sides, allows, each_side, has, turns_of }
+import ./tile { Side, Sides, has, turned }
 
 pub fn solves(board: Board, wiring: [Sides]) -> Bool {
   claim if result { is_solution(board, wiring) }
 
   if wiring.size != board.wires.size { return false }
-  for cell in 0..wiring.size {
-    if not allows(turns_of(board.wires[cell]), wiring[cell]) { return false }
-    if not meets_neighbors(board.grid, wiring, cell) { return false }
-  }
-
+  if not has_only_turns(board.wires, wiring) { return false }
+  if not has_no_loose_ends(board.grid, wiring) { return false }
   distances = distances_from(board.supply, board.grid, wiring)
-  for cell in 0..wiring.size {
-    invariant every done in 0..cell { is_fed_once(board, wiring, distances, done) }
-
-    if not has_one_feed(board, wiring, distances, cell) { return false }
-  }
+  if not has_one_feed_each(board, wiring, distances) { return false }
 
   prove every group: List<Cell> { not is_loop(board.grid, wiring, group) } by {
     has_no_loop(board, wiring, distances, group)
@@ -34,50 +28,112 @@ pub fn solves(board: Board, wiring: [Sides]) -> Bool {
   true
 }
 
-fn meets_neighbors(grid: Grid, wiring: [Sides], cell: Size) -> Bool {
-  require cell < wiring.size
-  claim result == has_no_loose_end(grid, wiring, cell)
-
-  Side.all.all(side => {
-    has(wiring[cell], side) == has(wiring.get(cell + grid.offset(side)) else 0, side.opposite())
-  })
-}
-
-// Returns how many wires lie between the supply and each tile. Nothing relies on this being right,
-// since wrong distances fail the check that follows.
-fn distances_from(supply: Cell, grid: Grid, wiring: [Sides]) -> List<u32> {
-  claim result.size == wiring.size
-
-  unreached = u32.max_value()
-  var distances = List.filled(wiring.size, unreached), waiting: List<Cell> = [supply]
-  distances[supply] = 0
-  while waiting.pop() is some(cell) {
-    each_side(wiring[cell], side => {
-      next = grid.neighbor(cell, side)
-      if distances[next] == unreached {
-        distances[next] = distances[cell] + 1
-        waiting.push(next)
-      }
-    })
+// The loops here count their faults without a branch, so that they can be vectorized.
+simd fn has_only_turns(tiles: [Sides], wiring: [Sides]) -> Bool {
+  require tiles.size == wiring.size
+  claim if result {
+    every cell in 0..wiring.size { tile.is_turn(tiles[cell], wiring[cell]) }
   }
 
-  distances
+  var faults: u8 = 0
+  for cell in 0..wiring.size {
+    invariant if faults == 0 {
+      every done in 0..cell { tile.is_turn(tiles[done], wiring[done]) }
+    }
+
+    faults |= u8(not is_turn_of(tiles[cell], wiring[cell]))
+  }
+
+  faults == 0
 }
 
-fn has_one_feed(board: Board, wiring: [Sides], distances: [u32], cell: Size) -> Bool {
-  require cell < wiring.size, distances.size == wiring.size
+inline fn is_turn_of(original: Sides, wires: Sides) -> Bool {
+  claim result == tile.is_turn(original, wires)
+
+  (wires == original)
+    | (wires == turned(original, 1))
+    | (wires == turned(original, 2))
+    | (wires == turned(original, 3))
+}
+
+simd fn has_no_loose_ends(grid: Grid, wiring: [Sides]) -> Bool {
+  claim if result {
+    every cell in 0..wiring.size { has_no_loose_end(grid, wiring, cell) }
+  }
+
+  meet_across(wiring, 1, Side.east.bit, Side.west.bit)
+    and meet_across(wiring, grid.stride, Side.south.bit, Side.north.bit)
+}
+
+// Whether each cell has the `forward` wire just if the one `offset` further on has the `backward`.
+inline fn meet_across(wiring: [Sides], offset: u16, forward: Sides, backward: Sides) -> Bool {
+  claim if result {
+    every cell in 0..wiring.size {
+      (wiring[cell] & forward != 0)
+          == (cell + offset < wiring.size and wiring[cell + offset] & backward != 0)
+        and (cell >= offset or wiring[cell] & backward == 0)
+    }
+  }
+
+  if wiring.size < offset { return false }
+  size = wiring.size - offset
+  if wiring[..offset].any(wires => wires & backward != 0) { return false }
+  if wiring[size..].any(wires => wires & forward != 0) { return false }
+  var faults: u8 = 0
+  for cell in 0..size {
+    invariant if faults == 0 {
+      every done in 0..cell {
+        (wiring[done] & forward != 0) == (wiring[done + offset] & backward != 0)
+      }
+    }
+
+    faults |= u8((wiring[cell] & forward != 0) != (wiring[cell + offset] & backward != 0))
+  }
+
+  faults == 0
+}
+
+simd fn has_one_feed_each(board: Board, wiring: [Sides], distances: [u32]) -> Bool {
+  require distances.size == wiring.size
+  claim if result {
+    every cell in 0..wiring.size { is_fed_once(board, wiring, distances, cell) }
+  }
+
+  // The rows above and below the board have no tiles.
+  stride = Int(board.grid.stride)
+  if wiring.size < 2 * stride { return false }
+  end = wiring.size - stride
+  if wiring[..stride].any(wires => wires != 0) or wiring[end..].any(wires => wires != 0) {
+    return false
+  }
+
+  var faults: u32 = 0
+  for cell in stride..end {
+    invariant if faults == 0 {
+      every done in 0..cell { is_fed_once(board, wiring, distances, done) }
+    }
+
+    faults |= u32(not has_one_feed(board, wiring, distances, cell))
+  }
+
+  faults == 0
+}
+
+inline fn has_one_feed(board: Board, wiring: [Sides], distances: [u32], cell: Size) -> Bool {
+  require board.grid.stride <= cell,
+    cell + board.grid.stride < wiring.size,
+    distances.size == wiring.size
   claim if result { is_fed_once(board, wiring, distances, cell) }
 
-  if wiring[cell] == 0 { return true }
-  var feeds = 0
+  var nearer: u32 = 0, no_farther: u32 = 0
   for side in Side.all {
-    if not has(wiring[cell], side) { continue }
     distance = distances[cell + board.grid.offset(side)]
-    if distance == distances[cell] { return false }
-    feeds += Int(distance < distances[cell])
+    nearer += u32(has(wiring[cell], side) & (distance < distances[cell]))
+    no_farther += u32(has(wiring[cell], side) & (distance <= distances[cell]))
   }
 
-  feeds == Int(cell != board.supply)
+  feeds = u32((wiring[cell] != 0) & (cell != board.supply))
+  (nearer == feeds) & (no_farther == feeds)
 }
 
 // A tile other than the supply has one wire to a nearer tile, and all other wires lead farther out.

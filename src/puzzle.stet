@@ -42,10 +42,7 @@ pub fn Puzzle.checked(
       and puzzle.solution == old solution
   }
 
-  for cell, wires in board.wires {
-    if wires != 0 and not board.grid.shows(cell) { return none }
-  }
-
+  if not has_blank_padding(board) { return none }
   if not check_solution.solves(board, solution) { return none }
   if not check_hints.lead_to(board, hints, trials, solution) { return none }
   prove every wiring: List<Sides> {
@@ -55,6 +52,24 @@ pub fn Puzzle.checked(
   }
 
   Puzzle { board, hints, trials, solution }
+}
+
+fn has_blank_padding(board: Board) -> Bool {
+  claim if result {
+    every cell in 0..board.wires.size { board.wires[cell] == 0 or board.grid.shows(cell) }
+  }
+
+  grid = board.grid
+  for row in 0..grid.height + 2 {
+    invariant every cell in 0..row * grid.stride { board.wires[cell] == 0 or grid.shows(cell) }
+
+    shown = if 1 <= row <= grid.height { grid.width } else { 0 }
+    for column in shown..grid.stride {
+      if board.wires[row * grid.stride + column] != 0 { return false }
+    }
+  }
+
+  true
 }
 
 // Any solution agrees with the first hint, and so with the second, and so on.
