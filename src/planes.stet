@@ -4,6 +4,7 @@ import ./grid { Cell }
 import ./tile { Options, Side, Sides, allows, only, turned }
 import ./tree { Tree }
 import ./word { Word, east, north, south, west }
+import ./word_set { WordSet }
 
 pub type Planes {
   pub readonly words: List<Word>,
@@ -52,50 +53,61 @@ pub fn Planes.set_word(edit self, tree: Tree, at: Int, turns: [u64; 3]) {
   for side in 0..4 { word.reopen(side) }
   @words[at] = word
   @unsettled[at] = word.unsettled()
-  @changed.cover(at, at)
-  @changed.add_if(at, true)
+  @changed.add(at)
 }
 
 // Drops turns that don't fit until there are none to drop, always in the highest row that has any.
 // `on_change` gets a word's position, and a bit for each of its cells that has just lost a turn.
 // It returns false if it stopped early, after `max_visits` words.
 pub inline fn Planes.propagate(edit self, max_visits: Int, on_change: fn(Int, u64)) -> Bool {
+  if @words.size <= 64 and @words_per_row == 1 { return @propagate_in_column(on_change) }
+  row = Int(@words_per_row)
+  edit words = @words[..]
   for _ in 0..max_visits {
     at = @stale.pop_first() else return true
-    var word = copy @words[at]
-    around = @around(at)
-    for rows in [-3, 3] { @words.prefetch(at + rows * @words_per_row) }
+    for rows in [-3, 3] { words.prefetch(at + rows * row) }
+    var word = copy words[at]
+    around = open_around(words, at, row)
     if not word.narrow(around, cells => on_change(at, cells)) { continue }
-    @words[at].turns = word.turns
-    @words[at].open = word.open
-    @note_change(at, word, around)
+    (words[at].turns, words[at].open) = (word.turns, word.open)
+    @unsettled[at] = word.unsettled()
+    @changed.add(at)
+    @stale.add_around(at, row, word.stale_sides(around))
   }
 
   false
 }
 
-inline fn Planes.around(self, at: Int) -> [u64; 4] {
-  [
-    @words[at - @words_per_row].open[south],
-    @words[at + 1].open[west],
-    @words[at + @words_per_row].open[north],
-    @words[at - 1].open[east],
-  ]
+// A magazine's board is one word wide, and each of its sets fits in a register.
+inline fn Planes.propagate_in_column(edit self, on_change: fn(Int, u64)) -> Bool {
+  var stale = @stale.take_first_word(), changed: u64 = 0
+  edit words = @words[..]
+  while stale != 0 {
+    at = stale.trailing_zeros()
+    bit = stale & (0 -% stale)
+    stale ^= bit
+    var word = copy words[at]
+    around = [words[at - 1].open[south], 0, words[at + 1].open[north], 0]
+    if not word.narrow(around, cells => on_change(at, cells)) { continue }
+    (words[at].turns, words[at].open) = (word.turns, word.open)
+    @unsettled[at] = word.unsettled()
+    changed |= bit
+    is_stale = word.stale_sides(around)
+    stale |= (if is_stale[north] { bit >> 1 } else { 0 })
+      | (if is_stale[south] { bit <<% 1 } else { 0 })
+  }
+
+  @changed.add_to_first_word(changed)
+  true
 }
 
-// A neighbor only goes stale if it's sure to lose a turn.
-inline fn Planes.note_change(edit self, at: Int, word: Word, around: [u64; 4]) {
-  row = Int(@words_per_row)
-  @unsettled[at] = word.unsettled()
-  @changed.cover(at, at)
-  @changed.add_if(at, true)
-  @stale.cover(at - row, at + row)
-  @stale.add_if(at - row, around[north] & ~word.open[north] != 0)
-  @stale.add_if(at + row, around[south] & ~word.open[south] != 0)
-  if row > 1 {
-    @stale.add_if(at - 1, (around[west] >> 63) & ~word.open[west] != 0)
-    @stale.add_if(at + 1, around[east] & (~word.open[east] >> 63) != 0)
-  }
+inline fn open_around(words: [Word], at: Int, row: Int) -> [u64; 4] {
+  [
+    words[at - row].open[south],
+    words[at + 1].open[west],
+    words[at + row].open[north],
+    words[at - 1].open[east],
+  ]
 }
 
 // Changes a word's wires or turns, and leaves it to `propagate` to tell its neighbors.
@@ -103,8 +115,14 @@ pub inline fn Planes.change(edit self, at: Int, change: fn(edit Word)) {
   edit word = @words[at]
   change(edit word)
   for side in 0..4 { word.reopen(side) }
-  @note_change(at, @words[at], @around(at))
-  @stale.add_if(at, true)
+  @unsettled[at] = word.unsettled()
+  @changed.add(at)
+  @stale.add(at)
+  @stale.add_around(
+    at,
+    @words_per_row,
+    @words[at].stale_sides(open_around(@words, at, @words_per_row)),
+  )
 }
 
 // Drops a cell's turns that have a wire on each of the supposed sides.
@@ -141,9 +159,12 @@ pub fn Planes.set_options(edit self, cell: Cell, wires: Sides, options: Options)
 
 // Gathers one cell's bits from four planes.
 inline fn bits_of(planes: [u64; 4], cell: Cell) -> Sides {
-  var bits: u64 = 0
-  for at in 0..4 { bits |= ((planes[at] >> (cell % 64)) & 1) << at }
-  u8(bits & 15)
+  var bits: u8 = 0
+  for at in 0..4 {
+    bits |= if Int.wrap(planes[at] <<% (63 - cell % 64)) < 0 { u8(1) << at } else { 0 }
+  }
+
+  bits & 15
 }
 
 pub inline fn Planes.wires(self, cell: Cell) -> Sides { bits_of(@words[cell / 64].wires, cell) }
@@ -216,52 +237,4 @@ pub inline fn list_cells<T: Plain>(
     if remaining == 0 { return cells.count_ones() }
     written += 4
   }
-}
-
-// A set of word positions. All of its members are in `bits[start..end]`.
-type WordSet { bits: List<u64>, start: Int, end: Int = 0 }
-
-fn WordSet.new(capacity: Size) -> WordSet {
-  WordSet { bits: List.filled(capacity / 64 + 2, 0), start: capacity }
-}
-
-fn WordSet.fill(edit self, start: Int, end: Int) {
-  for at, edit bits in @bits {
-    bits = bits_below(end - 64 * at) & ~bits_below(start - 64 * at)
-  }
-
-  (@start, @end) = (start / 64, end / 64 + 1)
-}
-
-fn bits_below(count: Int) -> u64 {
-  if count >= 64 { u64.max_value() } else { (u64(1) << max(count, 0)) - 1 }
-}
-
-// Makes room for members from `first` to `last`.
-inline fn WordSet.cover(edit self, first: Int, last: Int) {
-  @start = min(@start, first >> 6)
-  @end = max(@end, (last >> 6) + 1)
-}
-
-inline fn WordSet.add_if(edit self, at: Int, is_member: Bool) {
-  @bits[at >> 6] |= u64(is_member) << (at & 63)
-}
-
-inline fn WordSet.pop_first(edit self) -> Size? {
-  if @start >= @end { return none }
-
-  // The first member is often one further on, which isn't worth a branch.
-  var start = @start + Int(@bits[@start] == 0)
-  while @bits[start] == 0 {
-    start += 1
-    if start >= @end {
-      (@start, @end) = (@bits.size, 0)
-      return none
-    }
-  }
-
-  bits = @bits[start]
-  @bits[start] = bits & (bits - 1)
-  @start = start
-  start * 64 + bits.trailing_zeros()
 }

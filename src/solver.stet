@@ -149,13 +149,7 @@ pub inline fn Solver.deduce_in_parts(edit self, tree: Tree, on_steps: fn([Step],
 // Returns false if it stopped early, once it had about this many steps.
 fn Solver.deduce_some(edit self, tree: Tree, step_count: Int) -> Bool {
   while @steps.size < step_count {
-    is_done = @planes.propagate(step_count, (at, cells) => {
-      @steps.push(Step { word: u32(at), cells })
-      @groups.prefetch(64 * at + cells.trailing_zeros())
-      @groups.prefetch(64 * at + cells.bit_width())
-    })
-
-    if not is_done { return false }
+    if not @fit(step_count) { return false }
     match @allowed {
       :easy => return true
       :medium => @join_new_wires(false)
@@ -176,6 +170,21 @@ fn Solver.deduce_some(edit self, tree: Tree, step_count: Int) -> Bool {
 
   false
 }
+
+fn Solver.fit(edit self, max_visits: Int) -> Bool {
+  is_cached = @planes.words.size <= cached_words
+  @planes.propagate(max_visits, (at, cells) => {
+    @steps.push(Step { word: u32(at), cells })
+
+    // These cells are about to be joined.
+    if is_cached { return }
+    @groups.prefetch(64 * at + cells.trailing_zeros())
+    @groups.prefetch(64 * at + cells.bit_width())
+  })
+}
+
+// A board with this few words stays in the cache.
+const cached_words = 1024
 
 // Takes a cell's new tile from the tree. Its wires have to agree with all the edges that have been
 // decided. Earlier deductions are kept, though they may have relied on the old tile.

@@ -88,3 +88,13 @@ pub inline fn Word.narrow(edit self, around: [u64; 4], on_change: fn(u64)) -> Bo
   @reopen(south)
   true
 }
+
+// Whether the word on each side is sure to lose a turn.
+pub inline fn Word.stale_sides(self, around: [u64; 4]) -> [Bool; 4] {
+  [
+    around[north] & ~@open[north] != 0,
+    around[east] & (~@open[east] >> 63) != 0,
+    around[south] & ~@open[south] != 0,
+    (around[west] >> 63) & ~@open[west] != 0,
+  ]
+}
