@@ -122,7 +122,7 @@ pub fn Explainer.mark_unused(edit self) -> Int {
     hint = hints[at]
     cell = Int(hint.cell())
     is_kept = is_wanted[cell]
-    hints[at].reason = hint.reason | (u16(is_kept ^ 1) <<% 15)
+    hints[at].reason = hint.reason | (u16(is_kept ^ 1) << 15)
     is_wanted[cell - stride] |= is_kept & hint.sides()
     is_wanted[cell + 1] |= is_kept & (hint.sides() >> 1)
     is_wanted[cell + stride] |= is_kept & (hint.sides() >> 2)

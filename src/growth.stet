@@ -94,23 +94,23 @@ fn Growth.take_steps(edit self, draws: [u64; batch_size + 8]) -> Size {
   var size = @size, newest = @newest, used: Size = 0
   stride = @stride
   while size > 0 and used < batch_size {
-    for ahead in 4..6 { frontier.prefetch(size -% scaled(draws[used + ahead], size)) }
+    for ahead in 4..6 { frontier.prefetch(size - scaled(draws[used + ahead], size)) }
 
     // With a newest tile, the first number is the coin and the second picks the lead.
     (first, second) = (draws[used], draws[used + 1])
-    has_newest = (0 -% newest) >> 63
-    choices = newest +% ((size -% newest) & (Int.wrap(first) >> 63))
+    has_newest = -newest >> 63
+    choices = newest + ((size - newest) & (Int.wrap(first) >> 63))
     if may_be_redrawn(first, size) or may_be_redrawn(second, choices) { break }
     back = (scaled(second, choices) & has_newest) | (scaled(first, size) & ~has_newest)
     used += 1 - has_newest
     size -= 1
-    lead = frontier[size -% back]
-    frontier[size -% back] = frontier[size]
+    lead = frontier[size - back]
+    frontier[size - back] = frontier[size]
 
     (cell, feed) = (lead >> 2, lead & 3)
-    feeder = cell +% @offsets[feed]
+    feeder = cell + @offsets[feed]
     (state, feeder_state) = (cells[cell], cells[feeder])
-    is_new = u8.wrap(-Int(state & three_wires == 0))
+    is_new = 0xff * u8(state & three_wires == 0)
     if feeder_state & is_new & three_wires == three_wires {
       @would_cross.push(lead)
       newest = 0
@@ -120,10 +120,10 @@ fn Growth.take_steps(edit self, draws: [u64; batch_size + 8]) -> Size {
     sides = state & open_sides
     newest = sides.count_ones()
     cells[cell] = (state ^ sides) | ((one_wire | (u8(feed) << feed_shift)) & is_new)
-    cells[feeder] = feeder_state +% (one_wire & is_new)
+    cells[feeder] = feeder_state + (one_wire & is_new)
     close_sides(edit cells, cell, stride)
     edit leads = frontier[size..][..4]
-    for k in 0..4 { leads[k] = (lead & ~3) +% @exits[sides][k] }
+    for k in 0..4 { leads[k] = (lead & ~3) + @exits[sides][k] }
     size += newest
   }
 
@@ -132,9 +132,9 @@ fn Growth.take_steps(edit self, draws: [u64; batch_size + 8]) -> Size {
 }
 
 // This is what `rng.below(n)` makes of a random number, unless it draws another.
-inline fn scaled(draw: u64, n: Int) -> Int { Int.wrap(draw.mul_high(u64.wrap(n))) }
+inline fn scaled(draw: u64, n: Int) -> Int { Int(draw.mul_high(u64(n))) }
 
-inline fn may_be_redrawn(draw: u64, n: Int) -> Bool { draw *% u64.wrap(n) < u64.wrap(n) }
+inline fn may_be_redrawn(draw: u64, n: Int) -> Bool { draw *% u64(n) < u64(n) }
 
 // Takes one step the slow way, for the rare random number that `rng.below` might draw again.
 fn Growth.step(edit self, edit rng: Rng) {

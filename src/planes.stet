@@ -84,7 +84,7 @@ inline fn Planes.propagate_in_column(edit self, on_change: fn(Int, u64)) -> Bool
   edit words = @words[..]
   while stale != 0 {
     at = stale.trailing_zeros()
-    bit = stale & (0 -% stale)
+    bit = u64(1) << at
     stale ^= bit
     var word = copy words[at]
     around = [words[at - 1].open[south], 0, words[at + 1].open[north], 0]
@@ -226,11 +226,11 @@ pub inline fn list_cells<T: Plain>(
   item: fn(Cell) -> T,
 ) -> Size {
   var remaining = cells, written: Size = 0
-  first = u32.wrap(at *% 64)
+  first = u32(at * 64)
   loop {
     edit four = out[written..][..4]
     for k in 0..4 {
-      four[k] = item(first +% u32(remaining.trailing_zeros()))
+      four[k] = item(first + u32(remaining.trailing_zeros()))
       remaining &= remaining -% 1
     }
 

@@ -220,7 +220,7 @@ inline fn Solver.join_new_wires(edit self, is_hard: Bool) {
       @joined[at][i] |= new_wires
       count += list_cells(at, new_wires, edit @wires[count..], first => Wire {
         first,
-        second: first +% offset,
+        second: first + offset,
       })
     }
 
@@ -282,7 +282,7 @@ inline fn suspect_loops(
 // A group can only be sealed by one tile's turn if that tile has all of its open ends, or if it has
 // one open end and that's next to the tile.
 inline fn is_nearly_sealed(group: Group) -> Bool {
-  (group.size() < max_traced) & (group.open_ends() -% 1 < 3)
+  (group.size() < max_traced) & (group.open_ends() > 0) & (group.open_ends() <= 3)
 }
 
 inline fn suspect_seals(planes: Planes, group: Group, member: Cell, edit suspects: List<Cell>) {

@@ -21,8 +21,8 @@ pub type Tree {
   pub readonly south: List<u64>,
   // The side that each tile gets its power from, or `unfed`. The top five bits are its Mark.
   feeds: List<u8>,
-  // What a step toward each side adds to a cell's number, modulo 2^32.
-  offsets: [u32; 8],
+  // What a step toward each side adds to a cell's number.
+  offsets: [i32; 8],
 }
 
 const unfed = 4
@@ -47,7 +47,7 @@ pub fn Tree.of_feeds(outline: Outline, supply: Cell, take feeds: List<u8>) -> Tr
   }
 
   tree.feeds[supply] = unfed
-  for side in Side.all { tree.offsets[Int(side)] = u32.wrap(grid.offset(side)) }
+  for side in Side.all { tree.offsets[Int(side)] = i32(grid.offset(side)) }
   for at in grid.words_per_row()..grid.word_count() {
     tile.unslice(tree.wires_in_word(at), edit tree.board.wires.chunk(at, 64))
   }
@@ -120,14 +120,14 @@ pub inline fn Tree.feed(self, cell: Cell) -> Edge {
 }
 
 // The next tile on the way to the supply. That's the supply again once it's reached.
-pub inline fn Tree.feeder(self, cell: Cell) -> Cell { cell +% @offsets[@feeds[cell] & 7] }
+pub inline fn Tree.feeder(self, cell: Cell) -> Cell { @beside(cell, @feeds[cell] & 7) }
 
 // The cell on one side of a tile.
-pub inline fn Tree.beside(self, cell: Cell, side: Int) -> Cell { cell +% @offsets[side] }
+pub inline fn Tree.beside(self, cell: Cell, side: Int) -> Cell { u32(Int(cell) + @offsets[side]) }
 
 // The same, or the tile itself if that isn't one of these sides.
 pub inline fn Tree.beside_if(self, cell: Cell, side: Int, sides: Sides) -> Cell {
-  cell +% (@offsets[side] & u32.wrap(-Int((sides >> side) & 1)))
+  u32(Int(cell) + (@offsets[side] & -Int((sides >> side) & 1)))
 }
 
 pub inline fn Tree.mark(self, cell: Cell) -> Mark { @feeds[cell] >> 3 }
