@@ -41,18 +41,28 @@ Makes rotating-wire puzzles. The reader turns square tiles until the supply (■
 It exits with 1 if it finds no board of that difficulty, as on a tiny or narrow outline, with 2 for
 a bad option or drawing, and with 3 if the output couldn't be written.
 
-A hard board of 1,000 by 1,000, with its million hints, takes about 1.5 seconds and 100 MB. One of
-5,000 by 5,000 takes a minute and 2 GB. Easy boards take half as long.
+A magazine's board takes about 4 ms. These are for a square, written to a file with all its hints
+and its solution, on one core:
+
+| Side | Page | Easy | Medium | Hard |
+|-|-|-|-|-|
+| 1,000 | 160 MB | 0.2 s, 19 MB | 0.3 s, 26 MB | 0.3 s, 28 MB |
+| 2,000 | 670 MB | 1.0 s, 65 MB | 1.1 s, 110 MB | 1.4 s, 120 MB |
+
+A hard one of 5,000 by 5,000 takes 11 seconds and 700 MB.
 
 ## How it works
 | In src/ | Job |
 |-|-|
-| outline, tree | Grow a random wiring tree in the outline |
-| word, planes | Keep each tile's possible turns in four bit planes, and fit 64 tiles of a row at once |
-| groups, solver | Rule out loops and sealed groups when fitting gets stuck |
-| repair, maker | Move wires where the solver is stuck, until it gets through at the right difficulty |
-| explain, wording, picture | Turn the solver's steps into hints, and print the page |
-| rules, check_solution, check_hints, puzzle | State the rules, and check each puzzle before it's printed |
+| outline, growth, tree | Grow a random wiring tree in the outline |
+| word, word_set, planes | Keep each tile's possible turns in four bit planes, and fit 64 tiles of a row at once |
+| groups, paths, trials, solver | Rule out loops and sealed groups when fitting gets stuck |
+| climbs, swaps, repair, maker | Move wires where the solver is stuck, until it gets through at the right difficulty |
+| blocks, lessons, sweep | Give the solver a head start on each repair pass over a large board, 512 tiles at once |
+| hint, reasons, explain | Turn the solver's steps into hints |
+| rules, distances, check_solution, check_hints, puzzle | State the rules, and check each puzzle before it's printed |
+| sheet, wording, picture, page | Print the page, a part at a time |
+| reference/ | The same maker without the tuning, which only the tests use |
 
 ## What's proved and what's tested
 These rules are checked on every run, before anything is printed, and the check is proved to pass
@@ -68,3 +78,4 @@ The rest is only tested:
   The solver is compared with a plain one, and small boards' solutions are counted by brute force.
 - That the pictures and the English say what was checked. test/read_page.py reads printed pages,
   and verifies each sentence.
+- That a seed gives the same page as in the untuned maker, byte for byte.

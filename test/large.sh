@@ -1,18 +1,25 @@
 #!/bin/sh
-# Makes boards of a million tiles, and the longest and tallest boards. Each takes a second or two,
-# so the time limit only catches work that grows much faster than the board.
+# Makes boards of millions of tiles, and the longest and tallest boards. Each takes about a second
+# or less, so the time limit only catches work that grows much faster than the board.
+#
+# The maker in src/reference is too slow to test at these sizes, so the checksums are of the pages
+# that it printed.
 set -eu
 
-expect_hints() {
+expect_page() {
   least=$1
-  shift
-  timeout 40 "$PROGRAM" "$@" --seed 1 > page
+  checksum=$2
+  shift 2
+  timeout 40 "$PROGRAM" "$@" --seed 1 --solution > page
   test "$(grep -c '\. So it points' page)" -ge "$least"
+  test "$(cksum < page)" = "$checksum"
 }
 
 # Every tile but a cross gets a hint that settles it.
-expect_hints 990000 --width 1000 --difficulty easy
-expect_hints 990000 --width 1000 --difficulty hard
-expect_hints 190000 --width 65000 --height 3 --difficulty hard
-expect_hints 190000 --width 3 --height 65000 --difficulty hard
+expect_page 990000 "3720580402 156193310" --width 1000 --difficulty easy
+expect_page 990000 "4061866984 162811109" --width 1000 --difficulty hard
+expect_page 775000 "429113821 127868163" --width 1000 --outline oval --difficulty medium
+expect_page 3100000 "3815907887 533593672" --width 2000 --outline oval --difficulty hard
+expect_page 190000 "2204877451 28197621" --width 65000 --height 3 --difficulty hard
+expect_page 190000 "268187356 29176354" --width 3 --height 65000 --difficulty hard
 rm page
