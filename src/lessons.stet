@@ -38,15 +38,18 @@ pub fn Lesson.new(tree: Tree, blocks: Blocks, finding: Finding) -> Lesson {
     size: finding.group.size,
   }
 
+  // A loop that supposes two of the tile's wires doesn't use any other.
+  is_all_supposed = finding.fault is :closes_loop and finding.supposed.count_ones() == 2
+  unneeded: Sides = if is_all_supposed { 15 } else { finding.supposed }
   stride = u32(tree.board.grid.stride)
   for at, cell in tiles {
     wires = tree.board.wires[cell]
     var needed = 0
     for i, side in [Side.east, Side.south] {
       next = tree.beside(cell, Int(side))
-      is_supposed = ((cell == finding.cell) & tile.has(finding.supposed, side))
-        | ((next == finding.cell) & tile.has(finding.supposed, side.opposite()))
-      needed |= Int(tile.has(wires, side) & finding.group.has(next) & (not is_supposed)) << i
+      is_unneeded = ((cell == finding.cell) & tile.has(unneeded, side))
+        | ((next == finding.cell) & tile.has(unneeded, side.opposite()))
+      needed |= Int(tile.has(wires, side) & finding.group.has(next) & (not is_unneeded)) << i
     }
 
     // A group is only sealed again if none of its tiles has gained a wire.

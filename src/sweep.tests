@@ -33,10 +33,7 @@ test "a solver that goes on from a sweep gets stuck in the same place" (
   }
 }
 
-test "a sweep repeats all of the solver's trials on the same tree" (
-  allowed: Difficulty,
-  seed: u64,
-) {
+fn expect_trials_repeated(allowed: Difficulty, seed: u64) {
   var rng = random.new(seed), sweep = Sweep(allowed)
   tree = Tree.grow(Outline.of_shape(:oval, 70, 40), edit rng)
   var solver = Solver.new(tree, allowed)
@@ -48,6 +45,17 @@ test "a sweep repeats all of the solver's trials on the same tree" (
     expect ((sweep.unsettled[cell / 64] >> (cell % 64)) & 1 == 1)
       == (solver.undecided_sides(cell) != 0)
   }
+}
+
+test "a sweep repeats all of the solver's trials on the same tree" (
+  allowed: Difficulty,
+  seed: u64,
+) {
+  expect_trials_repeated(allowed, seed)
+}
+
+test "that includes a loop that passes a tile which its own tile is really wired to" {
+  expect_trials_repeated(:hard, 19)
 }
 
 test "a board with few lamps is left to the solver" {
