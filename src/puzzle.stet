@@ -61,8 +61,6 @@ fn has_blank_padding(board: Board) -> Bool {
 
   grid = board.grid
   for row in 0..grid.height + 2 {
-    invariant every cell in 0..row * grid.stride { board.wires[cell] == 0 or grid.shows(cell) }
-
     shown = if 1 <= row <= grid.height { grid.width } else { 0 }
     for column in shown..grid.stride {
       if board.wires[row * grid.stride + column] != 0 { return false }
@@ -88,7 +86,6 @@ proof fn solution_agrees(
   if count > 0 {
     solution_agrees(board, hints, trials, wiring, count - 1)
     hint = hints[count - 1]
-    prove follows(board, hints[..count - 1], hint, trials)
 
     // A solution breaks no rule anywhere, so it breaks none where the hint looks.
     prove is_sound_near(board, wiring, hint, trials, trial_count(hints[..count - 1]))
