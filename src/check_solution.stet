@@ -4,14 +4,17 @@ import ./distances { distances_from }
 import ./grid { Cell, Grid }
 import ./rules {
   cuts_off_lamp, has_no_loose_end, is_in, is_loop, is_sealed, is_solution, is_turning, points,
-  wires_within,
+  wires_within, has_supply_and_lamp, leads_to_supply, powers_every_tile,
 }
 import ./tile { Side, Sides, has, turned }
 
 pub fn solves(board: Board, wiring: [Sides]) -> Bool {
-  claim if result { is_solution(board, wiring) }
+  claim if result {
+    is_solution(board, wiring) and powers_every_tile(board, wiring)
+  }
 
   if wiring.size != board.wires.size { return false }
+  if not has_something_to_light(board) { return false }
   if not has_only_turns(board.wires, wiring) { return false }
   if not has_no_loose_ends(board.grid, wiring) { return false }
   distances = distances_from(board.supply, board.grid, wiring)
@@ -25,7 +28,24 @@ pub fn solves(board: Board, wiring: [Sides]) -> Bool {
     lights_every_lamp(board, wiring, distances, group)
   }
 
+  prove every cell in 0..board.wires.size {
+    if board.wires[cell] != 0 { leads_to_supply(board, wiring, cell, distances[cell]) }
+  } by {
+    feeds_lead_to_supply(board, wiring, distances, cell, distances[cell])
+  }
+
   true
+}
+
+fn has_something_to_light(board: Board) -> Bool {
+  claim result == has_supply_and_lamp(board)
+
+  if board.supply >= board.wires.size or board.wires[board.supply] == 0 { return false }
+  for cell in 0..board.wires.size {
+    if board.is_lamp(u32(cell)) { return true }
+  }
+
+  false
 }
 
 // The loops here count their faults without a branch, so that they can be vectorized.
@@ -217,5 +237,30 @@ proof fn stays_with_supply(
     }
   } by {
     stays_with_supply(board, wiring, distances, group, cell + board.grid.offset(side))
+  }
+}
+
+// Each tile's feed is nearer to the supply than it is.
+proof fn feeds_lead_to_supply(
+  board: Board,
+  wiring: [Sides],
+  distances: [u32],
+  cell: Int,
+  steps: Int,
+) {
+  require every other in 0..wiring.size { has_no_loose_end(board.grid, wiring, other) }
+  require every other in 0..wiring.size { is_fed_once(board, wiring, distances, other) }
+  require any side: Side { points(wiring, cell, side) }
+  require at(distances, cell) <= steps
+  decreases steps
+  claim leads_to_supply(board, wiring, cell, steps)
+
+  prove every side: Side {
+    if points(wiring, cell, side)
+        and at(distances, cell + board.grid.offset(side)) < at(distances, cell) {
+      leads_to_supply(board, wiring, cell + board.grid.offset(side), steps - 1)
+    }
+  } by {
+    feeds_lead_to_supply(board, wiring, distances, cell + board.grid.offset(side), steps - 1)
   }
 }

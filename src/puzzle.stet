@@ -4,7 +4,9 @@ import ./board { Board }
 import ./check_hints
 import ./check_solution
 import ./hint { Hint, Trial }
-import ./rules { agrees_with_all, follows, is_solution, is_sound_near, is_turning, trial_count }
+import ./rules {
+  agrees_with_all, follows, is_solution, is_sound_near, is_turning, powers_every_tile, trial_count,
+}
 import ./tile { Sides }
 
 pub type Puzzle {
@@ -13,8 +15,11 @@ pub type Puzzle {
   pub readonly trials: List<Trial>,
   pub readonly solution: List<Sides>,
 }
-  // The solution has no loose ends or loops, and reaches every lamp.
+  // The supply is on a tile, and there's a lamp. The solution has no loose ends or loops, and
+  // reaches every lamp.
   claim is_solution(@board, @solution)
+  // No reader is left with a dark tile.
+  claim powers_every_tile(@board, @solution)
   // There's no other.
   claim every wiring: List<Sides> {
     if is_solution(@board, wiring) { wiring == @solution }

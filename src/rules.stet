@@ -7,6 +7,7 @@ import ./tile { Side, Sides, has }
 
 pub spec fn is_solution(board: Board, wiring: [Sides]) -> Bool {
   is_turning(board, wiring)
+    and has_supply_and_lamp(board)
     and (every cell in 0..wiring.size { has_no_loose_end(board.grid, wiring, cell) })
     and (every group: List<Cell> { not is_loop(board.grid, wiring, group) })
     and (every group: List<Cell> { not cuts_off_lamp(board, wiring, group) })
@@ -16,6 +17,35 @@ pub spec fn is_solution(board: Board, wiring: [Sides]) -> Bool {
 pub spec fn is_turning(board: Board, wiring: [Sides]) -> Bool {
   wiring.size == board.wires.size
     and every cell in 0..wiring.size { tile.is_turn(board.wires[cell], wiring[cell]) }
+}
+
+// Without these, there would be nothing to light, and any wiring would light it all.
+pub spec fn has_supply_and_lamp(board: Board) -> Bool {
+  board.supply < board.wires.size
+    and board.wires[board.supply] != 0
+    and any cell in 0..board.wires.size {
+      cell != board.supply and board.wires[cell].count_ones() == 1
+    }
+}
+
+// From any tile, a reader can follow unbroken wires to the supply.
+pub spec fn powers_every_tile(board: Board, wiring: [Sides]) -> Bool {
+  every cell in 0..board.wires.size {
+    if board.wires[cell] != 0 {
+      any steps: u32 { leads_to_supply(board, wiring, cell, steps) }
+    }
+  }
+}
+
+pub spec fn leads_to_supply(board: Board, wiring: [Sides], cell: Int, max_steps: Int) -> Bool {
+  decreases max_steps
+
+  if cell == board.supply { return true }
+  max_steps > 0 and any side: Side {
+    points(wiring, cell, side)
+      and points(wiring, cell + board.grid.offset(side), side.opposite())
+      and leads_to_supply(board, wiring, cell + board.grid.offset(side), max_steps - 1)
+  }
 }
 
 // On each edge of the cell, there's a wire from both sides or from neither.
