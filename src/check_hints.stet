@@ -4,7 +4,8 @@ import ./grid { Cell, Grid }
 import ./hint { Hint, Trial }
 import ./rules {
   agrees_with, agrees_with_all, cuts_off_lamp, follows, has_no_loose_end, is_in, is_loop, is_sealed,
-  is_sound_near, is_turning, points, separates_lamp, trial_count, wires_within,
+  is_sound_near, is_turning, points, separates_lamp, trial_count, wires_within, are_paired,
+  has_true_trial, rules_out,
 }
 import ./tile {
   Facts, Options, Side, Sides, allows, fitting, has, has_facts, only, turns_of, with_wire,
@@ -13,7 +14,8 @@ import ./tile {
 // How many hints ahead the check asks for the memory that it will need.
 const look_ahead = 32
 
-// Whether each hint follows from the earlier ones, and together they leave only the solution.
+// Whether each hint follows from the earlier ones, and together they use each trial once and leave
+// only the solution.
 pub fn lead_to(board: Board, hints: [Hint], trials: [Trial], solution: [Sides]) -> Bool {
   claim if result {
     every at in 0..hints.size { follows(board, hints[..at], hints[at], trials) }
@@ -25,9 +27,15 @@ pub fn lead_to(board: Board, hints: [Hint], trials: [Trial], solution: [Sides]) 
     }
   }
 
+  claim if result { are_paired(board, hints, trials) }
+
   var known = board.wires.map(turns_of), trial_at = 0
   for at, hint in hints {
     invariant every done in 0..at { follows(board, hints[..done], hints[done], trials) }
+    invariant every done in 0..at {
+      if hints[done].has_trial() { has_true_trial(board, hints[..done], hints[done], trials) }
+    }
+
     invariant trial_at == trial_count(hints[..at])
     invariant every wiring: List<Sides> {
       if is_turning(board, wiring) and agrees_with_all(hints[..at], wiring) {
@@ -43,7 +51,7 @@ pub fn lead_to(board: Board, hints: [Hint], trials: [Trial], solution: [Sides]) 
     known[hint.cell()] = hint.left()
   }
 
-  if solution.size != known.size { return false }
+  if trial_at != trials.size or solution.size != known.size { return false }
   for cell in 0..known.size {
     if not is_only(known[cell], solution[cell]) { return false }
   }
@@ -69,6 +77,14 @@ inline fn is_justified(
           and is_among(known, wiring)
           and is_sound_near(board, wiring, hint, trials, trial_at) {
         agrees_with(hint, wiring)
+      }
+    }
+  }
+
+  claim if result and hint.has_trial() {
+    0 <= trial_at < trials.size and every wiring: List<Sides> {
+      if is_turning(board, wiring) and is_among(known, wiring) {
+        rules_out(board, wiring, hint.cell(), trials[trial_at])
       }
     }
   }

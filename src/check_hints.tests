@@ -63,6 +63,11 @@ test "a trial with the wrong group or the wrong fault is refused" {
   expect not lead_to(board, hints, [], board.wires)
 }
 
+test "a trial that no hint uses is refused, though it's true" {
+  (board, hints, trials) = board_and_hints(each(needs_loop, needs_seal))
+  expect not lead_to(board, hints, trials + [trials[0]], board.wires)
+}
+
 test "a group of all the tiles isn't sealed off" {
   board = plain.board_of(["╶╴"])
   trial = Trial { supposed: 2, fault: :seals_group, group: [board.supply, board.supply + 1] }

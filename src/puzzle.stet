@@ -4,8 +4,10 @@ import ./board { Board }
 import ./check_hints
 import ./check_solution
 import ./hint { Hint, Trial }
+import ./paths { max_traced }
 import ./rules {
-  agrees_with_all, follows, is_solution, is_sound_near, is_turning, powers_every_tile, trial_count,
+  agrees_with_all, are_paired, follows, is_solution, is_sound_near, is_turning, powers_every_tile,
+  trial_count,
 }
 import ./tile { Sides }
 
@@ -26,6 +28,10 @@ pub type Puzzle {
   }
   // Each hint follows from the tiles and the earlier hints alone.
   claim every at in 0..@hints.size { follows(@board, @hints[..at], @hints[at], @trials) }
+  // Each hint that needs a trial has its own, which is true of its tile, and none is left over.
+  claim are_paired(@board, @hints, @trials)
+  // No reader has to trace a loop or a sealed group of more than 24 tiles.
+  claim every trial in @trials { trial.group.size <= 24 }
   // No hint misleads, and a reader who follows them all has solved the puzzle.
   claim agrees_with_all(@hints, @solution)
   claim every wiring: List<Sides> {
@@ -48,6 +54,7 @@ pub fn Puzzle.checked(
   }
 
   if not has_blank_padding(board) { return none }
+  if trials.any(trial => trial.group.size > max_traced) { return none }
   if not check_solution.solves(board, solution) { return none }
   if not check_hints.lead_to(board, hints, trials, solution) { return none }
   prove every wiring: List<Sides> {

@@ -23,3 +23,14 @@ test "a board with a tile in the padding isn't published" {
   board.wires[board.supply + 2] = 8
   expect check_solution.solves(board, board.wires) and not is_published(board)
 }
+
+test "a hint may name 24 tiles and no more" {
+  board = plain.board_of(["╶┬┐╷", "╶┤├┤", "╶┘╵╵"])
+  var hints = reference_hints(board, :medium)
+  size = each(24, 25)
+
+  // A tile that's named again changes nothing else that's checked.
+  again = hints.trials[0].group[0]
+  hints.trials[0].group.grow_to(size, again)
+  expect (Puzzle.checked(board, hints.list, hints.trials, board.wires) is not none) == (size == 24)
+}

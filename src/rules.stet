@@ -97,6 +97,32 @@ pub spec fn follows(board: Board, earlier: [Hint], hint: Hint, trials: [Trial]) 
 // The trials go with the hints that have one, in order.
 pub spec fn trial_count(hints: [Hint]) -> Int { hints.count(hint => hint.has_trial()) }
 
+// There's exactly one trial for each hint that needs one, and it's about that hint's tile.
+pub spec fn are_paired(board: Board, hints: [Hint], trials: [Trial]) -> Bool {
+  trials.size == trial_count(hints) and every at in 0..hints.size {
+    if hints[at].has_trial() { has_true_trial(board, hints[..at], hints[at], trials) }
+  }
+}
+
+// What the page says of a trial is so, given only the earlier hints: if the hint's tile had the
+// supposed wires, the group would have a loose end, or else the fault that the trial names.
+pub spec fn has_true_trial(board: Board, earlier: [Hint], hint: Hint, trials: [Trial]) -> Bool {
+  trial = trials.get(trial_count(earlier)) else return false
+  every wiring: List<Sides> {
+    if is_turning(board, wiring) and agrees_with_all(earlier, wiring) {
+      rules_out(board, wiring, hint.cell(), trial)
+    }
+  }
+}
+
+pub spec fn rules_out(board: Board, wiring: [Sides], cell: Int, trial: Trial) -> Bool {
+  is_supposed = every side: Side {
+    if has(trial.supposed, side) { points(wiring, cell, side) }
+  }
+
+  not (is_supposed and is_sound_in(board, wiring, trial))
+}
+
 // If the hint has a trial, it's the one at `trial_at`.
 pub spec fn is_sound_near(
   board: Board,
