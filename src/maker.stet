@@ -26,13 +26,26 @@ const tiles_to_vary = 200_000
 
 // Returns none if no board of that difficulty was found.
 pub fn make(outline: Outline, difficulty: Difficulty, seed: u64) -> Puzzle? {
+  claim if result is some(puzzle) {
+    puzzle.outline == outline and puzzle.difficulty == difficulty
+  }
+
+  // The reader has something to do.
+  claim if result is some(puzzle) { puzzle.board.wires != puzzle.solution }
+
   var rng = random.new(seed)
   Draft { tree, explainer, .. } = try best_draft(outline, difficulty, edit rng)
   solution = tree.into_board()
   hints = explainer.into_hints()
   board = scrambled(solution, edit rng)
-  Puzzle.checked(board, take hints.list, take hints.trials, take solution.wires)
-    else panic("the puzzle failed its checks")
+  Puzzle.checked(
+    outline,
+    difficulty,
+    board,
+    take hints.list,
+    take hints.trials,
+    take solution.wires,
+  ) else panic("the puzzle failed its checks")
 }
 
 // A large tree nearly always needs the hardest reasoning that's allowed, but a small one seldom
@@ -112,6 +125,8 @@ fn enough_trials(difficulty: Difficulty, tile_count: Size) -> Int {
 
 // Turns each tile at random. The result is never the solution itself.
 fn scrambled(solution: Board, edit rng: Rng) -> Board {
+  claim result.wires != solution.wires
+
   var board = copy solution
   while board.wires == solution.wires {
     for edit wires in board.wires {

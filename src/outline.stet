@@ -23,6 +23,12 @@ pub type Outline {
 
 pub fn Outline.has(self, cell: Cell) -> Bool { (@tiles[cell / 64] >> (cell % 64)) & 1 == 1 }
 
+pub spec fn Outline.covers(self, cell: Int) -> Bool { is_set(@tiles, cell) }
+
+spec fn is_set(plane: [u64], cell: Int) -> Bool {
+  0 <= cell < 64 * plane.size and has_bit(plane[cell / 64], cell % 64)
+}
+
 // Returns a byte for each cell, with the sides where a tile has another beside it.
 pub simd fn Outline.sides_with_tiles(self) -> List<Sides> {
   row = @grid.words_per_row()

@@ -60,11 +60,15 @@ pub fn board_of(rows: [Str]) -> Board {
   Board { grid, wires, supply: u32(supply) }
 }
 
+pub fn outline_of(rows: [Str]) -> Outline {
+  drawing =
+    rows.map(row => row.char_list().map(symbol => if symbol == ' ' { "." } else { "#" }).join(""))
+  Outline.of_drawing(drawing.join("\n"))
+}
+
 // The rows have to show a solved board.
 pub fn tree_of(rows: [Str]) -> Tree {
   board = board_of(rows)
-  drawing =
-    rows.map(row => row.char_list().map(symbol => if symbol == ' ' { "." } else { "#" }).join(""))
   var feeds = List.filled(board.wires.size, u8(0))
   var reached = [board.supply].map(cell => cell)
   var at = 0
@@ -79,7 +83,7 @@ pub fn tree_of(rows: [Str]) -> Tree {
     at += 1
   }
 
-  tree = Tree.of_feeds(Outline.of_drawing(drawing.join("\n")), board.supply, feeds)
+  tree = Tree.of_feeds(outline_of(rows), board.supply, feeds)
   if tree.board != board { panic("not a tree") }
   tree
 }

@@ -2,21 +2,28 @@
 // grows, solves and repairs a board can be as clever as it likes.
 import ./board { Board }
 import ./check_hints
+import ./check_request
 import ./check_solution
 import ./hint { Hint, Trial }
+import ./outline { Outline }
 import ./paths { max_traced }
 import ./rules {
-  agrees_with_all, are_paired, follows, is_solution, is_sound_near, is_turning, powers_every_tile,
-  trial_count,
+  agrees_with_all, are_paired, fills, follows, suits, is_solution, is_sound_near, is_turning,
+  powers_every_tile, trial_count,
 }
+import ./solver { Difficulty }
 import ./tile { Sides }
 
 pub type Puzzle {
+  pub readonly outline: Outline,
+  pub readonly difficulty: Difficulty,
   pub readonly board: Board,
   pub readonly hints: List<Hint>,
   pub readonly trials: List<Trial>,
   pub readonly solution: List<Sides>,
 }
+  // The board has the outline's shape, and the hints are of the difficulty's kinds.
+  claim fills(@board, @outline) and suits(@trials, @difficulty)
   // The supply is on a tile, and there's a lamp. The solution has no loose ends or loops, and
   // reaches every lamp.
   claim is_solution(@board, @solution)
@@ -41,18 +48,24 @@ pub type Puzzle {
   claim every cell in 0..@board.wires.size { @board.wires[cell] == 0 or @board.grid.shows(cell) }
 
 pub fn Puzzle.checked(
+  outline: Outline,
+  difficulty: Difficulty,
   take board: Board,
   take hints: List<Hint>,
   take trials: List<Trial>,
   take solution: List<Sides>,
 ) -> Puzzle? {
   claim if result is some(puzzle) {
-    puzzle.board == old board
+    puzzle.outline == outline
+      and puzzle.difficulty == difficulty
+      and puzzle.board == old board
       and puzzle.hints == old hints
       and puzzle.trials == old trials
       and puzzle.solution == old solution
   }
 
+  if not check_request.has_outline(board, outline) { return none }
+  if not check_request.has_difficulty(trials, difficulty) { return none }
   if not has_blank_padding(board) { return none }
   if trials.any(trial => trial.group.size > max_traced) { return none }
   if not check_solution.solves(board, solution) { return none }
@@ -63,7 +76,7 @@ pub fn Puzzle.checked(
     solution_agrees(board, hints, trials, wiring, hints.size)
   }
 
-  Puzzle { board, hints, trials, solution }
+  Puzzle { outline, difficulty, board, hints, trials, solution }
 }
 
 fn has_blank_padding(board: Board) -> Bool {

@@ -3,7 +3,24 @@
 import ./board { Board }
 import ./grid { Cell, Grid }
 import ./hint { Hint, Trial }
+import ./outline { Outline }
+import ./solver { Difficulty }
 import ./tile { Side, Sides, has }
+
+// There's a tile on each cell of the outline, and on no other.
+pub spec fn fills(board: Board, outline: Outline) -> Bool {
+  board.grid == outline.grid
+    and every cell in 0..board.wires.size { (board.wires[cell] != 0) == outline.covers(cell) }
+}
+
+// The hints use the hardest reasoning that the difficulty allows, and none that's harder.
+pub spec fn suits(trials: [Trial], difficulty: Difficulty) -> Bool {
+  match difficulty {
+    :easy => trials.size == 0
+    :medium => trials.size > 0 and every trial in trials { trial.fault is :closes_loop }
+    :hard => any trial in trials { trial.fault is :seals_group }
+  }
+}
 
 pub spec fn is_solution(board: Board, wiring: [Sides]) -> Bool {
   is_turning(board, wiring)
