@@ -2,6 +2,7 @@
 import ./hint { Hint }
 import ./picture
 import ./puzzle { Puzzle }
+import ./rules { is_hint_at, trial_count }
 import ./sheet { Sheet }
 import ./tile { Sides }
 import ./wording { Cited, Latest, Names }
@@ -18,6 +19,16 @@ pub fn print_page<E>(
   has_solution: Bool,
   print: fn([u8]) fails E,
 ) {
+  // The lines are numbered from 1, and each has the hint and the trial that were checked together.
+  claim before wording.put_line(_, _, number, hint, _, trial) {
+    number == wording.put_line.calls.size + 1
+      and is_hint_at(puzzle.hints, puzzle.trials, number - 1, hint, trial)
+  }
+
+  claim if succeeds {
+    wording.put_line.calls.size == min(hint_count, puzzle.hints.size)
+  }
+
   var sheet = Sheet()
   sheet.add_text("{title}\n")
   sheet.add_text(
@@ -50,11 +61,19 @@ fn print_picture<E>(puzzle: Puzzle, wiring: [Sides], edit sheet: Sheet, print: f
 }
 
 fn print_hints<E>(puzzle: Puzzle, hints: [Hint], edit sheet: Sheet, print: fn([u8]) fails E) {
+  claim if succeeds { wording.put_line.calls.size == hints.size }
+  claim before wording.put_line(_, _, number, hint, _, trial) {
+    number == wording.put_line.calls.size + 1
+      and is_hint_at(hints, puzzle.trials, number - 1, hint, trial)
+  }
+
   names = Names(puzzle.board)
   var latest = Latest(puzzle.board.grid, hints.size)
   var cited = [Cited {}; hints_per_part]
   var trial_at = 0
   for start in 0..hints.size by hints_per_part {
+    invariant trial_at == trial_count(hints[..start]) and wording.put_line.calls.size == start
+
     part = hints[start..].first_items(hints_per_part)
     latest.cite(hints[start..], start + 1, edit cited[..part.size])
     trial_at += wording.write_hints(

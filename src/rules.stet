@@ -114,6 +114,25 @@ pub spec fn follows(board: Board, earlier: [Hint], hint: Hint, trials: [Trial]) 
 // The trials go with the hints that have one, in order.
 pub spec fn trial_count(hints: [Hint]) -> Int { hints.count(hint => hint.has_trial()) }
 
+// Whether this is the hint at a position, along with the trial that goes with it, if any does.
+pub spec fn is_hint_at(
+  hints: [Hint],
+  trials: [Trial],
+  at: Int,
+  hint: Hint,
+  trial: read Trial?,
+) -> Bool {
+  0 <= at < hints.size
+    and hint == hints[at]
+    and if trial is some(given) {
+      hint.has_trial()
+        and trial_count(hints[..at]) < trials.size
+        and given == trials[trial_count(hints[..at])]
+    } else {
+      not hint.has_trial()
+    }
+}
+
 // There's exactly one trial for each hint that needs one, and it's about that hint's tile.
 pub spec fn are_paired(board: Board, hints: [Hint], trials: [Trial]) -> Bool {
   trials.size == trial_count(hints) and every at in 0..hints.size {

@@ -3,6 +3,7 @@ import ./board { Board }
 import ./grid { Cell, Grid, column_name }
 import ./hint { Hint, Trial, options_of, ways_left }
 import ./picture { glyph }
+import ./rules { is_hint_at, trial_count }
 import ./sheet { Piece, Sheet, piece, put, put_number, put_text }
 import ./tile { Options, Side, Sides, common_facts, each_option, each_side }
 
@@ -79,26 +80,45 @@ pub simd fn write_hints(
   trials: [Trial],
   edit sheet: Sheet,
 ) -> Int {
+  claim result == trial_count(hints)
+  claim put_line.calls.size == hints.size
+  claim before put_line(_, _, number, hint, _, trial) {
+    number == first_number + put_line.calls.size
+      and is_hint_at(hints, trials, number - first_number, hint, trial)
+  }
+
   var trial_at = 0
   for index, hint in hints {
-    sheet.add(line_bytes, (edit out) => {
-      cell = hint.cell()
-      (column, row) = (Int(cell % names.stride), Int(cell / names.stride))
-      ways = ways_left(hint.reason)
-      var at = put_number(edit out, 0, first_number + index)
-      at = put(edit out, at, openings[if cell == names.supply { 4 } else { ways / 16 }])
-      at = names.put(edit out, at, column, row)
-      at = put_premises(edit out, at, names, hint, column, row, cited[index])
-      if hint.has_trial() {
-        at = put_trial(edit out, at, names, trials[trial_at])
-        trial_at += 1
-      }
+    invariant trial_at == trial_count(hints[..index]) and put_line.calls.size == index
 
-      put(edit out, at, conclusions[ways])
-    })
+    trial: read Trial? = if hint.has_trial() { trials[trial_at] } else { none }
+    sheet.add(
+      line_bytes,
+      (edit out) => put_line(edit out, names, first_number + index, hint, cited[index], trial),
+    )
+    trial_at += Int(hint.has_trial())
   }
 
   trial_at
+}
+
+inline fn put_line(
+  edit out: [u8],
+  names: Names,
+  number: Size,
+  hint: Hint,
+  cited: Cited,
+  trial: read Trial?,
+) -> Int {
+  cell = hint.cell()
+  (column, row) = (Int(cell % names.stride), Int(cell / names.stride))
+  ways = ways_left(hint.reason)
+  var at = put_number(edit out, 0, number)
+  at = put(edit out, at, openings[if cell == names.supply { 4 } else { ways / 16 }])
+  at = names.put(edit out, at, column, row)
+  at = put_premises(edit out, at, names, hint, column, row, cited)
+  if trial is some(argument) { at = put_trial(edit out, at, names, argument) }
+  put(edit out, at, conclusions[ways])
 }
 
 const openings: List<Piece<32>> =

@@ -1,0 +1,19 @@
+import ./maker
+import ./outline { Outline }
+
+fn hint_lines(puzzle: Puzzle, hint_count: Size) -> List<Text> {
+  var page = List<u8>()
+  print_page(puzzle, "Title", hint_count, false, part => page.extend(part))
+  (_, hints) = page.cut_bytes("\nHints\n\n")
+  (hints else return []).utf8_lossy().lines().map(line => copy line)
+}
+
+test "hints that are cut short are the first of the whole list, wherever a part ends" {
+  puzzle = maker.make(Outline.of_shape(:rectangle, 20, 20), :hard, 1) else panic("no board")
+  all = hint_lines(puzzle, puzzle.hints.size)
+  expect all.size == puzzle.hints.size and all.size > 3 * hints_per_part
+  expect all.count(line => line.contains(" would ")) == puzzle.trials.size
+  for count in [0, 1, hints_per_part - 1, hints_per_part, hints_per_part + 1, 3 * hints_per_part] {
+    expect hint_lines(puzzle, count) == all[..count]
+  }
+}
