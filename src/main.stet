@@ -33,12 +33,36 @@ Options is cli.Cli {
 const default_width = 7
 
 fn chosen_outline(options: Options) -> Outline {
+  claim if succeeds {
+    if options.drawing is some(file) {
+      any io.read_text(path, _) returned drawing {
+        identical(path, file.path()) and outline.is_drawn_by(result, drawing)
+      }
+    } else {
+      any Outline.of_shape(shape, width, height) returned built {
+        built == result
+          and shape == (options.outline else :rectangle)
+          and width == (options.width else 7)
+          and height == (options.height else width)
+      }
+    }
+  }
+
   if options.drawing is some(file) { return Outline.of_drawing(io.read_text(file.path())) }
   width = options.width else default_width
   Outline.of_shape(options.outline else :rectangle, width, options.height else width)
 }
 
 fn main() -> u8 {
+  // Only a puzzle of the outline and the difficulty on the command line is printed.
+  claim before page.print_page(printed, _, _, _, _) {
+    any cli.read<Options>(_, _, _, _, _) returned asked {
+      printed.difficulty == asked.difficulty and any chosen_outline(given) returned chosen {
+        given == asked and printed.outline == chosen
+      }
+    }
+  }
+
   options = cli.read<Options>("wires") catch e { return cli.report(e) }
   outline = chosen_outline(options) catch e {
     return match e {

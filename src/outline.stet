@@ -45,6 +45,8 @@ pub simd fn Outline.sides_with_tiles(self) -> List<Sides> {
 }
 
 pub fn Outline.of_shape(shape: Shape, width: Length, height: Length) -> Outline {
+  claim if succeeds { result.grid.width == width and result.grid.height == height }
+
   grid = Grid.new(width, height)
   xs = List.filled_by(grid.stride, column => from_middle(column, width))
   var tiles = List.filled(grid.word_count(), u64(0))
@@ -62,7 +64,27 @@ pub fn Outline.of_shape(shape: Shape, width: Length, height: Length) -> Outline 
   Outline.of_tiles(grid, tiles)
 }
 
+// There's a tile wherever the drawing has a #, and nowhere else. The grid has room for them all.
+pub spec fn is_drawn_by(outline: Outline, drawing: Str) -> Bool {
+  has_marks(outline.tiles, outline.grid, drawing.trim_end().lines())
+}
+
+spec fn has_marks(tiles: [u64], grid: Grid, lines: [Str]) -> Bool {
+  lines.size == grid.height
+    and (every line in lines { line.trim_end().size <= grid.width })
+    and every cell in 0..grid.cell_count() { is_set(tiles, cell) == is_marked(grid, lines, cell) }
+}
+
+spec fn is_marked(grid: Grid, lines: [Str], cell: Int) -> Bool {
+  (column, row) = (cell % grid.stride, cell / grid.stride - 1)
+  0 <= row < lines.size
+    and 0 <= column < lines[row].trim_end().size
+    and lines[row].trim_end()[column] == '#'
+}
+
 pub fn Outline.of_drawing(drawing: Str) -> Outline {
+  claim if succeeds { is_drawn_by(result, drawing) }
+
   lines = drawing.trim_end().lines()
   if lines.any(line => line.bytes.any(symbol => symbol is not '#' | '.' | ' ')) {
     fail Problem.unknown_symbol
@@ -72,15 +94,43 @@ pub fn Outline.of_drawing(drawing: Str) -> Outline {
   width = Length.of(longest) else fail Problem.too_large
   height = Length.of(lines.size) else fail Problem.too_large
   grid = Grid.new(width, height)
+  Outline.of_tiles(grid, marked_cells(grid, lines))
+}
+
+fn marked_cells(grid: Grid, lines: [Str]) -> List<u64> {
+  proved require lines.size == grid.height
+    and every line in lines { line.trim_end().size <= grid.width }
+  claim has_marks(result, grid, lines)
+
   var tiles = List.filled(grid.word_count(), u64(0))
   for row, line in lines {
+    invariant every cell in 0..grid.cell_count() {
+      is_set(tiles, cell) == (cell / grid.stride <= row and is_marked(grid, lines, cell))
+    }
+
     for column, symbol in line.trim_end().bytes {
-      cell = grid.cell(column, row)
-      tiles[cell / 64] |= u64(symbol == '#') << (cell % 64)
+      invariant every other in 0..grid.cell_count() {
+        is_set(tiles, other)
+          == (is_marked(grid, lines, other)
+            and (other / grid.stride <= row
+              or (other / grid.stride == row + 1 and other % grid.stride < column)))
+      }
+
+      set_if(edit tiles, grid.cell(column, row), symbol == '#')
     }
   }
 
-  Outline.of_tiles(grid, tiles)
+  tiles
+}
+
+fn set_if(edit plane: [u64], cell: Cell, is_wanted: Bool) {
+  claim every other in 0..64 * plane.size {
+    is_set(plane, other) == (is_set(old plane, other) or (other == cell and is_wanted))
+  }
+
+  claim cell < 64 * plane.size
+
+  plane[cell / 64] |= u64(is_wanted) << (cell % 64)
 }
 
 // Returns where a cell's center is, if the board runs from -1 to 1.
@@ -110,6 +160,8 @@ simd fn cover_row(shape: Shape, xs: [F64], y: F64, edit words: [u64]) {
 data Run { start: Cell, end: Cell }
 
 fn Outline.of_tiles(grid: Grid, take tiles: List<u64>) -> Outline {
+  claim if succeeds { result.grid == grid and result.tiles == old tiles }
+
   runs = runs_of(tiles)
   tile_count = runs.sum(run => Int(run.end - run.start))
   if tile_count < 2 { fail Problem.too_few_tiles }

@@ -70,3 +70,7 @@ test "so does a drawing, or it has the same problem" (gaps: [[u8; 6]; 6], indent
 
   expect_same(Outline.of_drawing(drawing), expected)
 }
+
+test "a drawing's blank rows and columns at the top and left keep their places" {
+  expect Outline.of_drawing("\n  ##\n  #.").rows() == ["....", "..##", "..#."]
+}
