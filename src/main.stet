@@ -63,6 +63,11 @@ fn main() -> u8 {
     }
   }
 
+  // A seed on the command line is the one that's used.
+  claim before maker.make(_, _, used) {
+    any cli.read<Options>(_, _, _, _, _) returned asked { used == (asked.seed else used) }
+  }
+
   options = cli.read<Options>("wires") catch e { return cli.report(e) }
   outline = chosen_outline(options) catch e {
     return match e {

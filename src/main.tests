@@ -21,6 +21,19 @@ test "a seed gives the same puzzle again" with scenarios {
   })
 }
 
+test "the seed that a page prints makes that page again" with scenarios {
+  with_tool(() => {
+    options = "--outline house --difficulty hard --solution"
+    first = run_command(options)
+    seed = first.stdout.lines()[0]
+        .strip_prefix("Turn the Wires Home (hard, seed ")
+        ?.strip_suffix(")")
+      else panic("no seed in the title")
+    expect run_command("{options} --seed {seed}") == first
+    expect run_command(options) != first
+  })
+}
+
 test "a bad outline is refused" with scenarios {
   with_tool(() => {
     expect run_command("--width 1") == refusal(Problem.too_few_tiles.message)

@@ -24,8 +24,9 @@ const min_swept_tiles = 4000
 // The search for a livelier board stops after variations with this many tiles in all.
 const tiles_to_vary = 200_000
 
-// Returns none if no board of that difficulty was found.
-pub fn make(outline: Outline, difficulty: Difficulty, seed: u64) -> Puzzle? {
+// Returns none if no board of that difficulty was found. It uses no port, so the puzzle depends on
+// the arguments alone.
+pub fn make(outline: Outline, difficulty: Difficulty, seed: u64) -> Puzzle? uses nothing {
   claim if result is some(puzzle) {
     puzzle.outline == outline and puzzle.difficulty == difficulty
   }
