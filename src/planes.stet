@@ -16,6 +16,8 @@ pub type Planes {
   // The words that have changed since `pop_changed` last returned them.
   changed: WordSet,
 }
+  // No tile ever loses its turn in the hidden wiring, and no edge is wrongly thought to be decided.
+  claim every word in @words { word.is_current() }
 
 pub fn Planes.new(tree: Tree) -> Planes {
   var planes = Planes.blank(tree.board.grid.word_count(), u16(tree.board.grid.words_per_row()))
@@ -50,7 +52,7 @@ pub fn Planes.restart(edit self, tree: Tree) {
 pub fn Planes.set_word(edit self, tree: Tree, at: Int, turns: [u64; 3]) {
   var word = Word.new(tree.wires_in_word(at))
   word.turns[1..].copy_from(turns)
-  for side in 0..4 { word.reopen(side) }
+  word.reopen_all()
   @words[at] = word
   @unsettled[at] = word.unsettled()
   @changed.add(at)
@@ -114,7 +116,7 @@ inline fn open_around(words: [Word], at: Int, row: Int) -> [u64; 4] {
 pub inline fn Planes.change(edit self, at: Int, change: fn(edit Word)) {
   edit word = @words[at]
   change(edit word)
-  for side in 0..4 { word.reopen(side) }
+  word.reopen_all()
   @unsettled[at] = word.unsettled()
   @changed.add(at)
   @stale.add(at)
@@ -149,6 +151,8 @@ pub fn Planes.set_options(edit self, cell: Cell, wires: Sides, options: Options)
   @change(cell / 64, (edit word) => {
     var remaining = options
     for at in 0..4 {
+      invariant word.turns[0] == u64.max_value() and (at > 0 or remaining == options)
+
       option = turned(wires, at)
       word.wires[at] = (word.wires[at] & others) | (u64((wires >> at) & 1) << bit)
       word.turns[at] = (word.turns[at] & others) | (u64(allows(remaining, option)) << bit)

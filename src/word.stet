@@ -3,6 +3,9 @@
 // Turns are counted from the hidden wiring, which is never ruled out. So an edge is known as soon
 // as one of its tiles has no wrong turn left that differs from the right one on that side, and the
 // other tile then loses the turns that do.
+part proofs/word
+
+import ./fit_rules { Strip, are_within }
 import ./tile { Side }
 
 pub const north = Int(Side.north)
@@ -19,9 +22,40 @@ pub data Word {
   open: [u64; 4],
 }
 
+pub spec fn Word.strip(self) -> Strip { Strip { wires: @wires, turns: @turns } }
+
+// No tile has lost its hidden turn, and `open` is up to date.
+pub spec fn Word.is_current(self) -> Bool {
+  @turns[0] == u64.max_value() and @open == @strip().opens()
+}
+
+// For each side, the cells whose neighbor there is open toward them.
+pub spec fn beside(open: [u64; 4], around: [u64; 4]) -> [u64; 4] {
+  opaque
+  [
+    around[north],
+    (open[west] >> 1) | (around[east] <<% 63),
+    around[south],
+    (open[east] <<% 1) | (around[west] >> 63),
+  ]
+}
+
+pub spec fn fits(strip: Strip, around: [u64; 4]) -> Bool {
+  strip.all_fit(beside(strip.opens(), around))
+}
+
+// However else the turns could be cut down until they all fit, none of those has been lost.
+pub spec fn keeps_all_that_fit(before: Strip, after: Strip, around: [u64; 4]) -> Bool {
+  every other: Strip {
+    if other.is_within(before) and fits(other, around) { other.is_within(after) }
+  }
+}
+
 // Allows every turn but those that look the same as an earlier one. So a straight has two, and a
 // cross or a blank cell has one.
 pub inline fn Word.new(wires: [u64; 4]) -> Word {
+  claim result.wires == wires and result.is_current()
+
   half_differs = (wires[0] ^ wires[2]) | (wires[1] ^ wires[3])
   quarter_differs = half_differs | (wires[0] ^ wires[1])
   Word {
@@ -48,22 +82,70 @@ pub inline fn Word.certain(self, side: Int) -> u64 { @wires[side] & ~@open[side]
 // The tiles that would have a wire on one side after some turns.
 pub inline fn Word.turned(self, turn: Int, side: Int) -> u64 { @wires[(side + 4 - turn) % 4] }
 
-inline fn Word.differs(self, turn: Int, side: Int) -> u64 { @wires[side] ^ @turned(turn, side) }
+inline fn Word.differs(self, turn: Int, side: Int) -> u64 {
+  claim if 0 <= turn < 4 { result == @strip().differs(turn, side) }
+
+  @wires[side] ^ @turned(turn, side)
+}
+
+spec fn decided(strip: Strip, side: Int, cells: u64) -> Strip {
+  Strip {
+    wires: strip.wires,
+    turns: [
+      strip.turns[0],
+      strip.turns[1] & ~(cells & strip.differs(1, side)),
+      strip.turns[2] & ~(cells & strip.differs(2, side)),
+      strip.turns[3] & ~(cells & strip.differs(3, side)),
+    ],
+  }
+}
 
 // Drops these tiles' turns that are wrong about one side. `open` is out of date until `reopen`.
 pub inline fn Word.decide(edit self, side: Int, cells: u64) {
+  claim @strip() == decided((old self).strip(), side, cells)
+
   for turn in 1..4 { @turns[turn] &= ~(cells & @differs(turn, side)) }
 }
 
-pub inline fn Word.reopen(edit self, side: Int) {
+inline fn Word.reopen(edit self, side: Int) {
+  claim @open[side] == @strip().open(side)
+  claim every other in 0..4 { other == side or @open[other] == (old @open)[other] }
+
   @open[side] = 0
   for turn in 1..4 { @open[side] |= @turns[turn] & @differs(turn, side) }
+  prove @open[side]
+    == (@turns[1] & @differs(1, side))
+      | (@turns[2] & @differs(2, side))
+      | (@turns[3] & @differs(3, side))
+}
+
+pub inline fn Word.reopen_all(edit self) {
+  claim @open == @strip().opens()
+
+  for side in 0..4 {
+    invariant every done in 0..side { @open[done] == @strip().open(done) }
+
+    @reopen(side)
+  }
 }
 
 // Drops each turn that disagrees with one of the edges around its cell, until there are none.
 // `around` has the `open` plane that each neighboring word turns toward this one. Each time around,
 // news travels one cell along the row, and `on_change` gets the cells that lost a turn.
 pub inline fn Word.narrow(edit self, around: [u64; 4], on_change: fn(u64)) -> Bool {
+  proved require @is_current()
+  claim @is_current() and @strip().is_within((old self).strip())
+
+  // All the turns that are left fit, and no turn was dropped that didn't have to be.
+  claim fits(@strip(), around)
+  claim keeps_all_that_fit((old self).strip(), @strip(), around)
+  claim result == not fits((old self).strip(), around)
+  claim result or self == old self
+
+  spec start = @strip()
+  spec var last = start
+  proof fit_rules.fits_if_open_edges_agree(start, beside(start.opens(), around))
+  proof four_sides_make_a_round(start, beside(start.opens(), around))
   (from_east, from_west) = (around[east] <<% 63, around[west] >> 63)
   (by_north, by_south) = (@open[north] & ~around[north], @open[south] & ~around[south])
   var by_east = @open[east] & ~((@open[west] >> 1) | from_east)
@@ -73,16 +155,36 @@ pub inline fn Word.narrow(edit self, around: [u64; 4], on_change: fn(u64)) -> Bo
   @decide(north, by_north)
   @decide(south, by_south)
   loop {
+    invariant decided(decided(@strip(), east, by_east), west, by_west) == round(last, around)
+    invariant last.is_within(start) and @turns[0] == u64.max_value()
+    invariant keeps_all_that_fit(start, last, around)
+
     on_change(changed)
     @decide(east, by_east)
     @decide(west, by_west)
+
+    // Each round drops just the turns that didn't fit after the last one.
+    prove @strip() == round(last, around)
+    proof round_keeps_all(start, last, around)
+    proof fit_rules.round_only_drops(last, beside(last.opens(), around))
+    spec last = @strip()
+    proof two_sides_make_a_round(last, beside(last.opens(), around))
+    proof fit_rules.fits_if_open_edges_agree(last, beside(last.opens(), around))
     @reopen(east)
     @reopen(west)
     by_east = @open[east] & ~((@open[west] >> 1) | from_east)
     by_west = @open[west] & ~((@open[east] <<% 1) | from_west)
     changed = by_east | by_west
+    prove by_east == last.open(east) & ~beside(last.opens(), around)[east]
+    prove by_west == last.open(west) & ~beside(last.opens(), around)[west]
+    prove last.open(north) & ~beside(last.opens(), around)[north] == 0
+    prove last.open(south) & ~beside(last.opens(), around)[south] == 0
+    prove if changed == 0 { by_east == 0 and by_west == 0 }
+    prove if changed == 0 { fits(last, around) }
     if changed == 0 { break }
   }
+
+  prove @strip() == last
 
   @reopen(north)
   @reopen(south)
