@@ -64,3 +64,43 @@ pub spec fn are_within(fewer: [u64; 4], cells: [u64; 4]) -> Bool {
     and fewer[2] & ~cells[2] == 0
     and fewer[3] & ~cells[3] == 0
 }
+
+// The rest says what all that means to a reader, who looks at one tile and its four neighbors.
+pub spec data Choices { wires: [Bool; 4], turns: [Bool; 4] }
+
+pub spec fn Strip.cell(self, at: Int) -> Choices {
+  Choices { wires: bits_at(@wires, at), turns: bits_at(@turns, at) }
+}
+
+spec fn bits_at(planes: [u64; 4], at: Int) -> [Bool; 4] {
+  [has_bit(planes[0], at), has_bit(planes[1], at), has_bit(planes[2], at), has_bit(planes[3], at)]
+}
+
+// A clockwise turn takes each wire to the next side.
+pub spec fn Choices.points(self, turn: Int, side: Int) -> Bool {
+  any from in 0..4 { @wires[from] and (from + turn) % 4 == side }
+}
+
+// Whether a turn that's left has a wire on this side, or whether one has none.
+pub spec fn Choices.can_have(self, side: Int, is_wired: Bool) -> Bool {
+  any turn in 0..4 { @turns[turn] and @points(turn, side) == is_wired }
+}
+
+// Each neighbor has a turn left that meets this one without a loose end.
+pub spec fn Choices.can_meet(self, turn: Int, neighbors: [Choices; 4]) -> Bool {
+  every side in 0..4 {
+    neighbors[side].can_have((side + 2) % 4, @points(turn, side))
+  }
+}
+
+// The hidden wiring has no loose end at this tile, and its neighbors haven't lost their turns in
+// it.
+pub spec fn Choices.is_joined_to(self, neighbors: [Choices; 4]) -> Bool {
+  every side in 0..4 {
+    neighbors[side].turns[0] and neighbors[side].wires[(side + 2) % 4] == @wires[side]
+  }
+}
+
+pub spec fn Choices.is_open(self, side: Int) -> Bool {
+  @can_have(side, true) and @can_have(side, false)
+}

@@ -104,6 +104,8 @@ inline fn Planes.propagate_in_column(edit self, on_change: fn(Int, u64)) -> Bool
 }
 
 inline fn open_around(words: [Word], at: Int, row: Int) -> [u64; 4] {
+  claim result == word.facing([words[at - row], words[at + 1], words[at + row], words[at - 1]])
+
   [
     words[at - row].open[south],
     words[at + 1].open[west],

@@ -5,7 +5,7 @@
 // other tile then loses the turns that do.
 part proofs/word
 
-import ./fit_rules { Strip, are_within }
+import ./fit_rules { Choices, Strip, are_within }
 import ./tile { Side }
 
 pub const north = Int(Side.north)
@@ -49,6 +49,45 @@ pub spec fn keeps_all_that_fit(before: Strip, after: Strip, around: [u64; 4]) ->
   every other: Strip {
     if other.is_within(before) and fits(other, around) { other.is_within(after) }
   }
+}
+
+// `others` has the word to the north, east, south and west.
+pub spec fn facing(others: [Word; 4]) -> [u64; 4] {
+  [
+    others[north].open[south],
+    others[east].open[west],
+    others[south].open[north],
+    others[west].open[east],
+  ]
+}
+
+spec fn neighbors(word: Word, others: [Word; 4], at: Int) -> [Choices; 4] {
+  [
+    others[north].strip().cell(at),
+    if at == 63 { others[east].strip().cell(0) } else { word.strip().cell(at + 1) },
+    others[south].strip().cell(at),
+    if at == 0 { others[west].strip().cell(63) } else { word.strip().cell(at - 1) },
+  ]
+}
+
+// The planes call a turn a misfit just when it would leave a loose end, however some neighbor lay.
+pub proof fn misfits_leave_loose_ends(word: Word, others: [Word; 4], at: Int, turn: Int) {
+  require 0 <= at < 64,
+    0 <= turn < 4,
+    word.is_current(),
+    every other in others { other.is_current() }
+  require word.strip().cell(at).is_joined_to(neighbors(word, others, at))
+  claim has_bit(word.strip().misfits(turn, beside(word.open, facing(others))), at)
+    == not word.strip().cell(at).can_meet(turn, neighbors(word, others, at))
+
+  beside_shows_neighbors(word, others, at)
+  fit_rules.misfits_cannot_meet(
+    word.strip(),
+    beside(word.open, facing(others)),
+    at,
+    turn,
+    neighbors(word, others, at),
+  )
 }
 
 // Allows every turn but those that look the same as an earlier one. So a straight has two, and a

@@ -46,3 +46,118 @@ pub proof fn within_is_transitive(first: Strip, second: Strip, third: Strip) {
   require first.is_within(second), second.is_within(third)
   claim first.is_within(third)
 }
+
+pub proof fn open_cells_are_undecided(strip: Strip, at: Int, side: Int) {
+  require 0 <= at < 64, 0 <= side < 4, has_bit(strip.turns[0], at)
+  claim has_bit(strip.open(side), at) == strip.cell(at).is_open(side)
+
+  prove every turn in 0..4 {
+    strip.cell(at).points(turn, side) == has_bit(strip.pointing(turn, side), at)
+  } by {
+    turns_agree(strip, at, turn, side)
+  }
+
+  prove every turn in 0..4 {
+    has_bit(strip.differs(turn, side), at)
+      == (strip.cell(at).points(turn, side) != strip.cell(at).points(0, side))
+  } by {
+    differs_by_cell(strip, at, turn, side)
+  }
+
+  any_of_three(
+    strip.turns,
+    [0, strip.differs(1, side), strip.differs(2, side), strip.differs(3, side)],
+    at,
+  )
+  can_have_by_turns(strip.cell(at), side, true)
+  can_have_by_turns(strip.cell(at), side, false)
+}
+
+proof fn can_have_by_turns(cell: Choices, side: Int, is_wired: Bool) {
+  claim cell.can_have(side, is_wired)
+    == ((cell.turns[0] and cell.points(0, side) == is_wired)
+      or (cell.turns[1] and cell.points(1, side) == is_wired)
+      or (cell.turns[2] and cell.points(2, side) == is_wired)
+      or (cell.turns[3] and cell.points(3, side) == is_wired))
+}
+
+proof fn any_of_three(a: [u64; 4], b: [u64; 4], at: Int) {
+  require 0 <= at < 64
+  claim has_bit((a[1] & b[1]) | (a[2] & b[2]) | (a[3] & b[3]), at)
+    == ((has_bit(a[1], at) and has_bit(b[1], at))
+      or (has_bit(a[2], at) and has_bit(b[2], at))
+      or (has_bit(a[3], at) and has_bit(b[3], at)))
+}
+
+proof fn turns_agree(strip: Strip, at: Int, turn: Int, side: Int) {
+  require 0 <= at < 64, 0 <= side < 4, 0 <= turn < 4
+  claim strip.cell(at).points(turn, side) == has_bit(strip.pointing(turn, side), at)
+
+  spec from = (side - turn).floor_mod(4)
+  prove every other in 0..4 { ((other + turn) % 4 == side) == (other == from) }
+  prove strip.cell(at).wires[from] == has_bit(strip.wires[from], at) by { cases from }
+}
+
+proof fn differs_by_cell(strip: Strip, at: Int, turn: Int, side: Int) {
+  require 0 <= at < 64, 0 <= side < 4, 0 <= turn < 4
+  claim has_bit(strip.differs(turn, side), at)
+    == (strip.cell(at).points(turn, side) != strip.cell(at).points(0, side))
+
+  turns_agree(strip, at, turn, side)
+  turns_agree(strip, at, 0, side)
+  bit_of_xor(strip.pointing(turn, side), strip.pointing(0, side), at)
+}
+
+proof fn bit_of_xor(a: u64, b: u64, at: Int) {
+  require 0 <= at < 64
+  claim has_bit(a ^ b, at) == (has_bit(a, at) != has_bit(b, at))
+}
+
+proof fn any_of_four(a: [u64; 4], b: [u64; 4], at: Int) {
+  require 0 <= at < 64
+  claim has_bit((a[0] & ~b[0]) | (a[1] & ~b[1]) | (a[2] & ~b[2]) | (a[3] & ~b[3]), at)
+    == ((has_bit(a[0], at) and not has_bit(b[0], at))
+      or (has_bit(a[1], at) and not has_bit(b[1], at))
+      or (has_bit(a[2], at) and not has_bit(b[2], at))
+      or (has_bit(a[3], at) and not has_bit(b[3], at)))
+}
+
+proof fn side_meets(strip: Strip, at: Int, turn: Int, side: Int, neighbors: [Choices; 4]) {
+  require 0 <= at < 64, 0 <= side < 4, 0 <= turn < 4, strip.cell(at).is_joined_to(neighbors)
+  claim neighbors[side].can_have((side + 2) % 4, strip.cell(at).points(turn, side))
+    == (not has_bit(strip.differs(turn, side), at) or neighbors[side].is_open((side + 2) % 4))
+
+  differs_by_cell(strip, at, turn, side)
+  prove strip.cell(at).points(0, side) == strip.cell(at).wires[side]
+  prove neighbors[side].points(0, (side + 2) % 4) == neighbors[side].wires[(side + 2) % 4]
+}
+
+pub proof fn misfits_cannot_meet(
+  strip: Strip,
+  beside: [u64; 4],
+  at: Int,
+  turn: Int,
+  neighbors: [Choices; 4],
+) {
+  require 0 <= at < 64, 0 <= turn < 4, strip.cell(at).is_joined_to(neighbors)
+  require every side in 0..4 {
+    has_bit(beside[side], at) == neighbors[side].is_open((side + 2) % 4)
+  }
+
+  claim has_bit(strip.misfits(turn, beside), at) == not strip.cell(at).can_meet(turn, neighbors)
+
+  any_of_four(
+    [
+      strip.differs(turn, 0),
+      strip.differs(turn, 1),
+      strip.differs(turn, 2),
+      strip.differs(turn, 3),
+    ],
+    beside,
+    at,
+  )
+  side_meets(strip, at, turn, 0, neighbors)
+  side_meets(strip, at, turn, 1, neighbors)
+  side_meets(strip, at, turn, 2, neighbors)
+  side_meets(strip, at, turn, 3, neighbors)
+}

@@ -70,3 +70,32 @@ proof fn round_keeps_all(start: Strip, strip: Strip, around: [u64; 4]) {
     round_keeps(other, strip, around)
   }
 }
+
+proof fn beside_by_cell(open: [u64; 4], around: [u64; 4], at: Int) {
+  require 0 <= at < 64
+  claim has_bit(beside(open, around)[east], at)
+    == if at == 63 { has_bit(around[east], 0) } else { has_bit(open[west], at + 1) }
+  claim has_bit(beside(open, around)[west], at)
+    == if at == 0 { has_bit(around[west], 63) } else { has_bit(open[east], at - 1) }
+}
+
+proof fn beside_shows_neighbors(word: Word, others: [Word; 4], at: Int) {
+  require 0 <= at < 64, word.is_current(), every other in others { other.is_current() }
+  claim every side in 0..4 {
+    has_bit(beside(word.open, facing(others))[side], at)
+      == neighbors(word, others, at)[side].is_open((side + 2) % 4)
+  }
+
+  beside_by_cell(word.open, facing(others), at)
+  open_by_cell(others[north], at, south)
+  open_by_cell(others[south], at, north)
+  if at == 63 { open_by_cell(others[east], 0, west) } else { open_by_cell(word, at + 1, west) }
+  if at == 0 { open_by_cell(others[west], 63, east) } else { open_by_cell(word, at - 1, east) }
+}
+
+proof fn open_by_cell(word: Word, at: Int, side: Int) {
+  require 0 <= at < 64, 0 <= side < 4, word.is_current()
+  claim has_bit(word.open[side], at) == word.strip().cell(at).is_open(side)
+
+  fit_rules.open_cells_are_undecided(word.strip(), at, side)
+}
