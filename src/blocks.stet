@@ -1,7 +1,10 @@
 // The same planes as in word.stet, cut into blocks of 32 by 16 cells, so that a plane of a block
 // is one vector. News travels every way at once here, which is much faster, but leaves no order of
 // steps that could be explained.
+part proofs/blocks
+
 import masks
+import ./fit_rules { Strip, are_within }
 import ./grid { Cell, Grid }
 import ./tile { Sides }
 import ./tree { Tree }
@@ -79,6 +82,10 @@ inline fn Blocks.fill(edit self, at: Int, east_wires: Rows, south_wires: Rows) {
 }
 
 inline fn moved_south(rows: Rows, first: u32) -> Rows {
+  claim every k in 0..16 {
+    result[k] == if k == 0 { first } else { rows[k - 1] }
+  }
+
   var moved = [u32(0); 16]
   for k in 0..16 {
     moved[k] = if k == 0 { first } else { rows[(k + 15) % 16] }
@@ -88,6 +95,10 @@ inline fn moved_south(rows: Rows, first: u32) -> Rows {
 }
 
 inline fn moved_north(rows: Rows, last: u32) -> Rows {
+  claim every k in 0..16 {
+    result[k] == if k == 15 { last } else { rows[k + 1] }
+  }
+
   var moved = [u32(0); 16]
   for k in 0..16 {
     moved[k] = if k == 15 { last } else { rows[(k + 1) % 16] }
@@ -98,49 +109,229 @@ inline fn moved_north(rows: Rows, last: u32) -> Rows {
 
 // The tiles of a row that would differ from the hidden wiring on one side, after some turns.
 inline fn differs(wires: [Rows; 4], turn: Int, side: Int, k: Int) -> u32 {
+  claim every turns: [Rows; 3] {
+    if 0 <= turn < 4 { result == strip(wires, turns, k).differs(turn, side) }
+  }
+
   wires[side][k] ^ wires[(side + 4 - turn) % 4][k]
+}
+
+// The `open` planes that the four blocks around one turn toward it.
+data Rim { above: u32, below: u32, previous: Rows, next: Rows }
+
+inline fn Blocks.rim(self, at: Int) -> Rim {
+  Rim {
+    above: @blocks[at - @per_row].open[south][15],
+    below: @blocks[at + @per_row].open[north][0],
+    previous: @blocks[at - 1].open[east],
+    next: @blocks[at + 1].open[west],
+  }
+}
+
+// A row of a block, as the low half of a word.
+spec fn strip(wires: [Rows; 4], turns: [Rows; 3], k: Int) -> Strip {
+  require 0 <= k < 16
+
+  Strip { wires: row_of(wires, k), turns: [u64.max_value(), turns[0][k], turns[1][k], turns[2][k]] }
+}
+
+spec fn row_of(planes: [Rows; 4], k: Int) -> [u64; 4] {
+  require 0 <= k < 16
+
+  [planes[0][k], planes[1][k], planes[2][k], planes[3][k]]
+}
+
+// For each side, the cells of a row whose neighbor there is open toward them.
+spec fn open_beside(wires: [Rows; 4], turns: [Rows; 3], rim: Rim, k: Int) -> [u64; 4] {
+  require 0 <= k < 16
+
+  [
+    if k == 0 { u64(rim.above) } else { strip(wires, turns, k - 1).open(south) },
+    u64((u32.wrap(strip(wires, turns, k).open(west)) >> 1) | (rim.next[k] <<% 31)),
+    if k == 15 { u64(rim.below) } else { strip(wires, turns, k + 1).open(north) },
+    u64((u32.wrap(strip(wires, turns, k).open(east)) <<% 1) | (rim.previous[k] >> 31)),
+  ]
+}
+
+spec fn is_open_plane(open: [Rows; 4], wires: [Rows; 4], turns: [Rows; 3]) -> Bool {
+  every k in 0..16 { row_of(open, k) == strip(wires, turns, k).opens() }
+}
+
+spec fn fits(wires: [Rows; 4], turns: [Rows; 3], rim: Rim) -> Bool {
+  every k in 0..16 {
+    strip(wires, turns, k).all_fit(open_beside(wires, turns, rim, k))
+  }
+}
+
+spec fn is_within(wires: [Rows; 4], fewer: [Rows; 3], turns: [Rows; 3]) -> Bool {
+  every k in 0..16 { strip(wires, fewer, k).is_within(strip(wires, turns, k)) }
+}
+
+// However else the turns could be cut down until they all fit, none of those has been lost.
+spec fn keeps_all_that_fit(
+  wires: [Rows; 4],
+  before: [Rows; 3],
+  after: [Rows; 3],
+  rim: Rim,
+) -> Bool {
+  every other: [Rows; 3] {
+    if is_within(wires, other, before) and fits(wires, other, rim) {
+      is_within(wires, other, after)
+    }
+  }
+}
+
+// A round drops just the turns that didn't fit before it.
+spec fn is_round(wires: [Rows; 4], before: [Rows; 3], after: [Rows; 3], rim: Rim) -> Bool {
+  every k in 0..16 {
+    strip(wires, after, k) == strip(wires, before, k).fitted(open_beside(wires, before, rim, k))
+  }
 }
 
 // Drops a block's turns that don't fit, until there are none to drop.
 pub simd fn Blocks.narrow(edit self, at: Int) {
-  above = @blocks[at - @per_row].open[south][15]
-  below = @blocks[at + @per_row].open[north][0]
-  (previous, next) = (@blocks[at - 1].open[east], @blocks[at + 1].open[west])
+  spec tiles = (old @blocks)[at].wires
+  spec start = (old @blocks)[at].turns
+  claim @blocks[at].wires == tiles and is_within(tiles, @blocks[at].turns, start)
+  claim is_open_plane(@blocks[at].open, tiles, @blocks[at].turns)
+
+  // All the turns that are left fit, and no turn was dropped that didn't have to be.
+  claim fits(tiles, @blocks[at].turns, (old self).rim(at))
+  claim keeps_all_that_fit(tiles, start, @blocks[at].turns, (old self).rim(at))
+  claim every other in 0..@blocks.size { other == at or @blocks[other] == (old @blocks)[other] }
+
+  rim = @rim(at)
   wires = @blocks[at].wires
   var turns = @blocks[at].turns, open = [[u32(0); 16]; 4]
   loop {
-    for side in 0..4 {
-      for k in 0..16 {
-        open[side][k] = (turns[0][k] & differs(wires, 1, side, k))
-          | (turns[1][k] & differs(wires, 2, side, k))
-          | (turns[2][k] & differs(wires, 3, side, k))
-      }
-    }
+    invariant is_within(wires, turns, start) and keeps_all_that_fit(wires, start, turns, rim)
 
-    var around = [moved_south(open[south], above), next, moved_north(open[north], below), previous]
-    for k in 0..16 {
-      around[east][k] = (open[west][k] >> 1) | (next[k] <<% 31)
-      around[west][k] = (open[east][k] <<% 1) | (previous[k] >> 31)
+    spec last = turns
+    open = open_planes(wires, turns)
+    around = around_planes(open, rim)
+    lost = drop_misfits(wires, around, edit turns)
+    proof planes_make_a_round(wires, last, turns, open, around, rim)
+    proof round_keeps_all(wires, start, last, turns, rim)
+    if is_empty(lost) {
+      proof idle_round_fits(wires, turns, rim)
+      break
     }
-
-    var lost = [u32(0); 16]
-    for turn in 1..4 {
-      for k in 0..16 {
-        var misfits: u32 = 0
-        for side in 0..4 { misfits |= differs(wires, turn, side, k) & ~around[side][k] }
-        lost[k] |= turns[turn - 1][k] & misfits
-        turns[turn - 1][k] &= ~misfits
-      }
-    }
-
-    if is_empty(lost) { break }
   }
 
   @blocks[at].turns = turns
   @blocks[at].open = open
 }
 
-inline fn is_empty(rows: Rows) -> Bool { masks.bitmask_x16(k => rows[k] != 0) == 0 }
+inline fn open_planes(wires: [Rows; 4], turns: [Rows; 3]) -> [Rows; 4] {
+  claim is_open_plane(result, wires, turns)
+
+  var open = [[u32(0); 16]; 4]
+  for side in 0..4 {
+    invariant every done in 0..side {
+      every k in 0..16 { open[done][k] == strip(wires, turns, k).open(done) }
+    }
+
+    open[side] = open_plane(wires, turns, side)
+  }
+
+  open
+}
+
+inline fn open_plane(wires: [Rows; 4], turns: [Rows; 3], side: Int) -> Rows {
+  claim every k in 0..16 { result[k] == strip(wires, turns, k).open(side) }
+
+  var open = [u32(0); 16]
+  for k in 0..16 {
+    invariant every done in 0..k { open[done] == strip(wires, turns, done).open(side) }
+
+    open[k] = (turns[0][k] & differs(wires, 1, side, k))
+      | (turns[1][k] & differs(wires, 2, side, k))
+      | (turns[2][k] & differs(wires, 3, side, k))
+  }
+
+  open
+}
+
+inline fn around_planes(open: [Rows; 4], rim: Rim) -> [Rows; 4] {
+  claim is_moved(result, open, rim)
+
+  var around = [
+    moved_south(open[south], rim.above),
+    rim.next,
+    moved_north(open[north], rim.below),
+    rim.previous,
+  ]
+  for k in 0..16 {
+    around[east][k] = (open[west][k] >> 1) | (rim.next[k] <<% 31)
+    around[west][k] = (open[east][k] <<% 1) | (rim.previous[k] >> 31)
+  }
+
+  around
+}
+
+// Returns the cells that lost a turn.
+inline fn drop_misfits(wires: [Rows; 4], around: [Rows; 4], edit turns: [Rows; 3]) -> Rows {
+  claim every turn in 1..4 {
+    every k in 0..16 {
+      turns[turn - 1][k] == (old turns)[turn - 1][k] & ~misfits(wires, around, turn, k)
+    }
+  }
+
+  claim if every k in 0..16 { result[k] == 0 } { turns == old turns }
+
+  var lost = [u32(0); 16]
+  for turn in 1..4 {
+    invariant every done in 1..turn {
+      every k in 0..16 {
+        turns[done - 1][k] == (old turns)[done - 1][k] & ~misfits(wires, around, done, k)
+      }
+    }
+
+    invariant every later in turn..4 { turns[later - 1] == (old turns)[later - 1] }
+    invariant if every k in 0..16 { lost[k] == 0 } { turns == old turns }
+
+    drop_cells(edit turns[turn - 1], edit lost, k => misfits(wires, around, turn, k))
+  }
+
+  lost
+}
+
+// Takes some cells of each row out of a plane, and adds those that it had to `lost`.
+inline fn drop_cells(edit plane: Rows, edit lost: Rows, cells: fn(Int) -> u32) {
+  claim every k in 0..16 { plane[k] == (old plane)[k] & ~cells(k) }
+  claim if every k in 0..16 { lost[k] == 0 } { plane == old plane and lost == old lost }
+
+  for k in 0..16 {
+    invariant every done in 0..k { plane[done] == (old plane)[done] & ~cells(done) }
+    invariant every done in 0..k {
+      if lost[done] == 0 { plane[done] == (old plane)[done] and (old lost)[done] == 0 }
+    }
+
+    invariant every later in k..16 {
+      plane[later] == (old plane)[later] and lost[later] == (old lost)[later]
+    }
+
+    dropped = cells(k)
+    lost[k] |= plane[k] & dropped
+    plane[k] &= ~dropped
+  }
+}
+
+inline fn misfits(wires: [Rows; 4], around: [Rows; 4], turn: Int, k: Int) -> u32 {
+  require 0 <= turn < 4, 0 <= k < 16
+  claim never panics
+
+  (differs(wires, turn, north, k) & ~around[north][k])
+    | (differs(wires, turn, east, k) & ~around[east][k])
+    | (differs(wires, turn, south, k) & ~around[south][k])
+    | (differs(wires, turn, west, k) & ~around[west][k])
+}
+
+inline fn is_empty(rows: Rows) -> Bool {
+  claim result == every k in 0..16 { rows[k] == 0 }
+
+  masks.bitmask_x16(k => rows[k] != 0) == 0
+}
 
 // Returns a plane of the block, with each cell's bit replaced by that of its neighbor on one side.
 inline fn Blocks.beside(self, at: Int, side: Int, plane: fn(Block, Int) -> u32) -> Rows {
