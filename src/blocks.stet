@@ -4,7 +4,7 @@
 part proofs/blocks
 
 import masks
-import ./fit_rules { Strip, are_within }
+import ./fit_rules { Choices, Strip, are_within }
 import ./grid { Cell, Grid }
 import ./tile { Sides }
 import ./tree { Tree }
@@ -120,6 +120,9 @@ inline fn differs(wires: [Rows; 4], turn: Int, side: Int, k: Int) -> u32 {
 data Rim { above: u32, below: u32, previous: Rows, next: Rows }
 
 inline fn Blocks.rim(self, at: Int) -> Rim {
+  claim result
+    == facing([@blocks[at - @per_row], @blocks[at + 1], @blocks[at + @per_row], @blocks[at - 1]])
+
   Rim {
     above: @blocks[at - @per_row].open[south][15],
     below: @blocks[at + @per_row].open[north][0],
@@ -186,6 +189,54 @@ spec fn is_round(wires: [Rows; 4], before: [Rows; 3], after: [Rows; 3], rim: Rim
   every k in 0..16 {
     strip(wires, after, k) == strip(wires, before, k).fitted(open_beside(wires, before, rim, k))
   }
+}
+
+// `others` has the block to the north, east, south and west.
+spec fn facing(others: [Block; 4]) -> Rim {
+  Rim {
+    above: others[north].open[south][15],
+    below: others[south].open[north][0],
+    previous: others[west].open[east],
+    next: others[east].open[west],
+  }
+}
+
+spec fn Block.cell(self, column: Int, row: Int) -> Choices {
+  require 0 <= row < 16
+
+  strip(@wires, @turns, row).cell(column)
+}
+
+spec fn neighbors(block: Block, others: [Block; 4], column: Int, row: Int) -> [Choices; 4] {
+  require 0 <= row < 16
+
+  [
+    if row == 0 { others[north].cell(column, 15) } else { block.cell(column, row - 1) },
+    if column == 31 { others[east].cell(0, row) } else { block.cell(column + 1, row) },
+    if row == 15 { others[south].cell(column, 0) } else { block.cell(column, row + 1) },
+    if column == 0 { others[west].cell(31, row) } else { block.cell(column - 1, row) },
+  ]
+}
+
+// The blocks call a turn a misfit just when it would leave a loose end, however some neighbor lay.
+pub proof fn misfits_leave_loose_ends(
+  block: Block,
+  others: [Block; 4],
+  column: Int,
+  row: Int,
+  turn: Int,
+) {
+  require 0 <= column < 32, 0 <= row < 16, 0 <= turn < 4
+  require every other in others { is_open_plane(other.open, other.wires, other.turns) }
+  require block.cell(column, row).is_joined_to(neighbors(block, others, column, row))
+
+  spec cells = strip(block.wires, block.turns, row)
+  spec near = open_beside(block.wires, block.turns, facing(others), row)
+  claim has_bit(cells.misfits(turn, near), column)
+    == not block.cell(column, row).can_meet(turn, neighbors(block, others, column, row))
+
+  beside_shows_neighbors(block, others, column, row)
+  fit_rules.misfits_cannot_meet(cells, near, column, turn, neighbors(block, others, column, row))
 }
 
 // Drops a block's turns that don't fit, until there are none to drop.

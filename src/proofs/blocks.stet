@@ -145,3 +145,68 @@ proof fn round_keeps_all(
     round_keeps(wires, other, before, after, rim)
   }
 }
+
+proof fn beside_shows_neighbors(block: Block, others: [Block; 4], column: Int, row: Int) {
+  require 0 <= column < 32, 0 <= row < 16
+  require every other in others { is_open_plane(other.open, other.wires, other.turns) }
+
+  spec near = open_beside(block.wires, block.turns, facing(others), row)
+  spec cells = neighbors(block, others, column, row)
+  claim every side in 0..4 {
+    has_bit(near[side], column) == cells[side].is_open((side + 2) % 4)
+  }
+
+  shifts_by_cell(strip(block.wires, block.turns, row).open(west), facing(others).next[row], column)
+  shifts_by_cell(
+    strip(block.wires, block.turns, row).open(east),
+    facing(others).previous[row],
+    column,
+  )
+  prove has_bit(near[north], column) == cells[north].is_open(south) by {
+    if row == 0 {
+      open_by_cell(others[north], column, 15, south)
+    } else {
+      open_by_cell(block, column, row - 1, south)
+    }
+  }
+
+  prove has_bit(near[east], column) == cells[east].is_open(west) by {
+    if column == 31 {
+      open_by_cell(others[east], 0, row, west)
+    } else {
+      open_by_cell(block, column + 1, row, west)
+    }
+  }
+
+  prove has_bit(near[south], column) == cells[south].is_open(north) by {
+    if row == 15 {
+      open_by_cell(others[south], column, 0, north)
+    } else {
+      open_by_cell(block, column, row + 1, north)
+    }
+  }
+
+  prove has_bit(near[west], column) == cells[west].is_open(east) by {
+    if column == 0 {
+      open_by_cell(others[west], 31, row, east)
+    } else {
+      open_by_cell(block, column - 1, row, east)
+    }
+  }
+}
+
+proof fn shifts_by_cell(cells: u64, other: u32, column: Int) {
+  require 0 <= column < 32
+  claim has_bit((u32.wrap(cells) >> 1) | (other <<% 31), column)
+    == if column == 31 { has_bit(other, 0) } else { has_bit(cells, column + 1) }
+  claim has_bit((u32.wrap(cells) <<% 1) | (other >> 31), column)
+    == if column == 0 { has_bit(other, 31) } else { has_bit(cells, column - 1) }
+}
+
+proof fn open_by_cell(block: Block, column: Int, row: Int, side: Int) {
+  require 0 <= column < 32, 0 <= row < 16, 0 <= side < 4
+  claim has_bit(strip(block.wires, block.turns, row).open(side), column)
+    == block.cell(column, row).is_open(side)
+
+  fit_rules.open_cells_are_undecided(strip(block.wires, block.turns, row), column, side)
+}
