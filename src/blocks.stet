@@ -65,10 +65,20 @@ pub simd fn Blocks.fill_row(edit self, tree: Tree, block_row: Int) {
 
 // The blocks above and to the west have to be filled first.
 inline fn Blocks.fill(edit self, at: Int, east_wires: Rows, south_wires: Rows) {
+  claim @blocks[at].wires[east] == east_wires and @blocks[at].wires[south] == south_wires
+  claim every k in 0..16 { strip(@blocks[at].wires, @blocks[at].turns, k).is_untried() }
+  claim is_open_plane(@blocks[at].open, @blocks[at].wires, @blocks[at].turns)
+
   north_wires = moved_south(south_wires, @blocks[at - @per_row].wires[south][15])
   previous = @blocks[at - 1].wires[east]
   var west_wires = [u32(0); 16], half_differs = [u32(0); 16], quarter_differs = [u32(0); 16]
   for k in 0..16 {
+    invariant every done in 0..k {
+      half_differs[done]
+          == (north_wires[done] ^ south_wires[done]) | (east_wires[done] ^ west_wires[done])
+        and quarter_differs[done] == half_differs[done] | (north_wires[done] ^ east_wires[done])
+    }
+
     west_wires[k] = (east_wires[k] <<% 1) | (previous[k] >> 31)
     half_differs[k] = (north_wires[k] ^ south_wires[k]) | (east_wires[k] ^ west_wires[k])
     quarter_differs[k] = half_differs[k] | (north_wires[k] ^ east_wires[k])
@@ -78,6 +88,13 @@ inline fn Blocks.fill(edit self, at: Int, east_wires: Rows, south_wires: Rows) {
     wires: [north_wires, east_wires, south_wires, west_wires],
     turns: [quarter_differs, half_differs, half_differs],
     open: [quarter_differs; 4],
+  }
+
+  prove every k in 0..16 {
+    strip(@blocks[at].wires, @blocks[at].turns, k).is_untried()
+      and row_of(@blocks[at].open, k) == strip(@blocks[at].wires, @blocks[at].turns, k).opens()
+  } by {
+    starts_untried(@blocks[at], k)
   }
 }
 
@@ -404,14 +421,50 @@ inline fn Blocks.beside(self, at: Int, side: Int, plane: fn(Block, Int) -> u32) 
 
 // Drops the turns of `cells` that have wires on two sides, or on one if they're the same.
 inline fn drop_turns(edit block: Block, first: Int, second: Int, cells: Rows, edit lost: Rows) {
-  for turn in 1..4 {
-    for k in 0..16 {
-      dropped =
-        cells[k] & block.wires[(first + 4 - turn) % 4][k] & block.wires[(second + 4 - turn) % 4][k]
-      lost[k] |= block.turns[turn - 1][k] & dropped
-      block.turns[turn - 1][k] &= ~dropped
+  claim every turn in 1..4 {
+    every k in 0..16 {
+      block.turns[turn - 1][k]
+        == (old block).turns[turn - 1][k]
+          & ~(cells[k]
+            & pointing(block.wires, turn, first, k)
+            & pointing(block.wires, turn, second, k))
     }
   }
+
+  claim if every k in 0..16 { lost[k] == 0 } {
+    block.turns == (old block).turns and lost == old lost
+  }
+
+  for turn in 1..4 {
+    invariant every done in 1..turn {
+      every k in 0..16 {
+        block.turns[done - 1][k]
+          == (old block).turns[done - 1][k]
+            & ~(cells[k]
+              & pointing(block.wires, done, first, k)
+              & pointing(block.wires, done, second, k))
+      }
+    }
+
+    invariant every later in turn..4 { block.turns[later - 1] == (old block).turns[later - 1] }
+    invariant if every k in 0..16 { lost[k] == 0 } {
+      block.turns == (old block).turns and lost == old lost
+    }
+
+    drop_cells(
+      edit block.turns[turn - 1],
+      edit lost,
+      k => cells[k]
+        & block.wires[(first + 4 - turn) % 4][k]
+        & block.wires[(second + 4 - turn) % 4][k],
+    )
+  }
+}
+
+spec fn pointing(wires: [Rows; 4], turn: Int, side: Int, k: Int) -> u32 {
+  require 0 <= k < 16
+
+  wires[(side - turn).floor_mod(4)][k]
 }
 
 // Drops the turns that would close a loop of four tiles, and returns whether there were any. The
@@ -446,6 +499,8 @@ pub simd fn Blocks.rule_out_pairs(edit self, at: Int) {
 }
 
 inline fn leaves(block: Block, k: Int) -> u32 {
+  claim every column in 0..32 { has_bit(result, column) == block.cell(column, k).is_leaf() }
+
   (a, b, c, d) = (block.wires[0][k], block.wires[1][k], block.wires[2][k], block.wires[3][k])
   (a ^ b ^ c ^ d) & ~((a & b) | (c & d))
 }
@@ -467,6 +522,10 @@ pub simd fn Blocks.stale_sides(self, at: Int) -> Sides {
 }
 
 pub simd fn Blocks.is_settled(self, at: Int) -> Bool {
+  claim result == every turn in 0..3 {
+    every k in 0..16 { @blocks[at].turns[turn][k] == 0 }
+  }
+
   turns = @blocks[at].turns
   var unsettled = [u32(0); 16]
   for k in 0..16 { unsettled[k] = turns[0][k] | turns[1][k] | turns[2][k] }

@@ -65,6 +65,21 @@ pub spec fn are_within(fewer: [u64; 4], cells: [u64; 4]) -> Bool {
     and fewer[3] & ~cells[3] == 0
 }
 
+// Each tile has every turn but those that look the same as an earlier one.
+pub spec fn Strip.is_untried(self) -> Bool {
+  @turns[0] == u64.max_value()
+    and @turns[1] == @unlike(1, 0)
+    and @turns[2] == @unlike(2, 0) & @unlike(2, 1)
+    and @turns[3] == @unlike(3, 0) & @unlike(3, 1) & @unlike(3, 2)
+}
+
+spec fn Strip.unlike(self, turn: Int, other: Int) -> u64 {
+  (@pointing(turn, 0) ^ @pointing(other, 0))
+    | (@pointing(turn, 1) ^ @pointing(other, 1))
+    | (@pointing(turn, 2) ^ @pointing(other, 2))
+    | (@pointing(turn, 3) ^ @pointing(other, 3))
+}
+
 // The rest says what all that means to a reader, who looks at one tile and its four neighbors.
 pub spec data Choices { wires: [Bool; 4], turns: [Bool; 4] }
 
@@ -103,4 +118,8 @@ pub spec fn Choices.is_joined_to(self, neighbors: [Choices; 4]) -> Bool {
 
 pub spec fn Choices.is_open(self, side: Int) -> Bool {
   @can_have(side, true) and @can_have(side, false)
+}
+
+pub spec fn Choices.is_leaf(self) -> Bool {
+  Int(@wires[0]) + Int(@wires[1]) + Int(@wires[2]) + Int(@wires[3]) == 1
 }

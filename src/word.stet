@@ -93,7 +93,7 @@ pub proof fn misfits_leave_loose_ends(word: Word, others: [Word; 4], at: Int, tu
 // Allows every turn but those that look the same as an earlier one. So a straight has two, and a
 // cross or a blank cell has one.
 pub inline fn Word.new(wires: [u64; 4]) -> Word {
-  claim result.wires == wires and result.is_current()
+  claim result.wires == wires and result.is_current() and result.strip().is_untried()
 
   half_differs = (wires[0] ^ wires[2]) | (wires[1] ^ wires[3])
   quarter_differs = half_differs | (wires[0] ^ wires[1])
@@ -111,6 +111,10 @@ pub inline fn Word.tiles(self) -> u64 { @wires[0] | @wires[1] | @wires[2] | @wir
 
 // The tiles that have one wire.
 pub inline fn leaves(wires: [u64; 4]) -> u64 {
+  claim every at in 0..64 {
+    has_bit(result, at) == Strip { wires, turns: [0; 4] }.cell(at).is_leaf()
+  }
+
   [a, b, c, d] = wires
   (a ^ b ^ c ^ d) & ~((a & b) | (c & d))
 }

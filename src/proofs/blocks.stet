@@ -210,3 +210,18 @@ proof fn open_by_cell(block: Block, column: Int, row: Int, side: Int) {
 
   fit_rules.open_cells_are_undecided(strip(block.wires, block.turns, row), column, side)
 }
+
+proof fn starts_untried(block: Block, k: Int) {
+  require 0 <= k < 16
+
+  spec half =
+    (block.wires[north][k] ^ block.wires[south][k]) | (block.wires[east][k] ^ block.wires[west][k])
+  spec quarter = half | (block.wires[north][k] ^ block.wires[east][k])
+
+  require block.turns[0][k] == quarter, block.turns[1][k] == half, block.turns[2][k] == half
+
+  claim strip(block.wires, block.turns, k).is_untried()
+  claim every side in 0..4 { strip(block.wires, block.turns, k).open(side) == quarter } by {
+    cases side
+  }
+}
