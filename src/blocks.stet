@@ -507,10 +507,30 @@ inline fn leaves(block: Block, k: Int) -> u32 {
 
 // The sides of a narrowed block whose neighbors have turns that no longer fit.
 pub simd fn Blocks.stale_sides(self, at: Int) -> Sides {
+  // That's when one of its cells is open toward a cell here that isn't open toward it.
+  spec own = @blocks[at].open
+  claim tile.has(result, :north) == (@rim(at).above & own[north][0] != @rim(at).above)
+  claim tile.has(result, :south) == (@rim(at).below & own[south][15] != @rim(at).below)
+  claim tile.has(result, :east) == any k in 0..16 {
+    has_bit(@rim(at).next[k], 0) and not has_bit(own[east][k], 31)
+  }
+
+  claim tile.has(result, :west) == any k in 0..16 {
+    has_bit(@rim(at).previous[k], 31) and not has_bit(own[west][k], 0)
+  }
+
   open = @blocks[at].open
   (previous, next) = (@blocks[at - 1].open[east], @blocks[at + 1].open[west])
   var to_east = [u32(0); 16], to_west = [u32(0); 16]
   for k in 0..16 {
+    invariant every done in 0..k {
+      (to_east[done] != 0) == (has_bit(next[done], 0) and not has_bit(open[east][done], 31))
+    }
+
+    invariant every done in 0..k {
+      (to_west[done] != 0) == (has_bit(previous[done], 31) and not has_bit(open[west][done], 0))
+    }
+
     to_east[k] = (next[k] <<% 31) & ~open[east][k]
     to_west[k] = (previous[k] >> 31) & ~open[west][k]
   }

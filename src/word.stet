@@ -243,3 +243,26 @@ pub inline fn Word.stale_sides(self, around: [u64; 4]) -> [Bool; 4] {
     (around[west] >> 63) & ~@open[west] != 0,
   ]
 }
+
+// A neighboring word whose turns all fitted stops fitting this one just if it's called stale.
+pub proof fn stale_sides_are_those_that_stop_fitting(
+  word: Word,
+  around: [u64; 4],
+  side: Int,
+  other: Word,
+  before: [u64; 4],
+  after: [u64; 4],
+) {
+  require 0 <= side < 4, other.is_current(), around[side] == other.open[(side + 2) % 4]
+  require fits(other.strip(), before)
+  require every its_side in 0..4 {
+    after[its_side] == if its_side == (side + 2) % 4 { word.open[side] } else { before[its_side] }
+  }
+
+  claim word.stale_sides(around)[side] == not fits(other.strip(), after) by { cases side }
+
+  fit_rules.fits_if_open_edges_agree(other.strip(), beside(other.open, before))
+  fit_rules.fits_if_open_edges_agree(other.strip(), beside(other.open, after))
+  end_bits_decide(other.open, before[east], after[east])
+  end_bits_decide(other.open, before[west], after[west])
+}

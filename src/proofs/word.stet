@@ -99,3 +99,13 @@ proof fn open_by_cell(word: Word, at: Int, side: Int) {
 
   fit_rules.open_cells_are_undecided(word.strip(), at, side)
 }
+
+proof fn end_bits_decide(open: [u64; 4], before: u64, after: u64) {
+  claim if open[east] & ~((open[west] >> 1) | (before <<% 63)) == 0 {
+    (open[east] & ~((open[west] >> 1) | (after <<% 63)) == 0) == ((open[east] >> 63) & ~after == 0)
+  } by bits
+
+  claim if open[west] & ~((open[east] <<% 1) | (before >> 63)) == 0 {
+    (open[west] & ~((open[east] <<% 1) | (after >> 63)) == 0) == (open[west] & (~after >> 63) == 0)
+  } by bits
+}
