@@ -13,23 +13,38 @@ table Width | cells: Int {
 
 type Height = Int where 2 <= it <= 5
 
-test "the planes drop the same turns as the plain version" (
-  shape: Shape,
-  width: Width,
-  height: Height,
-  seed: u64,
-) {
+fn expect_same_as_plain(outline: Outline, seed: u64, max_visits: Int) {
   var rng = random.new(seed)
-  tree = Tree.grow(Outline.of_shape(shape, width.cells, height), edit rng)
+  tree = Tree.grow(outline, edit rng)
   board = tree.board
   var planes = Planes.new(tree), choices = plain.all_choices(plain.tiles_of(board))
-  expect planes.propagate(Int.max_value(), (_, _) => {})
+  var is_done = planes.propagate(max_visits, (_, _) => {})
+  expect is_done or max_visits < Int.max_value()
+  while not is_done {
+    is_done = planes.propagate(max_visits, (_, _) => {})
+  }
+
   plain.drop_misfits(edit choices)
   for (column, row), expected in choices {
     cell = board.grid.cell(column, row)
     expect plain.listed(planes.options(cell)) == expected
     expect planes.is_settled(cell) == (expected.size == 1)
   }
+}
+
+test "the planes drop the same turns as the plain version" (
+  shape: Shape,
+  width: Width,
+  height: Height,
+  seed: u64,
+) {
+  expect_same_as_plain(Outline.of_shape(shape, width.cells, height), seed, Int.max_value())
+}
+
+// With its two blank rows, a board of 62 is the tallest whose stale words fit in one register.
+test "so they do on tall boards, and when they're stopped after every few words" {
+  outline = Outline.of_shape(:rectangle, 6, each(62, 63, 130))
+  expect_same_as_plain(outline, u64(each(0..3)), each(1, 7, Int.max_value()))
 }
 
 fn Planes.changed_words(edit self) -> List<Int> {
