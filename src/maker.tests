@@ -12,6 +12,53 @@ test "a board is exactly as hard as was asked, and has one solution" {
   expect plain.count_solutions(tiles) == 1
 }
 
+// The cells that are joined to a full middle row, if any of the others may be a gap.
+fn ragged_places(gaps: [[u8; 8]; 7]) -> List<plain.Place> {
+  var places: List<plain.Place> = [(0, 3)], at = 0
+  while at < places.size {
+    for side in 0..4 {
+      (column, row) = plain.beside(places[at], side)
+      if 0 <= column < 8 and 0 <= row < 7 and (row == 3 or gaps[row][column] % 6 != 1) {
+        places.push_unique((column, row))
+      }
+    }
+
+    at += 1
+  }
+
+  places
+}
+
+test "a board of a ragged drawing is exactly as hard as was asked, with its supply in the middle" (
+  gaps: [[u8; 8]; 7],
+  difficulty: Difficulty,
+  seed: u64,
+) {
+  set_time_limit(120s)
+  places = ragged_places(gaps)
+  height = 1 + (places.map(place => place.1).max() else 0)
+  rows = List.filled_by(height, row => {
+    List.filled_by(8, column => if places.has((column, row)) { "#" } else { "." }).join("")
+  })
+
+  puzzle = make(Outline.of_drawing(rows.join("\n")), difficulty, seed) else {
+    expect difficulty is not :easy
+    return
+  }
+
+  (board, tiles) = (puzzle.board, plain.tiles_of(puzzle.board))
+  expect tiles.keys().sorted() == places.sorted()
+  expect plain.level_of(tiles) == Int(difficulty)
+  supply = (board.grid.column(board.supply), board.grid.row(board.supply))
+  expect steps_from_middle(supply, height)
+    == places.map(place => steps_from_middle(place, height)).min()
+}
+
+// This counts half steps, since the middle may be between two cells.
+fn steps_from_middle(place: plain.Place, height: Int) -> Int {
+  (2 * place.0 - 7).abs() + (2 * place.1 - (height - 1)).abs()
+}
+
 test "an outline that's too small for a difficulty gets no board" {
   expect make(Outline.of_shape(:rectangle, 2, 2), each(:medium, :hard), 1) is none
 }

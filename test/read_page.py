@@ -1,7 +1,8 @@
 #!/usr/bin/env python3
 """Reads printed puzzles as a reader would, and checks every sentence of every hint.
 
-The proofs end at the data that's printed, so this covers the pictures and the English.
+The proofs end at the data that's printed, so this covers the pictures and the English. It also
+checks that easier reasoning doesn't solve the board.
 """
 import os
 import re
@@ -134,6 +135,56 @@ def check_hint(number, line, tiles, supply, known, latest):
     known[place], latest[place] = options, number
 
 
+def drop_misfits(known, waiting):
+    while waiting:
+        place = waiting.pop()
+        kept = known[place]
+        for side in SIDES:
+            others = known.get(beside(place, side), [frozenset()])
+            offers = {rotated(side, 2) in wires for wires in others}
+            kept = {wires for wires in kept if (side in wires) in offers}
+        if kept != known[place]:
+            known[place] = kept
+            waiting |= {beside(place, side) for side in SIDES} & known.keys()
+
+
+def closes_loop(known, place, wires):
+    """Whether this turn and the wires that are certain make a loop of at most 24 tiles."""
+    paths = [(place, beside(place, side)) for side in wires]
+    for _ in range(23):
+        paths = [
+            (cell, beside(cell, side))
+            for last, cell in paths
+            for side in SIDES
+            if beside(cell, side) != last and (
+                rotated(side, 2) in wires if beside(cell, side) == place
+                else all(side in turn for turn in known[cell])
+            )
+        ]
+        if any(cell == place for _, cell in paths):
+            return True
+    return False
+
+
+def can_be_solved(tiles, with_loops):
+    """Whether a reader who never looks for sealed groups gets through, in any order of steps."""
+    known = {place: turns(wires) for place, wires in tiles.items()}
+    drop_misfits(known, set(tiles))
+    has_changed = with_loops
+    while has_changed:
+        has_changed = False
+        for place in tiles:
+            if len(known[place]) == 1:
+                continue
+            wrong = {wires for wires in known[place] if closes_loop(known, place, wires)}
+            if wrong:
+                known[place] -= wrong
+                drop_misfits(known, {beside(place, side) for side in SIDES} & known.keys())
+                has_changed = True
+    assert all(known.values())
+    return all(len(options) == 1 for options in known.values())
+
+
 def check_page(arguments, difficulty):
     command = [os.environ["PROGRAM"], *arguments.split(), "--difficulty", difficulty, "--solution"]
     print(*command[1:])
@@ -153,10 +204,15 @@ def check_page(arguments, difficulty):
     assert ("seal off" in hints) == (difficulty == "hard")
     assert ("would" in hints) == (difficulty != "easy")
 
+    # The hints show that the board is no harder than was asked, and this that it's no easier.
+    assert can_be_solved(tiles, with_loops=False) == (difficulty == "easy")
+    assert can_be_solved(tiles, with_loops=True) == (difficulty != "hard")
+
 
 for difficulty in ["easy", "medium", "hard"]:
     for outline in ["rectangle", "oval", "diamond", "frame", "house", "bulb"]:
         for seed, width in enumerate([7, 8, 11, 16]):
             check_page(f"--outline {outline} --width {width} --seed {seed}", difficulty)
     check_page("--width 130 --height 101 --seed 1", difficulty)
+    check_page("--outline bulb --width 90 --seed 2", difficulty)
     check_page("--width 800 --height 5 --seed 1", difficulty)
