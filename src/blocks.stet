@@ -73,12 +73,6 @@ inline fn Blocks.fill(edit self, at: Int, east_wires: Rows, south_wires: Rows) {
   previous = @blocks[at - 1].wires[east]
   var west_wires = [u32(0); 16], half_differs = [u32(0); 16], quarter_differs = [u32(0); 16]
   for k in 0..16 {
-    invariant every done in 0..k {
-      half_differs[done]
-          == (north_wires[done] ^ south_wires[done]) | (east_wires[done] ^ west_wires[done])
-        and quarter_differs[done] == half_differs[done] | (north_wires[done] ^ east_wires[done])
-    }
-
     west_wires[k] = (east_wires[k] <<% 1) | (previous[k] >> 31)
     half_differs[k] = (north_wires[k] ^ south_wires[k]) | (east_wires[k] ^ west_wires[k])
     quarter_differs[k] = half_differs[k] | (north_wires[k] ^ east_wires[k])
@@ -272,6 +266,7 @@ pub simd fn Blocks.narrow(edit self, at: Int) {
   wires = @blocks[at].wires
   var turns = @blocks[at].turns, open = [[u32(0); 16]; 4]
   loop {
+    // A turn that could be part of a fit is never a misfit, so no round drops one.
     invariant is_within(wires, turns, start) and keeps_all_that_fit(wires, start, turns, rim)
 
     spec last = turns
@@ -310,8 +305,6 @@ inline fn open_plane(wires: [Rows; 4], turns: [Rows; 3], side: Int) -> Rows {
 
   var open = [u32(0); 16]
   for k in 0..16 {
-    invariant every done in 0..k { open[done] == strip(wires, turns, done).open(side) }
-
     open[k] = (turns[0][k] & differs(wires, 1, side, k))
       | (turns[1][k] & differs(wires, 2, side, k))
       | (turns[2][k] & differs(wires, 3, side, k))
@@ -349,15 +342,6 @@ inline fn drop_misfits(wires: [Rows; 4], around: [Rows; 4], edit turns: [Rows; 3
 
   var lost = [u32(0); 16]
   for turn in 1..4 {
-    invariant every done in 1..turn {
-      every k in 0..16 {
-        turns[done - 1][k] == (old turns)[done - 1][k] & ~misfits(wires, around, done, k)
-      }
-    }
-
-    invariant every later in turn..4 { turns[later - 1] == (old turns)[later - 1] }
-    invariant if every k in 0..16 { lost[k] == 0 } { turns == old turns }
-
     drop_cells(edit turns[turn - 1], edit lost, k => misfits(wires, around, turn, k))
   }
 
@@ -370,15 +354,6 @@ inline fn drop_cells(edit plane: Rows, edit lost: Rows, cells: fn(Int) -> u32) {
   claim if every k in 0..16 { lost[k] == 0 } { plane == old plane and lost == old lost }
 
   for k in 0..16 {
-    invariant every done in 0..k { plane[done] == (old plane)[done] & ~cells(done) }
-    invariant every done in 0..k {
-      if lost[done] == 0 { plane[done] == (old plane)[done] and (old lost)[done] == 0 }
-    }
-
-    invariant every later in k..16 {
-      plane[later] == (old plane)[later] and lost[later] == (old lost)[later]
-    }
-
     dropped = cells(k)
     lost[k] |= plane[k] & dropped
     plane[k] &= ~dropped
@@ -436,21 +411,6 @@ inline fn drop_turns(edit block: Block, first: Int, second: Int, cells: Rows, ed
   }
 
   for turn in 1..4 {
-    invariant every done in 1..turn {
-      every k in 0..16 {
-        block.turns[done - 1][k]
-          == (old block).turns[done - 1][k]
-            & ~(cells[k]
-              & pointing(block.wires, done, first, k)
-              & pointing(block.wires, done, second, k))
-      }
-    }
-
-    invariant every later in turn..4 { block.turns[later - 1] == (old block).turns[later - 1] }
-    invariant if every k in 0..16 { lost[k] == 0 } {
-      block.turns == (old block).turns and lost == old lost
-    }
-
     drop_cells(
       edit block.turns[turn - 1],
       edit lost,

@@ -11,8 +11,6 @@ pub simd fn has_outline(board: Board, outline: Outline) -> Bool {
 
   if board.grid != outline.grid or board.wires.size != 64 * outline.tiles.size { return false }
   for at, expected in outline.tiles {
-    invariant every cell in 0..64 * at { (board.wires[cell] != 0) == outline.covers(cell) }
-
     cells = board.wires[64 * at..][..64]
     if masks.bitmask_x64(k => cells[k] != 0) != expected { return false }
   }

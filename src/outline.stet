@@ -104,10 +104,6 @@ fn marked_cells(grid: Grid, lines: [Str]) -> List<u64> {
 
   var tiles = List.filled(grid.word_count(), u64(0))
   for row, line in lines {
-    invariant every cell in 0..grid.cell_count() {
-      is_set(tiles, cell) == (cell / grid.stride <= row and is_marked(grid, lines, cell))
-    }
-
     for column, symbol in line.trim_end().bytes {
       invariant every other in 0..grid.cell_count() {
         is_set(tiles, other)

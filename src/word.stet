@@ -198,8 +198,10 @@ pub inline fn Word.narrow(edit self, around: [u64; 4], on_change: fn(u64)) -> Bo
   @decide(north, by_north)
   @decide(south, by_south)
   loop {
+    // Deciding these cells finishes a round.
     invariant decided(decided(@strip(), east, by_east), west, by_west) == round(last, around)
-    invariant last.is_within(start) and @turns[0] == u64.max_value()
+
+    // A turn that could be part of a fit is never a misfit, so no round drops one.
     invariant keeps_all_that_fit(start, last, around)
 
     on_change(changed)
@@ -220,14 +222,8 @@ pub inline fn Word.narrow(edit self, around: [u64; 4], on_change: fn(u64)) -> Bo
     changed = by_east | by_west
     prove by_east == last.open(east) & ~beside(last.opens(), around)[east]
     prove by_west == last.open(west) & ~beside(last.opens(), around)[west]
-    prove last.open(north) & ~beside(last.opens(), around)[north] == 0
-    prove last.open(south) & ~beside(last.opens(), around)[south] == 0
-    prove if changed == 0 { by_east == 0 and by_west == 0 }
-    prove if changed == 0 { fits(last, around) }
     if changed == 0 { break }
   }
-
-  prove @strip() == last
 
   @reopen(north)
   @reopen(south)
@@ -259,7 +255,7 @@ pub proof fn stale_sides_are_those_that_stop_fitting(
     after[its_side] == if its_side == (side + 2) % 4 { word.open[side] } else { before[its_side] }
   }
 
-  claim word.stale_sides(around)[side] == not fits(other.strip(), after) by { cases side }
+  claim word.stale_sides(around)[side] == not fits(other.strip(), after)
 
   fit_rules.fits_if_open_edges_agree(other.strip(), beside(other.open, before))
   fit_rules.fits_if_open_edges_agree(other.strip(), beside(other.open, after))

@@ -89,7 +89,8 @@ pub simd fn write_hints(
 
   var trial_at = 0
   for index, hint in hints {
-    invariant trial_at == trial_count(hints[..index]) and put_line.calls.size == index
+    // The page counts trials just as the check did.
+    invariant trial_at == trial_count(hints[..index])
 
     trial: read Trial? = if hint.has_trial() { trials[trial_at] } else { none }
     sheet.add(

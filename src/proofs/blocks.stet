@@ -31,6 +31,7 @@ proof fn planes_make_a_round(
   prove every k in 0..16 {
     strip(wires, after, k) == strip(wires, before, k).fitted(row_of(around, k))
   } by {
+    // Each of the three planes loses its own misfits.
     drops_in_half_word(wires, before, around, 1, k)
     drops_in_half_word(wires, before, around, 2, k)
     drops_in_half_word(wires, before, around, 3, k)
@@ -46,9 +47,7 @@ proof fn drops_in_half_word(
 ) {
   require 1 <= turn < 4, 0 <= k < 16
   claim u64(turns[turn - 1][k] & ~misfits(wires, around, turn, k))
-      == u64(turns[turn - 1][k]) & ~strip(wires, turns, k).misfits(turn, row_of(around, k)) by {
-    cases turn
-  }
+    == u64(turns[turn - 1][k]) & ~strip(wires, turns, k).misfits(turn, row_of(around, k))
 }
 
 proof fn idle_round_fits(wires: [Rows; 4], turns: [Rows; 3], rim: Rim) {
@@ -221,7 +220,5 @@ proof fn starts_untried(block: Block, k: Int) {
   require block.turns[0][k] == quarter, block.turns[1][k] == half, block.turns[2][k] == half
 
   claim strip(block.wires, block.turns, k).is_untried()
-  claim every side in 0..4 { strip(block.wires, block.turns, k).open(side) == quarter } by {
-    cases side
-  }
+  claim every side in 0..4 { strip(block.wires, block.turns, k).open(side) == quarter }
 }

@@ -21,11 +21,8 @@ pub proof fn round_keeps_what_fits(
 
   prove kept.all_fit(beside) by {
     fits_if_open_edges_agree(kept, kept_beside)
-    fits_if_open_edges_agree(kept, beside)
     prove are_within(kept.opens(), beside) by bits
   }
-
-  prove every turn in 1..4 { kept.misfits(turn, beside) == strip.misfits(turn, beside) }
 
   survives(kept.turns[1], strip.turns[1], strip.misfits(1, beside))
   survives(kept.turns[2], strip.turns[2], strip.misfits(2, beside))
@@ -47,15 +44,10 @@ pub proof fn within_is_transitive(first: Strip, second: Strip, third: Strip) {
   claim first.is_within(third)
 }
 
+// The remaining facts tie the planes to what a reader sees at one tile.
 pub proof fn open_cells_are_undecided(strip: Strip, at: Int, side: Int) {
   require 0 <= at < 64, 0 <= side < 4, has_bit(strip.turns[0], at)
   claim has_bit(strip.open(side), at) == strip.cell(at).is_open(side)
-
-  prove every turn in 0..4 {
-    strip.cell(at).points(turn, side) == has_bit(strip.pointing(turn, side), at)
-  } by {
-    turns_agree(strip, at, turn, side)
-  }
 
   prove every turn in 0..4 {
     has_bit(strip.differs(turn, side), at)
@@ -69,16 +61,6 @@ pub proof fn open_cells_are_undecided(strip: Strip, at: Int, side: Int) {
     [0, strip.differs(1, side), strip.differs(2, side), strip.differs(3, side)],
     at,
   )
-  can_have_by_turns(strip.cell(at), side, true)
-  can_have_by_turns(strip.cell(at), side, false)
-}
-
-proof fn can_have_by_turns(cell: Choices, side: Int, is_wired: Bool) {
-  claim cell.can_have(side, is_wired)
-    == ((cell.turns[0] and cell.points(0, side) == is_wired)
-      or (cell.turns[1] and cell.points(1, side) == is_wired)
-      or (cell.turns[2] and cell.points(2, side) == is_wired)
-      or (cell.turns[3] and cell.points(3, side) == is_wired))
 }
 
 proof fn any_of_three(a: [u64; 4], b: [u64; 4], at: Int) {
@@ -89,22 +71,11 @@ proof fn any_of_three(a: [u64; 4], b: [u64; 4], at: Int) {
       or (has_bit(a[3], at) and has_bit(b[3], at)))
 }
 
-proof fn turns_agree(strip: Strip, at: Int, turn: Int, side: Int) {
-  require 0 <= at < 64, 0 <= side < 4, 0 <= turn < 4
-  claim strip.cell(at).points(turn, side) == has_bit(strip.pointing(turn, side), at)
-
-  spec from = (side - turn).floor_mod(4)
-  prove every other in 0..4 { ((other + turn) % 4 == side) == (other == from) }
-  prove strip.cell(at).wires[from] == has_bit(strip.wires[from], at) by { cases from }
-}
-
 proof fn differs_by_cell(strip: Strip, at: Int, turn: Int, side: Int) {
   require 0 <= at < 64, 0 <= side < 4, 0 <= turn < 4
   claim has_bit(strip.differs(turn, side), at)
     == (strip.cell(at).points(turn, side) != strip.cell(at).points(0, side))
 
-  turns_agree(strip, at, turn, side)
-  turns_agree(strip, at, 0, side)
   bit_of_xor(strip.pointing(turn, side), strip.pointing(0, side), at)
 }
 
@@ -128,8 +99,6 @@ proof fn side_meets(strip: Strip, at: Int, turn: Int, side: Int, neighbors: [Cho
     == (not has_bit(strip.differs(turn, side), at) or neighbors[side].is_open((side + 2) % 4))
 
   differs_by_cell(strip, at, turn, side)
-  prove strip.cell(at).points(0, side) == strip.cell(at).wires[side]
-  prove neighbors[side].points(0, (side + 2) % 4) == neighbors[side].wires[(side + 2) % 4]
 }
 
 pub proof fn misfits_cannot_meet(

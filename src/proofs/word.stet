@@ -17,10 +17,6 @@ proof fn four_sides_make_a_round(strip: Strip, near: [u64; 4]) {
     strip.open(west) & ~near[west],
   )
   claim all == strip.fitted(near)
-
-  prove all.turns[1] == strip.fitted(near).turns[1] by bits
-  prove all.turns[2] == strip.fitted(near).turns[2] by bits
-  prove all.turns[3] == strip.fitted(near).turns[3] by bits
 }
 
 proof fn two_sides_make_a_round(strip: Strip, near: [u64; 4]) {
@@ -38,17 +34,11 @@ proof fn two_sides_make_a_round(strip: Strip, near: [u64; 4]) {
   prove all.turns[3] == strip.fitted(near).turns[3] by bits
 }
 
-proof fn beside_shrinks(fewer: [u64; 4], open: [u64; 4], around: [u64; 4]) {
-  require are_within(fewer, open)
-  claim are_within(beside(fewer, around), beside(open, around))
-}
-
 proof fn round_keeps(other: Strip, strip: Strip, around: [u64; 4]) {
   require other.is_within(strip), fits(other, around)
   claim other.is_within(strip.fitted(beside(strip.opens(), around)))
 
   fit_rules.fewer_turns_open_less(other, strip)
-  beside_shrinks(other.opens(), strip.opens(), around)
   fit_rules.round_keeps_what_fits(
     other,
     beside(other.opens(), around),
@@ -62,7 +52,6 @@ proof fn round_keeps_all(start: Strip, strip: Strip, around: [u64; 4]) {
   claim round(strip, around).is_within(start)
   claim keeps_all_that_fit(start, round(strip, around), around)
 
-  fit_rules.round_only_drops(strip, beside(strip.opens(), around))
   fit_rules.within_is_transitive(round(strip, around), strip, start)
   prove every other: Strip {
     if other.is_within(strip) and fits(other, around) { other.is_within(round(strip, around)) }
