@@ -60,22 +60,42 @@ A hard one of 5,000 by 5,000 takes 11 seconds and 700 MB.
 | climbs, swaps, repair, maker | Move wires where the solver is stuck, until it gets through at the right difficulty |
 | blocks, lessons, sweep | Give the solver a head start on each repair pass over a large board, 512 tiles at once |
 | hint, reasons, explain | Turn the solver's steps into hints |
-| rules, distances, check_solution, check_hints, puzzle | State the rules, and check each puzzle before it's printed |
+| rules, distances, check_request, check_solution, check_hints, puzzle | State the rules, and check each puzzle before it's printed |
+| fit_rules, proofs/ | State what it means for a turn to fit, and prove it of words and blocks. Nothing there runs. |
 | sheet, wording, picture, page | Print the page, a part at a time |
 | reference/ | The same maker without the tuning, which only the tests use |
 
 ## What's proved and what's tested
-These rules are checked on every run, before anything is printed, and the check is proved to pass
-only a puzzle that keeps them:
-- The board has exactly one solution, counting turns that look the same as one.
-- That solution has no loose ends or loops, and no lamp is cut off from the supply.
+### Checked on every run
+These rules are checked before anything is printed, and the check is proved to pass only a puzzle
+that keeps them:
+- The board has a tile on each cell of the outline, and nowhere else. The supply is on a tile, and
+  there's a lamp.
+- It has exactly one solution, counting turns that look the same as one.
+- That solution has no loose ends or loops, and unbroken wires lead from every tile to the supply.
 - Each hint follows from the tiles and the earlier hints, by applying the rules only to the tiles
   that it names and their edges. All the hints together leave just the solution.
+- Each hint that rules out a loop or a sealed group has its own trial, and no trial is left over.
+  A trial names at most 24 tiles, and what it says would happen to them is true.
+- An easy board's hints have no trials. A medium one's rule out a loop and never a sealed group, and
+  a hard one's rule out a sealed group. So no board is harder than was asked.
 
-The rest is only tested:
-- That the maker finds a puzzle that passes the check. It would stop with a panic if one didn't.
-- That a board fills its outline, is exactly as hard as was asked, and comes again from its seed.
-  The solver is compared with a plain one, and small boards' solutions are counted by brute force.
-- That the pictures and the English say what was checked. test/read_page.py reads printed pages,
-  and verifies each sentence.
+That the maker finds a puzzle which passes is only tested. It would stop with a panic if one didn't.
+
+### Proved
+| What | Where the proof stops |
+|-|-|
+| The puzzle that's printed was checked against the difficulty and the outline that were asked for. A drawing's outline is just its `#` cells, and a built-in one has the width and height that were given. | Which cells a built-in shape covers is only tested, as is reading the options. |
+| The maker is given the seed that was asked for, and the compiler lets it use no clock, file or other randomness. | That the title shows the right seed and difficulty is only tested. |
+| The board isn't already solved. | |
+| The page has as many hints as were asked for, if there are that many, in order and numbered from 1. Each line is written from the hint and the trial that were checked together. | The words of a line, the earlier hints that it cites and the pictures are only tested. test/read_page.py reads printed pages, and verifies each sentence. |
+| In a word of 64 cells or a block of 512, each tile starts with each turn that looks different. A round of fitting drops just the turns that don't fit. When fitting stops, all that are left fit, and none was dropped that could have stayed. | This is for one word or block, given its neighbors. Copying a tree into the planes, and going from one word or block to the next until the whole board fits, are only tested. |
+| A turn doesn't fit just when it would leave a loose end however some neighbor lay. Words never drop a tile's hidden turn, and blocks have no plane for it. | The first assumes that the hidden wiring has no loose end at that tile, and that the neighboring words' or blocks' planes are up to date. |
+
+### Only tested
+- That no board is easier than was asked. Two plain solvers, one of them in test/read_page.py, have
+  to get stuck without the hardest reasoning. The largest board that's tried is 130 by 101.
+- That the solver finds every loop and sealed group that a plain one does, and that a sweep gets
+  stuck where the solver would. Small boards' solutions are also counted by brute force.
+- That the supply is the tile nearest the middle.
 - That a seed gives the same page as in the untuned maker, byte for byte.
