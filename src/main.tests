@@ -54,6 +54,11 @@ test "it says so if the outline has no board of that difficulty" with scenarios 
   })
 }
 
+test "a narrow column and a small frame get their boards" with scenarios {
+  arguments = each("--width 3 --height 60 -d hard -s 3", "--outline frame --width 6 -s 1")
+  with_tool(() => { expect run_command(arguments).exit_code == 0 })
+}
+
 test "the hints can be cut short, and the solution added" with scenarios {
   with_tool(() => {
     puzzle = run_command("--drawing tee -d easy -s 1 --hints 0").stdout
