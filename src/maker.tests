@@ -59,6 +59,34 @@ fn steps_from_middle(place: plain.Place, height: Int) -> Int {
   (2 * place.0 - 7).abs() + (2 * place.1 - (height - 1)).abs()
 }
 
+type Long = Int where 20 <= it <= 300
+
+test "a strip of three tiles' width gets a board, whichever way it lies" (
+  length: Long,
+  is_upright: Bool,
+  difficulty: Difficulty,
+  seed: u64,
+) {
+  set_time_limit(120s)
+  (width, height) = if is_upright { (3, length) } else { (length, 3) }
+  expect make(Outline.of_shape(:rectangle, width, height), difficulty, seed) is not none
+}
+
+type Margin = Int where 0 <= it <= 200
+
+test "a square of the default size gets a board, wherever it's drawn on a blank page" (
+  left: Margin,
+  top: Margin,
+  difficulty: Difficulty,
+  seed: u64,
+) {
+  set_time_limit(120s)
+  blank = ".".repeat(207) + "\n"
+  row = " ".repeat(left) + "#######\n"
+  drawing = blank.repeat(top) + row.repeat(7) + blank.repeat(200 - top)
+  expect make(Outline.of_drawing(drawing), difficulty, seed) is not none
+}
+
 test "an outline that's too small for a difficulty gets no board" {
   expect make(Outline.of_shape(:rectangle, 2, 2), each(:medium, :hard), 1) is none
 }
