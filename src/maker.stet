@@ -13,9 +13,10 @@ import ./tree { Tree }
 // A tree whose tiles can be solved by deduction, and the hints that do it.
 data Draft { tree: Tree, explainer: Explainer, trial_count: Int }
 
-// The search for any board of the right difficulty gives up after trees with this many cells in
-// all, but not before it has tried a few.
-const cells_to_search = 5_000_000
+// The search for any board of the right difficulty gives up after trees with this many tiles in
+// all, but not before it has tried a few. Blank cells take time too, so this many count as a tile.
+const tiles_to_search = 5_000_000
+const blanks_per_tile = 64
 const min_attempts = 4
 
 // A smaller board takes too few passes for sweeps to pay.
@@ -53,7 +54,7 @@ pub fn make(outline: Outline, difficulty: Difficulty, seed: u64) -> Puzzle? uses
 // does.
 fn best_draft(outline: Outline, difficulty: Difficulty, edit rng: Rng) -> Draft? {
   var repairer = Repairer(outline.grid, difficulty), explainer = Explainer()
-  for _ in 0..max(min_attempts, cells_to_search / outline.grid.cell_count()) {
+  for _ in 0..max_attempts(outline) {
     var tree = Tree.grow(outline, edit rng)
     if outline.tile_count < min_swept_tiles {
       if not repairer.repair(edit tree, edit rng) or repairer.solver.needed != difficulty {
@@ -75,6 +76,11 @@ fn best_draft(outline: Outline, difficulty: Difficulty, edit rng: Rng) -> Draft?
   }
 
   none
+}
+
+fn max_attempts(outline: Outline) -> Int {
+  blank_count = outline.grid.cell_count() - outline.tile_count
+  max(min_attempts, tiles_to_search / (outline.tile_count + blank_count / blanks_per_tile))
 }
 
 // A small board that needs just one trial is hardly harder than an easy one. So this moves a wire

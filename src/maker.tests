@@ -87,6 +87,12 @@ test "a square of the default size gets a board, wherever it's drawn on a blank 
   expect make(Outline.of_drawing(drawing), difficulty, seed) is not none
 }
 
+test "so do a strip and a square that take a long search" {
+  expect make(Outline.of_shape(:rectangle, 3, 51), :hard, 0) is not none
+  drawing = "#######\n".repeat(7) + (".".repeat(207) + "\n").repeat(200)
+  expect make(Outline.of_drawing(drawing), :hard, 2) is not none
+}
+
 test "an outline that's too small for a difficulty gets no board" {
   expect make(Outline.of_shape(:rectangle, 2, 2), each(:medium, :hard), 1) is none
 }

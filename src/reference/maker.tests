@@ -15,9 +15,10 @@ pub data Puzzle { board: Board, hints: List<Hint>, solution: List<Sides> }
 // A tree whose tiles can be solved by deduction, and the hints that do it.
 data Draft { tree: Tree, hints: List<Hint>, trial_count: Int }
 
-// The search for any board of the right difficulty gives up after trees with this many cells in
-// all, but not before it has tried a few.
-const cells_to_search = 5_000_000
+// The search for any board of the right difficulty gives up after trees with this many tiles in
+// all, but not before it has tried a few. Blank cells take time too, so this many count as a tile.
+const tiles_to_search = 5_000_000
+const blanks_per_tile = 64
 const min_attempts = 4
 
 // The search for a livelier board stops after variations with this many tiles in all.
@@ -35,12 +36,17 @@ pub fn make(outline: Outline, difficulty: Difficulty, seed: u64) -> Puzzle? {
 // A large tree nearly always needs the hardest reasoning that's allowed, but a small one seldom
 // does.
 fn first_draft(outline: Outline, difficulty: Difficulty, edit rng: Rng) -> Draft? {
-  for _ in 0..max(min_attempts, cells_to_search / outline.grid.cell_count()) {
+  for _ in 0..max_attempts(outline) {
     tree = Tree.grow(outline, edit rng)
     if draft_from(tree, difficulty, edit rng) is some(draft) { return draft }
   }
 
   none
+}
+
+fn max_attempts(outline: Outline) -> Int {
+  blank_count = outline.grid.cell_count() - outline.tile_count
+  max(min_attempts, tiles_to_search / (outline.tile_count + blank_count / blanks_per_tile))
 }
 
 // A small board that needs just one trial is hardly harder than an easy one. So this moves a wire
