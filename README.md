@@ -39,7 +39,8 @@ Makes rotating-wire puzzles. The reader turns square tiles until the supply (■
     tmp/wires --drawing tmp/step.txt --difficulty easy
 
 It exits with 1 if it finds no board of that difficulty, as on a tiny or narrow outline, with 2 for
-a bad option or drawing, and with 3 if the output couldn't be written.
+a bad option or drawing, and with 3 if the output couldn't be written. The search is random, and
+gives up after about a second on all but a huge outline, so another seed may still find a board.
 
 A magazine's board takes about 4 ms. These are for a square, written to a file with all its hints
 and its solution, on one core:

@@ -79,7 +79,7 @@ fn main() -> u8 {
   seed = options.seed else u64(Random.below(1_000_000_000))
   puzzle = maker.make(outline, options.difficulty, seed) else {
     problem: LogLine = "no {options.difficulty} board was found for this outline"
-    return io.report(1, "wires: {problem}, so try another size or difficulty")
+    return io.report(1, "wires: {problem}, so try another seed, size or difficulty")
   }
 
   title = "Turn the Wires Home ({options.difficulty}, seed {seed})"

@@ -48,7 +48,7 @@ test "a bad outline is refused" with scenarios {
 
 test "it says so if the outline has no board of that difficulty" with scenarios {
   with_tool(() => {
-    message = "no hard board was found for this outline, so try another size or difficulty"
+    message = "no hard board was found for this outline, so try another seed, size or difficulty"
     expect run_command("--drawing tee --difficulty hard")
       == CommandResult { exit_code: 1, stderr: "wires: {message}\n" }
   })
