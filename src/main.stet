@@ -63,6 +63,14 @@ fn main() -> u8 {
     }
   }
 
+  // The reader has something to do, and gets just the help that the editor chose to give.
+  claim before page.print_page(printed, _, hint_count, has_solution, _) {
+    printed.board.wires != printed.solution
+      and any cli.read<Options>(_, _, _, _, _) returned asked {
+        hint_count == (asked.hints else printed.hints.size) and has_solution == asked.solution
+      }
+  }
+
   // A seed on the command line is the one that's used.
   claim before maker.make(_, _, used) {
     any cli.read<Options>(_, _, _, _, _) returned asked { used == (asked.seed else used) }
