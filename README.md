@@ -86,10 +86,10 @@ That the maker finds a puzzle which passes is only tested. It would stop with a 
 ### Proved
 | What | Where the proof stops |
 |-|-|
-| The puzzle that's printed was checked against the difficulty and the outline that were asked for. A drawing's outline is just its `#` cells, and a built-in one has the width and height that were given. | Which cells a built-in shape covers is only tested, as is reading the options. |
+| The puzzle that's printed was checked against the difficulty and the outline that were asked for. A drawing's outline is just its `#` cells, and a built-in one lies on a grid of the width and height that were given. | Which cells a built-in shape covers is only tested, as is reading the options. A flat shape may not reach its grid's sides. |
 | The maker is given the seed that was asked for, and the compiler lets it use no clock, file or other randomness. | That the title shows the right seed and difficulty is only tested. |
 | The board isn't already solved. | |
-| The page has as many hints as were asked for, if there are that many, in order and numbered from 1. Each line is written from the hint and the trial that were checked together. | The words of a line, the earlier hints that it cites and the pictures are only tested. test/read_page.py reads printed pages, and verifies each sentence. |
+| The page has as many hints as were asked for, if there are that many, in order and numbered from 1. Each line is written from the hint and the trial that were checked together. | The words of a line, the earlier hints that it cites, the pictures, and copying it all to the output are only tested. test/read_page.py reads printed pages, and verifies each sentence. |
 | In a word of 64 cells or a block of 512, each tile starts with each turn that looks different. A round of fitting drops just the turns that don't fit. When fitting stops, all that are left fit, and none was dropped that could have stayed. | This is for one word or block, given its neighbors. Copying a tree into the planes, and going from one word or block to the next until the whole board fits, are only tested. |
 | A turn doesn't fit just when it would leave a loose end however some neighbor lay. Words never drop a tile's hidden turn, and blocks have no plane for it. | The first assumes that the hidden wiring has no loose end at that tile, and that the neighboring words' or blocks' planes are up to date. |
 
