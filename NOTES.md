@@ -1,24 +1,8 @@
 # Notes
 
 ## Open questions
-- SPEC.md doesn't say what a difficulty is. Here it's the hardest kind of reasoning that a board
-  needs: easy needs only the fit of neighboring tiles, medium also needs a loop to be ruled out, and
-  hard also needs a sealed group to be ruled out.
-- Should a loop of more than 24 tiles count against a hard board? Here it doesn't, so a reader who
-  traces one can solve about 1 hard board in 200 of the default size with no sealed group, as with
-  `--difficulty hard --seed 33`.
-- Some outlines, such as a 2 by 2 square, have no board of the difficulty that's asked for. Should
-  the editor get an easier board? Here the command says that it found none, and prints nothing. The
-  search is random and limited, so it can also miss a board on a cramped outline, or on a huge one
-  that's nearly all corridors or gaps.
-- Should a drawing's blank margins be cut off? Here they're part of the board: they're lettered and
-  numbered, they move the middle and so the supply, and they slow the search. A hard 4 by 4 square
-  on a blank page of 1,000 by 1,000 is usually missed, and can take 14 seconds. Cutting them off
-  would change the pages that those drawings' seeds give.
-- Should a built-in shape always be as wide as was asked? Here it has the cells whose centers it
-  covers, so a diamond of 8 by 4 is 6 tiles wide.
-- Should a board that's too large for memory be refused at the start? Here the command runs until
-  memory is gone. It needs about 28 bytes a cell, so `--width 65000` alone asks for over 100 GB.
+- Should `--print` be kept to the working folder? Here NAME may be in any folder. package.stet can't
+  list just the two files, since neither is NAME itself, so it says `may edit anything`.
 
 ## Rules that must always hold
 1. Every published board has exactly one solution. Turns of a tile that look the same count as one.
@@ -27,10 +11,17 @@
 4. A reader who follows all the hints ends up with the solution.
 5. A board fills the outline that the editor chose, and is exactly as hard as they asked.
 6. The same options and seed give the same puzzle.
+7. A reader who fits tiles until stuck, and reads the next key hint each time, can verify every one
+   from what they know by then, and ends at the solution.
+8. The printed pages show exactly the terminal's puzzle: every tile in its place and turn, every
+   hint whole, and that puzzle's solution. The puzzle's own page never has the solution.
+9. Nothing on a printed page is cut off, crosses the margins, or overlaps other text or the board.
+10. If a page doesn't fit, nothing is printed and neither file is touched.
 
 ## Other rules
 - No hint asks the reader to trace a loop or a sealed group of more than 24 tiles. Larger ones don't
-  count toward a difficulty either.
+  count toward a difficulty either, so a reader who traces one can solve about 1 hard board in 200
+  of the default size with no sealed group.
 - The supply is the tile nearest the middle. Every other tile with one wire is a lamp.
 - The printed board is never already solved, though single tiles may be.
 - A cross can't be turned, so it gets no hint, and the maker avoids crosses where it can.
@@ -38,3 +29,15 @@
   group in 8 tiles at hard. A large board gets about 1 in 130 and 1 in 80.
 - An outline has at least two tiles, all joined edge to edge. A side is at most 65,000 cells, so
   that cell numbers fit in 32 bits.
+- If no board of the difficulty is found, the editor doesn't get an easier one.
+- A drawing's blank margins are part of the board. They're lettered and numbered, they move the
+  middle and so the supply, they slow the search, and they take room on a printed page.
+- A built-in shape has the cells whose centers it covers, so a diamond of 8 by 4 is 6 tiles wide.
+- A key hint cites no other, and opens with just the turns that fitting leaves its tile.
+- On an easy board, the key hints' section only says that fitting solves it. `--hints 0` leaves that
+  out too.
+- A printed page's tiles are as large as the room allows, and the solution's page has its own room.
+  It's the board's columns that are centered, with the rows' numbers to their left.
+- A board that's too large for the page is refused before it's made, so it gets exit 4 even if its
+  outline has no board of that difficulty.
+- If one of `--print`'s files can't be opened for writing, the other is left as it was too.
