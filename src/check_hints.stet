@@ -129,7 +129,7 @@ inline fn is_told(grid: Grid, known: [Options], cell: Cell, facts: Facts, side: 
 }
 
 // Whether the trial's group would break a rule if the cell had the supposed wires.
-fn refutes(board: Board, known: [Options], cell: Cell, trial: Trial) -> Bool {
+pub fn refutes(board: Board, known: [Options], cell: Cell, trial: Trial) -> Bool {
   claim if result {
     every wiring: List<Sides> {
       if is_turning(board, wiring) and is_supposable(board.grid, known, cell, trial, wiring) {
@@ -324,7 +324,7 @@ fn is_subset(some_options: Options, options: Options) -> Bool {
   some_options & ~options == 0
 }
 
-fn is_only(options: Options, wires: Sides) -> Bool {
+pub fn is_only(options: Options, wires: Sides) -> Bool {
   claim if result {
     every other: Sides {
       if allows(options, other) { other == wires }
