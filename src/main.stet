@@ -6,7 +6,7 @@ import io
 import ./grid { Length }
 import ./maker
 import ./outline { Outline, Problem, Shape }
-import ./page
+import ./page { HintKind }
 import ./solver { Difficulty }
 
 // Makes a puzzle whose tiles must be turned until one supply reaches every lamp without loops.
@@ -18,6 +18,7 @@ data Options {
   difficulty: Difficulty = :medium,  // the hardest reasoning that the board needs
   seed: u64?,                        // make the same puzzle again
   hints: Size?,                      // print only the first N hints
+  key_hints: Bool,                   // print only the hints about loops and sealed groups
   solution: Bool,                    // print the solution too
 }
   where drawing is none or (outline is none and width is none and height is none),
@@ -55,7 +56,7 @@ fn chosen_outline(options: Options) -> Outline {
 
 fn main() -> u8 {
   // Only a puzzle of the outline and the difficulty on the command line is printed.
-  claim before page.print_page(printed, _, _, _, _) {
+  claim before page.print_page(printed, _, _, _, _, _) {
     any cli.read<Options>(_, _, _, _, _) returned asked {
       printed.difficulty == asked.difficulty and any chosen_outline(given) returned chosen {
         given == asked and printed.outline == chosen
@@ -64,10 +65,12 @@ fn main() -> u8 {
   }
 
   // The reader has something to do, and gets just the help that the editor chose to give.
-  claim before page.print_page(printed, _, hint_count, has_solution, _) {
+  claim before page.print_page(printed, _, kind, hint_count, has_solution, _) {
     printed.board.wires != printed.solution
       and any cli.read<Options>(_, _, _, _, _) returned asked {
-        hint_count == (asked.hints else printed.hints.size) and has_solution == asked.solution
+        hint_count == (asked.hints else printed.hints.size)
+          and (kind is :key) == asked.key_hints
+          and has_solution == asked.solution
       }
   }
 
@@ -91,8 +94,10 @@ fn main() -> u8 {
   }
 
   title = "Turn the Wires Home ({options.difficulty}, seed {seed})"
+  kind: HintKind = if options.key_hints { :key } else { :full }
+  hint_count = options.hints else puzzle.hints.size
   io.with_stdout(add => {
-    page.print_page(puzzle, title, options.hints else puzzle.hints.size, options.solution, add)
+    page.print_page(puzzle, title, kind, hint_count, options.solution, add)
   }) catch e {
     return io.report(3, "wires: the output is incomplete: {e}")
   }

@@ -4,7 +4,12 @@ import ./reference/outline as reference_outline
 import ./reference/page as reference
 
 fn with_tool(scene: fn()) {
-  files = [("tee", "###\n.#.\n"), ("pieces", "#.#\n")]
+  files = [
+    ("tee", "###\n.#.\n"),
+    ("pieces", "#.#\n"),
+    ("step.txt", "#####..\n#######\n#######\n..#####\n"),
+  ]
+
   scenarios.run(main, autostart: false, files: files.map(x => (x.0, x.1.bytes)), scene)
 }
 
@@ -97,6 +102,35 @@ test "the README's example" with scenarios {
   with_tool(() => {
     expect run_command("--width 4 --height 3 --seed 2 --solution")
       == CommandResult { stdout: example_page }
+  })
+}
+
+const small_page: Str = embed "../test/pages/small.txt"
+const frame_page: Str = embed "../test/pages/frame.txt"
+const step_page: Str = embed "../test/pages/step.txt"
+const issue_page: Str = embed "../test/pages/issue.txt"
+const big_page: Str = embed "../test/pages/big.txt"
+
+const key_hint_cases: [(Str, Str); 5] = [
+  ("--width 5 --difficulty hard --seed 4", small_page),
+  ("--outline frame --width 9 --difficulty medium --seed 2 --hints 1 --solution", frame_page),
+  ("--drawing step.txt --difficulty easy --seed 1", step_page),
+  ("--width 10 --difficulty hard --seed 1", issue_page),
+  ("--width 25 --difficulty medium --seed 1 --hints 0", big_page),
+]
+
+test "the editor's examples of key hints" with scenarios {
+  (arguments, expected) = key_hint_cases[each(0..5)]
+  with_tool(() => {
+    expect run_command("{arguments} --key-hints") == CommandResult { stdout: expected }
+  })
+}
+
+test "an easy board's key hints are one line, unless no hints are wanted" with scenarios {
+  with_tool(() => {
+    arguments = "--drawing step.txt -d easy -s 1"
+    expect run_command("{arguments} --key-hints --hints 1").stdout == step_page
+    expect run_command("{arguments} --key-hints --hints 0") == run_command("{arguments} --hints 0")
   })
 }
 

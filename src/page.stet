@@ -1,5 +1,6 @@
 // Lays out a puzzle's page, a part at a time.
 import ./hint { Hint }
+import ./key_hints { KeyHint, key_hints_for }
 import ./picture
 import ./puzzle { Puzzle }
 import ./rules { is_hint_at, trial_count }
@@ -11,10 +12,27 @@ import ./wording { Cited, Latest, Names }
 const hints_per_part = 128
 const cells_per_part = 2000
 
+// Key hints are just those that rule out a loop or a sealed group.
+pub table HintKind | heading: Str {
+  full             | "Hints"
+  key              | "Key hints"
+}
+
+// Returns the line that comes between the heading and the hints.
+pub fn preface(puzzle: Puzzle, kind: HintKind) -> Str? {
+  if kind is :full { return none }
+  if puzzle.trials.is_empty() {
+    "Fitting tiles to their neighbors and the border solves this board."
+  } else {
+    "Before each hint, and after the last, fit tiles to their neighbors and the border until stuck."
+  }
+}
+
 // Prints the board, its first hints, and perhaps its solution.
 pub fn print_page<E>(
   puzzle: Puzzle,
   title: Str,
+  kind: HintKind,
   hint_count: Size,
   has_solution: Bool,
   print: fn([u8]) fails E,
@@ -26,9 +44,12 @@ pub fn print_page<E>(
   }
 
   claim if succeeds {
-    wording.put_line.calls.size == min(hint_count, puzzle.hints.size)
+    wording.put_line.calls.size
+      == if kind is :full { min(hint_count, puzzle.hints.size) } else { 0 }
   }
 
+  // These are checked before anything is printed.
+  keys = if kind is :key and hint_count > 0 { key_hints_for(puzzle) } else { List<KeyHint>() }
   var sheet = Sheet()
   sheet.add_text("{title}\n")
   sheet.add_text(
@@ -37,10 +58,14 @@ pub fn print_page<E>(
   sheet.add_text("with no loose ends and no loops. North is up.\n\n")
   print_picture(puzzle, puzzle.board.wires, edit sheet, print)
 
-  hints = puzzle.hints.first_items(hint_count)
-  if not hints.is_empty() {
-    sheet.add_text("\nHints\n\n")
-    print_hints(puzzle, hints, edit sheet, print)
+  if hint_count > 0 {
+    sheet.add_text("\n{kind.heading}\n\n")
+    if preface(puzzle, kind) is some(line) { sheet.add_text("{line}\n") }
+    if not keys.is_empty() { sheet.add_text("\n") }
+    match kind {
+      :full => print_hints(puzzle, puzzle.hints.first_items(hint_count), edit sheet, print)
+      :key => print_key_hints(puzzle, keys.first_items(hint_count), edit sheet, print)
+    }
   }
 
   if has_solution {
@@ -84,6 +109,14 @@ fn print_hints<E>(puzzle: Puzzle, hints: [Hint], edit sheet: Sheet, print: fn([u
       puzzle.trials[trial_at..],
       edit sheet,
     )
+    sheet.print_blocks(print)
+  }
+}
+
+fn print_key_hints<E>(puzzle: Puzzle, keys: [KeyHint], edit sheet: Sheet, print: fn([u8]) fails E) {
+  names = Names(puzzle.board)
+  for at, key in keys {
+    wording.write_key_hint(names, at + 1, key, puzzle.trials[at], edit sheet)
     sheet.print_blocks(print)
   }
 }

@@ -3,7 +3,7 @@ import ./outline { Outline }
 
 fn hint_lines(puzzle: Puzzle, hint_count: Size) -> List<Text> {
   var page = List<u8>()
-  print_page(puzzle, "Title", hint_count, false, part => page.extend(part))
+  print_page(puzzle, "Title", :full, hint_count, false, part => page.extend(part))
   (_, hints) = page.cut_bytes("\nHints\n\n")
   (hints else return []).utf8_lossy().lines().map(line => copy line)
 }

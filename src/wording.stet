@@ -1,7 +1,8 @@
 // Puts hints into English.
 import ./board { Board }
 import ./grid { Cell, Grid, column_name }
-import ./hint { Hint, Trial, options_of, ways_left }
+import ./hint { Hint, Trial, Ways, options_of, ways_left, ways_of }
+import ./key_hints { KeyHint }
 import ./picture { glyph }
 import ./rules { is_hint_at, trial_count }
 import ./sheet { Piece, Sheet, piece, put, put_number, put_text }
@@ -115,15 +116,37 @@ inline fn put_line(
   (column, row) = (Int(cell % names.stride), Int(cell / names.stride))
   ways = ways_left(hint.reason)
   var at = put_number(edit out, 0, number)
-  at = put(edit out, at, openings[if cell == names.supply { 4 } else { ways / 16 }])
+  at = put(edit out, at, openings[names.kind(cell, ways)])
   at = names.put(edit out, at, column, row)
   at = put_premises(edit out, at, names, hint, column, row, cited)
   if trial is some(argument) { at = put_trial(edit out, at, names, argument) }
   put(edit out, at, conclusions[ways])
 }
 
-const openings: List<Piece<32>> =
-  ["lamp", "elbow", "tee", "straight", "supply"].map(name => piece<32>(". The {name} at "))
+pub fn write_key_hint(names: Names, number: Size, key: KeyHint, trial: Trial, edit sheet: Sheet) {
+  from = ways_of(key.from)
+  sheet.add(line_bytes, (edit out) => {
+    var at = put_number(edit out, 0, number)
+    at = put(edit out, at, key_openings[names.kind(key.cell, from)])
+    at = names.put(edit out, at, key.cell % names.stride, key.cell / names.stride)
+    at = put_text(edit out, at, " as ")
+    at = put(edit out, at, option_lists[from])
+    at = put_trial(edit out, at, names, trial)
+    put(edit out, at, conclusions[ways_of(key.left)])
+  })
+}
+
+const kinds: [Str; 5] = ["lamp", "elbow", "tee", "straight", "supply"]
+
+// Returns the position in `kinds` of what a tile is called.
+inline fn Names.kind(self, cell: Cell, ways: Ways) -> Int {
+  if cell == @supply { 4 } else { ways / 16 }
+}
+
+const openings: List<Piece<32>> = kinds.map(name => piece<32>(". The {name} at "))
+
+const key_openings: List<Piece<64>> =
+  kinds.map(name => piece<64>(". Fitting leaves the {name} at "))
 
 // What comes before an item of a list such as "a, b and c", and before a list that follows a name.
 const separators: [Str; 3] = [" ", ", ", " and "]
