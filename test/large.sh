@@ -22,4 +22,19 @@ expect_page 775000 "429113821 127868163" --width 1000 --outline oval --difficult
 expect_page 3100000 "3815907887 533593672" --width 2000 --outline oval --difficulty hard
 expect_page 190000 "2204877451 28197621" --width 65000 --height 3 --difficulty hard
 expect_page 190000 "268187356 29176354" --width 3 --height 65000 --difficulty hard
+
+# The key hints end just as the whole list's hints about loops and sealed groups do.
+expect_key_hints() {
+  timeout 40 "$PROGRAM" "$@" --seed 1 > page
+  grep -F ' would ' page | sed 's/.* Pointing //' > expected
+  timeout 40 "$PROGRAM" "$@" --seed 1 --key-hints > page
+  grep -F '. Fitting leaves ' page | sed 's/.* Pointing //' > found
+  test -s found
+  cmp expected found
+}
+
+expect_key_hints --width 2000 --outline oval --difficulty hard
+expect_key_hints --width 1000 --difficulty medium
+expect_key_hints --width 65000 --height 3 --difficulty hard
+expect_key_hints --width 3 --height 65000 --difficulty hard
 rm page

@@ -19,6 +19,10 @@ HINT = re.compile(
     r"(\d+)\. The (\w+) at (\w+) ([^.]*)\."
     r"(?: Pointing (.*) would (close a loop through|seal off) ([^.]*)\.)? So it ([^.]*)\."
 )
+KEY_HINT = re.compile(
+    r"(\d+)\. Fitting leaves the (\w+) at (\w+) as ([^.]*)\."
+    r" (Pointing (.*) would (close a loop through|seal off) ([^.]*)\. So it ([^.]*)\.)"
+)
 
 
 def rotated(side, quarters):
@@ -148,6 +152,34 @@ def drop_misfits(known, waiting):
             waiting |= {beside(place, side) for side in SIDES} & known.keys()
 
 
+def check_key_hints(command, tiles, supply, solution, full_hints):
+    """Fits tiles until stuck before each key hint, and after the last."""
+    page = subprocess.run(
+        [*command, "--key-hints"], check=True, capture_output=True, encoding="utf-8"
+    ).stdout
+    _, puzzle, heading, preface, *hints, _, answer = page.split("\n\n")
+    assert read_picture(puzzle) == (tiles, supply) and read_picture(answer) == (solution, supply)
+    with_trials = [line for line in full_hints.splitlines() if " would " in line]
+    assert heading == "Key hints" and preface.startswith("Before" if with_trials else "Fitting")
+
+    known = {place: turns(wires) for place, wires in tiles.items()}
+    drop_misfits(known, set(tiles))
+    lines = "".join(hints).splitlines()
+    for number, (line, full) in enumerate(zip(lines, with_trials, strict=True), 1):
+        label, kind, name, left, rest, supposed, fault, group, conclusion = KEY_HINT.fullmatch(
+            line
+        ).groups()
+        assert int(label) == number and f" The {kind} at {name} " in full and full.endswith(rest)
+        place = place_of(name)
+        assert glyphs_in(left) == known[place], line
+        members = {place_of(member) for member in re.findall(r"[A-Z]+\d+", group)}
+        check_trial(tiles, known, place, sides_in(supposed), fault, members)
+        known[place] = {wires for wires in known[place] if not sides_in(supposed) <= wires}
+        assert glyphs_in(conclusion) == known[place] != glyphs_in(left), line
+        drop_misfits(known, {place, *(beside(place, side) for side in SIDES)} & known.keys())
+    assert known == {place: {wires} for place, wires in solution.items()}
+
+
 def closes_loop(known, place, wires):
     """Whether this turn and the wires that are certain make a loop of at most 24 tiles."""
     paths = [(place, beside(place, side)) for side in wires]
@@ -203,6 +235,7 @@ def check_page(arguments, difficulty):
     assert known == {place: {wires} for place, wires in solution.items()}
     assert ("seal off" in hints) == (difficulty == "hard")
     assert ("would" in hints) == (difficulty != "easy")
+    check_key_hints(command, tiles, supply, solution, hints)
 
     # The hints show that the board is no harder than was asked, and this that it's no easier.
     assert can_be_solved(tiles, with_loops=False) == (difficulty == "easy")
