@@ -14,6 +14,8 @@ const glyphs: [Str; 16] = [
 
 pub fn glyph(wires: Sides) -> Str { glyphs[wires] }
 
+pub fn wires_of_glyph(symbol: Str) -> Sides? { glyphs.find(symbol).map(wires => Sides(wires)) }
+
 // Draws the rows from `start` up to `end`, with the tiles turned as in `wiring`. The headings come
 // with the first row, and the bottom edge with the last.
 pub fn draw(board: Board, wiring: [Sides], start: Int, end: Int, edit sheet: Sheet) {
