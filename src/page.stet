@@ -12,6 +12,11 @@ import ./wording { Cited, Latest, Names }
 const hints_per_part = 128
 const cells_per_part = 2000
 
+pub const instructions: List<Text> = [
+  "Turn the tiles until the supply {picture.supply} reaches every lamp {picture.lamp},",
+  "with no loose ends and no loops. North is up.",
+]
+
 // Key hints are just those that rule out a loop or a sealed group.
 pub table HintKind | heading: Str {
   full             | "Hints"
@@ -51,11 +56,7 @@ pub fn print_page<E>(
   // These are checked before anything is printed.
   keys = if kind is :key and hint_count > 0 { key_hints_for(puzzle) } else { List<KeyHint>() }
   var sheet = Sheet()
-  sheet.add_text("{title}\n")
-  sheet.add_text(
-    "Turn the tiles until the supply {picture.supply} reaches every lamp {picture.lamp},\n"
-  )
-  sheet.add_text("with no loose ends and no loops. North is up.\n\n")
+  sheet.add_text("{title}\n{instructions.join("\n")}\n\n")
   print_picture(puzzle, puzzle.board.wires, edit sheet, print)
 
   if hint_count > 0 {
@@ -74,6 +75,23 @@ pub fn print_page<E>(
   }
 
   print(sheet.text())
+}
+
+// Returns the hints that `print_page` would print.
+pub fn hint_lines(puzzle: Puzzle, kind: HintKind, count: Size) -> List<Text> {
+  var sheet = Sheet(), bytes = List<u8>()
+  match kind {
+    :full =>
+      print_hints(puzzle, puzzle.hints.first_items(count), edit sheet, part => bytes.extend(part))
+    :key => {
+      keys = key_hints_for(puzzle)
+      print_key_hints(puzzle, keys.first_items(count), edit sheet, part => bytes.extend(part))
+    }
+  }
+
+  bytes.extend(sheet.text())
+  text = bytes.into_text() else panic("a hint isn't text")
+  text.lines().map(line => copy line)
 }
 
 fn print_picture<E>(puzzle: Puzzle, wiring: [Sides], edit sheet: Sheet, print: fn([u8]) fails E) {

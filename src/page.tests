@@ -1,7 +1,7 @@
 import ./maker
 import ./outline { Outline }
 
-fn hint_lines(puzzle: Puzzle, hint_count: Size) -> List<Text> {
+fn printed_hints(puzzle: Puzzle, hint_count: Size) -> List<Text> {
   var page = List<u8>()
   print_page(puzzle, "Title", :full, hint_count, false, part => page.extend(part))
   (_, hints) = page.cut_bytes("\nHints\n\n")
@@ -10,10 +10,11 @@ fn hint_lines(puzzle: Puzzle, hint_count: Size) -> List<Text> {
 
 test "hints that are cut short are the first of the whole list, wherever a part ends" {
   puzzle = maker.make(Outline.of_shape(:rectangle, 20, 20), :hard, 1) else panic("no board")
-  all = hint_lines(puzzle, puzzle.hints.size)
+  all = printed_hints(puzzle, puzzle.hints.size)
   expect all.size == puzzle.hints.size and all.size > 3 * hints_per_part
   expect all.count(line => line.contains(" would ")) == puzzle.trials.size
   for count in [0, 1, hints_per_part - 1, hints_per_part, hints_per_part + 1, 3 * hints_per_part] {
-    expect hint_lines(puzzle, count) == all[..count]
+    expect printed_hints(puzzle, count) == all[..count]
+    expect hint_lines(puzzle, :full, count) == all[..count]
   }
 }

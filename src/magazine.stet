@@ -1,0 +1,56 @@
+// Makes the two pages for the printer. Their words come from the code that writes the terminal's.
+import ./grid { Grid }
+import ./layout { Layout, arrange }
+import ./page { HintKind }
+import ./puzzle { Puzzle }
+import ./svg
+import ./typeset { Line, wrap }
+
+// `most` is the largest number of hints that would fit.
+pub data TooManyHints { most: Size }
+
+// Whether a board fits on its page with no hints.
+pub fn has_room(grid: Grid, title: Str) -> Bool { arrange(opening(title), grid, []) is not none }
+
+pub fn puzzle_page(puzzle: Puzzle, title: Str, kind: HintKind, hint_count: Size) -> Text {
+  require has_room(puzzle.board.grid, title)
+
+  layout = with_hints(puzzle, title, kind, hint_count)
+    else fail TooManyHints { most: most_hints(puzzle, title, kind) }
+  svg.document(layout, puzzle.board, puzzle.board.wires)
+}
+
+pub fn solution_page(puzzle: Puzzle, title: Str) -> Text {
+  require has_room(puzzle.board.grid, title)
+
+  layout = arrange(wrap(:title, title) + wrap(:heading, "Solution"), puzzle.board.grid, [])
+    else panic("the heading is taller than the instructions that it replaces")
+  svg.document(layout, puzzle.board, puzzle.solution)
+}
+
+fn opening(title: Str) -> List<Line> {
+  wrap(:title, title) + page.instructions.flat_map(line => wrap(:instruction, line))
+}
+
+fn with_hints(puzzle: Puzzle, title: Str, kind: HintKind, hint_count: Size) -> Layout? {
+  arrange(opening(title), puzzle.board.grid, hint_section(puzzle, kind, hint_count))
+}
+
+// Some number of hints has to be too many.
+fn most_hints(puzzle: Puzzle, title: Str, kind: HintKind) -> Size {
+  var count: Size = 0
+  while with_hints(puzzle, title, kind, count + 1) is not none { count += 1 }
+  count
+}
+
+fn hint_section(puzzle: Puzzle, kind: HintKind, hint_count: Size) -> List<Line> {
+  if hint_count == 0 { return [] }
+  var lines = wrap(:heading, kind.heading)
+  if page.preface(puzzle, kind) is some(preface) { lines.append(wrap(:preface, preface)) }
+  for hint in page.hint_lines(puzzle, kind, hint_count) {
+    (number, _) = hint.cut(' ')
+    lines.append(wrap(:body, hint, indent: u8(number.size + 1)))
+  }
+
+  lines
+}
