@@ -40,4 +40,5 @@
   It's the board's columns that are centered, with the rows' numbers to their left.
 - A board that's too large for the page is refused before it's made, so it gets exit 4 even if its
   outline has no board of that difficulty.
-- If one of `--print`'s files can't be opened for writing, the other is left as it was too.
+- If one of `--print`'s files can't be written, the other is left as it was too. Only a crash or a
+  disk's fault as the two are put in place can leave one new and one old.

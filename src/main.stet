@@ -2,8 +2,10 @@
 //
 // Makes a rotating-wire puzzle, and prints it.
 import cli
+import file_changes
 import io
 import ./grid { Length }
+import ./magazine { TooManyHints }
 import ./maker
 import ./outline { Outline, Problem, Shape }
 import ./page { HintKind }
@@ -20,6 +22,7 @@ data Options {
   hints: Size?,                      // print only the first N hints
   key_hints: Bool,                   // print only the hints about loops and sealed groups
   solution: Bool,                    // print the solution too
+  print: cli.File?,                  // also write NAME.svg and NAME-solution.svg, for A4 paper
 }
   where drawing is none or (outline is none and width is none and height is none),
     "a drawing has its own outline, width and height"
@@ -28,7 +31,8 @@ Options is cli.Cli {
   outline as "-o --outline",
   width as "-w --width",
   difficulty as "-d --difficulty",
-  seed as "-s --seed"
+  seed as "-s --seed",
+  print as "--print NAME"
 }
 
 const default_width = 7
@@ -52,6 +56,16 @@ fn chosen_outline(options: Options) -> Outline {
   if options.drawing is some(file) { return Outline.of_drawing(io.read_text(file.path())) }
   width = options.width else default_width
   Outline.of_shape(options.outline else :rectangle, width, options.height else width)
+}
+
+// One save is inside the other, so that both pages are written before either replaces an old one.
+// Otherwise a failure could leave one puzzle beside another's solution.
+fn save_pages(name: cli.File, puzzle_page: Str, solution_page: Str) {
+  file_changes.save_by_writer("{name.path()}.svg", (edit out) => {
+    out.add(puzzle_page)
+    out.flush()
+    io.save("{name.path()}-solution.svg", solution_page)
+  })
 }
 
 fn main() -> u8 {
@@ -88,14 +102,30 @@ fn main() -> u8 {
   }
 
   seed = options.seed else u64(Random.below(1_000_000_000))
+  title = "Turn the Wires Home ({options.difficulty}, seed {seed})"
+  if options.print is not none and not magazine.has_room(outline.grid, title) {
+    return io.report(4, "wires: the board is too large for the page")
+  }
+
   puzzle = maker.make(outline, options.difficulty, seed) else {
     problem: LogLine = "no {options.difficulty} board was found for this outline"
     return io.report(1, "wires: {problem}, so try another seed, size or difficulty")
   }
 
-  title = "Turn the Wires Home ({options.difficulty}, seed {seed})"
   kind: HintKind = if options.key_hints { :key } else { :full }
   hint_count = options.hints else puzzle.hints.size
+  if options.print is some(name) {
+    puzzle_page = magazine.puzzle_page(
+      puzzle, title, kind, hint_count,
+    ) catch TooManyHints { most } {
+      return io.report(4, "wires: too many hints for the page, so try --hints {most}")
+    }
+
+    save_pages(name, puzzle_page, magazine.solution_page(puzzle, title)) catch e {
+      return io.report(3, "wires: {e}")
+    }
+  }
+
   io.with_stdout(add => {
     page.print_page(puzzle, title, kind, hint_count, options.solution, add)
   }) catch e {

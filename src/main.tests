@@ -1,5 +1,5 @@
 // These tests run the real main on a simulated machine.
-import server/scenarios { CommandResult, run_command }
+import server/scenarios { CommandResult, main_host, read_file, run_command, write_file }
 import ./reference/outline as reference_outline
 import ./reference/page as reference
 
@@ -119,10 +119,13 @@ const key_hint_cases: [(Str, Str); 5] = [
   ("--width 25 --difficulty medium --seed 1 --hints 0", big_page),
 ]
 
-test "the editor's examples of key hints" with scenarios {
+test "the editor's examples of key hints, which --print doesn't change" with scenarios {
   (arguments, expected) = key_hint_cases[each(0..5)]
   with_tool(() => {
     expect run_command("{arguments} --key-hints") == CommandResult { stdout: expected }
+    expect run_command("{arguments} --key-hints --print issue")
+      == CommandResult { stdout: expected }
+    expect read_file("issue.svg") is not none and read_file("issue-solution.svg") is not none
   })
 }
 
@@ -131,6 +134,75 @@ test "an easy board's key hints are one line, unless no hints are wanted" with s
     arguments = "--drawing step.txt -d easy -s 1"
     expect run_command("{arguments} --key-hints --hints 1").stdout == step_page
     expect run_command("{arguments} --key-hints --hints 0") == run_command("{arguments} --hints 0")
+  })
+}
+
+fn write_old_pages() {
+  write_file("issue.svg", "old puzzle")
+  write_file("issue-solution.svg", "old solution")
+}
+
+fn has_old_pages() -> Bool {
+  read_file("issue.svg") == "old puzzle" and read_file("issue-solution.svg") == "old solution"
+}
+
+test "old pages are replaced, and --solution changes neither" with scenarios {
+  with_tool(() => {
+    write_old_pages()
+    expect run_command("-w 4 -s 2 --print issue").exit_code == 0
+    expect run_command("-w 4 -s 2 --print other --solution").exit_code == 0
+    expect read_file("issue.svg") == read_file("other.svg")
+    expect read_file("issue-solution.svg") == read_file("other-solution.svg")
+    expect read_file("issue.svg") != read_file("issue-solution.svg")
+  })
+}
+
+test "a page that doesn't fit prints nothing, and touches neither file" with scenarios {
+  (arguments, message) = each(
+    ("--width 10 --difficulty hard", "too many hints for the page, so try --hints 37"),
+    ("--width 4 --height 40 -d easy --key-hints", "too many hints for the page, so try --hints 0"),
+    ("--width 40 --difficulty easy --hints 0", "the board is too large for the page"),
+    ("--width 40 --difficulty easy", "the board is too large for the page"),
+    ("--width 40 --height 1 --difficulty hard", "the board is too large for the page"),
+  )
+
+  with_tool(() => {
+    write_old_pages()
+    expect run_command("{arguments} --seed 1 --print issue")
+      == CommandResult { exit_code: 4, stderr: "wires: {message}\n" }
+    expect has_old_pages()
+  })
+}
+
+test "a page in a missing folder is named, and nothing is printed" with scenarios {
+  with_tool(() => {
+    expect run_command("--width 5 --difficulty hard --seed 4 --key-hints --print missing/issue")
+      == CommandResult {
+        exit_code: 3,
+        stderr: "wires: \"missing/issue.svg\": no such file or folder\n",
+      }
+  })
+}
+
+test "if either page can't be written, it's named and both old ones stay" with scenarios {
+  name = each("issue.svg", "issue-solution.svg")
+  with_tool(() => {
+    write_old_pages()
+    main_host().edit_disk((edit disk) => { disk.denied = [name] })
+    expect run_command("-w 4 -s 2 --print issue")
+      == CommandResult { exit_code: 3, stderr: "wires: \"{name}\": access is denied\n" }
+    expect has_old_pages()
+  })
+}
+
+test "a disk with room for just one page leaves both old ones" with scenarios {
+  with_tool(() => {
+    expect run_command("-w 4 -s 2 --print other").exit_code == 0
+    size = (read_file("other.svg") else panic("no page")).size
+    write_old_pages()
+    main_host().edit_disk((edit disk) => { disk.free_bytes = size + 100 })
+    result = run_command("-w 4 -s 2 --print issue")
+    expect result.exit_code == 3 and result.stdout == "" and has_old_pages()
   })
 }
 
