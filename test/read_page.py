@@ -242,10 +242,11 @@ def check_page(arguments, difficulty):
     assert can_be_solved(tiles, with_loops=True) == (difficulty != "hard")
 
 
-for difficulty in ["easy", "medium", "hard"]:
-    for outline in ["rectangle", "oval", "diamond", "frame", "house", "bulb"]:
-        for seed, width in enumerate([7, 8, 11, 16]):
-            check_page(f"--outline {outline} --width {width} --seed {seed}", difficulty)
-    check_page("--width 130 --height 101 --seed 1", difficulty)
-    check_page("--outline bulb --width 90 --seed 2", difficulty)
-    check_page("--width 800 --height 5 --seed 1", difficulty)
+if __name__ == "__main__":
+    for difficulty in ["easy", "medium", "hard"]:
+        for outline in ["rectangle", "oval", "diamond", "frame", "house", "bulb"]:
+            for seed, width in enumerate([7, 8, 11, 16]):
+                check_page(f"--outline {outline} --width {width} --seed {seed}", difficulty)
+        check_page("--width 130 --height 101 --seed 1", difficulty)
+        check_page("--outline bulb --width 90 --seed 2", difficulty)
+        check_page("--width 800 --height 5 --seed 1", difficulty)
