@@ -60,7 +60,7 @@ pub fn lead_to(board: Board, hints: [Hint], trials: [Trial], solution: [Sides]) 
 }
 
 // Each tile lies in one of the ways that are known to be left.
-spec fn is_among(known: [Options], wiring: [Sides]) -> Bool {
+pub spec fn is_among(known: [Options], wiring: [Sides]) -> Bool {
   known.size == wiring.size and every cell in 0..known.size { allows(known[cell], wiring[cell]) }
 }
 
@@ -324,7 +324,7 @@ fn is_subset(some_options: Options, options: Options) -> Bool {
   some_options & ~options == 0
 }
 
-pub fn is_only(options: Options, wires: Sides) -> Bool {
+fn is_only(options: Options, wires: Sides) -> Bool {
   claim if result {
     every other: Sides {
       if allows(options, other) { other == wires }

@@ -1,7 +1,11 @@
 // What a reader of key hints knows, as the claims state it. Nothing here runs. `known` has the ways
 // that each cell may still lie.
 import ./board { Board }
+import ./check_hints { is_among }
 import ./grid { Grid }
+import ./hint { Trial }
+import ./key_hints { KeyHint }
+import ./rules { is_turning, rules_out }
 import ./tile { Options, Side, Sides, allows, has }
 
 // Some way that the neighbor on this side may lie meets these wires without a loose end.
@@ -44,4 +48,52 @@ pub spec fn is_within(fewer: [Options], known: [Options]) -> Bool {
 pub spec fn has_only_turns(board: Board, known: [Options]) -> Bool {
   known.size == board.wires.size
     and every cell in 0..known.size { known[cell] & ~tile.turns_of(board.wires[cell]) == 0 }
+}
+
+// Nothing that's left is ruled out by fitting or by these key hints.
+pub spec fn is_stuck_after(board: Board, earlier: [KeyHint], known: [Options]) -> Bool {
+  is_stuck(board, known)
+    and has_only_turns(board, known)
+    and every key in earlier { key.cell < known.size and known[key.cell] & ~key.left == 0 }
+}
+
+// This is just what a reader knows who has read these key hints and fitted until stuck, in whatever
+// order: they can drop no more, and have dropped nothing that could have stayed.
+pub spec fn is_known_after(board: Board, earlier: [KeyHint], known: [Options]) -> Bool {
+  is_stuck_after(board, earlier, known) and every other: List<Options> {
+    if is_stuck_after(board, earlier, other) { is_within(other, known) }
+  }
+}
+
+// The hint opens with what the reader knows of its tile, its trial is true of every wiring that
+// they still think possible, and it drops just the turns that the trial supposes, and at least one.
+pub spec fn can_verify(board: Board, known: [Options], key: KeyHint, trial: Trial) -> Bool {
+  key.cell < known.size
+    and key.from == known[key.cell]
+    and key.left != key.from
+    and (every wires: Sides {
+      allows(key.left, wires)
+        == (allows(key.from, wires) and wires & trial.supposed != trial.supposed)
+    })
+    and every wiring: List<Sides> {
+      if is_turning(board, wiring) and is_among(known, wiring) {
+        rules_out(board, wiring, key.cell, trial)
+      }
+    }
+}
+
+pub spec fn follows_fitting(board: Board, earlier: [KeyHint], key: KeyHint, trial: Trial) -> Bool {
+  opaque
+  any known: List<Options> {
+    is_known_after(board, earlier, known) and can_verify(board, known, key, trial)
+  }
+}
+
+// After these key hints, fitting leaves each tile just its turn in the solution.
+pub spec fn ends_at(board: Board, keys: [KeyHint], solution: [Sides]) -> Bool {
+  any known: List<Options> {
+    is_known_after(board, keys, known)
+      and known.size <= solution.size
+      and every cell in 0..known.size { known[cell] == tile.only(solution[cell]) }
+  }
 }

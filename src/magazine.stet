@@ -15,6 +15,9 @@ pub fn has_room(grid: Grid, title: Str) -> Bool { arrange(opening(title), grid, 
 pub fn puzzle_page(puzzle: Puzzle, title: Str, kind: HintKind, hint_count: Size) -> Text {
   require has_room(puzzle.board.grid, title)
 
+  // The solution is never drawn here.
+  claim before svg.document(_, board, wiring) { board == puzzle.board and wiring == board.wires }
+
   layout = with_hints(puzzle, title, kind, hint_count)
     else fail TooManyHints { most: most_hints(puzzle, title, kind) }
   svg.document(layout, puzzle.board, puzzle.board.wires)
@@ -22,6 +25,9 @@ pub fn puzzle_page(puzzle: Puzzle, title: Str, kind: HintKind, hint_count: Size)
 
 pub fn solution_page(puzzle: Puzzle, title: Str) -> Text {
   require has_room(puzzle.board.grid, title)
+  claim before svg.document(_, board, wiring) {
+    board == puzzle.board and wiring == puzzle.solution
+  }
 
   layout = arrange(wrap(:title, title) + wrap(:heading, "Solution"), puzzle.board.grid, [])
     else panic("the heading is taller than the instructions that it replaces")

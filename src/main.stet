@@ -58,13 +58,26 @@ fn chosen_outline(options: Options) -> Outline {
   Outline.of_shape(options.outline else :rectangle, width, options.height else width)
 }
 
+fn puzzle_path(name: cli.File) -> Path { "{name.path()}.svg" }
+fn solution_path(name: cli.File) -> Path { "{name.path()}-solution.svg" }
+
 // One save is inside the other, so that both pages are written before either replaces an old one.
 // Otherwise a failure could leave one puzzle beside another's solution.
 fn save_pages(name: cli.File, puzzle_page: Str, solution_page: Str) {
-  file_changes.save_by_writer("{name.path()}.svg", (edit out) => {
+  // package.stet can't limit the program to these two names.
+  claim before file_changes.save_by_writer(path, _, _) { identical(path, puzzle_path(name)) }
+  claim never uses files except [
+    file_changes.save_by_writer,
+    file_changes.Writer.add,
+    file_changes.Writer.flush,
+    io.save,
+  ]
+  claim before io.save(path, _, _) { identical(path, solution_path(name)) }
+
+  file_changes.save_by_writer(puzzle_path(name), (edit out) => {
     out.add(puzzle_page)
     out.flush()
-    io.save("{name.path()}-solution.svg", solution_page)
+    io.save(solution_path(name), solution_page)
   })
 }
 
@@ -86,6 +99,31 @@ fn main() -> u8 {
           and (kind is :key) == asked.key_hints
           and has_solution == asked.solution
       }
+  }
+
+  // The files have the pages of the terminal's puzzle, with its title and its choice of hints.
+  claim before page.print_page(printed, heading, kind, hint_count, _, _) {
+    every save_pages(_, first, second) returned _ {
+      (any magazine.puzzle_page(shown, its_title, its_kind, its_count) returned text {
+        text == first
+          and shown == printed
+          and its_title == heading
+          and its_kind == kind
+          and its_count == hint_count
+      })
+        and any magazine.solution_page(solved, its_title) returned text {
+          text == second and solved == printed and its_title == heading
+        }
+    }
+  }
+
+  // No file is touched unless the page fits, and nothing is printed unless the files were saved.
+  claim never uses files except [io.read_text, save_pages]
+  claim before save_pages(_, _, _) { magazine.puzzle_page returned _ }
+  claim before page.print_page(_, _, _, _, _, _) {
+    any cli.read<Options>(_, _, _, _, _) returned asked {
+      (save_pages returned _) == (asked.print is not none)
+    }
   }
 
   // A seed on the command line is the one that's used.

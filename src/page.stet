@@ -53,6 +53,21 @@ pub fn print_page<E>(
       == if kind is :full { min(hint_count, puzzle.hints.size) } else { 0 }
   }
 
+  // The same goes for key hints.
+  claim before wording.write_key_hint(_, number, key, trial, _) {
+    number == wording.write_key_hint.calls.size + 1 and any key_hints_for(checked) returned all {
+      checked == puzzle
+        and number <= all.size
+        and key == all[number - 1]
+        and trial == puzzle.trials[number - 1]
+    }
+  }
+
+  claim if succeeds {
+    wording.write_key_hint.calls.size
+      == if kind is :key { min(hint_count, puzzle.trials.size) } else { 0 }
+  }
+
   // These are checked before anything is printed.
   keys = if kind is :key and hint_count > 0 { key_hints_for(puzzle) } else { List<KeyHint>() }
   var sheet = Sheet()
@@ -132,8 +147,18 @@ fn print_hints<E>(puzzle: Puzzle, hints: [Hint], edit sheet: Sheet, print: fn([u
 }
 
 fn print_key_hints<E>(puzzle: Puzzle, keys: [KeyHint], edit sheet: Sheet, print: fn([u8]) fails E) {
+  claim if succeeds { wording.write_key_hint.calls.size == keys.size }
+  claim before wording.write_key_hint(_, number, key, trial, _) {
+    number == wording.write_key_hint.calls.size + 1
+      and number <= min(keys.size, puzzle.trials.size)
+      and key == keys[number - 1]
+      and trial == puzzle.trials[number - 1]
+  }
+
   names = Names(puzzle.board)
   for at, key in keys {
+    invariant wording.write_key_hint.calls.size == at
+
     wording.write_key_hint(names, at + 1, key, puzzle.trials[at], edit sheet)
     sheet.print_blocks(print)
   }

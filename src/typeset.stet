@@ -34,8 +34,12 @@ pub fn Line.width(self) -> Int { (@indent + columns(@text)) * @style.advance }
 
 // Breaks a paragraph at spaces, and indents each line but the first.
 pub fn wrap(style: Style, paragraph: Str, indent: u8 = 0) -> List<Line> {
+  claim every line in result { line.width() <= 18_000 }
+
   var lines = List<Line>()
   for word in paragraph.split(' ') {
+    invariant every line in lines { line.width() <= 18_000 }
+
     if lines.last() is some(last) {
       longer = Line { ..last, text: "{last.text} {word}" }
       if longer.width() <= text_width {
