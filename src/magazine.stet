@@ -15,6 +15,13 @@ pub fn has_room(grid: Grid, title: Str) -> Bool { arrange(opening(title), grid, 
 pub fn puzzle_page(puzzle: Puzzle, title: Str, kind: HintKind, hint_count: Size) -> Text {
   require has_room(puzzle.board.grid, title)
 
+  // It's refused just when it doesn't fit, and the advice is a count that fits when one more won't.
+  claim fails == (with_hints(puzzle, title, kind, hint_count) is none)
+  claim if fails TooManyHints { most } {
+    with_hints(puzzle, title, kind, most) is not none
+      and with_hints(puzzle, title, kind, most + 1) is none
+  }
+
   // The solution is never drawn here.
   claim before svg.document(_, board, wiring) { board == puzzle.board and wiring == board.wires }
 
@@ -44,8 +51,17 @@ fn with_hints(puzzle: Puzzle, title: Str, kind: HintKind, hint_count: Size) -> L
 
 // Some number of hints has to be too many.
 fn most_hints(puzzle: Puzzle, title: Str, kind: HintKind) -> Size {
+  require has_room(puzzle.board.grid, title)
+  claim with_hints(puzzle, title, kind, result) is not none
+  claim with_hints(puzzle, title, kind, result + 1) is none
+
   var count: Size = 0
-  while with_hints(puzzle, title, kind, count + 1) is not none { count += 1 }
+  while with_hints(puzzle, title, kind, count + 1) is not none {
+    invariant with_hints(puzzle, title, kind, count) is not none
+
+    count += 1
+  }
+
   count
 }
 

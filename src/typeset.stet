@@ -32,12 +32,23 @@ pub fn columns(text: Str) -> Int {
 
 pub fn Line.width(self) -> Int { (@indent + columns(@text)) * @style.advance }
 
+// The lines' text, with a space for each break.
+spec fn read_out(lines: [Line]) -> [u8] {
+  last = lines.last() else return []
+  if lines.size == 1 { return last.text.bytes }
+  read_out(lines[..lines.size - 1]) + [' '] + last.text.bytes
+}
+
 // Breaks a paragraph at spaces, and indents each line but the first.
 pub fn wrap(style: Style, paragraph: Str, indent: u8 = 0) -> List<Line> {
   claim every line in result { line.width() <= 18_000 }
+  claim read_out(result) == paragraph.bytes
 
   var lines = List<Line>()
-  for word in paragraph.split(' ') {
+  words = paragraph.split(' ').list()
+  for at, word in words {
+    invariant (lines.size == 0) == (at == 0)
+    invariant read_out(lines) == words[..at].map(done => done.bytes).join(" ".bytes)
     invariant every line in lines { line.width() <= 18_000 }
 
     if lines.last() is some(last) {
@@ -53,6 +64,8 @@ pub fn wrap(style: Style, paragraph: Str, indent: u8 = 0) -> List<Line> {
     lines.push(line)
   }
 
+  prove words.map(word => word.bytes) == paragraph.bytes.parts(' ')
+  proof parts_rejoin(paragraph.bytes, words.map(word => word.bytes), " ".bytes)
   lines
 }
 
