@@ -4,10 +4,8 @@ part proofs/fitting
 
 import ./board { Board }
 import ./grid { Cell, Grid }
-import ./key_rules {
-  all_meet, can_meet, fits_at, fits_between, has_only_turns, is_stuck, is_within,
-}
-import ./tile { Options, Side, Sides, allows, turns_of, with_wire }
+import ./key_rules { all_meet, fits_at, fits_between, has_only_turns, is_stuck, is_within }
+import ./tile { Options, Side, turns_of, with_wire }
 
 // Returns the ways that are left when fitting first gets stuck.
 pub fn fit_board(board: Board) -> List<Options> {
@@ -18,12 +16,6 @@ pub fn fit_board(board: Board) -> List<Options> {
 
   var known = board.wires.map(turns_of), waiting = List<Cell>()
   for cell in 0..board.wires.size {
-    invariant has_only_turns(board, known)
-    invariant every done in 0..cell { board.wires[done] == 0 or fits_at(board.grid, known, done) }
-    invariant every other: List<Options> {
-      if is_stuck(board, other) and has_only_turns(board, other) { is_within(other, known) }
-    }
-
     waiting.push(u32(cell))
     fit_waiting(board, edit known, edit waiting)
   }

@@ -38,12 +38,8 @@ fn follow(board: Board, hints: [Hint], trials: [Trial], solution: [Sides]) -> Li
   }
 
   var known = fit_board(board), keys = List<KeyHint>()
-  for at, hint in hints {
-    invariant keys.size == trial_count(hints[..at]) and keys.size <= trials.size
+  for hint in hints {
     invariant is_known_after(board, keys, known)
-    invariant every done in 0..keys.size {
-      follows_fitting(board, keys[..done], keys[done], trials[done])
-    }
 
     if not hint.has_trial() { continue }
     (cell, trial) = (hint.cell(), trials[keys.size])

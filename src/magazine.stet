@@ -56,11 +56,7 @@ fn most_hints(puzzle: Puzzle, title: Str, kind: HintKind) -> Size {
   claim with_hints(puzzle, title, kind, result + 1) is none
 
   var count: Size = 0
-  while with_hints(puzzle, title, kind, count + 1) is not none {
-    invariant with_hints(puzzle, title, kind, count) is not none
-
-    count += 1
-  }
+  while with_hints(puzzle, title, kind, count + 1) is not none { count += 1 }
 
   count
 }

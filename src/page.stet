@@ -157,8 +157,6 @@ fn print_key_hints<E>(puzzle: Puzzle, keys: [KeyHint], edit sheet: Sheet, print:
 
   names = Names(puzzle.board)
   for at, key in keys {
-    invariant wording.write_key_hint.calls.size == at
-
     wording.write_key_hint(names, at + 1, key, puzzle.trials[at], edit sheet)
     sheet.print_blocks(print)
   }

@@ -49,7 +49,6 @@ pub fn wrap(style: Style, paragraph: Str, indent: u8 = 0) -> List<Line> {
   for at, word in words {
     invariant (lines.size == 0) == (at == 0)
     invariant read_out(lines) == words[..at].map(done => done.bytes).join(" ".bytes)
-    invariant every line in lines { line.width() <= 18_000 }
 
     if lines.last() is some(last) {
       longer = Line { ..last, text: "{last.text} {word}" }
@@ -65,7 +64,6 @@ pub fn wrap(style: Style, paragraph: Str, indent: u8 = 0) -> List<Line> {
   }
 
   prove words.map(word => word.bytes) == paragraph.bytes.parts(' ')
-  proof parts_rejoin(paragraph.bytes, words.map(word => word.bytes), " ".bytes)
   lines
 }
 

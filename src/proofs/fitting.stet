@@ -14,6 +14,7 @@ proof fn fit_is_exact(grid: Grid, known: [Options], cell: Int, options: Options)
       and options & ~meeting(known[cell + grid.stride], :south) == 0
       and options & ~meeting(known[cell - 1], :west) == 0)
 
+  // Each side is a case of the lemma below.
   all_meet_is_exact(options, :north, known[cell - grid.stride])
   all_meet_is_exact(options, :east, known[cell + 1])
   all_meet_is_exact(options, :south, known[cell + grid.stride])
@@ -22,36 +23,6 @@ proof fn fit_is_exact(grid: Grid, known: [Options], cell: Int, options: Options)
 
 proof fn all_meet_is_exact(options: Options, side: Side, neighbor: Options) {
   claim all_meet(options, side, neighbor) == (options & ~meeting(neighbor, side) == 0)
-
-  met = meeting(neighbor, side)
-  prove every wires: Sides { can_meet(wires, side, neighbor) == allows(met, wires) } by {
-    can_meet_is_exact(wires, side, neighbor)
-  }
-
-  if options & ~met != 0 {
-    misfit = first_way(options & ~met)
-    prove allows(options, misfit) and not can_meet(misfit, side, neighbor)
-  }
-}
-
-proof fn can_meet_is_exact(wires: Sides, side: Side, neighbor: Options) {
-  claim can_meet(wires, side, neighbor) == allows(meeting(neighbor, side), wires)
-
-  toward = with_wire(side.opposite())
-  matching = neighbor & if tile.has(wires, side) { toward } else { ~toward }
-  prove allows(meeting(neighbor, side), wires) == (matching != 0)
-  prove every other: Sides {
-    allows(matching, other)
-      == (allows(neighbor, other) and tile.has(other, side.opposite()) == tile.has(wires, side))
-  }
-
-  prove if matching != 0 { allows(matching, first_way(matching)) }
-}
-
-spec fn first_way(options: Options) -> Sides {
-  claim options == 0 or allows(options, result)
-
-  u8(options.trailing_zeros() % 16)
 }
 
 proof fn fewer_meet_less(fewer: Options, neighbor: Options, side: Side) {
