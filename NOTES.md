@@ -2,7 +2,8 @@
 
 ## Open questions
 - Should `--print` be kept to the working folder? Here NAME may be in any folder. package.stet can't
-  list just the two files, since neither is NAME itself, so it says `may edit anything`.
+  list just the two files, since neither is NAME itself, so it says `may edit anything`. That
+  also lifts the limit on what may be read.
 
 ## Rules that must always hold
 1. Every published board has exactly one solution. Turns of a tile that look the same count as one.

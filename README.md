@@ -31,16 +31,20 @@ Makes rotating-wire puzzles. The reader turns square tiles until the supply (■
 | `--drawing FILE` | An outline of your own, with `#` for a tile and `.` or a space for a gap |
 | `--difficulty NAME` | `easy` only needs tiles to be fitted to their neighbors. `medium` (the default) also needs a loop to be ruled out, and `hard` needs a sealed group to be ruled out. |
 | `--seed N` | Makes the same puzzle again, given the same outline and difficulty. Each page prints its seed. |
-| `--hints N` | Prints only the first N hints |
+| `--key-hints` | Prints only the hints that rule out a loop or a sealed group. The reader fits tiles to their neighbors in between. |
+| `--hints N` | Prints only the first N hints, or the first N key hints |
 | `--solution` | Prints the solution too |
+| `--print NAME` | Also writes NAME.svg and NAME-solution.svg, and replaces any old ones |
 
     tmp/wires --outline bulb --width 11 --difficulty hard --hints 10 --solution
     printf '#####..\n#######\n#######\n..#####\n' > tmp/step.txt
     tmp/wires --drawing tmp/step.txt --difficulty easy
 
 It exits with 1 if it finds no board of that difficulty, as on a tiny or narrow outline, with 2 for
-a bad option or drawing, and with 3 if the output couldn't be written. The search is random, and
-gives up after about a second on all but a huge outline, so another seed may still find a board.
+a bad option or drawing, with 3 if the output or a file couldn't be written, and with 4 if the
+printed page doesn't fit. The search is random, and gives up after about a second on all but a huge
+outline, so another seed may still find a board. A board that's too large for memory stops with exit
+102. It needs about 28 bytes a cell.
 
 A magazine's board takes about 4 ms. These are for a square, written to a file with all its hints
 and its solution, on one core:
@@ -50,7 +54,26 @@ and its solution, on one core:
 | 1,000 | 160 MB | 0.2 s, 19 MB | 0.3 s, 26 MB | 0.3 s, 28 MB |
 | 2,000 | 670 MB | 1.0 s, 65 MB | 1.1 s, 110 MB | 1.4 s, 120 MB |
 
-A hard one of 5,000 by 5,000 takes 11 seconds and 700 MB.
+A hard one of 5,000 by 5,000 takes 11 seconds and 700 MB. With `--key-hints`, one of 10,000 by
+10,000 takes 41 seconds and 2.5 GB.
+
+## A page for the magazine
+    tmp/wires --width 10 --difficulty hard --seed 1 --key-hints --print tmp/issue
+
+```text
+3. Fitting leaves the lamp at F2 as ╻ or ╸. Pointing south would seal off F2 and F3. So it points west: ╸.
+```
+
+NAME.svg has the title, the instructions, the board and the terminal's hints, and NAME-solution.svg
+has the solved board. Each is one upright A4 page with 15 mm margins, and needs no other file. Tiles
+are as large as the room allows, from 6 to 14 mm a side.
+
+Any board of up to 10 by 10 fits with 16 key hints, and one of up to 28 columns and 40 rows fits
+with no hints. If there are too many hints, the command says how many would fit, and writes nothing.
+
+The hints are in 8-point type, and their tile symbols are drawn. All text is in a fixed-width font:
+DejaVu Sans Mono, Menlo, Liberation Mono or Courier, whichever the printer has. The lines are
+measured for those, so a wider font in their place could overlap the symbols or cross the margin.
 
 ## How it works
 | In src/ | Job |
@@ -63,7 +86,9 @@ A hard one of 5,000 by 5,000 takes 11 seconds and 700 MB.
 | hint, reasons, explain | Turn the solver's steps into hints |
 | rules, distances, check_request, check_solution, check_hints, puzzle | State the rules, and check each puzzle before it's printed |
 | fit_rules, proofs/ | State what it means for a turn to fit, and prove it of words and blocks. Nothing there runs. |
+| fitting, key_hints, key_rules | Solve the board again as a reader of key hints would, and state what that reader knows |
 | sheet, wording, picture, page | Print the page, a part at a time |
+| typeset, layout, svg, magazine | Wrap the text, place it and the board on A4, and draw the two files |
 | reference/ | The same maker without the tuning, which only the tests use |
 
 ## What's proved and what's tested
@@ -80,6 +105,9 @@ that keeps them:
   A trial names at most 24 tiles, and what it says would happen to them is true.
 - An easy board's hints have no trials. A medium one's rule out a loop and never a sealed group, and
   a hard one's rule out a sealed group. So no board is harder than was asked.
+- If key hints are printed, a reader who fits tiles until stuck before each one finds its tile with
+  just the turns that it lists. Its trial is true given what they know by then, and drops at least
+  one of those turns. After the last, fitting leaves just the solution.
 
 That the maker finds a puzzle which passes is only tested. It would stop with a panic if one didn't.
 
@@ -89,7 +117,10 @@ That the maker finds a puzzle which passes is only tested. It would stop with a 
 | The puzzle that's printed was checked against the difficulty and the outline that were asked for. A drawing's outline is just its `#` cells, and a built-in one lies on a grid of the width and height that were given. | Which cells a built-in shape covers is only tested, as is reading the options. A flat shape may not reach its grid's sides. |
 | The maker is given the seed that was asked for, and the compiler lets it use no clock, file or other randomness. | That the title shows the right seed and difficulty is only tested. |
 | The board isn't already solved. | |
-| The page has as many hints as were asked for, if there are that many, in order and numbered from 1. Each line is written from the hint and the trial that were checked together. | The words of a line, the earlier hints that it cites, the pictures, and copying it all to the output are only tested. test/read_page.py reads printed pages, and verifies each sentence. |
+| The terminal's page has as many hints or key hints as were asked for, if there are that many, in order and numbered from 1. Each line is written from the hint and the trial that were checked together. | The words of a line, the earlier hints that it cites, the pictures, and copying it all to the output are only tested. test/read_page.py reads printed pages, and verifies each sentence. |
+| On a printed page, the board with its labels and each line of text have places of their own, between the top and bottom margins. The board is centered between the side margins, and its tiles are the largest that fit, from 6 to 14 mm. Wrapping breaks only at spaces, loses nothing, and leaves no line wider than 180 mm. | This is for the lengths that the program works out. That what's drawn stays in its place is only tested, and the letters' widths are assumed. |
+| NAME.svg is drawn from the terminal's unsolved board, and NAME-solution.svg from its solution. Both are made with the terminal's title, and the first with its kind and number of hints. | That the files then show each tile and hint is only tested. test/read_svg.py reads them back, measures them, and compares them with the terminal's page. |
+| No other file is saved. Neither is touched unless the page fits, and nothing is printed unless both were saved. The number of hints that's advised fits, and one more doesn't. | The exit codes and messages are only tested, as is that one file stays when the other can't be written. |
 | In a word of 64 cells or a block of 512, each tile starts with each turn that looks different. A round of fitting drops just the turns that don't fit. When fitting stops, all that are left fit, and none was dropped that could have stayed. | This is for one word or block, given its neighbors. Copying a tree into the planes, and going from one word or block to the next until the whole board fits, are only tested. |
 | A turn doesn't fit just when it would leave a loose end however some neighbor lay. Words never drop a tile's hidden turn, and blocks have no plane for it. | The first assumes that the hidden wiring has no loose end at that tile, and that the neighboring words' or blocks' planes are up to date. |
 
@@ -99,4 +130,5 @@ That the maker finds a puzzle which passes is only tested. It would stop with a 
 - That the solver finds every loop and sealed group that a plain one does, and that a sweep gets
   stuck where the solver would. Small boards' solutions are also counted by brute force.
 - That the supply is the tile nearest the middle.
+- That a 10 by 10 fits on the page with 16 key hints of the longest kind, and 28 by 40 with none.
 - That a seed gives the same page as in the untuned maker, byte for byte.
