@@ -1,9 +1,12 @@
 # Notes
 
 ## Open questions
-- Should `--print` be kept to the working folder? Here NAME may be in any folder. package.stet can't
-  list just the two files, since neither is NAME itself, so it says `may edit anything`. That
-  also lifts the limit on what may be read.
+- Should a `--given` list that leaves the reader nothing to turn be printed anyway? Here it's a bad
+  option, since the board would be the solution, which rule 8 keeps off the puzzle's page. It takes
+  just the tiles that lay wrong, so on a tiny board one name can be enough.
+- Should the difficulty and the key hints allow for the given tiles? Here they don't, since the title
+  and the hints stay the same. So rules 5 and 7 are about the puzzle without them. A reader who uses
+  them may find the board easier, or have already dropped a turn that a key hint lists.
 
 ## Rules that must always hold
 1. Every published board has exactly one solution. Turns of a tile that look the same count as one.
@@ -18,6 +21,10 @@
    hint whole, and that puzzle's solution. The puzzle's own page never has the solution.
 9. Nothing on a printed page is cut off, crosses the margins, or overlaps other text or the board.
 10. If a page doesn't fit, nothing is printed and neither file is touched.
+11. Every tile that a page lists or shades lies as it does in the solution, and the listed and the
+    shaded tiles are just the ones that the editor named. Giving them changes no other tile, nor the
+    title, the hints or the solution.
+12. The program reads no file but the drawing.
 
 ## Other rules
 - No hint asks the reader to trace a loop or a sealed group of more than 24 tiles. Larger ones don't
@@ -43,3 +50,10 @@
   outline has no board of that difficulty.
 - If one of `--print`'s files can't be written, the other is left as it was too. Only a crash or a
   disk's fault as the two are put in place can leave one new and one old.
+- `--print` may write in any folder.
+- A row's number has no leading zero, as in the hints, so `A01` is a malformed name. So is the empty
+  one in `A1,` or `A1,,B2`.
+- If `--given` is used more than once, the tiles of all its lists are given.
+- A bad name is reported before a page that doesn't fit, or an outline that has no board.
+- The line of given tiles takes room on the puzzle's page, so fewer hints may fit. If the board would
+  fit but for that line, the message says so, and the exit code is 4.
