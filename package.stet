@@ -4,5 +4,6 @@ stet 55 sha384:26ddffcae810c9e652173bd82c143449b901fbec22662ef3d37be99e9c436ea6b
 limits src/main.stet
   may read $--drawing
   // --print NAME writes two files beside NAME, in any folder, which no narrower line allows.
+  // This lifts the limit on reads too, so claims in src/main.stet hold them to the drawing.
   may edit anything
   only src/main may use files

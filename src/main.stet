@@ -4,6 +4,7 @@
 import cli
 import file_changes
 import io
+import system { Fs }
 import ./grid { Length }
 import ./magazine { TooManyHints }
 import ./maker
@@ -33,6 +34,17 @@ Options is cli.Cli {
   difficulty as "-d --difficulty",
   seed as "-s --seed",
   print as "--print NAME"
+}
+
+// No file is read but the drawing. package.stet can't say so, since it lets the program read
+// wherever it may write. Saving a page looks at the old one's permissions, but not at its contents.
+claim never uses files except [io.read_text, save_pages]
+claim never uses Fs.read except [io.read_text]
+
+claim before io.read_text(path, _) {
+  any cli.read<Options>(_, _, _, _, _) returned asked {
+    asked.drawing is some(file) and identical(path, file.path())
+  }
 }
 
 const default_width = 7
@@ -118,7 +130,6 @@ fn main() -> u8 {
   }
 
   // No file is touched unless the page fits, and nothing is printed unless the files were saved.
-  claim never uses files except [io.read_text, save_pages]
   claim before save_pages(_, _, _) { magazine.puzzle_page returned _ }
   claim before page.print_page(_, _, _, _, _, _) {
     any cli.read<Options>(_, _, _, _, _) returned asked {
