@@ -60,6 +60,19 @@ fn add_letters(column: Int, edit text: Text) {
   text.push(u8(Int('A') + column % 26))
 }
 
+// Returns the column that has these capitals, if it's one of the first `width`.
+pub fn column_named(letters: [u8], width: Length) -> Int? {
+  require letters.size > 0, every letter in letters { 'A' <= letter <= 'Z' }
+
+  var column = -1
+  for letter in letters {
+    column = (column + 1) * 26 + (Int(letter) - Int('A'))
+    if column >= width { return none }
+  }
+
+  column
+}
+
 test "columns are lettered as in a spreadsheet" {
   expect [0, 25, 26, 51, 701, 702].map(column_name) == ["A", "Z", "AA", "AZ", "ZZ", "AAA"]
 }
