@@ -7,7 +7,7 @@ import ./outline { Outline }
 import ./puzzle { Puzzle }
 import ./repair { Repairer }
 import ./solver { Difficulty }
-import ./tile { turned }
+import ./tile { Sides, turned }
 import ./tree { Tree }
 
 // A tree whose tiles can be solved by deduction, and the hints that do it.
@@ -25,21 +25,28 @@ const min_swept_tiles = 4000
 // The search for a livelier board stops after variations with this many tiles in all.
 const tiles_to_vary = 200_000
 
+// The given tiles are all that lay wrong, so the board would be printed solved.
+pub data NothingToTurn {}
+
 // Returns none if no board of that difficulty was found. It uses no port, so the puzzle depends on
 // the arguments alone.
-pub fn make(outline: Outline, difficulty: Difficulty, seed: u64) -> Puzzle? uses nothing {
-  claim if result is some(puzzle) {
-    puzzle.outline == outline and puzzle.difficulty == difficulty
+pub fn make(outline: Outline, difficulty: Difficulty, seed: u64, given: [Cell] = []) -> Puzzle?
+    uses nothing {
+  claim if succeeds and result is some(puzzle) {
+    puzzle.outline == outline and puzzle.difficulty == difficulty and puzzle.given == given
   }
 
   // The reader has something to do.
-  claim if result is some(puzzle) { puzzle.board.wires != puzzle.solution }
+  claim if succeeds and result is some(puzzle) { puzzle.board.wires != puzzle.solution }
 
   var rng = random.new(seed)
   Draft { tree, explainer, .. } = try best_draft(outline, difficulty, edit rng)
   solution = tree.into_board()
   hints = explainer.into_hints()
-  board = scrambled(solution, edit rng)
+
+  // The tiles are given last, so that the seed keeps its puzzle.
+  board = with_given(scrambled(solution, edit rng), solution.wires, given)
+  if board.wires == solution.wires { fail NothingToTurn {} }
   Puzzle.checked(
     outline,
     difficulty,
@@ -47,6 +54,7 @@ pub fn make(outline: Outline, difficulty: Difficulty, seed: u64) -> Puzzle? uses
     take hints.list,
     take hints.trials,
     take solution.wires,
+    given,
   ) else panic("the puzzle failed its checks")
 }
 
@@ -141,5 +149,11 @@ fn scrambled(solution: Board, edit rng: Rng) -> Board {
     }
   }
 
+  board
+}
+
+// Turns the given tiles as they are in the solution.
+fn with_given(take board: Board, solution: [Sides], given: [Cell]) -> Board {
+  for cell in given { board.wires[cell] = solution[cell] }
   board
 }

@@ -126,3 +126,36 @@ test "a board of the default size has enough trials to feel its difficulty" {
     make(Outline.of_shape(:rectangle, 7, 7), difficulty, u64(each(0..5))) else panic("no board")
   expect puzzle.hints.count(hint => hint.has_trial()) >= least
 }
+
+test "given tiles lie as in the solution, and nothing else changes" (
+  picks: List<u8>,
+  difficulty: Difficulty,
+  seed: u64,
+) {
+  set_time_limit(120s)
+  outline = Outline.of_shape(:rectangle, 7, 7)
+  given = picks.map(pick => outline.grid.cell(pick % 7, pick / 7 % 7))
+  usual = make(outline, difficulty, seed) else panic("no board was found")
+  wires = List.filled_by(usual.solution.size, cell => {
+    if given.has(u32(cell)) { usual.solution[cell] } else { usual.board.wires[cell] }
+  })
+
+  if wires == usual.solution {
+    expect make(outline, difficulty, seed, given) fails NothingToTurn {}
+    return
+  }
+
+  puzzle = make(outline, difficulty, seed, given) else panic("no board was found")
+  expect puzzle.board == Board { ..usual.board, wires } and puzzle.solution == usual.solution
+  expect puzzle.hints == usual.hints and puzzle.trials == usual.trials
+}
+
+test "all but one of the tiles that lie wrong can be given, but not all" {
+  outline = Outline.of_shape(:rectangle, 4, 3)
+  usual = make(outline, :easy, 2) else panic("no board was found")
+  wrong = List
+    .filled_by(usual.solution.size, cell => u32(cell))
+    .filter(cell => usual.board.wires[cell] != usual.solution[cell])
+  expect make(outline, :easy, 2, wrong[1..]) is not none
+  expect make(outline, :easy, 2, wrong) fails NothingToTurn {}
+}

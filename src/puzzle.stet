@@ -4,6 +4,7 @@ import ./board { Board }
 import ./check_hints
 import ./check_request
 import ./check_solution
+import ./grid { Cell }
 import ./hint { Hint, Trial }
 import ./outline { Outline }
 import ./paths { max_traced }
@@ -21,6 +22,7 @@ pub type Puzzle {
   pub readonly hints: List<Hint>,
   pub readonly trials: List<Trial>,
   pub readonly solution: List<Sides>,
+  pub readonly given: List<Cell>,
 }
   // The board has the outline's shape, and the hints are of the difficulty's kinds.
   claim fills(@board, @outline) and suits(@trials, @difficulty)
@@ -46,6 +48,10 @@ pub type Puzzle {
   }
   // No tile is in the padding, where it wouldn't be drawn and could join one row to the next.
   claim every cell in 0..@board.wires.size { @board.wires[cell] == 0 or @board.grid.shows(cell) }
+  // Each given cell has a tile, which already lies as it does in the solution.
+  claim every cell in @given {
+    cell < @solution.size and @solution[cell] != 0 and @board.wires[cell] == @solution[cell]
+  }
 
 pub fn Puzzle.checked(
   outline: Outline,
@@ -54,6 +60,7 @@ pub fn Puzzle.checked(
   take hints: List<Hint>,
   take trials: List<Trial>,
   take solution: List<Sides>,
+  given: [Cell] = [],
 ) -> Puzzle? {
   claim if result is some(puzzle) {
     puzzle.outline == outline
@@ -62,6 +69,7 @@ pub fn Puzzle.checked(
       and puzzle.hints == old hints
       and puzzle.trials == old trials
       and puzzle.solution == old solution
+      and puzzle.given == given
   }
 
   if not check_request.has_outline(board, outline) { return none }
@@ -69,6 +77,7 @@ pub fn Puzzle.checked(
   if not has_blank_padding(board) { return none }
   if trials.any(trial => trial.group.size > max_traced) { return none }
   if not check_solution.solves(board, solution) { return none }
+  if given.any(cell => solution[cell] == 0 or board.wires[cell] != solution[cell]) { return none }
   if not check_hints.lead_to(board, hints, trials, solution) { return none }
   prove every wiring: List<Sides> {
     if is_solution(board, wiring) { agrees_with_all(hints, wiring) }
@@ -76,7 +85,7 @@ pub fn Puzzle.checked(
     solution_agrees(board, hints, trials, wiring, hints.size)
   }
 
-  Puzzle { outline, difficulty, board, hints, trials, solution }
+  Puzzle { outline, difficulty, board, hints, trials, solution, given }
 }
 
 fn has_blank_padding(board: Board) -> Bool {

@@ -57,3 +57,14 @@ test "a hint may name 24 tiles and no more" {
   hints.trials[0].group.grow_to(size, again)
   expect passes(plain.outline_of(needs_loop), :medium, board, hints) == (size == 24)
 }
+
+test "only a tile that lies as in the solution is published as given" {
+  (outline, solved) = (plain.outline_of(needs_fitting), plain.board_of(needs_fitting))
+  hints = reference_hints(solved, :easy)
+  (right, wrong, gap) = (solved.grid.cell(0, 0), solved.grid.cell(2, 0), solved.grid.cell(0, 1))
+  var board = copy solved
+  board.wires[wrong] = tile.turned(board.wires[wrong], 1)
+  cell = each(right, wrong, gap)
+  puzzle = Puzzle.checked(outline, :easy, board, hints.list, hints.trials, solved.wires, [cell])
+  expect (puzzle is not none) == (cell == right)
+}
