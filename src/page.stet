@@ -1,4 +1,5 @@
 // Lays out a puzzle's page, a part at a time.
+import ./grid { Cell, Grid }
 import ./hint { Hint }
 import ./key_hints { KeyHint, key_hints_for }
 import ./picture
@@ -16,6 +17,13 @@ pub const instructions: List<Text> = [
   "Turn the tiles until the supply {picture.supply} reaches every lamp {picture.lamp},",
   "with no loose ends and no loops. North is up.",
 ]
+
+// Returns the lines between the title and the board.
+pub fn introduction(grid: Grid, given: [Cell]) -> List<Text> {
+  if given.is_empty() { return instructions }
+  names = given.map(cell => grid.name(cell))
+  instructions + ["Already turned the right way: {wording.series(names, "and")}."]
+}
 
 // Key hints are just those that rule out a loop or a sealed group.
 pub table HintKind | heading: Str {
@@ -71,7 +79,7 @@ pub fn print_page<E>(
   // These are checked before anything is printed.
   keys = if kind is :key and hint_count > 0 { key_hints_for(puzzle) } else { List<KeyHint>() }
   var sheet = Sheet()
-  sheet.add_text("{title}\n{instructions.join("\n")}\n\n")
+  sheet.add_text("{title}\n{introduction(puzzle.board.grid, puzzle.given).join("\n")}\n\n")
   print_picture(puzzle, puzzle.board.wires, edit sheet, print)
 
   if hint_count > 0 {

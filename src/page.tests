@@ -18,3 +18,19 @@ test "hints that are cut short are the first of the whole list, wherever a part 
     expect hint_lines(puzzle, :full, count) == all[..count]
   }
 }
+
+test "given tiles are listed after the instructions, as hints list tiles" {
+  outline = Outline.of_shape(:rectangle, 7, 7)
+  cells = [outline.grid.cell(0, 0), outline.grid.cell(3, 0), outline.grid.cell(2, 2)]
+  (count, line) = each(
+    (0, ""),
+    (1, "Already turned the right way: A1.\n"),
+    (2, "Already turned the right way: A1 and D1.\n"),
+    (3, "Already turned the right way: A1, D1 and C3.\n"),
+  )
+
+  puzzle = maker.make(outline, :easy, 1, cells[..count]) else panic("no board")
+  var page = List<u8>()
+  print_page(puzzle, "Title", :full, 0, false, part => page.extend(part))
+  expect page.contains(" North is up.\n{line}\n    A   B")
+}

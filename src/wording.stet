@@ -273,18 +273,18 @@ fn conclusion(left: Options) -> Text {
 }
 
 fn side_list(sides: Sides, conjunction: Str) -> Text {
-  var names = List<Str>()
+  var names = List<Text>()
   each_side(sides, side => names.push(side.name))
   series(names, conjunction)
 }
 
 fn option_list(options: Options) -> Text {
-  var glyphs = List<Str>()
+  var glyphs = List<Text>()
   each_option(options, wires => glyphs.push(glyph(wires)))
   series(glyphs, "or")
 }
 
-fn series(items: [Str], conjunction: Str) -> Text {
+pub fn series(items: [Text], conjunction: Str) -> Text {
   [.., last] = items else return ""
   if items.size == 1 { last } else { "{items[..items.size - 1].join(", ")} {conjunction} {last}" }
 }
