@@ -1,5 +1,5 @@
 // Makes the two pages for the printer. Their words come from the code that writes the terminal's.
-import ./grid { Grid }
+import ./grid { Cell, Grid }
 import ./layout { Layout, arrange }
 import ./page { HintKind }
 import ./puzzle { Puzzle }
@@ -10,10 +10,12 @@ import ./typeset { Line, wrap }
 pub data TooManyHints { most: Size }
 
 // Whether a board fits on its page with no hints.
-pub fn has_room(grid: Grid, title: Str) -> Bool { arrange(opening(title), grid, []) is not none }
+pub fn has_room(grid: Grid, title: Str, given: [Cell] = []) -> Bool {
+  arrange(opening(title, grid, given), grid, []) is not none
+}
 
 pub fn puzzle_page(puzzle: Puzzle, title: Str, kind: HintKind, hint_count: Size) -> Text {
-  require has_room(puzzle.board.grid, title)
+  require has_room(puzzle.board.grid, title, puzzle.given)
 
   // It's refused just when it doesn't fit, and the advice is a count that fits when one more won't.
   claim fails == (with_hints(puzzle, title, kind, hint_count) is none)
@@ -22,18 +24,20 @@ pub fn puzzle_page(puzzle: Puzzle, title: Str, kind: HintKind, hint_count: Size)
       and with_hints(puzzle, title, kind, most + 1) is none
   }
 
-  // The solution is never drawn here.
-  claim before svg.document(_, board, wiring) { board == puzzle.board and wiring == board.wires }
+  // The solution is never drawn here, and just the given tiles are shaded.
+  claim before svg.document(_, board, wiring, shaded) {
+    board == puzzle.board and wiring == board.wires and shaded == puzzle.given
+  }
 
   layout = with_hints(puzzle, title, kind, hint_count)
     else fail TooManyHints { most: most_hints(puzzle, title, kind) }
-  svg.document(layout, puzzle.board, puzzle.board.wires)
+  svg.document(layout, puzzle.board, puzzle.board.wires, shaded: puzzle.given)
 }
 
 pub fn solution_page(puzzle: Puzzle, title: Str) -> Text {
   require has_room(puzzle.board.grid, title)
-  claim before svg.document(_, board, wiring) {
-    board == puzzle.board and wiring == puzzle.solution
+  claim before svg.document(_, board, wiring, shaded) {
+    board == puzzle.board and wiring == puzzle.solution and shaded.is_empty()
   }
 
   layout = arrange(wrap(:title, title) + wrap(:heading, "Solution"), puzzle.board.grid, [])
@@ -41,17 +45,18 @@ pub fn solution_page(puzzle: Puzzle, title: Str) -> Text {
   svg.document(layout, puzzle.board, puzzle.solution)
 }
 
-fn opening(title: Str) -> List<Line> {
-  wrap(:title, title) + page.instructions.flat_map(line => wrap(:instruction, line))
+fn opening(title: Str, grid: Grid, given: [Cell]) -> List<Line> {
+  wrap(:title, title) + page.introduction(grid, given).flat_map(line => wrap(:instruction, line))
 }
 
 fn with_hints(puzzle: Puzzle, title: Str, kind: HintKind, hint_count: Size) -> Layout? {
-  arrange(opening(title), puzzle.board.grid, hint_section(puzzle, kind, hint_count))
+  grid = puzzle.board.grid
+  arrange(opening(title, grid, puzzle.given), grid, hint_section(puzzle, kind, hint_count))
 }
 
 // Some number of hints has to be too many.
 fn most_hints(puzzle: Puzzle, title: Str, kind: HintKind) -> Size {
-  require has_room(puzzle.board.grid, title)
+  require has_room(puzzle.board.grid, title, puzzle.given)
   claim with_hints(puzzle, title, kind, result) is not none
   claim with_hints(puzzle, title, kind, result + 1) is none
 

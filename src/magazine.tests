@@ -43,7 +43,8 @@ test "no key hint of a 10 by 10 takes more than three lines, and 16 of those fit
 
   lines = hint_section(puzzle_of(10, 10, :hard), :key, 1).filter(line => line.style is not :body)
     + List.filled(16 * 3, Line { style: :body, indent: 0, text: "text" })
-  expect lines.size == 2 + 48 and arrange(opening(longest_title), board.grid, lines) is not none
+  expect lines.size == 2 + 48
+    and arrange(opening(longest_title, board.grid, []), board.grid, lines) is not none
 }
 
 test "a page with too many hints says just how many would fit" {
@@ -58,4 +59,20 @@ test "a page with too many hints says just how many would fit" {
   for count in [most + 1, puzzle.hints.size] {
     expect puzzle_page(puzzle, "Title", kind, count) fails TooManyHints { most }
   }
+}
+
+test "the given tiles are listed and shaded on the puzzle's page, and not on the solution's" {
+  outline = Outline.of_shape(:rectangle, 10, 10)
+  given = List.filled_by(40, at => outline.grid.cell(at % 10, at / 10))
+  puzzle = maker.make(outline, :easy, 1, given) else panic("no board")
+  page = puzzle_page(puzzle, "Title", :full, 0)
+  expect page.contains(">Already turned the right way: A1, B1, ") and page.contains(">and J4.<")
+  expect page.count(`class="given"`) == 40
+  expect solution_page(puzzle, "Title") == solution_page(puzzle_of(10, 10, :easy), "Title")
+}
+
+test "the largest board has room for one line of given tiles" {
+  grid = Grid(28, 40)
+  given = List.filled_by(20, column => grid.cell(column, 0))
+  expect has_room(grid, longest_title, given[..10]) and not has_room(grid, longest_title, given)
 }

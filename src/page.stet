@@ -13,7 +13,7 @@ import ./wording { Cited, Latest, Names }
 const hints_per_part = 128
 const cells_per_part = 2000
 
-pub const instructions: List<Text> = [
+const instructions: List<Text> = [
   "Turn the tiles until the supply {picture.supply} reaches every lamp {picture.lamp},",
   "with no loose ends and no loops. North is up.",
 ]

@@ -2,7 +2,7 @@
 // until they're written.
 import markup
 import ./board { Board }
-import ./grid { column_name }
+import ./grid { Cell, column_name }
 import ./layout { Layout, Placed, border_width, label_gap }
 import ./picture
 import ./tile { Side, Sides, has }
@@ -14,14 +14,16 @@ const fonts = "DejaVu Sans Mono, Menlo, Liberation Mono, Courier New, Courier, m
 const outline_width = 20
 
 // The board's tiles are turned as in `wiring`.
-pub fn document(layout: Layout, board: Board, wiring: [Sides]) -> Text {
+pub fn document(layout: Layout, board: Board, wiring: [Sides], shaded: [Cell] = []) -> Text {
   above = layout.above.map(placed => draw_line(placed))
   below = layout.below.map(placed => draw_line(placed))
+  shades =
+    shaded.map(cell => draw_shade(square_at(layout, board.grid.column(cell), board.grid.row(cell))))
   page: Html = """
     <svg xmlns="http://www.w3.org/2000/svg" width="210mm" height="297mm" viewBox="0 0 210 297"
       font-family="{fonts}" text-rendering="geometricPrecision">
     <rect width="210" height="297" fill="white"/>
-    {above}{draw_labels(layout)}{draw_board(layout, board, wiring)}{below}</svg>
+    {above}{draw_labels(layout)}{shades}{draw_board(layout, board, wiring)}{below}</svg>
     """
   "{page.xml()}\n"
 }
@@ -76,6 +78,13 @@ fn draw_board(layout: Layout, board: Board, wiring: [Sides]) -> List<Html> {
       stroke-width="{mm(border_width)}" stroke-linecap="square"/>\n
     """)
   parts
+}
+
+fn draw_shade(square: Square) -> Html {
+  """
+    <rect class="given" x="{mm(square.left)}" y="{mm(square.top)}" width="{mm(square.side)}"
+      height="{mm(square.side)}" fill="#ddd"/>\n
+    """
 }
 
 fn draw_outline(square: Square) -> Html {

@@ -29,3 +29,13 @@ test "symbols in text are drawn, and only a tile's has a square" {
   expect page.count(`class="tile"`) == 2 + 2
   expect page.count(`class="supply"`) == 1 + 1 and page.count(`class="lamp"`) == 1 + 1
 }
+
+test "a shaded tile has a gray square, under all the wires" {
+  board = plain.board_of(["┌┬╴", "╷│ "])
+  layout = arrange([], board.grid, []) else panic("no room")
+  page = document(layout, board, board.wires, shaded: [board.grid.cell(1, 1)])
+  (under, _) = page.cut_text(`class="wires"`)
+  expect page.count(`class="given"`) == 1
+  expect under.contains(`<rect class="given" x="98" y="34.55" width="14"`)
+  expect page.contains(`<rect class="tile" x="98" y="34.55" width="14"`)
+}
