@@ -16,7 +16,7 @@ pub BadList is Shown {
 }
 
 // Returns each tile that the names stand for once, row by row and left to right.
-pub fn tiles_named(outline: Outline, names: [Str]) -> List<Cell> {
+pub fn tiles_named(outline: Outline, names: [Text]) -> List<Cell> {
   if names == [""] { fail BadList.empty }
   var cells = List<Cell>()
   for name in names { cells.push(tile_named(outline, name)) }

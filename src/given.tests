@@ -1,7 +1,7 @@
 const step = "#####..\n#######\n#######\n..#####\n"
 
 fn names_in(outline: Outline, list: Str) -> List<Text> {
-  tiles_named(outline, list.split(',').list()).map(cell => outline.grid.name(cell))
+  tiles_named(outline, list.split(',').map(name => copy name)).map(cell => outline.grid.name(cell))
 }
 
 test "tiles come row by row, whatever their order or case, and a repeat counts once" {

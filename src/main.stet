@@ -5,9 +5,10 @@ import cli
 import file_changes
 import io
 import system { Fs }
+import ./given { tiles_named }
 import ./grid { Length }
 import ./magazine { TooManyHints }
-import ./maker
+import ./maker { NothingToTurn }
 import ./outline { Outline, Problem, Shape }
 import ./page { HintKind }
 import ./solver { Difficulty }
@@ -20,6 +21,7 @@ data Options {
   drawing: cli.File?,                // read the outline from a file, with # for a tile
   difficulty: Difficulty = :medium,  // the hardest reasoning that the board needs
   seed: u64?,                        // make the same puzzle again
+  given: List<cli.AnyText>,          // print these tiles already turned the right way
   hints: Size?,                      // print only the first N hints
   key_hints: Bool,                   // print only the hints about loops and sealed groups
   solution: Bool,                    // print the solution too
@@ -33,6 +35,7 @@ Options is cli.Cli {
   width as "-w --width",
   difficulty as "-d --difficulty",
   seed as "-s --seed",
+  given as "--given A1,C3",
   print as "--print NAME"
 }
 
@@ -68,6 +71,10 @@ fn chosen_outline(options: Options) -> Outline {
   if options.drawing is some(file) { return Outline.of_drawing(io.read_text(file.path())) }
   width = options.width else default_width
   Outline.of_shape(options.outline else :rectangle, width, options.height else width)
+}
+
+fn given_names(options: Options) -> List<Text> {
+  options.given.flat_map(list => list.text().split(',').map(name => copy name))
 }
 
 fn puzzle_path(name: cli.File) -> Path { "{name.path()}.svg" }
@@ -138,7 +145,7 @@ fn main() -> u8 {
   }
 
   // A seed on the command line is the one that's used.
-  claim before maker.make(_, _, used) {
+  claim before maker.make(_, _, used, _) {
     any cli.read<Options>(_, _, _, _, _) returned asked { used == (asked.seed else used) }
   }
 
@@ -150,13 +157,22 @@ fn main() -> u8 {
     }
   }
 
+  given = tiles_named(outline, given_names(options)) catch e { return io.report(2, "wires: {e}") }
   seed = options.seed else u64(Random.below(1_000_000_000))
   title = "Turn the Wires Home ({options.difficulty}, seed {seed})"
-  if options.print is not none and not magazine.has_room(outline.grid, title) {
+  if options.print is not none and not magazine.has_room(outline.grid, title, given) {
+    if magazine.has_room(outline.grid, title) {
+      return io.report(4, "wires: too many given tiles for the page, so name fewer")
+    }
+
     return io.report(4, "wires: the board is too large for the page")
   }
 
-  puzzle = maker.make(outline, options.difficulty, seed) else {
+  made = maker.make(outline, options.difficulty, seed, given) catch NothingToTurn(_) {
+    return io.report(2, "wires: --given leaves the reader nothing to turn, so name fewer tiles")
+  }
+
+  puzzle = made else {
     problem: LogLine = "no {options.difficulty} board was found for this outline"
     return io.report(1, "wires: {problem}, so try another seed, size or difficulty")
   }

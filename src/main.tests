@@ -206,6 +206,77 @@ test "a disk with room for just one page leaves both old ones" with scenarios {
   })
 }
 
+const one_given: Str = embed "../test/pages/given_one.txt"
+const several_given: Str = embed "../test/pages/given_several.txt"
+const printed_given: Str = embed "../test/pages/given_printed.txt"
+const wide_given: Str = embed "../test/pages/given_wide.txt"
+const step_given: Str = embed "../test/pages/given_step.txt"
+
+const given_cases: [(Str, Str); 5] = [
+  ("--width 4 --height 3 --difficulty easy --seed 2 --given C1", one_given),
+  (
+    "--width 5 --difficulty medium --seed 3 --given c3,D1,a2,B1,d1 --key-hints --solution",
+    several_given,
+  ),
+  ("--width 6 --difficulty hard --seed 1 --given F6,A1 --key-hints --print issue", printed_given),
+  ("--width 28 --height 2 --difficulty easy --seed 5 --given AA2,D2,AB1,Z1 --hints 0", wide_given),
+  ("--drawing step.txt --difficulty easy --seed 1 --given G4,E1 --hints 2", step_given),
+]
+
+test "the editor's examples of given tiles" with scenarios {
+  (arguments, expected) = given_cases[each(0..5)]
+  with_tool(() => {
+    expect run_command(arguments) == CommandResult { stdout: expected }
+  })
+}
+
+test "the tiles of several lists are all given" with scenarios {
+  with_tool(() => {
+    page = run_command("-w 5 -s 3 --given c3,B1 --given A2,b1")
+    expect page.exit_code == 0 and page == run_command("-w 5 -s 3 --given B1,A2,C3")
+  })
+}
+
+test "a list that can't be used is refused with the reason, and touches no file" with scenarios {
+  (arguments, message) = each(
+    ("--drawing step.txt --given A1,F1", "--given names F1, where there's no tile"),
+    ("--width 5 --given B2,a6 --key-hints", "--given names a6, where there's no tile"),
+    ("--width 5 --given A1,3C", "--given takes names such as A1,C3, and 3C isn't one"),
+    ("--given -A1", "--given takes names such as A1,C3, and -A1 isn't one"),
+    ("--given 'A1, B2'", `--given takes names such as A1,C3, and " B2" isn't one`),
+    ("--given A1,", `--given takes names such as A1,C3, and "" isn't one`),
+    ("--given ''", "--given needs the name of at least one tile"),
+    ("--width 40 --given A41", "--given names A41, where there's no tile"),
+    (
+      "--drawing tee --given A1,B1,C1,B2",
+      "--given leaves the reader nothing to turn, so name fewer tiles",
+    ),
+  )
+
+  with_tool(() => {
+    write_old_pages()
+    command = "{arguments} --difficulty easy --seed 1"
+    expect run_command(command) == refusal(message)
+    expect run_command("{command} --print issue") == refusal(message)
+    expect has_old_pages()
+  })
+}
+
+test "a page with no room for the list says so, unless it has none for the board" with scenarios {
+  (height, message) = each(
+    (40, "too many given tiles for the page, so name fewer"),
+    (41, "the board is too large for the page"),
+  )
+
+  list = List.filled_by(20, row => "A{row + 1}").join(",")
+  with_tool(() => {
+    write_old_pages()
+    expect run_command("-w 4 --height {height} -d easy -s 1 --hints 0 --given {list} --print issue")
+      == CommandResult { exit_code: 4, stderr: "wires: {message}\n" }
+    expect has_old_pages()
+  })
+}
+
 fn expect_reference_page(
   shape: Shape,
   width: Length,
