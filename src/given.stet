@@ -1,16 +1,18 @@
 // Reads the editor's list of the tiles that are given, already turned the right way.
+import system { unquoted_line }
 import ./grid { Cell, column_named }
 import ./outline { Outline }
 
-// A name is as it was typed.
+// A name is kept as it was typed. Its message escapes only what a terminal can't safely show.
 pub type BadList = empty | malformed(Text) | no_tile(Text)
 
 pub BadList is Shown {
   fn text(self) -> LogLine {
     match self {
       :empty => "--given needs the name of at least one tile"
-      :malformed(name) => "--given takes names such as A1,C3, and {name} isn't one"
-      :no_tile(name) => "--given names {name}, where there's no tile"
+      :malformed(name) =>
+        unquoted_line("--given takes names such as A1,C3, and \"{name}\" isn't one")
+      :no_tile(name) => unquoted_line("--given names {name}, where there's no tile")
     }
   }
 }

@@ -241,8 +241,9 @@ test "a list that can't be used is refused with the reason, and touches no file"
   (arguments, message) = each(
     ("--drawing step.txt --given A1,F1", "--given names F1, where there's no tile"),
     ("--width 5 --given B2,a6 --key-hints", "--given names a6, where there's no tile"),
-    ("--width 5 --given A1,3C", "--given takes names such as A1,C3, and 3C isn't one"),
-    ("--given -A1", "--given takes names such as A1,C3, and -A1 isn't one"),
+    ("--width 5 --given A1,3C", `--given takes names such as A1,C3, and "3C" isn't one`),
+    ("--given -A1", `--given takes names such as A1,C3, and "-A1" isn't one`),
+    (`--given 'a\1'`, `--given takes names such as A1,C3, and "a\1" isn't one`),
     ("--given 'A1, B2'", `--given takes names such as A1,C3, and " B2" isn't one`),
     ("--given A1,", `--given takes names such as A1,C3, and "" isn't one`),
     ("--given ''", "--given needs the name of at least one tile"),
