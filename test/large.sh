@@ -37,4 +37,14 @@ expect_key_hints --width 2000 --outline oval --difficulty hard
 expect_key_hints --width 1000 --difficulty medium
 expect_key_hints --width 65000 --height 3 --difficulty hard
 expect_key_hints --width 3 --height 65000 --difficulty hard
+
+# A long list of given tiles adds its line, and changes neither the hints nor the solution.
+"$PROGRAM" --width 3 --height 65000 --difficulty hard --seed 1 --solution > page
+sed -n '/^Hints$/,$p' page > expected
+given=$(seq -s , -f 'c%g' 65000 -4 1)
+timeout 40 "$PROGRAM" --width 3 --height 65000 --difficulty hard --seed 1 --solution \
+  --given "$given" > page
+test "$(sed -n 4p page)" \
+  = "Already turned the right way: $(seq -s ', ' -f 'C%g' 4 4 64996) and C65000."
+sed -n '/^Hints$/,$p' page | cmp - expected
 rm page

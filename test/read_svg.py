@@ -3,9 +3,12 @@
 
 It also measures everything that's drawn, to check the margins and that nothing overlaps.
 """
+import filecmp
 import itertools
 import os
+import random
 import re
+import string
 import subprocess
 from collections import namedtuple
 from xml.etree import ElementTree
@@ -111,7 +114,7 @@ def check_border(border, squares, tiles, corner, side):
     )
 
 
-def read_board(shapes, labels):
+def read_board(shapes, labels, given):
     """Returns the tiles and the supply as read_picture does, the board's box and a tile's side."""
     def of_kind(kind):
         return [shape for shape in shapes if shape.get("class") == kind]
@@ -140,7 +143,13 @@ def read_board(shapes, labels):
     tiles = {place_at(square): read_wires(wires, square) for wires, square in pairs}
     lamps = {place for place, wires in tiles.items() if len(wires) == 1} - {place_at(supply)}
     assert sorted(map(place_at, of_kind("lamp"))) == sorted(lamps)
-    assert len(shapes) == 2 * len(tiles) + len(lamps) + 2
+
+    # The shades come first, so they hide nothing.
+    shades = of_kind("given")
+    assert sorted(map(place_at, shades)) == sorted(given) and shapes[:len(shades)] == shades
+    for shade in shades:
+        assert numbers(shade, "width", "height") == [side, side] and shade.get("fill") == "#ddd"
+    assert len(shapes) == 2 * len(tiles) + len(lamps) + len(given) + 2
     check_border(border, squares, tiles, (left, top), side)
     box = Box(left - 0.3, top - 0.3, 210.3 - left, top + side * len(rows) + 0.3)
     return (tiles, place_at(supply)), box, side
@@ -150,7 +159,7 @@ def overlap(a, b):
     return a.left < b.right and b.left < a.right and a.top < b.bottom and b.top < a.bottom
 
 
-def read_svg(name):
+def read_svg(name, given=()):
     """Returns the page's words and its board, after checking how they're laid out."""
     root = ElementTree.parse(name).getroot()
     size = [root.get(key) for key in ["width", "height", "viewBox"]]
@@ -164,7 +173,7 @@ def read_svg(name):
     lines = [read_line(part) for part in parts if part.tag == SVG + "g"]
     labels = [part for part in parts if part.tag == SVG + "text"]
     shapes = [part for part in parts if part.tag not in (SVG + "g", SVG + "text")]
-    board, board_box, side = read_board(shapes, labels)
+    board, board_box, side = read_board(shapes, labels, given)
 
     boxes = [board_box, *map(box_of, labels), *(box for _, line in lines for box in line)]
     for box in [*boxes, *map(box_of, shapes)]:
@@ -185,26 +194,56 @@ def run(arguments):
     return subprocess.run(command, capture_output=True, encoding="utf-8")
 
 
-def check_pages(arguments):
+def check_pages(arguments, given=()):
     print(arguments)
     page = run(f"{arguments} --solution").stdout
     result = run(f"{arguments} --solution --print page")
     assert (result.returncode, result.stdout) == (0, page), result.stderr
     opening, puzzle, hints, solution = PAGE.fullmatch(page).groups("")
     words = " ".join(f"{opening} {hints}".split())
-    assert read_svg("page.svg") == (words, read_picture(puzzle))
+    assert read_svg("page.svg", given) == (words, read_picture(puzzle))
     title = opening.splitlines()[0]
     assert read_svg("page-solution.svg") == (f"{title} Solution", read_picture(solution))
 
 
-def check_fullest_pages(arguments):
+def check_fullest_pages(arguments, given=()):
     """Takes the command's advice if the hints don't fit, and checks that one more wouldn't."""
     advice = run(f"{arguments} --print page").stderr
     if advice:
         most = int(re.fullmatch(r"wires: too many hints .*, so try --hints (\d+)\n", advice)[1])
         assert run(f"{arguments} --hints {most + 1} --print page").stderr == advice
         arguments += f" --hints {most}"
-    check_pages(arguments)
+    check_pages(arguments, given)
+
+
+def name_of(place):
+    letters = ["", *string.ascii_uppercase][place[0] // 26] + string.ascii_uppercase[place[0] % 26]
+    return f"{letters}{place[1] + 1}"
+
+
+def check_given(arguments, count):
+    """Gives some tiles at random, and compares the pages with those that have none given."""
+    def parts(more):
+        return PAGE.fullmatch(run(f"{arguments} {more} --solution").stdout).groups()
+
+    opening, puzzle, hints, answer = parts("")
+    (tiles, supply), (solution, _) = read_picture(puzzle), read_picture(answer)
+    rng = random.Random(arguments)
+    given = {supply, *rng.sample(sorted(tiles), count)}
+    *names, last = map(name_of, sorted(given, key=lambda place: place[::-1]))
+    typed = [rng.choice([name, name.lower()]) for name in [*names, last, last]]
+    rng.shuffle(typed)
+    option = f"--given {','.join(typed)}"
+
+    new_opening, new_puzzle, *rest = parts(option)
+    listed = f"{', '.join(names)} and {last}" if names else last
+    assert new_opening == f"{opening}\nAlready turned the right way: {listed}."
+    assert read_picture(new_puzzle) == (tiles | {at: solution[at] for at in given}, supply)
+    assert rest == [hints, answer]
+
+    check_fullest_pages(f"{arguments} {option}", given)
+    assert run(f"{arguments} --hints 0 --print usual").returncode == 0
+    assert filecmp.cmp("page-solution.svg", "usual-solution.svg", shallow=False)
 
 
 for kind in ["", "--key-hints"]:
@@ -222,3 +261,10 @@ check_pages(f"--width 25 --difficulty medium --seed {2**64 - 1} --hints 0")
 with open("ring", "w") as drawing:
     drawing.write("\n..####...\n..#..#\n..####\n.........\n")
 check_pages("--drawing ring --difficulty easy --seed 1")
+
+check_given("--drawing ring --difficulty easy --seed 1", 3)
+for seed, outline in enumerate(["rectangle", "oval", "diamond", "frame", "house", "bulb"]):
+    check_given(f"-o {outline} -w 7 -d easy -s {seed}", seed)
+    check_given(f"-o {outline} -w 13 -d hard -s {seed} --key-hints", 10 * seed)
+check_given("-w 29 --height 9 -d medium -s 1", 200)
+check_given("-w 28 --height 40 -d easy -s 1 --key-hints", 8)
