@@ -47,15 +47,33 @@ pub fn Grid.offset(self, side: Side) -> Int {
 }
 
 // Names a cell as a spreadsheet does: A1, B1 and so on, with AA1 after Z1.
-pub fn Grid.name(self, cell: Cell) -> Text { "{column_name(@column(cell))}{@row(cell) + 1}" }
+pub fn Grid.name(self, cell: Cell) -> Text {
+  claim result.bytes == @spelling(cell)
+
+  "{column_name(@column(cell))}{@row(cell) + 1}"
+}
+
+pub spec fn Grid.spelling(self, cell: Cell) -> [u8] {
+  letters_of(cell % @stride) + decimal(cell / @stride)
+}
+
+pub spec fn letters_of(column: Int) -> [u8] {
+  decreases column
+
+  if column < 0 { [] } else { letters_of(column / 26 - 1) + [u8(Int('A') + column % 26)] }
+}
 
 pub fn column_name(column: Int) -> Text {
+  claim if column >= 0 { result.bytes == letters_of(column) }
+
   var name = ""
   add_letters(column, edit name)
   name
 }
 
 fn add_letters(column: Int, edit text: Text) {
+  claim if column >= 0 { text.bytes == (old text).bytes + letters_of(column) }
+
   if column >= 26 { add_letters(column / 26 - 1, edit text) }
   text.push(u8(Int('A') + column % 26))
 }
@@ -63,9 +81,12 @@ fn add_letters(column: Int, edit text: Text) {
 // Returns the column that has these capitals, if it's one of the first `width`.
 pub fn column_named(letters: [u8], width: Length) -> Int? {
   require letters.size > 0, every letter in letters { 'A' <= letter <= 'Z' }
+  claim if result is some(column) { 0 <= column < width and letters_of(column) == letters }
 
   var column = -1
-  for letter in letters {
+  for at, letter in letters {
+    invariant -1 <= column < width and letters_of(column) == letters[..at]
+
     column = (column + 1) * 26 + (Int(letter) - Int('A'))
     if column >= width { return none }
   }

@@ -24,7 +24,11 @@ pub fn puzzle_page(puzzle: Puzzle, title: Str, kind: HintKind, hint_count: Size)
       and with_hints(puzzle, title, kind, most + 1) is none
   }
 
-  // The solution is never drawn here, and just the given tiles are shaded.
+  // The solution is never drawn here, and just the given tiles are listed and shaded.
+  claim before page.introduction(grid, listed) {
+    grid == puzzle.board.grid and listed == puzzle.given
+  }
+
   claim before svg.document(_, board, wiring, shaded) {
     board == puzzle.board and wiring == board.wires and shaded == puzzle.given
   }

@@ -120,6 +120,15 @@ fn main() -> u8 {
       }
   }
 
+  // The given tiles are those that the command line names.
+  claim before page.print_page(printed, _, _, _, _, _) {
+    any cli.read<Options>(_, _, _, _, _) returned asked {
+      any tiles_named(shape, names) returned cells {
+        shape == printed.outline and names == given_names(asked) and cells == printed.given
+      }
+    }
+  }
+
   // The files have the pages of the terminal's puzzle, with its title and its choice of hints.
   claim before page.print_page(printed, heading, kind, hint_count, _, _) {
     every save_pages(_, first, second) returned _ {

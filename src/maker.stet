@@ -6,6 +6,7 @@ import ./grid { Cell }
 import ./outline { Outline }
 import ./puzzle { Puzzle }
 import ./repair { Repairer }
+import ./rules { is_in }
 import ./solver { Difficulty }
 import ./tile { Sides, turned }
 import ./tree { Tree }
@@ -154,6 +155,11 @@ fn scrambled(solution: Board, edit rng: Rng) -> Board {
 
 // Turns the given tiles as they are in the solution.
 fn with_given(take board: Board, solution: [Sides], given: [Cell]) -> Board {
+  claim result.grid == (old board).grid and result.supply == (old board).supply
+  claim every cell in 0..result.wires.size {
+    result.wires[cell] == if is_in(given, cell) { solution[cell] } else { (old board).wires[cell] }
+  }
+
   for cell in given { board.wires[cell] = solution[cell] }
   board
 }

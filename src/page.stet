@@ -20,6 +20,11 @@ const instructions: List<Text> = [
 
 // Returns the lines between the title and the board.
 pub fn introduction(grid: Grid, given: [Cell]) -> List<Text> {
+  claim before wording.series(listed, _) {
+    listed.size == given.size
+      and every at in 0..given.size { listed[at].bytes == grid.spelling(given[at]) }
+  }
+
   if given.is_empty() { return instructions }
   names = given.map(cell => grid.name(cell))
   instructions + ["Already turned the right way: {wording.series(names, "and")}."]
@@ -75,6 +80,10 @@ pub fn print_page<E>(
     wording.write_key_hint.calls.size
       == if kind is :key { min(hint_count, puzzle.trials.size) } else { 0 }
   }
+
+  // Just the puzzle's given tiles are listed.
+  claim before introduction(grid, listed) { grid == puzzle.board.grid and listed == puzzle.given }
+  claim if succeeds { introduction.calls.size == 1 }
 
   // These are checked before anything is printed.
   keys = if kind is :key and hint_count > 0 { key_hints_for(puzzle) } else { List<KeyHint>() }
