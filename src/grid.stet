@@ -85,6 +85,7 @@ pub fn column_named(letters: [u8], width: Length) -> Int? {
 
   var column = -1
   for at, letter in letters {
+    // The letters so far are a column's whole name, and -1 has none.
     invariant -1 <= column < width and letters_of(column) == letters[..at]
 
     column = (column + 1) * 26 + (Int(letter) - Int('A'))
