@@ -31,6 +31,7 @@ Makes rotating-wire puzzles. The reader turns square tiles until the supply (■
 | `--drawing FILE` | An outline of your own, with `#` for a tile and `.` or a space for a gap |
 | `--difficulty NAME` | `easy` only needs tiles to be fitted to their neighbors. `medium` (the default) also needs a loop to be ruled out, and `hard` needs a sealed group to be ruled out. |
 | `--seed N` | Makes the same puzzle again, given the same outline and difficulty. Each page prints its seed. |
+| `--given A1,C3` | Prints these tiles already turned the right way, and lists them above the board |
 | `--key-hints` | Prints only the hints that rule out a loop or a sealed group. The reader fits tiles to their neighbors in between. |
 | `--hints N` | Prints only the first N hints, or the first N key hints |
 | `--solution` | Prints the solution too |
@@ -57,6 +58,20 @@ and its solution, on one core:
 A hard one of 5,000 by 5,000 takes 11 seconds and 700 MB. With `--key-hints`, one of 10,000 by
 10,000 takes 41 seconds and 2.5 GB.
 
+## A few tiles to start from
+    tmp/wires --width 5 --seed 3 --given c3,D1,a1
+
+```text
+Already turned the right way: A1, D1 and C3.
+```
+
+Tiles are named as in the hints, in capitals or small letters, with commas between and no spaces.
+The order doesn't matter, and a repeat counts once. The other tiles, the title, the hints and the
+solution are as without the option, so the difficulty and the hints take no account of the help.
+
+The list is a bad option if it's empty, or has a malformed name or a cell with no tile. So is one
+that has all the tiles that lay wrong, since the board would be printed solved.
+
 ## A page for the magazine
     tmp/wires --width 10 --difficulty hard --seed 1 --key-hints --print tmp/issue
 
@@ -66,10 +81,12 @@ A hard one of 5,000 by 5,000 takes 11 seconds and 700 MB. With `--key-hints`, on
 
 NAME.svg has the title, the instructions, the board and the terminal's hints, and NAME-solution.svg
 has the solved board. Each is one upright A4 page with 15 mm margins, and needs no other file. Tiles
-are as large as the room allows, from 6 to 14 mm a side.
+are as large as the room allows, from 6 to 14 mm a side. NAME.svg lists any given tiles too, and has
+a light gray background behind each.
 
 Any board of up to 10 by 10 fits with 16 key hints, and one of up to 28 columns and 40 rows fits
 with no hints. If there are too many hints, the command says how many would fit, and writes nothing.
+The list of given tiles takes some of that room.
 
 The hints are in 8-point type, and their tile symbols are drawn. All text is in a fixed-width font:
 DejaVu Sans Mono, Menlo, Liberation Mono or Courier, whichever the printer has. The lines are
@@ -87,6 +104,7 @@ measured for those, so a wider font in their place could overlap the symbols or 
 | rules, distances, check_request, check_solution, check_hints, puzzle | State the rules, and check each puzzle before it's printed |
 | fit_rules, proofs/ | State what it means for a turn to fit, and prove it of words and blocks. Nothing there runs. |
 | fitting, key_hints, key_rules | Solve the board again as a reader of key hints would, and state what that reader knows |
+| given | Read the names of the given tiles |
 | sheet, wording, picture, page | Print the page, a part at a time |
 | typeset, layout, svg, magazine | Wrap the text, place it and the board on A4, and draw the two files |
 | reference/ | The same maker without the tuning, which only the tests use |
@@ -107,7 +125,9 @@ that keeps them:
   a hard one's rule out a sealed group. So no board is harder than was asked.
 - If key hints are printed, a reader who fits tiles until stuck before each one finds its tile with
   just the turns that it lists. Its trial is true given what they know by then, and drops at least
-  one of those turns. After the last, fitting leaves just the solution.
+  one of those turns. After the last, fitting leaves just the solution. This reader makes no use of
+  given tiles.
+- Each given tile lies as it does in the solution.
 
 That the maker finds a puzzle which passes is only tested. It would stop with a panic if one didn't.
 
@@ -116,7 +136,9 @@ That the maker finds a puzzle which passes is only tested. It would stop with a 
 |-|-|
 | The puzzle that's printed was checked against the difficulty and the outline that were asked for. A drawing's outline is just its `#` cells, and a built-in one lies on a grid of the width and height that were given. | Which cells a built-in shape covers is only tested, as is reading the options. A flat shape may not reach its grid's sides. |
 | The maker is given the seed that was asked for, and the compiler lets it use no clock, file or other randomness. | That the title shows the right seed and difficulty is only tested. |
-| The board isn't already solved. | |
+| The board isn't already solved, even with its given tiles. | That's checked on every run, and such a list is refused. |
+| The given tiles are just those that were named, each once, row by row and left to right. They're the ones that both pages are told to list, and that NAME.svg is told to shade. NAME-solution.svg is told to shade none. Giving them turns no other tile. | Splitting the list at its commas, joining the names into a line and drawing the shades are only tested. So are that every tile's name is accepted, which bad name is reported, and that the seed keeps its puzzle and its hints. |
+| The program reads no file but the drawing that `--drawing` names. | This is proved of the code. The runtime doesn't enforce it too, since it allows reads wherever `--print` may write. Saving a page opens the old one to keep its permissions, but doesn't read its contents. |
 | The terminal's page has as many hints or key hints as were asked for, if there are that many, in order and numbered from 1. Each line is written from the hint and the trial that were checked together. | The words of a line, the earlier hints that it cites, the pictures, and copying it all to the output are only tested. test/read_page.py reads printed pages, and verifies each sentence. |
 | On a printed page, the board with its labels and each line of text have places of their own, between the top and bottom margins. The board is centered between the side margins, and its tiles are the largest that fit, from 6 to 14 mm. Wrapping breaks only at spaces, loses nothing, and leaves no line wider than 180 mm. | This is for the lengths that the program works out. That what's drawn stays in its place is only tested, and the letters' widths are assumed. |
 | NAME.svg is drawn from the terminal's unsolved board, and NAME-solution.svg from its solution. Both are made with the terminal's title, and the first with its kind and number of hints. | That the files then show each tile and hint is only tested. test/read_svg.py reads them back, measures them, and compares them with the terminal's page. |
@@ -130,5 +152,6 @@ That the maker finds a puzzle which passes is only tested. It would stop with a 
 - That the solver finds every loop and sealed group that a plain one does, and that a sweep gets
   stuck where the solver would. Small boards' solutions are also counted by brute force.
 - That the supply is the tile nearest the middle.
-- That a 10 by 10 fits on the page with 16 key hints of the longest kind, and 28 by 40 with none.
+- That a 10 by 10 fits on the page with 16 key hints of the longest kind, and 28 by 40 with none,
+  if no tile is given.
 - That a seed gives the same page as in the untuned maker, byte for byte.
