@@ -110,6 +110,11 @@ measured for those, so a wider font in their place could overlap the symbols or 
 | reference/ | The same maker without the tuning, which only the tests use |
 
 ## What's proved and what's tested
+The proofs are about the puzzle as the program holds it. That the words and pictures then show it
+rightly is only tested, on the terminal and on paper. test/read_page.py reads the terminal's pages
+and verifies each sentence. test/read_svg.py reads the two files back, measures them, and compares
+them with the terminal's page.
+
 ### Checked on every run
 These rules are checked before anything is printed, and the check is proved to pass only a puzzle
 that keeps them:
@@ -117,41 +122,43 @@ that keeps them:
   there's a lamp.
 - It has exactly one solution, counting turns that look the same as one.
 - That solution has no loose ends or loops, and unbroken wires lead from every tile to the supply.
-- Each hint follows from the tiles and the earlier hints, by applying the rules only to the tiles
-  that it names and their edges. All the hints together leave just the solution.
-- Each hint that rules out a loop or a sealed group has its own trial, and no trial is left over.
-  A trial names at most 24 tiles, and what it says would happen to them is true.
-- An easy board's hints have no trials. A medium one's rule out a loop and never a sealed group, and
-  a hard one's rule out a sealed group. So no board is harder than was asked.
-- If key hints are printed, a reader who fits tiles until stuck before each one finds its tile with
-  just the turns that it lists. Its trial is true given what they know by then, and drops at least
-  one of those turns. After the last, fitting leaves just the solution. This reader makes no use of
-  given tiles.
+- Each hint follows from the earlier hints and the tiles that it names. All the hints together leave
+  just the solution.
+- When a hint says that a turn would close a loop or seal off a group, that's true, and the loop or
+  group has at most 24 tiles.
+- No board is harder than was asked. An easy board's hints only fit tiles to their neighbors. A
+  medium one's rule out a loop and never a sealed group, and a hard one's rule out a sealed group.
+- A reader who fits tiles until stuck before each key hint finds its tile with just the turns that
+  it lists. The hint is true given what they know by then, and rules out at least one of those
+  turns. After the last, fitting leaves just the solution. This reader makes no use of given tiles.
 - Each given tile lies as it does in the solution.
+- The board isn't already solved, even with its given tiles. A list that would solve it is refused.
 
 That the maker finds a puzzle which passes is only tested. It would stop with a panic if one didn't.
 
 ### Proved
 | What | Where the proof stops |
 |-|-|
-| The puzzle that's printed was checked against the difficulty and the outline that were asked for. A drawing's outline is just its `#` cells, and a built-in one lies on a grid of the width and height that were given. | Which cells a built-in shape covers is only tested, as is reading the options. A flat shape may not reach its grid's sides. |
-| The maker is given the seed that was asked for, and the compiler lets it use no clock, file or other randomness. | That the title shows the right seed and difficulty is only tested. |
-| The board isn't already solved, even with its given tiles. | That's checked on every run, and such a list is refused. |
-| The given tiles are just those that were named, each once, row by row and left to right. They're the ones that both pages are told to list, and that NAME.svg is told to shade. NAME-solution.svg is told to shade none. Giving them turns no other tile. | Splitting the list at its commas, joining the names into a line and drawing the shades are only tested. So are that every tile's name is accepted, which bad name is reported, and that the seed keeps its puzzle and its hints. |
+| The puzzle that's printed was checked against the difficulty and the outline that were asked for. A drawing's outline is just its `#` cells, and a built-in one lies on a grid of the width and height that were asked for. | Which cells a built-in shape covers is only tested, as is reading the options. A flat shape may not reach its grid's sides. |
+| The maker gets the seed that was asked for, and uses no clock, file or other randomness. | That the title shows the right seed and difficulty is only tested. |
+| The tiles to be listed as given, and shaded on the puzzle's printed page, are just those that were named, each once, row by row and left to right. The solution's page gets none to shade. | These are only tested: that the list is split at its commas, that every tile's name is accepted, and that giving tiles changes no other tile and no hint. |
 | The program reads no file but the drawing that `--drawing` names. | This is proved of the code. The runtime doesn't enforce it too, since it allows reads wherever `--print` may write. Saving a page opens the old one to keep its permissions, but doesn't read its contents. |
-| The terminal's page has as many hints or key hints as were asked for, if there are that many, in order and numbered from 1. Each line is written from the hint and the trial that were checked together. | The words of a line, the earlier hints that it cites, the pictures, and copying it all to the output are only tested. test/read_page.py reads printed pages, and verifies each sentence. |
+| The terminal's page has as many hints or key hints as were asked for, if there are that many. They're the ones that were checked, in order and numbered from 1. | Which earlier hints a line cites is only tested. |
 | On a printed page, the board with its labels and each line of text have places of their own, between the top and bottom margins. The board is centered between the side margins, and its tiles are the largest that fit, from 6 to 14 mm. Wrapping breaks only at spaces, loses nothing, and leaves no line wider than 180 mm. | This is for the lengths that the program works out. That what's drawn stays in its place is only tested, and the letters' widths are assumed. |
-| NAME.svg is drawn from the terminal's unsolved board, and NAME-solution.svg from its solution. Both are made with the terminal's title, and the first with its kind and number of hints. | That the files then show each tile and hint is only tested. test/read_svg.py reads them back, measures them, and compares them with the terminal's page. |
-| No other file is saved. Neither is touched unless the page fits, and nothing is printed unless both were saved. The number of hints that's advised fits, and one more doesn't. | The exit codes and messages are only tested, as is that one file stays when the other can't be written. |
-| In a word of 64 cells or a block of 512, each tile starts with each turn that looks different. A round of fitting drops just the turns that don't fit. When fitting stops, all that are left fit, and none was dropped that could have stayed. | This is for one word or block, given its neighbors. Copying a tree into the planes, and going from one word or block to the next until the whole board fits, are only tested. |
-| A turn doesn't fit just when it would leave a loose end however some neighbor lay. Words never drop a tile's hidden turn, and blocks have no plane for it. | The first assumes that the hidden wiring has no loose end at that tile, and that the neighboring words' or blocks' planes are up to date. |
+| The puzzle's printed page is made from the unsolved board, and the solution's page from its solution. They get the terminal's title and choice of hints. | That the first page ends up in NAME.svg and the second in NAME-solution.svg is only tested. |
+| No other file is saved. Neither is touched unless the page fits, and nothing is printed if saving fails. | These are only tested: that both files get written, and that one stays when the other can't be. Two runs at once with the same NAME, or an interrupted run, can leave a puzzle beside another's solution. |
+| If there are too many hints for the page, the number that's advised fits that puzzle, and one more doesn't. | Without `--seed`, the next run makes another puzzle, so the number may not fit it. |
+| The maker's fast way of fitting tiles starts with every turn that looks different. It drops just the turns that would leave a loose end however a neighbor lay, and never the solution's. | This is for one patch of 64 or 512 cells, assuming that the solution has no loose end there and that what's known of the patches around it is up to date. Fitting the whole board from patches is only tested. |
 
 ### Only tested
 - That no board is easier than was asked. Two plain solvers, one of them in test/read_page.py, have
-  to get stuck without the hardest reasoning. The largest board that's tried is 130 by 101.
-- That the solver finds every loop and sealed group that a plain one does, and that a sweep gets
-  stuck where the solver would. Small boards' solutions are also counted by brute force.
+  to get stuck without the hardest reasoning. They use no given tiles, and no loop of more than 24
+  tiles, and either can make a board easier. The largest board that's tried is 130 by 101.
+- That the solver finds every loop and sealed group that a plain one does, and that its shortcut for
+  large boards gets stuck in the same places. Small boards' solutions are also counted by brute
+  force.
 - That the supply is the tile nearest the middle.
 - That a 10 by 10 fits on the page with 16 key hints of the longest kind, and 28 by 40 with none,
   if no tile is given.
 - That a seed gives the same page as in the untuned maker, byte for byte.
+- The exit codes and the error messages, including which bad name is reported.
