@@ -44,7 +44,7 @@ No puzzle or hint was wrong, and nothing panicked. There are two bugs, both in `
 
 ### What was tried
 - About 1,600 pages of random drawings and shapes, with every hint and the difficulty verified by
-  test/read_page.py. 94,000 boards of up to 15,000 cells, mostly large enough for sweeps, for panics.
+  test/read_page.py. 94,000 boards of up to 20,000 cells, mostly large enough for sweeps, for panics.
 - Every shape at every size up to 24 by 24. Lattices, combs, snakes and rings of up to 3,000 by
   3,000, which each took under 3 seconds.
 - About 1,500 printed pages with random given tiles, read back by test/read_svg.py. None was looked
