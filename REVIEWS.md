@@ -55,3 +55,50 @@ No puzzle or hint was wrong, and nothing panicked. There are two bugs, both in `
 - Saving through links, to a pipe, under long names and past a limit on file size, and printing to
   a full disk. A trace of one run's system calls shows no file read but the drawing.
 - Not tried: a board that's too large for memory.
+
+## 2027-01-09, a second review, of af08943
+This one looked where the first didn't. No puzzle or hint was wrong, and nothing panicked. There's
+one more bug in `--print`, a rare one. The code hasn't changed, so the two above still stand.
+
+### Bugs
+**3. In a shared folder, a refused `--print` can still replace the solution's page.** The folder has
+the sticky bit, as /tmp does. NAME.svg is a colleague's file that anyone may write, and
+NAME-solution.svg is the editor's own, or is missing. This was run as root, with `setpriv` to take
+away the privileges that an editor wouldn't have:
+
+    mkdir -m 1777 team && tmp/main -s 1 --key-hints --print team/q > /dev/null
+    chmod 666 team/q.svg && chown 1234 team team/q.svg
+    setpriv --bounding-set=-all --inh-caps=-all tmp/main -s 2 --key-hints --print team/q
+    grep -o 'seed [0-9]*' team/*
+
+- Right: exit 3, with both files still of seed 1. NOTES.md says that if one file can't be written,
+  the other is left as it was, barring a crash or a disk's fault.
+- Seen: exit 3, and a message that access to team/q.svg is denied. That file still has seed 1, but
+  q-solution.svg has seed 2, so the old solution's page is gone. The message doesn't mention it. It
+  takes no second run and no luck with timing.
+
+### For the owner to decide
+- Don't count on README.md's exit 102 for a board that's too large for memory. It came under
+  `ulimit -v`. With no limit, on a machine of 24 GB, `-w 65000` started without a warning, though it
+  needs about 118 GB. I ended it after 100 seconds, at 15 GB, so I didn't see how it would stop.
+- Very wide blank margins can cost an outline its board, as well as time. A 5 by 5 square got a hard
+  board for each of 40 seeds, in 0.02 seconds at most. In the middle of 1,000 by 1,000 periods, 20
+  of the seeds got exit 1. In 2,000 by 2,000, 30 did, and `-d hard -s 32` took 21 seconds. In 300 by
+  300, none failed.
+- "Nearest the middle" counts steps along rows and columns. Around a diamond-shaped hole in a
+  drawing of 11 by 11, the supply was 4 cells from the middle, and another tile was 2.8 in a
+  straight line.
+
+### What was tried
+- Pages were drawn with librsvg in DejaVu Sans Mono. Three puzzle pages were looked at, with hints,
+  key hints and given tiles, and all read well. On 226 more pages, no ink crossed the margins.
+- New kinds of outline at each difficulty, for panics and slow runs only: 15 randomly pitted squares,
+  about 2,300 repeating patterns of up to 2 million cells, and 1,200 long corridors with few lamps.
+  None took over 2 seconds, and each had an easy board.
+- A sparse easy board of 65,000 by 33,301, whose cell numbers pass 2^31. Its solution and every hint
+  were verified by test/read_page.py's checks. A hard 11,000 by 11,000, with 136 million hints, took
+  43 seconds and 3.2 GB, and only its last lines were read.
+- 300 runs without `--seed` were each made again, byte for byte, from the seed in the title.
+- Saving to read-only files and folders, a colleague's files, locked files, hard links, and names
+  that have a line break or aren't UTF-8. Standard output closed, or sent to one of the two pages.
+- Not tried: letting the machine run out of memory, and any other font or viewer.
