@@ -263,6 +263,27 @@ test "a list that can't be used is refused with the reason, and touches no file"
   })
 }
 
+fn too_easy(level: Difficulty) -> CommandResult {
+  refusal("--given would make the board {level}, so try other tiles or another seed")
+}
+
+test "a list that leaves the board easier is refused, before too many hints" with scenarios {
+  (arguments, level) = each(
+    ("--width 7 --difficulty hard --seed 96 --given D3", Difficulty.easy),
+    ("--width 6 --difficulty hard --seed 7 --given B3", Difficulty.medium),
+    ("--width 7 --difficulty medium --seed 5 --given C4", Difficulty.easy),
+  )
+
+  with_tool(() => {
+    write_old_pages()
+    for more in ["", "--key-hints", "--hints 0", "--print issue", "--hints 0 --print issue"] {
+      expect run_command("{arguments} {more}") == too_easy(level)
+    }
+
+    expect has_old_pages()
+  })
+}
+
 test "a page with no room for the list says so, unless it has none for the board" with scenarios {
   (height, message) = each(
     (40, "too many given tiles for the page, so name fewer"),
