@@ -1,5 +1,8 @@
 // These tests run the real main on a simulated machine.
+import random
 import server/scenarios { CommandResult, main_host, read_file, run_command, write_file }
+import ./board { Board }
+import ./plain
 import ./reference/outline as reference_outline
 import ./reference/page as reference
 
@@ -281,6 +284,35 @@ test "a list that leaves the board easier is refused, before too many hints" wit
     }
 
     expect has_old_pages()
+  })
+}
+
+test "as a list grows, it's refused just if a plain reader who uses it finds the board easier" (
+  shape: Shape,
+  width: Magazine,
+  seed: u64,
+) with scenarios {
+  set_time_limit(120s)
+  asked = each(Difficulty.all)
+  usual = maker.make(Outline.of_shape(shape, width, 7), asked, seed) else return
+  (grid, tiles) = (usual.board.grid, plain.tiles_of(usual.board))
+  solved = plain.tiles_of(Board { ..usual.board, wires: usual.solution })
+  var places = solved.keys(), rng = random.new(seed)
+  rng.shuffle(edit places)
+  with_tool(() => {
+    for count in [1, 2, 4, 7, 11, 16, 24, places.size] {
+      given = places.first_items(count)
+      found = Difficulty.all[plain.level_of(solved, given) else panic("the reader is stuck")]
+      list = given.map(place => grid.name(grid.cell(place.0, place.1))).join(",")
+      result = run_command("-o {shape} -w {width} --height 7 -d {asked} -s {seed} --given {list}")
+      if tiles.all((place, wires) => wires == solved[place] or given.has(place)) {
+        expect result == refusal("--given leaves the reader nothing to turn, so name fewer tiles")
+      } else if found == asked {
+        expect result.exit_code == 0 and result.stdout.starts_with("Turn the Wires Home ({found},")
+      } else {
+        expect result == too_easy(found)
+      }
+    }
   })
 }
 

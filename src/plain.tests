@@ -108,8 +108,11 @@ pub fn turns(wires: Int) -> List<Int> {
   all.sorted()
 }
 
-pub fn all_choices(tiles: Tiles) -> Choices {
-  Map.of_pairs(tiles.map((place, wires) => (place, turns(wires))))
+// A given tile stays as it lies.
+pub fn all_choices(tiles: Tiles, given: [Place] = []) -> Choices {
+  var choices = Map.of_pairs(tiles.map((place, wires) => (place, turns(wires))))
+  for place in given { choices[place] = [tiles[place]] }
+  choices
 }
 
 // Drops the choices that no choice of a neighbor fits, until there are none.
@@ -188,8 +191,8 @@ pub fn seals_group(edit choices: Choices, place: Place, wires: Int) -> Bool {
 }
 
 // Deduces all that it can. Level 0 is easy, 1 is medium and 2 is hard.
-pub fn deduce(tiles: Tiles, level: Int) -> Choices {
-  var choices = all_choices(tiles), has_changed = true
+pub fn deduce(tiles: Tiles, level: Int, given: [Place] = []) -> Choices {
+  var choices = all_choices(tiles, given), has_changed = true
   while has_changed {
     has_changed = false
     drop_misfits(edit choices)
@@ -210,8 +213,8 @@ pub fn deduce(tiles: Tiles, level: Int) -> Choices {
 }
 
 // Returns the lowest level that solves the board.
-pub fn level_of(tiles: Tiles) -> Int? {
-  [0, 1, 2].find_where(level => deduce(tiles, level).all((_, left) => left.size == 1))
+pub fn level_of(tiles: Tiles, given: [Place] = []) -> Int? {
+  [0, 1, 2].find_where(level => deduce(tiles, level, given).all((_, left) => left.size == 1))
 }
 
 // Counts the solutions by trying every turn of every tile.
