@@ -1,19 +1,15 @@
 # Notes
 
 ## Open questions
-- Should a `--given` list that leaves the reader nothing to turn be printed anyway? Here it's a bad
-  option, since the board would be the solution, which rule 8 keeps off the puzzle's page. It takes
-  just the tiles that lay wrong, so on a tiny board one name can be enough.
-- Should the difficulty and the key hints allow for the given tiles? Here they don't, since the title
-  and the hints stay the same. So rules 5 and 7 are about the puzzle without them. A reader who uses
-  them may find the board easier, or have already dropped a turn that a key hint lists.
+None.
 
 ## Rules that must always hold
 1. Every published board has exactly one solution. Turns of a tile that look the same count as one.
 2. That solution has no loose ends and no loops, and the supply reaches every lamp.
 3. Each hint follows from the tiles and the earlier hints alone.
 4. A reader who follows all the hints ends up with the solution.
-5. A board fills the outline that the editor chose, and is exactly as hard as they asked.
+5. A board fills the outline that the editor chose, and is exactly as hard as they asked, for a
+   reader who starts with the given tiles fixed.
 6. The same options and seed give the same puzzle.
 7. A reader who fits tiles until stuck, and reads the next key hint each time, can verify every one
    from what they know by then, and ends at the solution.
@@ -55,5 +51,7 @@
   one in `A1,` or `A1,,B2`.
 - If `--given` is used more than once, the tiles of all its lists are given.
 - A bad name is reported before a page that doesn't fit, or an outline that has no board.
+- A list is judged against the puzzle only once the page has room for the board and the list. Then
+  nothing to turn is reported first, then an easier board, and then too many hints.
 - The line of given tiles takes room on the puzzle's page, so fewer hints may fit. If the board would
   fit but for that line, the message says so, and the exit code is 4.

@@ -67,10 +67,12 @@ Already turned the right way: A1, D1 and C3.
 
 Tiles are named as in the hints, in capitals or small letters, with commas between and no spaces.
 The order doesn't matter, and a repeat counts once. The other tiles, the title, the hints and the
-solution are as without the option, so the difficulty and the hints take no account of the help.
+solution are as without the option.
 
 The list is a bad option if it's empty, or has a malformed name or a cell with no tile. So is one
-that has all the tiles that lay wrong, since the board would be printed solved.
+that has all the tiles that lay wrong, since the board would be printed solved, and one that makes
+the board easier than was asked, for a reader who starts with those tiles fixed. The message says
+whether it would be easy or medium.
 
 ## A page for the magazine
     tmp/wires --width 10 --difficulty hard --seed 1 --key-hints --print tmp/issue
@@ -151,9 +153,10 @@ That the maker finds a puzzle which passes is only tested. It would stop with a 
 | The maker's fast way of fitting tiles starts with every turn that looks different. It drops just the turns that would leave a loose end however a neighbor lay, and never the solution's. | This is for one patch of 64 or 512 cells, assuming that the solution has no loose end there and that what's known of the patches around it is up to date. Fitting the whole board from patches is only tested. |
 
 ### Only tested
-- That no board is easier than was asked. Two plain solvers, one of them in test/read_page.py, have
-  to get stuck without the hardest reasoning. They use no given tiles, and no loop of more than 24
-  tiles, and either can make a board easier. The largest board that's tried is 130 by 101.
+- That no board is easier than was asked, even with its given tiles, and that no list which keeps
+  the difficulty is refused as too easy. Two plain solvers, one of them in test/read_page.py, have to
+  get stuck without the hardest reasoning. They use no loop of more than 24 tiles, which can make a
+  board easier. The largest board that's tried is 130 by 101.
 - That the solver finds every loop and sealed group that a plain one does, and that its shortcut for
   large boards gets stuck in the same places. Small boards' solutions are also counted by brute
   force.

@@ -8,7 +8,7 @@ import system { Fs }
 import ./given { tiles_named }
 import ./grid { Length }
 import ./magazine { TooManyHints }
-import ./maker { NothingToTurn }
+import ./maker { NothingToTurn, TooEasy }
 import ./outline { Outline, Problem, Shape }
 import ./page { HintKind }
 import ./solver { Difficulty }
@@ -177,8 +177,13 @@ fn main() -> u8 {
     return io.report(4, "wires: the board is too large for the page")
   }
 
-  made = maker.make(outline, options.difficulty, seed, given) catch NothingToTurn(_) {
-    return io.report(2, "wires: --given leaves the reader nothing to turn, so name fewer tiles")
+  made = maker.make(outline, options.difficulty, seed, given) catch e {
+    problem: LogLine = match e {
+      NothingToTurn(_) => "leaves the reader nothing to turn, so name fewer tiles"
+      TooEasy { needed } => "would make the board {needed}, so try other tiles or another seed"
+    }
+
+    return io.report(2, "wires: --given {problem}")
   }
 
   puzzle = made else {

@@ -7,7 +7,7 @@ import ./outline { Outline }
 import ./puzzle { Puzzle }
 import ./repair { Repairer }
 import ./rules { is_in }
-import ./solver { Difficulty }
+import ./solver { Difficulty, Solver }
 import ./tile { Sides, turned }
 import ./tree { Tree }
 
@@ -29,6 +29,9 @@ const tiles_to_vary = 200_000
 // The given tiles are all that lay wrong, so the board would be printed solved.
 pub data NothingToTurn {}
 
+// A reader who uses the given tiles would need no more than this, which is less than was asked.
+pub data TooEasy { needed: Difficulty }
+
 // Returns none if no board of that difficulty was found. It uses no port, so the puzzle depends on
 // the arguments alone.
 pub fn make(outline: Outline, difficulty: Difficulty, seed: u64, given: [Cell] = []) -> Puzzle?
@@ -42,12 +45,14 @@ pub fn make(outline: Outline, difficulty: Difficulty, seed: u64, given: [Cell] =
 
   var rng = random.new(seed)
   Draft { tree, explainer, .. } = try best_draft(outline, difficulty, edit rng)
+  needed = difficulty_with_given(tree, difficulty, given)
   solution = tree.into_board()
   hints = explainer.into_hints()
 
   // The tiles are given last, so that the seed keeps its puzzle.
   board = with_given(scrambled(solution, edit rng), solution.wires, given)
   if board.wires == solution.wires { fail NothingToTurn {} }
+  if needed != difficulty { fail TooEasy { needed } }
   Puzzle.checked(
     outline,
     difficulty,
@@ -137,6 +142,16 @@ fn enough_trials(difficulty: Difficulty, tile_count: Size) -> Int {
     :medium => tile_count.ceil_div(25)
     :hard => tile_count.ceil_div(8)
   }
+}
+
+// Returns how hard a tree is for a reader who starts with the given tiles fixed. Help never makes
+// it harder than it `usually` is, so only the easier kinds of reasoning have to be tried.
+fn difficulty_with_given(tree: Tree, usually: Difficulty, given: [Cell]) -> Difficulty {
+  if given.is_empty() or usually is :easy { return usually }
+  var solver = Solver(tree, if usually is :hard { :medium } else { :easy })
+  for cell in given { solver.give_away(cell) }
+  solver.deduce_in_parts(tree, (_, _) => {})
+  if solver.first_unsettled(0) is none { solver.needed } else { usually }
 }
 
 // Turns each tile at random. The result is never the solution itself.

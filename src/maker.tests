@@ -127,7 +127,7 @@ test "a board of the default size has enough trials to feel its difficulty" {
   expect puzzle.hints.count(hint => hint.has_trial()) >= least
 }
 
-test "given tiles lie as in the solution, and nothing else changes" (
+test "given tiles lie as in the solution, and nothing else changes, unless they make it easier" (
   picks: List<u8>,
   difficulty: Difficulty,
   seed: u64,
@@ -142,6 +142,14 @@ test "given tiles lie as in the solution, and nothing else changes" (
 
   if wires == usual.solution {
     expect make(outline, difficulty, seed, given) fails NothingToTurn {}
+    return
+  }
+
+  places = given.map(cell => (outline.grid.column(cell), outline.grid.row(cell)))
+  level = plain.level_of(plain.tiles_of(Board { ..usual.board, wires }), places)
+  needed = Difficulty.all[level else panic("the reader is stuck")]
+  if needed != difficulty {
+    expect make(outline, difficulty, seed, given) fails TooEasy { needed }
     return
   }
 

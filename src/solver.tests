@@ -6,17 +6,18 @@ import ./reference/solver as reference
 
 type Small = Int where 2 <= it <= 12
 
-fn expect_same_as_plain(tree: Tree, allowed: Difficulty) {
+fn expect_same_as_plain(tree: Tree, allowed: Difficulty, given: [plain.Place] = []) {
   board = tree.board
   var solver = Solver.new(tree, allowed)
+  for (column, row) in given { solver.give_away(board.grid.cell(column, row)) }
   solver.deduce(tree)
   tiles = plain.tiles_of(board)
-  for (column, row), expected in plain.deduce(tiles, Int(allowed)) {
+  for (column, row), expected in plain.deduce(tiles, Int(allowed), given) {
     expect plain.listed(solver.options(board.grid.cell(column, row))) == expected
     expect expected.has(tiles[(column, row)])
   }
 
-  if solver.first_unsettled(0) is none { expect plain.level_of(tiles) == Int(solver.needed) }
+  if solver.first_unsettled(0) is none { expect plain.level_of(tiles, given) == Int(solver.needed) }
 }
 
 test "the solver deduces just what the plain version does" (
@@ -34,6 +35,25 @@ test "so it does on boards that are more than a word wide" {
   var rng = random.new(each(0..4))
   tree = Tree.grow(Outline.of_shape(:rectangle, 70, 9), edit rng)
   expect_same_as_plain(tree, each(Difficulty.all))
+}
+
+test "so it does if it starts with some tiles given away" (
+  shape: Shape,
+  is_wide: Bool,
+  allowed: Difficulty,
+  seed: u64,
+) {
+  set_time_limit(120s)
+  var rng = random.new(seed)
+  (width, height) = if is_wide { (70, 5) } else { (12, 12) }
+  tree = Tree.grow(Outline.of_shape(shape, width, height), edit rng)
+  rarity = 2 + rng.below(30)
+  var given = List<plain.Place>()
+  for place, _ in plain.tiles_of(tree.board) {
+    if rng.below(rarity) == 0 { given.push(place) }
+  }
+
+  expect_same_as_plain(tree, allowed, given)
 }
 
 fn needed_for(rows: [Str]) -> Difficulty? {

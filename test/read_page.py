@@ -152,6 +152,13 @@ def drop_misfits(known, waiting):
             waiting |= {beside(place, side) for side in SIDES} & known.keys()
 
 
+def first_fit(tiles, given):
+    """Returns the turns that are left when a reader who leaves the given tiles alone gets stuck."""
+    known = {place: {wires} if place in given else turns(wires) for place, wires in tiles.items()}
+    drop_misfits(known, set(tiles))
+    return known
+
+
 def check_key_hints(command, tiles, supply, solution, full_hints):
     """Fits tiles until stuck before each key hint, and after the last."""
     page = subprocess.run(
@@ -198,10 +205,9 @@ def closes_loop(known, place, wires):
     return False
 
 
-def can_be_solved(tiles, with_loops):
+def can_be_solved(tiles, with_loops, given=()):
     """Whether a reader who never looks for sealed groups gets through, in any order of steps."""
-    known = {place: turns(wires) for place, wires in tiles.items()}
-    drop_misfits(known, set(tiles))
+    known = first_fit(tiles, given)
     has_changed = with_loops
     while has_changed:
         has_changed = False
@@ -215,6 +221,18 @@ def can_be_solved(tiles, with_loops):
                 has_changed = True
     assert all(known.values())
     return all(len(options) == 1 for options in known.values())
+
+
+def tiles_to_give(solution, difficulty, places, count):
+    """Returns the first of these places that can be given together and keep the difficulty."""
+    given = set()
+    for place in places:
+        more = given | {place}
+        if difficulty == "easy" or not can_be_solved(solution, difficulty == "hard", more):
+            given = more
+        if len(given) == count:
+            return given
+    raise AssertionError("too few tiles can be given")
 
 
 def check_page(arguments, difficulty):

@@ -13,7 +13,7 @@ import subprocess
 from collections import namedtuple
 from xml.etree import ElementTree
 
-from read_page import GLYPHS, SIDES, STEPS, beside, place_of, read_picture
+from read_page import GLYPHS, SIDES, STEPS, beside, place_of, read_picture, tiles_to_give
 
 SVG = "{http://www.w3.org/2000/svg}"
 PAGE = re.compile(r"(.*?)\n\n(.*?)(\n(?:Hints|Key hints)\n.*)?\nSolution\n\n(.*)", re.DOTALL)
@@ -222,14 +222,16 @@ def name_of(place):
 
 
 def check_given(arguments, count):
-    """Gives some tiles at random, and compares the pages with those that have none given."""
+    """Gives the supply if it may, and other tiles at random, and compares with the usual pages."""
     def parts(more):
         return PAGE.fullmatch(run(f"{arguments} {more} --solution").stdout).groups()
 
     opening, puzzle, hints, answer = parts("")
     (tiles, supply), (solution, _) = read_picture(puzzle), read_picture(answer)
     rng = random.Random(arguments)
-    given = {supply, *rng.sample(sorted(tiles), count)}
+    difficulty = re.search(r"\((\w+), seed", opening)[1]
+    places = [supply, *rng.sample(sorted(tiles), len(tiles))]
+    given = tiles_to_give(solution, difficulty, places, count + 1)
     *names, last = map(name_of, sorted(given, key=lambda place: place[::-1]))
     typed = [rng.choice([name, name.lower()]) for name in [*names, last, last]]
     rng.shuffle(typed)
