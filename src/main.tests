@@ -214,8 +214,11 @@ const several_given: Str = embed "../test/pages/given_several.txt"
 const printed_given: Str = embed "../test/pages/given_printed.txt"
 const wide_given: Str = embed "../test/pages/given_wide.txt"
 const step_given: Str = embed "../test/pages/given_step.txt"
+const given_keys: Str = embed "../test/pages/given_keys.txt"
+const given_first_keys: Str = embed "../test/pages/given_first_keys.txt"
+const given_full: Str = embed "../test/pages/given_full.txt"
 
-const given_cases: [(Str, Str); 5] = [
+const given_cases: [(Str, Str); 8] = [
   ("--width 4 --height 3 --difficulty easy --seed 2 --given C1", one_given),
   (
     "--width 5 --difficulty medium --seed 3 --given c3,D1,a2,B1,d1 --key-hints --solution",
@@ -224,10 +227,13 @@ const given_cases: [(Str, Str); 5] = [
   ("--width 6 --difficulty hard --seed 1 --given F6,A1 --key-hints --print issue", printed_given),
   ("--width 28 --height 2 --difficulty easy --seed 5 --given AA2,D2,AB1,Z1 --hints 0", wide_given),
   ("--drawing step.txt --difficulty easy --seed 1 --given G4,E1 --hints 2", step_given),
+  ("--width 10 --difficulty hard --seed 1 --given F2 --key-hints --print issue", given_keys),
+  ("-w 6 --difficulty hard --seed 3 --given C4 --key-hints --hints 2 --solution", given_first_keys),
+  ("--width 5 --difficulty hard --seed 6 --given D4", given_full),
 ]
 
 test "the editor's examples of given tiles" with scenarios {
-  (arguments, expected) = given_cases[each(0..5)]
+  (arguments, expected) = given_cases[each(0..8)]
   with_tool(() => {
     expect run_command(arguments) == CommandResult { stdout: expected }
   })
