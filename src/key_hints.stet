@@ -17,12 +17,13 @@ pub data KeyHint { cell: Cell, from: Options, left: Options }
 
 // Returns one for each of the puzzle's trials, in the same order.
 pub fn key_hints_for(puzzle: Puzzle) -> List<KeyHint> {
-  // A reader who fits tiles until stuck can verify each in turn, and ends at the solution.
+  // A reader who starts from the given tiles and fits until stuck can verify each in turn, and ends
+  // at the solution.
   claim result.size == puzzle.trials.size and every at in 0..result.size {
-    follows_fitting(puzzle.board, result[..at], result[at], puzzle.trials[at])
+    follows_fitting(puzzle.board, puzzle.given, result[..at], result[at], puzzle.trials[at])
   }
 
-  claim ends_at(puzzle.board, result, puzzle.solution)
+  claim ends_at(puzzle.board, puzzle.given, result, puzzle.solution)
 
   follow(puzzle.board, puzzle.hints, puzzle.trials, puzzle.solution)
     else panic("the key hints failed their checks")
@@ -33,20 +34,22 @@ fn follow(board: Board, hints: [Hint], trials: [Trial], solution: [Sides]) -> Li
   claim if result is some(keys) {
     keys.size == trial_count(hints)
       and keys.size <= trials.size
-      and (every at in 0..keys.size { follows_fitting(board, keys[..at], keys[at], trials[at]) })
-      and ends_at(board, keys, solution)
+      and (every at in 0..keys.size {
+        follows_fitting(board, [], keys[..at], keys[at], trials[at])
+      })
+      and ends_at(board, [], keys, solution)
   }
 
   var known = fit_board(board), keys = List<KeyHint>()
   for hint in hints {
-    invariant is_known_after(board, keys, known)
+    invariant is_known_after(board, [], keys, known)
 
     if not hint.has_trial() { continue }
     (cell, trial) = (hint.cell(), trials[keys.size])
     key = KeyHint { cell, from: known[cell], left: trial.survivors(known[cell]) }
     if key.left == key.from or not refutes(board, known, cell, trial) { return none }
     prove can_verify(board, known, key, trial)
-    prove follows_fitting(board, keys, key, trial)
+    prove follows_fitting(board, [], keys, key, trial)
     fit_after(board, edit known, cell, key.left)
     keys.push(key)
   }

@@ -2,7 +2,7 @@
 // that each cell may still lie.
 import ./board { Board }
 import ./check_hints { is_among }
-import ./grid { Grid }
+import ./grid { Cell, Grid }
 import ./hint { Trial }
 import ./key_hints { KeyHint }
 import ./rules { is_turning, rules_out }
@@ -50,18 +50,37 @@ pub spec fn has_only_turns(board: Board, known: [Options]) -> Bool {
     and every cell in 0..known.size { known[cell] & ~tile.turns_of(board.wires[cell]) == 0 }
 }
 
-// Nothing that's left is ruled out by fitting or by these key hints.
-pub spec fn is_stuck_after(board: Board, earlier: [KeyHint], known: [Options]) -> Bool {
+// Each given tile can only lie as it's printed.
+pub spec fn keeps_given(board: Board, given: [Cell], known: [Options]) -> Bool {
+  every cell in given {
+    cell < min(known.size, board.wires.size) and known[cell] & ~tile.only(board.wires[cell]) == 0
+  }
+}
+
+// Nothing that's left is ruled out by fitting, by the given tiles or by these key hints.
+pub spec fn is_stuck_after(
+  board: Board,
+  given: [Cell],
+  earlier: [KeyHint],
+  known: [Options],
+) -> Bool {
   is_stuck(board, known)
     and has_only_turns(board, known)
+    and keeps_given(board, given, known)
     and every key in earlier { key.cell < known.size and known[key.cell] & ~key.left == 0 }
 }
 
-// This is just what a reader knows who has read these key hints and fitted until stuck, in whatever
-// order: they can drop no more, and have dropped nothing that could have stayed.
-pub spec fn is_known_after(board: Board, earlier: [KeyHint], known: [Options]) -> Bool {
-  is_stuck_after(board, earlier, known) and every other: List<Options> {
-    if is_stuck_after(board, earlier, other) { is_within(other, known) }
+// This is just what a reader knows who has fixed the given tiles, read these key hints and fitted
+// until stuck, in whatever order: they can drop no more, and have dropped nothing that could have
+// stayed.
+pub spec fn is_known_after(
+  board: Board,
+  given: [Cell],
+  earlier: [KeyHint],
+  known: [Options],
+) -> Bool {
+  is_stuck_after(board, given, earlier, known) and every other: List<Options> {
+    if is_stuck_after(board, given, earlier, other) { is_within(other, known) }
   }
 }
 
@@ -82,17 +101,23 @@ pub spec fn can_verify(board: Board, known: [Options], key: KeyHint, trial: Tria
     }
 }
 
-pub spec fn follows_fitting(board: Board, earlier: [KeyHint], key: KeyHint, trial: Trial) -> Bool {
+pub spec fn follows_fitting(
+  board: Board,
+  given: [Cell],
+  earlier: [KeyHint],
+  key: KeyHint,
+  trial: Trial,
+) -> Bool {
   opaque
   any known: List<Options> {
-    is_known_after(board, earlier, known) and can_verify(board, known, key, trial)
+    is_known_after(board, given, earlier, known) and can_verify(board, known, key, trial)
   }
 }
 
 // After these key hints, fitting leaves each tile just its turn in the solution.
-pub spec fn ends_at(board: Board, keys: [KeyHint], solution: [Sides]) -> Bool {
+pub spec fn ends_at(board: Board, given: [Cell], keys: [KeyHint], solution: [Sides]) -> Bool {
   any known: List<Options> {
-    is_known_after(board, keys, known)
+    is_known_after(board, given, keys, known)
       and known.size <= solution.size
       and every cell in 0..known.size { known[cell] == tile.only(solution[cell]) }
   }

@@ -5,7 +5,9 @@ The proofs end at the data that's printed, so this covers the pictures and the E
 checks that easier reasoning doesn't solve the board.
 """
 import os
+import random
 import re
+import string
 import subprocess
 
 STEPS = {"north": (0, -1), "east": (1, 0), "south": (0, 1), "west": (-1, 0)}
@@ -51,6 +53,11 @@ def place_of(name):
     for letter in letters:
         column = column * 26 + ord(letter) - ord("A") + 1
     return (column - 1, int(row) - 1)
+
+
+def name_of(place):
+    letters = ["", *string.ascii_uppercase][place[0] // 26] + string.ascii_uppercase[place[0] % 26]
+    return f"{letters}{place[1] + 1}"
 
 
 def read_picture(text):
@@ -108,6 +115,12 @@ def check_trial(tiles, known, place, supposed, fault, group):
     assert 0 < len(group) <= 24 and (fault != "seal off" or len(group) < len(tiles))
 
 
+def check_conclusion(conclusion, options):
+    assert options == glyphs_in(conclusion)
+    wired, bare = re.fullmatch(r"(.*?)((?:but not|doesn't).*)?", conclusion).groups("")
+    assert all(sides_in(wired) <= wires and not sides_in(bare) & wires for wires in options)
+
+
 def check_hint(number, line, tiles, supply, known, latest):
     label, kind, name, premises, supposed, fault, group, conclusion = HINT.fullmatch(line).groups()
     place = place_of(name)
@@ -133,9 +146,7 @@ def check_hint(number, line, tiles, supply, known, latest):
         check_trial(tiles, known, place, sides_in(supposed), fault, members)
         options = {wires for wires in options if not sides_in(supposed) <= wires}
 
-    assert options == glyphs_in(conclusion)
-    wired, bare = re.fullmatch(r"(.*?)((?:but not|doesn't).*)?", conclusion).groups("")
-    assert all(sides_in(wired) <= wires and not sides_in(bare) & wires for wires in options)
+    check_conclusion(conclusion, options)
     known[place], latest[place] = options, number
 
 
@@ -159,8 +170,11 @@ def first_fit(tiles, given):
     return known
 
 
-def check_key_hints(command, tiles, supply, solution, full_hints):
-    """Fits tiles until stuck before each key hint, and after the last."""
+def check_key_hints(command, tiles, supply, solution, full_hints, given=()):
+    """Starts from the given tiles, and fits until stuck before each key hint and after the last.
+
+    There has to be one for just those of the whole list's trials that rule out a turn by then.
+    """
     page = subprocess.run(
         [*command, "--key-hints"], check=True, capture_output=True, encoding="utf-8"
     ).stdout
@@ -169,20 +183,26 @@ def check_key_hints(command, tiles, supply, solution, full_hints):
     with_trials = [line for line in full_hints.splitlines() if " would " in line]
     assert heading == "Key hints" and preface.startswith("Before" if with_trials else "Fitting")
 
-    known = {place: turns(wires) for place, wires in tiles.items()}
-    drop_misfits(known, set(tiles))
-    lines = "".join(hints).splitlines()
-    for number, (line, full) in enumerate(zip(lines, with_trials, strict=True), 1):
+    def is_useful(full):
+        name, supposed = HINT.fullmatch(full).group(3, 5)
+        return not given or any(sides_in(supposed) <= wires for wires in known[place_of(name)])
+
+    # The filter is lazy, so it judges each trial by what's known when its turn comes.
+    known = first_fit(tiles, given)
+    lines, useful = "".join(hints).splitlines(), filter(is_useful, with_trials)
+    for number, (line, full) in enumerate(zip(lines, useful, strict=True), 1):
         label, kind, name, left, rest, supposed, fault, group, conclusion = KEY_HINT.fullmatch(
             line
         ).groups()
-        assert int(label) == number and f" The {kind} at {name} " in full and full.endswith(rest)
+        assert int(label) == number and f" The {kind} at {name} " in full
+        assert rest.split(" So it ")[0] in full if given else full.endswith(rest)
         place = place_of(name)
         assert glyphs_in(left) == known[place], line
         members = {place_of(member) for member in re.findall(r"[A-Z]+\d+", group)}
         check_trial(tiles, known, place, sides_in(supposed), fault, members)
         known[place] = {wires for wires in known[place] if not sides_in(supposed) <= wires}
-        assert glyphs_in(conclusion) == known[place] != glyphs_in(left), line
+        assert known[place] != glyphs_in(left), line
+        check_conclusion(conclusion, known[place])
         drop_misfits(known, {place, *(beside(place, side) for side in SIDES)} & known.keys())
     assert known == {place: {wires} for place, wires in solution.items()}
 
@@ -235,7 +255,7 @@ def tiles_to_give(solution, difficulty, places, count):
     raise AssertionError("too few tiles can be given")
 
 
-def check_page(arguments, difficulty):
+def check_page(arguments, difficulty, given_count=0):
     command = [os.environ["PROGRAM"], *arguments.split(), "--difficulty", difficulty, "--solution"]
     print(*command[1:])
     page = subprocess.run(command, check=True, capture_output=True, encoding="utf-8").stdout
@@ -259,12 +279,21 @@ def check_page(arguments, difficulty):
     assert can_be_solved(tiles, with_loops=False) == (difficulty == "easy")
     assert can_be_solved(tiles, with_loops=True) == (difficulty != "hard")
 
+    if given_count:
+        places = random.Random(arguments).sample(sorted(tiles), len(tiles))
+        given = tiles_to_give(solution, difficulty, places, given_count)
+        command += ["--given", ",".join(map(name_of, given))]
+        tiles |= {place: solution[place] for place in given}
+        check_key_hints(command, tiles, supply, solution, hints, given)
+
 
 if __name__ == "__main__":
     for difficulty in ["easy", "medium", "hard"]:
         for outline in ["rectangle", "oval", "diamond", "frame", "house", "bulb"]:
             for seed, width in enumerate([7, 8, 11, 16]):
-                check_page(f"--outline {outline} --width {width} --seed {seed}", difficulty)
+                arguments = f"--outline {outline} --width {width} --seed {seed}"
+                check_page(arguments, difficulty, given_count=1 + 6 * seed)
         check_page("--width 130 --height 101 --seed 1", difficulty)
+        check_page("--width 70 --height 6 --seed 1", difficulty, given_count=40)
         check_page("--outline bulb --width 90 --seed 2", difficulty)
         check_page("--width 800 --height 5 --seed 1", difficulty)

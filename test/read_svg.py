@@ -8,12 +8,11 @@ import itertools
 import os
 import random
 import re
-import string
 import subprocess
 from collections import namedtuple
 from xml.etree import ElementTree
 
-from read_page import GLYPHS, SIDES, STEPS, beside, place_of, read_picture, tiles_to_give
+from read_page import GLYPHS, SIDES, STEPS, beside, name_of, place_of, read_picture, tiles_to_give
 
 SVG = "{http://www.w3.org/2000/svg}"
 PAGE = re.compile(r"(.*?)\n\n(.*?)(\n(?:Hints|Key hints)\n.*)?\nSolution\n\n(.*)", re.DOTALL)
@@ -214,11 +213,6 @@ def check_fullest_pages(arguments, given=()):
         assert run(f"{arguments} --hints {most + 1} --print page").stderr == advice
         arguments += f" --hints {most}"
     check_pages(arguments, given)
-
-
-def name_of(place):
-    letters = ["", *string.ascii_uppercase][place[0] // 26] + string.ascii_uppercase[place[0] % 26]
-    return f"{letters}{place[1] + 1}"
 
 
 def check_given(arguments, count):
