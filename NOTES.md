@@ -11,15 +11,16 @@ None.
 5. A board fills the outline that the editor chose, and is exactly as hard as they asked, for a
    reader who starts with the given tiles fixed.
 6. The same options and seed give the same puzzle.
-7. A reader who fits tiles until stuck, and reads the next key hint each time, can verify every one
-   from what they know by then, and ends at the solution.
+7. A reader who starts with the given tiles fixed, fits tiles until stuck, and reads the next key
+   hint each time, can verify every one from what they know by then, and ends at the solution. Each
+   rules something out, and lists exactly the turns that are left.
 8. The printed pages show exactly the terminal's puzzle: every tile in its place and turn, every
    hint whole, and that puzzle's solution. The puzzle's own page never has the solution.
 9. Nothing on a printed page is cut off, crosses the margins, or overlaps other text or the board.
 10. If a page doesn't fit, nothing is printed and neither file is touched.
 11. Every tile that a page lists or shades lies as it does in the solution, and the listed and the
     shaded tiles are just the ones that the editor named. Giving them changes no other tile, nor the
-    title, the hints or the solution.
+    title, the full hints or the solution.
 12. The program reads no file but the drawing.
 
 ## Other rules

@@ -66,8 +66,12 @@ Already turned the right way: A1, D1 and C3.
 ```
 
 Tiles are named as in the hints, in capitals or small letters, with commas between and no spaces.
-The order doesn't matter, and a repeat counts once. The other tiles, the title, the hints and the
-solution are as without the option.
+The order doesn't matter, and a repeat counts once. The other tiles, the title, the full hints and
+the solution are as without the option.
+
+Key hints are for a reader who starts with the given tiles fixed. Those that would rule out nothing
+are left out, and the rest are numbered from 1 and list just the turns that this reader has left.
+`--hints N` and the printed page go by these.
 
 The list is a bad option if it's empty, or has a malformed name or a cell with no tile. So is one
 that has all the tiles that lay wrong, since the board would be printed solved, and one that makes
@@ -130,9 +134,9 @@ that keeps them:
   group has at most 24 tiles.
 - No board is harder than was asked. An easy board's hints only fit tiles to their neighbors. A
   medium one's rule out a loop and never a sealed group, and a hard one's rule out a sealed group.
-- A reader who fits tiles until stuck before each key hint finds its tile with just the turns that
-  it lists. The hint is true given what they know by then, and rules out at least one of those
-  turns. After the last, fitting leaves just the solution. This reader makes no use of given tiles.
+- A reader who starts with the given tiles fixed, and fits tiles until stuck before each key hint,
+  finds its tile with just the turns that it lists. The hint is true given what they know by then,
+  and rules out at least one of those turns. After the last, fitting leaves just the solution.
 - Each given tile lies as it does in the solution.
 - The board isn't already solved, even with its given tiles. A list that would solve it is refused.
 
@@ -143,7 +147,7 @@ That the maker finds a puzzle which passes is only tested. It would stop with a 
 |-|-|
 | The puzzle that's printed was checked against the difficulty and the outline that were asked for. A drawing's outline is just its `#` cells, and a built-in one lies on a grid of the width and height that were asked for. | Which cells a built-in shape covers is only tested, as is reading the options. A flat shape may not reach its grid's sides. |
 | The maker gets the seed that was asked for, and uses no clock, file or other randomness. | That the title shows the right seed and difficulty is only tested. |
-| The tiles to be listed as given, and shaded on the puzzle's printed page, are just those that were named, each once, row by row and left to right. The solution's page gets none to shade. | These are only tested: that the list is split at its commas, that every tile's name is accepted, and that giving tiles changes no other tile and no hint. |
+| The tiles to be listed as given, and shaded on the puzzle's printed page, are just those that were named, each once, row by row and left to right. The solution's page gets none to shade. | These are only tested: that the list is split at its commas, that every tile's name is accepted, and that giving tiles changes no other tile and no full hint. |
 | The program reads no file but the drawing that `--drawing` names. | This is proved of the code. The runtime doesn't enforce it too, since it allows reads wherever `--print` may write. Saving a page opens the old one to keep its permissions, but doesn't read its contents. |
 | The terminal's page has as many hints or key hints as were asked for, if there are that many. They're the ones that were checked, in order and numbered from 1. | Which earlier hints a line cites is only tested. |
 | On a printed page, the board with its labels and each line of text have places of their own, between the top and bottom margins. The board is centered between the side margins, and its tiles are the largest that fit, from 6 to 14 mm. Wrapping breaks only at spaces, loses nothing, and leaves no line wider than 180 mm. | This is for the lengths that the program works out. That what's drawn stays in its place is only tested, and the letters' widths are assumed. |
@@ -160,6 +164,7 @@ That the maker finds a puzzle which passes is only tested. It would stop with a 
 - That the solver finds every loop and sealed group that a plain one does, and that its shortcut for
   large boards gets stuck in the same places. Small boards' solutions are also counted by brute
   force.
+- That given tiles take away only the key hints that would rule out nothing.
 - That the supply is the tile nearest the middle.
 - That a 10 by 10 fits on the page with 16 key hints of the longest kind, and 28 by 40 with none,
   if no tile is given.

@@ -4,17 +4,18 @@ part proofs/fitting
 
 import ./board { Board }
 import ./grid { Cell, Grid }
-import ./key_rules { all_meet, fits_at, fits_between, has_only_turns, is_stuck, is_within }
-import ./tile { Options, Side, turns_of, with_wire }
+import ./key_rules { all_meet, fits_at, fits_between, is_stuck, is_stuck_after, is_within }
+import ./tile { Options, Side, only, turns_of, with_wire }
 
-// Returns the ways that are left when fitting first gets stuck.
-pub fn fit_board(board: Board) -> List<Options> {
-  claim is_stuck(board, result) and has_only_turns(board, result)
+// Returns the ways that are left when fitting first gets stuck, if the given tiles aren't turned.
+pub fn fit_board(board: Board, given: [Cell] = []) -> List<Options> {
+  claim is_stuck_after(board, given, [], result)
   claim every other: List<Options> {
-    if is_stuck(board, other) and has_only_turns(board, other) { is_within(other, result) }
+    if is_stuck_after(board, given, [], other) { is_within(other, result) }
   }
 
   var known = board.wires.map(turns_of), waiting = List<Cell>()
+  for cell in given { known[cell] = only(board.wires[cell]) }
   for cell in 0..board.wires.size {
     waiting.push(u32(cell))
     fit_waiting(board, edit known, edit waiting)

@@ -15,13 +15,13 @@ test "a plain reader can verify each key hint, and ends at the solution" (
   puzzle = maker.make(Outline.of_shape(shape, width, height), difficulty, seed) else return
   grid = puzzle.board.grid
   var choices = plain.all_choices(plain.tiles_of(puzzle.board))
-  for at, key in key_hints_for(puzzle) {
+  for key in key_hints_for(puzzle) {
     plain.drop_misfits(edit choices)
     place = (grid.column(key.cell), grid.row(key.cell))
     (from, left) = (plain.listed(key.from), plain.listed(key.left))
     expect from == choices[place] and left.size < from.size
     for wires in from {
-      expect left.has(wires) or match puzzle.trials[at].fault {
+      expect left.has(wires) or match puzzle.trials[key.trial_at].fault {
         :closes_loop => plain.closes_loop(choices, place, wires)
         :seals_group => plain.seals_group(edit choices, place, wires)
       }
@@ -50,8 +50,8 @@ test "key hints are refused if they stop short, come too early or say nothing ne
   puzzle = hard_square(10)
   (board, trials, solution) = (puzzle.board, puzzle.trials, puzzle.solution)
   hints = puzzle.hints.filter(hint => hint.has_trial())
-  expect follow(board, hints, trials, solution) is not none
-  expect follow(board, hints[..14], trials[..14], solution) is none
-  expect follow(board, hints.reversed(), trials.reversed(), solution) is none
-  expect follow(board, hints + [hints[14]], trials + [trials[14]], solution) is none
+  expect follow(board, [], hints, trials, solution) is not none
+  expect follow(board, [], hints[..14], trials[..14], solution) is none
+  expect follow(board, [], hints.reversed(), trials.reversed(), solution) is none
+  expect follow(board, [], hints + [hints[14]], trials + [trials[14]], solution) is none
 }

@@ -114,6 +114,13 @@ pub spec fn follows_fitting(
   }
 }
 
+pub spec fn can_follow(board: Board, given: [Cell], keys: [KeyHint], trials: [Trial]) -> Bool {
+  every at in 0..keys.size {
+    keys[at].trial_at < trials.size
+      and follows_fitting(board, given, keys[..at], keys[at], trials[keys[at].trial_at])
+  }
+}
+
 // After these key hints, fitting leaves each tile just its turn in the solution.
 pub spec fn ends_at(board: Board, given: [Cell], keys: [KeyHint], solution: [Sides]) -> Bool {
   any known: List<Options> {

@@ -30,7 +30,7 @@ test "no key hint of a 10 by 10 takes more than three lines, and 16 of those fit
     from = options_of(ways)
     for supposed in 1..u8(15) {
       trial = Trial { supposed, fault, group }
-      key = KeyHint { cell: group[0], from, left: trial.survivors(from) }
+      key = KeyHint { cell: group[0], from, left: trial.survivors(from), trial_at: 0 }
       if key.left == 0 or key.left == from { continue }
       var sheet = Sheet()
       wording.write_key_hint(names, 16, key, trial, edit sheet)

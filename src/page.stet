@@ -72,13 +72,13 @@ pub fn print_page<E>(
       checked == puzzle
         and number <= all.size
         and key == all[number - 1]
-        and trial == puzzle.trials[number - 1]
+        and trial == puzzle.trials[key.trial_at]
     }
   }
 
   claim if succeeds {
     wording.write_key_hint.calls.size
-      == if kind is :key { min(hint_count, puzzle.trials.size) } else { 0 }
+      == if kind is :key { min(hint_count, key_hints_for(puzzle).size) } else { 0 }
   }
 
   // Just the puzzle's given tiles are listed.
@@ -167,14 +167,15 @@ fn print_key_hints<E>(puzzle: Puzzle, keys: [KeyHint], edit sheet: Sheet, print:
   claim if succeeds { wording.write_key_hint.calls.size == keys.size }
   claim before wording.write_key_hint(_, number, key, trial, _) {
     number == wording.write_key_hint.calls.size + 1
-      and number <= min(keys.size, puzzle.trials.size)
+      and number <= keys.size
       and key == keys[number - 1]
-      and trial == puzzle.trials[number - 1]
+      and key.trial_at < puzzle.trials.size
+      and trial == puzzle.trials[key.trial_at]
   }
 
   names = Names(puzzle.board)
   for at, key in keys {
-    wording.write_key_hint(names, at + 1, key, puzzle.trials[at], edit sheet)
+    wording.write_key_hint(names, at + 1, key, puzzle.trials[key.trial_at], edit sheet)
     sheet.print_blocks(print)
   }
 }

@@ -47,4 +47,16 @@ timeout 40 "$PROGRAM" --width 3 --height 65000 --difficulty hard --seed 1 --solu
 test "$(sed -n 4p page)" \
   = "Already turned the right way: $(seq -s ', ' -f 'C%g' 4 4 64996) and C65000."
 sed -n '/^Hints$/,$p' page | cmp - expected
+
+# A column of given tiles makes some key hints needless, and leaves the rest in order.
+trials() {
+  timeout 40 "$PROGRAM" --width 1000 --difficulty hard --seed 1 --key-hints "$@" > page
+  sed -n 's/.* at \([A-Z0-9]*\) as .* Pointing \(.*\) So it .*/\1 \2/p' page
+}
+
+trials > expected
+trials --given "$(seq -s , -f 'M%g' 1000)" > found
+test -s found
+test "$(wc -l < found)" -lt "$(wc -l < expected)"
+test "$(diff expected found | grep -c '^>')" = 0
 rm page

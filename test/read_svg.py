@@ -231,11 +231,14 @@ def check_given(arguments, count):
     rng.shuffle(typed)
     option = f"--given {','.join(typed)}"
 
-    new_opening, new_puzzle, *rest = parts(option)
+    new_opening, new_puzzle, new_hints, new_answer = parts(option)
     listed = f"{', '.join(names)} and {last}" if names else last
     assert new_opening == f"{opening}\nAlready turned the right way: {listed}."
     assert read_picture(new_puzzle) == (tiles | {at: solution[at] for at in given}, supply)
-    assert rest == [hints, answer]
+
+    # Key hints depend on the given tiles, and read_page.py checks how.
+    assert new_hints == hints or ". Fitting leaves " in hints
+    assert new_answer == answer
 
     check_fullest_pages(f"{arguments} {option}", given)
     assert run(f"{arguments} --hints 0 --print usual").returncode == 0
