@@ -177,6 +177,14 @@ test "a page that doesn't fit prints nothing, and touches neither file" with sce
   })
 }
 
+test "with no seed, the advice names the seed too" with scenarios {
+  with_tool(() => {
+    result = run_command("--width 10 --difficulty hard --print issue")
+    expect result.exit_code == 4 and result.stdout == ""
+    expect result.stderr.starts_with("wires: too many hints for the page, so try --seed ")
+  })
+}
+
 test "a page in a missing folder is named, and nothing is printed" with scenarios {
   with_tool(() => {
     expect run_command("--width 5 --difficulty hard --seed 4 --key-hints --print missing/issue")
