@@ -185,6 +185,22 @@ test "with no seed, the advice names the seed too" with scenarios {
   })
 }
 
+test "adding the advised options prints the page, and one more hint wouldn't" with scenarios {
+  set_time_limit(120s)
+  board = each("", "-w 10 -d hard", "-w 25 --key-hints", "-w 25 -d hard --key-hints --given M13")
+  command = "{board} {each("", "--hints 99", "--seed 7")} --print issue"
+  with_tool(() => {
+    for _ in 0..3 {
+      refused = run_command(command)
+      (_, some(advice)) = refused.stderr.trim().cut_text(", so try ") else panic("no advice")
+      (_, some(count)) = advice.cut_text("--hints ") else panic("no number")
+      expect refused.exit_code == 4 and run_command("{command} {advice}").exit_code == 0
+      one_more = 1 + (count.to_int() else panic("the number isn't last"))
+      expect run_command("{command} {advice} --hints {one_more}").stderr.ends_with(" {count}\n")
+    }
+  })
+}
+
 test "a page in a missing folder is named, and nothing is printed" with scenarios {
   with_tool(() => {
     expect run_command("--width 5 --difficulty hard --seed 4 --key-hints --print missing/issue")
