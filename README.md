@@ -92,7 +92,7 @@ a light gray background behind each.
 
 Any board of up to 10 by 10 fits with 16 key hints, and one of up to 28 columns and 40 rows fits
 with no hints. If there are too many hints, the command says how many would fit, and writes nothing.
-The list of given tiles takes some of that room.
+If you gave no seed, it says which one that's for. The list of given tiles takes some of that room.
 
 The hints are in 8-point type, and their tile symbols are drawn. All text is in a fixed-width font:
 DejaVu Sans Mono, Menlo, Liberation Mono or Courier, whichever the printer has. The lines are
@@ -153,7 +153,7 @@ That the maker finds a puzzle which passes is only tested. It would stop with a 
 | On a printed page, the board with its labels and each line of text have places of their own, between the top and bottom margins. The board is centered between the side margins, and its tiles are the largest that fit, from 6 to 14 mm. Wrapping breaks only at spaces, loses nothing, and leaves no line wider than 180 mm. | This is for the lengths that the program works out. That what's drawn stays in its place is only tested, and the letters' widths are assumed. |
 | The puzzle's printed page is made from the unsolved board, and the solution's page from its solution. They get the terminal's title and choice of hints. | That the first page ends up in NAME.svg and the second in NAME-solution.svg is only tested. |
 | No other file is saved. Neither is touched unless the page fits, and nothing is printed if saving fails. | These are only tested: that both files get written, and that one stays when the other can't be. Two runs at once with the same NAME, or an interrupted run, can leave a puzzle beside another's solution. |
-| If there are too many hints for the page, the number that's advised fits that puzzle, and one more doesn't. | Without `--seed`, the next run makes another puzzle, so the number may not fit it. |
+| If there are too many hints for the page, the number that's advised fits that puzzle, and one more doesn't. | That the message names that number, and the puzzle's seed if none was given, is only tested. |
 | The maker's fast way of fitting tiles starts with every turn that looks different. It drops just the turns that would leave a loose end however a neighbor lay, and never the solution's. | This is for one patch of 64 or 512 cells, assuming that the solution has no loose end there and that what's known of the patches around it is up to date. Fitting the whole board from patches is only tested. |
 
 ### Only tested

@@ -197,7 +197,9 @@ fn main() -> u8 {
     puzzle_page = magazine.puzzle_page(
       puzzle, title, kind, hint_count,
     ) catch TooManyHints { most } {
-      return io.report(4, "wires: too many hints for the page, so try --hints {most}")
+      // The number is for this puzzle, which the next run has to make again.
+      same_puzzle: LogLine = if options.seed is none { "--seed {seed} " } else { "" }
+      return io.report(4, "wires: too many hints for the page, so try {same_puzzle}--hints {most}")
     }
 
     save_pages(name, puzzle_page, magazine.solution_page(puzzle, title)) catch e {
