@@ -222,6 +222,12 @@ test "if either page can't be written, it's named and both old ones stay" with s
   })
 }
 
+test "two runs with one name leave the pages of one of them" with scenarios {
+  with_tool(() => {
+    scenarios.check_concurrent("-w 4 -s 1 --print issue", "-w 4 -s 2 --print issue")
+  })
+}
+
 test "a disk with room for just one page leaves both old ones" with scenarios {
   with_tool(() => {
     expect run_command("-w 4 -s 2 --print other").exit_code == 0
