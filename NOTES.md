@@ -48,6 +48,8 @@ None.
 - If one of `--print`'s files can't be written, the other is left as it was too. Only a crash or a
   disk's fault as the two are put in place can leave one new and one old.
 - `--print` may write in any folder.
+- Runs that print into one folder take turns, by an flock on it, and wait as long as it takes. If
+  someone may enter the folder but not list it, the lock is on the nearest one above without that.
 - A row's number has no leading zero, as in the hints, so `A01` is a malformed name. So is the empty
   one in `A1,` or `A1,,B2`.
 - If `--given` is used more than once, the tiles of all its lists are given.

@@ -3,6 +3,7 @@
 // Makes a rotating-wire puzzle, and prints it.
 import cli
 import file_changes
+import file_details
 import io
 import system { Fs }
 import ./given { tiles_named }
@@ -80,8 +81,24 @@ fn given_names(options: Options) -> List<Text> {
 fn puzzle_path(name: cli.File) -> Path { "{name.path()}.svg" }
 fn solution_path(name: cli.File) -> Path { "{name.path()}-solution.svg" }
 
-// One save is inside the other, so that both pages are written before either replaces an old one.
-// Otherwise a failure could leave one puzzle beside another's solution.
+fn folder_of(file: Path) -> Path { file.parent() else "." }
+
+// Waits until no other run is saving this file. The lock is on a folder, so that it leaves nothing
+// behind. Only those who may list a folder can lock it, so if anyone who may enter it can't, every
+// run uses one further up.
+fn wait_for_turn(file: Path) -> io.Lock {
+  var folder = folder_of(file)
+  while file_details.metadata(folder, follow: true) is some(found)
+      and (found.mode & 0o111) & ~(found.mode >> 2) != 0
+      and not io.is_same_file(folder, "{folder}/..") {
+    folder = "{folder}/.."
+  }
+
+  io.lock("{folder}/")
+}
+
+// Replaces both pages or neither, so that a puzzle is never beside another's solution. One save is
+// inside the other, so that both are written before either replaces an old one.
 fn save_pages(name: cli.File, puzzle_page: Str, solution_page: Str) {
   // package.stet can't limit the program to these two names.
   claim before file_changes.save_by_writer(path, _, _) { identical(path, puzzle_path(name)) }
@@ -89,10 +106,16 @@ fn save_pages(name: cli.File, puzzle_page: Str, solution_page: Str) {
     file_changes.save_by_writer,
     file_changes.Writer.add,
     file_changes.Writer.flush,
+    file_details.metadata,
+    file_details.resolve_link,
+    io.is_same_file,
+    io.lock,
     io.save,
   ]
   claim before io.save(path, _, _) { identical(path, solution_path(name)) }
 
+  puzzle_file = file_details.resolve_link(puzzle_path(name))
+  _turn = wait_for_turn(puzzle_file) catch e { fail io.error(puzzle_file, e.reason) }
   file_changes.save_by_writer(puzzle_path(name), (edit out) => {
     out.add(puzzle_page)
     out.flush()
