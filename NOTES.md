@@ -22,6 +22,8 @@ None.
     shaded tiles are just the ones that the editor named. Giving them changes no other tile, nor the
     title, the full hints or the solution.
 12. The program reads no file but the drawing.
+13. Barring a crash, an interruption or a disk's fault, `--print` replaces both pages with a matching
+    pair, or changes neither, and leaves no other file behind. That holds for runs that overlap too.
 
 ## Other rules
 - No hint asks the reader to trace a loop or a sealed group of more than 24 tiles. Larger ones don't
@@ -45,8 +47,7 @@ None.
   It's the board's columns that are centered, with the rows' numbers to their left.
 - A board that's too large for the page is refused before it's made, so it gets exit 4 even if its
   outline has no board of that difficulty.
-- If one of `--print`'s files can't be written, the other is left as it was too. Only a crash or a
-  disk's fault as the two are put in place can leave one new and one old.
+- If a link leads both of `--print`'s names to one file, the run exits with 3 and changes nothing.
 - `--print` may write in any folder.
 - Runs that print into one folder take turns, by an flock on it, and wait as long as it takes. If
   someone may enter the folder but not list it, the lock is on the nearest one above without that.

@@ -94,6 +94,11 @@ Any board of up to 10 by 10 fits with 16 key hints, and one of up to 28 columns 
 with no hints. If there are too many hints, the command says how many would fit, and writes nothing.
 If you gave no seed, it says which one that's for. The list of given tiles takes some of that room.
 
+A run replaces both files or neither, and runs that overlap take turns. **A crash, an interruption
+such as Ctrl-C or a disk's fault may still split the pair,** so print again after one. It may also
+leave a hidden file. The old NAME.svg is moved to .wires-NUMBER for an instant, to see that it can be
+replaced, and would be found there if the run stopped just then.
+
 The hints are in 8-point type, and their tile symbols are drawn. All text is in a fixed-width font:
 DejaVu Sans Mono, Menlo, Liberation Mono or Courier, whichever the printer has. The lines are
 measured for those, so a wider font in their place could overlap the symbols or cross the margin.
@@ -152,7 +157,7 @@ That the maker finds a puzzle which passes is only tested. It would stop with a 
 | The terminal's page has as many hints or key hints as were asked for, if there are that many. They're the ones that were checked, in order and numbered from 1. | Which earlier hints a line cites is only tested. |
 | On a printed page, the board with its labels and each line of text have places of their own, between the top and bottom margins. The board is centered between the side margins, and its tiles are the largest that fit, from 6 to 14 mm. Wrapping breaks only at spaces, loses nothing, and leaves no line wider than 180 mm. | This is for the lengths that the program works out. That what's drawn stays in its place is only tested, and the letters' widths are assumed. |
 | The puzzle's printed page is made from the unsolved board, and the solution's page from its solution. They get the terminal's title and choice of hints. | That the first page ends up in NAME.svg and the second in NAME-solution.svg is only tested. |
-| No other file is saved. Neither is touched unless the page fits, and nothing is printed if saving fails. | These are only tested: that both files get written, and that one stays when the other can't be. Two runs at once with the same NAME, or an interrupted run, can leave a puzzle beside another's solution. |
+| No other file is saved. Neither is touched unless the page fits, and nothing is printed if saving fails. | These are only tested: that both files get written, that one stays when the other can't be replaced, that overlapping runs leave one run's pair, and that no extra file is left. test/pair.py tries a colleague's files only if it's run as root. |
 | If there are too many hints for the page, the number that's advised fits that puzzle, and one more doesn't. | That the message names that number, and the puzzle's seed if none was given, is only tested. |
 | The maker's fast way of fitting tiles starts with every turn that looks different. It drops just the turns that would leave a loose end however a neighbor lay, and never the solution's. | This is for one patch of 64 or 512 cells, assuming that the solution has no loose end there and that what's known of the patches around it is up to date. Fitting the whole board from patches is only tested. |
 
