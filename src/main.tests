@@ -201,6 +201,20 @@ test "adding the advised options prints the page, and one more hint wouldn't" wi
   })
 }
 
+fn needs_file_name(name: Str) -> CommandResult {
+  refusal("--print needs a file's name, and \"{name}\" is a folder's")
+}
+
+test "a folder isn't a name for the pages, but they can be called the same" with scenarios {
+  with_tool(() => {
+    write_file("pages/old.txt", "kept\n")
+    expect run_command("-w 5 -d hard -s 4 --key-hints --print pages/") == needs_file_name("pages/")
+    expect read_file("pages/.svg") is none and read_file("pages/-solution.svg") is none
+    expect run_command("-w 5 -d hard -s 4 --key-hints --print pages").exit_code == 0
+    expect read_file("pages.svg") is not none and read_file("pages-solution.svg") is not none
+  })
+}
+
 test "a page in a missing folder is named, and nothing is printed" with scenarios {
   with_tool(() => {
     expect run_command("--width 5 --difficulty hard --seed 4 --key-hints --print missing/issue")
