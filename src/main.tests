@@ -215,6 +215,45 @@ test "a folder isn't a name for the pages, but they can be called the same" with
   })
 }
 
+fn file_names() -> List<Text> {
+  var names = List<Text>()
+  main_host().edit_disk((edit disk) => { names = disk.files.keys() })
+  names
+}
+
+test "a name is refused unless it ends in a file's, which both pages are then called"
+    with scenarios {
+  folder = each("", "./", "pages/", "pages//", "pages/../", "/here/pages/./")
+  (last, is_file_name) = each(
+    ("", false),
+    (".", false),
+    ("..", false),
+    ("q/", false),
+    (`a\"b/.`, false),
+    ("q", true),
+    ("q.", true),
+    ("q..", true),
+    (".q", true),
+    ("...", true),
+  )
+
+  name = "{folder}{last}"
+  if name == "" { return }  // The library refuses this one, in its own words.
+  with_tool(() => {
+    write_file("pages/old.txt", "kept\n")
+    before = file_names()
+    result = run_command("-w 4 -s 2 --print '{name}'")
+    added = file_names().filter(path => not before.has(path))
+    if is_file_name {
+      expect result.exit_code == 0
+      expect added.map(path => copy path.split('/').last() else "").sorted()
+        == ["{last}-solution.svg", "{last}.svg"]
+    } else {
+      expect result == needs_file_name(name) and added == []
+    }
+  })
+}
+
 test "a page in a missing folder is named, and nothing is printed" with scenarios {
   with_tool(() => {
     expect run_command("--width 5 --difficulty hard --seed 4 --key-hints --print missing/issue")
