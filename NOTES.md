@@ -54,6 +54,7 @@ None.
 - A row's number has no leading zero, as in the hints, so `A01` is a malformed name. So is the empty
   one in `A1,` or `A1,,B2`.
 - If `--given` is used more than once, the tiles of all its lists are given.
+- A folder's name for `--print` is reported before a bad outline or list.
 - A bad name is reported before a page that doesn't fit, or an outline that has no board.
 - A list is judged against the puzzle only once the page has room for the board and the list. Then
   nothing to turn is reported first, then an easier board, and then too many hints.

@@ -35,7 +35,7 @@ Makes rotating-wire puzzles. The reader turns square tiles until the supply (■
 | `--key-hints` | Prints only the hints that rule out a loop or a sealed group. The reader fits tiles to their neighbors in between. |
 | `--hints N` | Prints only the first N hints, or the first N key hints |
 | `--solution` | Prints the solution too |
-| `--print NAME` | Also writes NAME.svg and NAME-solution.svg, and replaces any old ones |
+| `--print NAME` | Also writes NAME.svg and NAME-solution.svg, and replaces any old ones. NAME has to end in a file's name, and not in `/` or a part that's `.` or `..`. |
 
     tmp/wires --outline bulb --width 11 --difficulty hard --hints 10 --solution
     printf '#####..\n#######\n#######\n..#####\n' > tmp/step.txt

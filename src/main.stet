@@ -78,6 +78,8 @@ fn given_names(options: Options) -> List<Text> {
   options.given.flat_map(list => list.text().split(',').map(name => copy name))
 }
 
+fn is_folder_name(name: Str) -> Bool { name.split('/').last() is some("" | "." | "..") }
+
 fn puzzle_path(name: cli.File) -> Path { "{name.path()}.svg" }
 fn solution_path(name: cli.File) -> Path { "{name.path()}-solution.svg" }
 
@@ -218,6 +220,11 @@ fn main() -> u8 {
   }
 
   options = cli.read<Options>("wires") catch e { return cli.report(e) }
+  if options.print is some(name) and is_folder_name(name.text()) {
+    problem = "--print needs a file's name, and \"{name.text()}\" is a folder's"
+    return io.report(2, "wires: {unquoted_line(problem)}")
+  }
+
   outline = chosen_outline(options) catch e {
     return match e {
       Problem(problem) => io.report(2, "wires: {problem.message}")
