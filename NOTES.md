@@ -22,8 +22,8 @@ None.
     shaded tiles are just the ones that the editor named. Giving them changes no other tile, nor the
     title, the full hints or the solution.
 12. The program reads no file but the drawing.
-13. Barring a crash, an interruption or a disk's fault, `--print` replaces both pages with a matching
-    pair, or changes neither, and leaves no other file behind. That holds for runs that overlap too.
+13. Barring a crash, an interruption or a disk's fault, `--print` replaces both pages with a
+    matching pair, or changes neither, and leaves no other file behind, even if runs overlap.
 
 ## Other rules
 - No hint asks the reader to trace a loop or a sealed group of more than 24 tiles. Larger ones don't
@@ -50,7 +50,9 @@ None.
 - If a link leads both of `--print`'s names to one file, the run exits with 3 and changes nothing.
 - `--print` may write in any folder.
 - Runs that print into one folder take turns, by an flock on it, and wait as long as it takes. If
-  someone may enter the folder but not list it, the lock is on the nearest one above without that.
+  someone may enter the folder but not list it, the lock is on the nearest one above that has no
+  such user.
+- The pages are saved before anything is printed, so they stay if the output is then lost.
 - A row's number has no leading zero, as in the hints, so `A01` is a malformed name. So is the empty
   one in `A1,` or `A1,,B2`.
 - If `--given` is used more than once, the tiles of all its lists are given.

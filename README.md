@@ -96,8 +96,8 @@ If you gave no seed, it says which one that's for. The list of given tiles takes
 
 A run replaces both files or neither, and runs that overlap take turns. **A crash, an interruption
 such as Ctrl-C or a disk's fault may still split the pair,** so print again after one. It may also
-leave a hidden file. The old NAME.svg is moved to .wires-NUMBER for an instant, to see that it can be
-replaced, and would be found there if the run stopped just then.
+leave a hidden file. The old NAME.svg is moved to .wires-NUMBER for an instant, to see that it can
+be replaced, and would be found there if the run stopped just then.
 
 The hints are in 8-point type, and their tile symbols are drawn. All text is in a fixed-width font:
 DejaVu Sans Mono, Menlo, Liberation Mono or Courier, whichever the printer has. The lines are
@@ -163,9 +163,9 @@ That the maker finds a puzzle which passes is only tested. It would stop with a 
 
 ### Only tested
 - That no board is easier than was asked, even with its given tiles, and that no list which keeps
-  the difficulty is refused as too easy. Two plain solvers, one of them in test/read_page.py, have to
-  get stuck without the hardest reasoning. They use no loop of more than 24 tiles, which can make a
-  board easier. The largest board that's tried is 130 by 101.
+  the difficulty is refused as too easy. Two plain solvers, one of them in test/read_page.py, have
+  to get stuck without the hardest reasoning. They use no loop of more than 24 tiles, which can make
+  a board easier. The largest board that's tried is 130 by 101.
 - That the solver finds every loop and sealed group that a plain one does, and that its shortcut for
   large boards gets stuck in the same places. Small boards' solutions are also counted by brute
   force.

@@ -95,8 +95,8 @@ OneFile is Shown {
 fn folder_of(file: Path) -> Path { file.parent() else "." }
 
 // Waits until no other run is saving this file. The lock is on a folder, so that it leaves nothing
-// behind. Only those who may list a folder can lock it, so if anyone who may enter it can't, every
-// run uses one further up.
+// behind. Only those who may list a folder can lock it. So if its mode lets someone enter it but
+// not list it, every run locks one further up.
 fn wait_for_turn(file: Path) -> io.Lock {
   var folder = folder_of(file)
   while file_details.metadata(folder, follow: true) is some(found)
@@ -144,7 +144,8 @@ fn save_pages(name: cli.File, puzzle_page: Str, solution_page: Str) {
     }
   }
 
-  // Neither page is replaced out of turn, or until the puzzle's is known to be replaceable.
+  // The first page isn't replaced until the run has had the lock, and has checked the second's
+  // file.
   claim before io.save(_, _, _) { wait_for_turn returned _ and check_replaceable returned _ }
 
   puzzle_file = file_details.resolve_link(puzzle_path(name))
