@@ -13,17 +13,18 @@ None.
 6. The same options and seed give the same puzzle.
 7. A reader who starts with the given tiles fixed, fits tiles until stuck, and reads the next key
    hint each time, can verify every one from what they know by then, and ends at the solution. Each
-   rules something out, and lists exactly the turns that are left.
+   cites no other, opens with just the turns that fitting leaves its tile, rules out at least one,
+   and lists exactly those that are left.
 8. The printed pages show exactly the terminal's puzzle: every tile in its place and turn, every
    hint whole, and that puzzle's solution. The puzzle's own page never has the solution.
 9. Nothing on a printed page is cut off, crosses the margins, or overlaps other text or the board.
-10. If a page doesn't fit, nothing is printed and neither file is touched.
+10. Barring a crash, an interruption or a disk's fault, `--print` replaces both pages with a
+    matching pair, or changes neither, and leaves no other file behind, even if runs overlap. If a
+    page doesn't fit, it touches neither and prints nothing.
 11. Every tile that a page lists or shades lies as it does in the solution, and the listed and the
     shaded tiles are just the ones that the editor named. Giving them changes no other tile, nor the
     title, the full hints or the solution.
 12. The program reads no file but the drawing.
-13. Barring a crash, an interruption or a disk's fault, `--print` replaces both pages with a
-    matching pair, or changes neither, and leaves no other file behind, even if runs overlap.
 
 ## Other rules
 - No hint asks the reader to trace a loop or a sealed group of more than 24 tiles. Larger ones don't
@@ -40,13 +41,10 @@ None.
 - A drawing's blank margins are part of the board. They're lettered and numbered, they move the
   middle and so the supply, they slow the search, and they take room on a printed page.
 - A built-in shape has the cells whose centers it covers, so a diamond of 8 by 4 is 6 tiles wide.
-- A key hint cites no other, and opens with just the turns that fitting leaves its tile.
 - On an easy board, the key hints' section only says that fitting solves it. `--hints 0` leaves that
   out too.
 - A printed page's tiles are as large as the room allows, and the solution's page has its own room.
   It's the board's columns that are centered, with the rows' numbers to their left.
-- A board that's too large for the page is refused before it's made, so it gets exit 4 even if its
-  outline has no board of that difficulty.
 - If a link leads both of `--print`'s names to one file, the run exits with 3 and changes nothing.
 - `--print` may write in any folder.
 - Runs that print into one folder take turns, by an flock on it, and wait as long as it takes. If
@@ -56,9 +54,8 @@ None.
 - A row's number has no leading zero, as in the hints, so `A01` is a malformed name. So is the empty
   one in `A1,` or `A1,,B2`.
 - If `--given` is used more than once, the tiles of all its lists are given.
-- A folder's name for `--print` is reported before a bad outline or list.
-- A bad name is reported before a page that doesn't fit, or an outline that has no board.
-- A list is judged against the puzzle only once the page has room for the board and the list. Then
-  nothing to turn is reported first, then an easier board, and then too many hints.
 - The line of given tiles takes room on the puzzle's page, so fewer hints may fit. If the board would
   fit but for that line, the message says so, and the exit code is 4.
+- If a run could be refused for several reasons, only the first of these is reported: a folder's
+  name for `--print`, a bad outline, a bad name in `--given`, a page with no room for the board or
+  the list, no board of that difficulty, nothing left to turn, an easier board, and too many hints.
