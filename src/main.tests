@@ -10,6 +10,7 @@ fn with_tool(scene: fn()) {
   files = [
     ("tee", "###\n.#.\n"),
     ("pieces", "#.#\n"),
+    ("plus.txt", "\n...#\n..###\n...#.\n...##\n"),
     ("step.txt", "#####..\n#######\n#######\n..#####\n"),
   ]
 
@@ -105,6 +106,25 @@ test "the README's example" with scenarios {
   with_tool(() => {
     expect run_command("--width 4 --height 3 --seed 2 --solution")
       == CommandResult { stdout: example_page }
+  })
+}
+
+const hard_house_with_solution: Str = embed "../test/pages/hard_house_with_solution.txt"
+
+test "a hard house has every kind of hint, and its solution" with scenarios {
+  with_tool(() => {
+    expect run_command("--outline house --width 6 --difficulty hard --seed 2 --solution")
+      == CommandResult { stdout: hard_house_with_solution }
+  })
+}
+
+const drawing_with_margins_and_cross: Str = embed "../test/pages/drawing_with_margins_and_cross.txt"
+
+test "a drawing's blank margins are labeled and move the supply, and a cross gets no hint"
+    with scenarios {
+  with_tool(() => {
+    expect run_command("--drawing plus.txt --difficulty easy --seed 1 --solution")
+      == CommandResult { stdout: drawing_with_margins_and_cross }
   })
 }
 
@@ -217,7 +237,7 @@ test "a folder isn't a name for the pages, but they can be called the same" with
 
 fn file_names() -> List<Text> {
   var names = List<Text>()
-  main_host().edit_disk((edit disk) => { names = disk.files.keys() })
+  main_host().edit_disk((edit disk) => { names = disk.files.keys().sorted() })
   names
 }
 
@@ -322,8 +342,12 @@ test "the editor's examples of given tiles" with scenarios {
   })
 }
 
+const given_in_two_lists: Str = embed "../test/pages/given_in_two_lists.txt"
+
 test "the tiles of several lists are all given" with scenarios {
   with_tool(() => {
+    expect run_command("-o oval -w 7 -d hard -s 3 --given e7,C1 --given A4,c1 --key-hints")
+      == CommandResult { stdout: given_in_two_lists }
     page = run_command("-w 5 -s 3 --given c3,B1 --given A2,b1")
     expect page.exit_code == 0 and page == run_command("-w 5 -s 3 --given B1,A2,C3")
   })
@@ -417,6 +441,40 @@ test "a page with no room for the list says so, unless it has none for the board
     expect run_command("-w 4 --height {height} -d easy -s 1 --hints 0 --given {list} --print issue")
       == CommandResult { exit_code: 4, stderr: "wires: {message}\n" }
     expect has_old_pages()
+  })
+}
+
+test "of several reasons to refuse a run, the first is reported, and no file is written"
+    with scenarios {
+  all_tiles = "A1,A2,A3,B1,B2,B3,C1,C2,C3,D1,D2,D3"
+  long_list = List.filled_by(20, row => "A{row + 1}").join(",")
+  no_board = "no hard board was found for this outline, so try another seed, size or difficulty"
+  (arguments, exit_code, message) = each(
+    (
+      "--drawing pieces -s 1 --given 3C --print ..",
+      2,
+      `--print needs a file's name, and ".." is a folder's`,
+    ),
+    ("--drawing pieces -s 1 --given 3C --print issue", 2, "{Problem.in_pieces.message}"),
+    ("-w 40 --height 1 -d hard -s 1 --print issue", 4, "the board is too large for the page"),
+    (
+      "-w 4 --height 40 -d easy -s 1 --hints 0 --print issue --given {long_list}",
+      4,
+      "too many given tiles for the page, so name fewer",
+    ),
+    ("--drawing tee -d hard -s 1", 1, no_board),
+    ("--drawing tee -d hard -s 1 --given A1,B1,C1,B2 --print issue", 1, no_board),
+    (
+      "-w 4 --height 3 -d medium -s 2 --given {all_tiles}",
+      2,
+      "--given leaves the reader nothing to turn, so name fewer tiles",
+    ),
+  )
+
+  with_tool(() => {
+    before = file_names()
+    expect run_command(arguments) == CommandResult { exit_code, stderr: "wires: {message}\n" }
+    expect file_names() == before
   })
 }
 
