@@ -6,4 +6,6 @@ limits src/main.stet
   // --print NAME writes two files beside NAME, in any folder, which no narrower line allows.
   // This lifts the limit on reads too, so claims in src/main.stet hold them to the drawing.
   may edit anything
-  only src/main may use files
+  only src/saving may use files except files.read
+  only src/main, src/saving may use files.read
+  only src/main may use src/saving.stet

@@ -2,8 +2,6 @@
 //
 // Makes a rotating-wire puzzle, and prints it.
 import cli
-import file_changes
-import file_details
 import io
 import system { Fs, unquoted_line }
 import ./given { tiles_named }
@@ -12,6 +10,7 @@ import ./magazine { TooManyHints }
 import ./maker { NothingToTurn, TooEasy }
 import ./outline { Outline, Problem, Shape }
 import ./page { HintKind }
+import ./saving { is_folder_name, save_pages }
 import ./solver { Difficulty }
 
 // Makes a puzzle whose tiles must be turned until one supply reaches every lamp without loops.
@@ -78,90 +77,6 @@ fn given_names(options: Options) -> List<Text> {
   options.given.flat_map(list => list.text().split(',').map(name => copy name))
 }
 
-fn is_folder_name(name: Str) -> Bool { name.split('/').last() is some("" | "." | "..") }
-
-fn puzzle_path(name: cli.File) -> Path { "{name.path()}.svg" }
-fn solution_path(name: cli.File) -> Path { "{name.path()}-solution.svg" }
-
-// A link leads both pages to this file, so one of them would be lost.
-data OneFile { path: Text }
-
-OneFile is Shown {
-  fn text(self) -> LogLine {
-    unquoted_line("\"{@path}\": a link leads both pages to this file")
-  }
-}
-
-fn folder_of(file: Path) -> Path { file.parent() else "." }
-
-// Waits until no other run is saving this file. The lock is on a folder, so that it leaves nothing
-// behind. Only those who may list a folder can lock it. So if its mode lets someone enter it but
-// not list it, every run locks one further up.
-fn wait_for_turn(file: Path) -> io.Lock {
-  var folder = folder_of(file)
-  while file_details.metadata(folder, follow: true) is some(found)
-      and (found.mode & 0o111) & ~(found.mode >> 2) != 0
-      and not io.is_same_file(folder, "{folder}/..") {
-    folder = "{folder}/.."
-  }
-
-  io.lock("{folder}/")
-}
-
-// Whether two files, which needn't exist, have the same name in the same folder.
-fn are_in_one_place(first: Path, second: Path) -> Bool {
-  first.name() == second.name() and io.is_same_file(folder_of(first), folder_of(second))
-}
-
-// A file that may be written can still refuse to be replaced, as a colleague's does in a sticky
-// folder. The sure way to find out is to move it, and put it straight back.
-fn check_replaceable(file: Path) {
-  aside: Path = "{folder_of(file)}/.wires-{Random.below(Int.max_value())}"
-  io.rename(file, aside, durable: false) catch io.Error { reason: :missing, .. } { return }
-  io.rename(aside, file, durable: false)
-}
-
-// Replaces both pages or neither, so that a puzzle is never beside another's solution. The
-// solution's save is inside the puzzle's, and comes after all that could stop the puzzle's.
-fn save_pages(name: cli.File, puzzle_page: Str, solution_page: Str) {
-  // package.stet can't limit the program to these two names.
-  claim before file_changes.save_by_writer(path, _, _) { identical(path, puzzle_path(name)) }
-  claim never uses files except [
-    file_changes.save_by_writer,
-    file_changes.Writer.add,
-    file_changes.Writer.sync,
-    file_details.metadata,
-    file_details.resolve_link,
-    io.is_same_file,
-    io.lock,
-    io.rename,
-    io.save,
-  ]
-  claim before io.save(path, _, _) { identical(path, solution_path(name)) }
-  claim before io.rename(from, to, _) {
-    any file_details.resolve_link(path) returned file {
-      identical(path, puzzle_path(name)) and (identical(from, file) or identical(to, file))
-    }
-  }
-
-  // The first page isn't replaced until the run has had the lock, and has checked the second's
-  // file.
-  claim before io.save(_, _, _) { wait_for_turn returned _ and check_replaceable returned _ }
-
-  puzzle_file = file_details.resolve_link(puzzle_path(name))
-  if are_in_one_place(puzzle_file, file_details.resolve_link(solution_path(name))) {
-    fail OneFile { path: puzzle_file.display() }
-  }
-
-  _turn = wait_for_turn(puzzle_file) catch e { fail io.error(puzzle_file, e.reason) }
-  file_changes.save_by_writer(puzzle_path(name), (edit out) => {
-    out.add(puzzle_page)
-    out.sync()
-    check_replaceable(puzzle_file)
-    io.save(solution_path(name), solution_page)
-  })
-}
-
 fn main() -> u8 {
   // Only a puzzle of the outline and the difficulty on the command line is printed.
   claim before page.print_page(printed, _, _, _, _, _) {
@@ -193,16 +108,16 @@ fn main() -> u8 {
 
   // The files have the pages of the terminal's puzzle, with its title and its choice of hints.
   claim before page.print_page(printed, heading, kind, hint_count, _, _) {
-    every save_pages(_, first, second) returned _ {
+    every save_pages(_, puzzle_page, solution_page) returned _ {
       (any magazine.puzzle_page(shown, its_title, its_kind, its_count) returned text {
-        text == first
+        text == puzzle_page
           and shown == printed
           and its_title == heading
           and its_kind == kind
           and its_count == hint_count
       })
         and any magazine.solution_page(solved, its_title) returned text {
-          text == second and solved == printed and its_title == heading
+          text == solution_page and solved == printed and its_title == heading
         }
     }
   }
