@@ -3,14 +3,15 @@
 // Makes a rotating-wire puzzle, and prints it.
 import cli
 import io
-import system { Fs, unquoted_line }
+import system { Fs }
 import ./given { tiles_named }
 import ./grid { Length }
-import ./magazine { TooManyHints }
+import ./magazine
 import ./maker { NothingToTurn, TooEasy }
 import ./outline { Outline, Problem, Shape }
 import ./page { HintKind }
-import ./saving { is_folder_name, save_pages }
+import ./refusal { Refusal }
+import ./saving { OneFile, is_folder_name, save_pages }
 import ./solver { Difficulty }
 
 // Makes a puzzle whose tiles must be turned until one supply reaches every lamp without loops.
@@ -136,64 +137,57 @@ fn main() -> u8 {
   }
 
   options = cli.read<Options>("wires") catch e { return cli.report(e) }
+  run(options) catch refusal { return io.report(refusal.exit().code, "wires: {refusal}") }
+  0
+}
+
+// The first step that fails is the one that's reported, so a user would notice another order.
+fn run(options: Options) {
   if options.print is some(name) and is_folder_name(name.text()) {
-    problem = "--print needs a file's name, and \"{name.text()}\" is a folder's"
-    return io.report(2, "wires: {unquoted_line(problem)}")
+    fail Refusal.folder_name(name.text())
   }
 
   outline = chosen_outline(options) catch e {
-    return match e {
-      Problem(problem) => io.report(2, "wires: {problem.message}")
-      io.Error(reason) => io.report(2, "wires: {reason}")
+    match e {
+      io.Error(error) => fail Refusal.unreadable_drawing(error)
+      Problem(problem) => fail Refusal.bad_outline(problem)
     }
   }
 
-  given = tiles_named(outline, given_names(options)) catch e { return io.report(2, "wires: {e}") }
+  given = tiles_named(outline, given_names(options)) catch e { fail Refusal.bad_list(e) }
   seed = options.seed else u64(Random.below(1_000_000_000))
   title = "Turn the Wires Home ({options.difficulty}, seed {seed})"
-  if options.print is not none and not magazine.has_room(outline.grid, title, given) {
-    if magazine.has_room(outline.grid, title) {
-      return io.report(4, "wires: too many given tiles for the page, so name fewer")
-    }
-
-    return io.report(4, "wires: the board is too large for the page")
+  if options.print is not none {
+    if not magazine.has_room(outline.grid, title) { fail Refusal.board_too_large }
+    if not magazine.has_room(outline.grid, title, given) { fail Refusal.list_too_long }
   }
 
   made = maker.make(outline, options.difficulty, seed, given) catch e {
-    problem: LogLine = match e {
-      NothingToTurn(_) => "leaves the reader nothing to turn, so name fewer tiles"
-      TooEasy { needed } => "would make the board {needed}, so try other tiles or another seed"
+    match e {
+      NothingToTurn(_) => fail Refusal.nothing_to_turn
+      TooEasy { needed } => fail Refusal.too_easy(needed)
     }
-
-    return io.report(2, "wires: --given {problem}")
   }
 
-  puzzle = made else {
-    problem: LogLine = "no {options.difficulty} board was found for this outline"
-    return io.report(1, "wires: {problem}, so try another seed, size or difficulty")
-  }
-
+  puzzle = made else fail Refusal.no_board(options.difficulty)
   kind: HintKind = if options.key_hints { :key } else { :full }
   hint_count = options.hints else puzzle.hints.size
   if options.print is some(name) {
-    puzzle_page = magazine.puzzle_page(
-      puzzle, title, kind, hint_count,
-    ) catch TooManyHints { most } {
-      // The number is for this puzzle, which the next run has to make again.
-      same_puzzle: LogLine = if options.seed is none { "--seed {seed} " } else { "" }
-      return io.report(4, "wires: too many hints for the page, so try {same_puzzle}--hints {most}")
+    puzzle_page = magazine.puzzle_page(puzzle, title, kind, hint_count) catch e {
+      fail Refusal.too_many_hints(e.most, if options.seed is none { seed } else { none })
     }
 
     save_pages(name, puzzle_page, magazine.solution_page(puzzle, title)) catch e {
-      return io.report(3, "wires: {e}")
+      match e {
+        OneFile(problem) => fail Refusal.one_file(problem)
+        io.Error(error) => fail Refusal.not_saved(error)
+      }
     }
   }
 
   io.with_stdout(add => {
     page.print_page(puzzle, title, kind, hint_count, options.solution, add)
   }) catch e {
-    return io.report(3, "wires: the output is incomplete: {e}")
+    fail Refusal.output_lost(e)
   }
-
-  0
 }
