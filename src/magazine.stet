@@ -1,7 +1,8 @@
 // Makes the two pages for the printer. Their words come from the code that writes the terminal's.
 import ./grid { Cell, Grid }
+import ./hint_section { HintChoice, HintKind, HintSection }
 import ./layout { Layout, arrange }
-import ./page { HintKind }
+import ./page
 import ./puzzle { Puzzle }
 import ./svg
 import ./typeset { Line, wrap }
@@ -14,14 +15,14 @@ pub fn has_room(grid: Grid, title: Str, given: [Cell] = []) -> Bool {
   arrange(opening(title, grid, given), grid, []) is not none
 }
 
-pub fn puzzle_page(puzzle: Puzzle, title: Str, kind: HintKind, hint_count: Size) -> Text {
+pub fn puzzle_page(puzzle: Puzzle, title: Str, choice: HintChoice) -> Text {
   require has_room(puzzle.board.grid, title, puzzle.given)
 
   // It's refused just when it doesn't fit, and the advice is a count that fits when one more won't.
-  claim fails == (with_hints(puzzle, title, kind, hint_count) is none)
+  claim fails == (with_hints(puzzle, title, choice) is none)
   claim if fails TooManyHints { most } {
-    with_hints(puzzle, title, kind, most) is not none
-      and with_hints(puzzle, title, kind, most + 1) is none
+    with_hints(puzzle, title, HintChoice { ..choice, limit: most }) is not none
+      and with_hints(puzzle, title, HintChoice { ..choice, limit: most + 1 }) is none
   }
 
   // The solution is never drawn here, and just the given tiles are listed and shaded.
@@ -33,8 +34,8 @@ pub fn puzzle_page(puzzle: Puzzle, title: Str, kind: HintKind, hint_count: Size)
     board == puzzle.board and wiring == board.wires and shaded == puzzle.given
   }
 
-  layout = with_hints(puzzle, title, kind, hint_count)
-    else fail TooManyHints { most: most_hints(puzzle, title, kind) }
+  layout = with_hints(puzzle, title, choice)
+    else fail TooManyHints { most: most_hints(puzzle, title, choice.kind) }
   svg.document(layout, puzzle.board, puzzle.board.wires, shaded: puzzle.given)
 }
 
@@ -53,30 +54,30 @@ fn opening(title: Str, grid: Grid, given: [Cell]) -> List<Line> {
   wrap(:title, title) + page.introduction(grid, given).flat_map(line => wrap(:instruction, line))
 }
 
-fn with_hints(puzzle: Puzzle, title: Str, kind: HintKind, hint_count: Size) -> Layout? {
+fn with_hints(puzzle: Puzzle, title: Str, choice: HintChoice) -> Layout? {
   grid = puzzle.board.grid
-  arrange(opening(title, grid, puzzle.given), grid, hint_section(puzzle, kind, hint_count))
+  arrange(opening(title, grid, puzzle.given), grid, hint_lines(puzzle, choice))
 }
 
 // Some number of hints has to be too many.
 fn most_hints(puzzle: Puzzle, title: Str, kind: HintKind) -> Size {
   require has_room(puzzle.board.grid, title, puzzle.given)
-  claim with_hints(puzzle, title, kind, result) is not none
-  claim with_hints(puzzle, title, kind, result + 1) is none
+  claim with_hints(puzzle, title, HintChoice { kind, limit: result }) is not none
+  claim with_hints(puzzle, title, HintChoice { kind, limit: result + 1 }) is none
 
   var count: Size = 0
-  while with_hints(puzzle, title, kind, count + 1) is not none { count += 1 }
+  while with_hints(puzzle, title, HintChoice { kind, limit: count + 1 }) is not none { count += 1 }
 
   count
 }
 
-fn hint_section(puzzle: Puzzle, kind: HintKind, hint_count: Size) -> List<Line> {
-  if hint_count == 0 { return [] }
-  var lines = wrap(:heading, kind.heading)
-  if page.preface(puzzle, kind) is some(preface) { lines.append(wrap(:preface, preface)) }
-  for hint in page.hint_lines(puzzle, kind, hint_count) {
-    (number, _) = hint.cut(' ')
-    lines.append(wrap(:body, hint, indent: u8(number.size + 1)))
+fn hint_lines(puzzle: Puzzle, choice: HintChoice) -> List<Line> {
+  section = HintSection.of(puzzle, choice) else return []
+  var lines = wrap(:heading, section.heading)
+  if section.preface is some(preface) { lines.append(wrap(:preface, preface)) }
+  for at, hint in section.lines() {
+    // A long hint goes on under its first word, clear of its number.
+    lines.append(wrap(:body, hint, indent: u8("{at + 1}. ".size)))
   }
 
   lines

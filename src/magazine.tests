@@ -41,7 +41,8 @@ test "no key hint of a 10 by 10 takes more than three lines, and 16 of those fit
     }
   }
 
-  lines = hint_section(puzzle_of(10, 10, :hard), :key, 1).filter(line => line.style is not :body)
+  lines = hint_lines(puzzle_of(10, 10, :hard), HintChoice { kind: :key, limit: 1 })
+      .filter(line => line.style is not :body)
     + List.filled(16 * 3, Line { style: :body, indent: 0, text: "text" })
   expect lines.size == 2 + 48
     and arrange(opening(longest_title, board.grid, []), board.grid, lines) is not none
@@ -55,9 +56,11 @@ test "a page with too many hints says just how many would fit" {
   )
 
   most = most_hints(puzzle, "Title", kind)
-  expect puzzle_page(puzzle, "Title", kind, most).contains(kind.heading) == (most > 0)
-  for count in [most + 1, puzzle.hints.size] {
-    expect puzzle_page(puzzle, "Title", kind, count) fails TooManyHints { most }
+  fullest = puzzle_page(puzzle, "Title", HintChoice { kind, limit: most })
+  expect fullest.contains(kind.heading) == (most > 0)
+  too_many: [Size?; 3] = [most + 1, puzzle.hints.size, none]
+  for limit in too_many {
+    expect puzzle_page(puzzle, "Title", HintChoice { kind, limit }) fails TooManyHints { most }
   }
 }
 
@@ -65,7 +68,7 @@ test "the given tiles are listed and shaded on the puzzle's page, and not on the
   outline = Outline.of_shape(:rectangle, 10, 10)
   given = List.filled_by(40, at => outline.grid.cell(at % 10, at / 10))
   puzzle = maker.make(outline, :easy, 1, given) else panic("no board")
-  page = puzzle_page(puzzle, "Title", :full, 0)
+  page = puzzle_page(puzzle, "Title", HintChoice { kind: :full, limit: 0 })
   expect page.contains(">Already turned the right way: A1, B1, ") and page.contains(">and J4.<")
   expect page.count(`class="given"`) == 40
   expect solution_page(puzzle, "Title") == solution_page(puzzle_of(10, 10, :easy), "Title")

@@ -6,10 +6,11 @@ import io
 import system { Fs }
 import ./given { tiles_named }
 import ./grid { Length }
+import ./hint_section { HintChoice }
 import ./magazine
 import ./maker { NothingToTurn, TooEasy }
 import ./outline { Outline, Problem, Shape }
-import ./page { HintKind }
+import ./page
 import ./refusal { Refusal }
 import ./saving { OneFile, is_folder_name, save_pages }
 import ./solver { Difficulty }
@@ -80,7 +81,7 @@ fn given_names(options: Options) -> List<Text> {
 
 fn main() -> u8 {
   // Only a puzzle of the outline and the difficulty on the command line is printed.
-  claim before page.print_page(printed, _, _, _, _, _) {
+  claim before page.print_page(printed, _, _, _, _) {
     any cli.read<Options>(_, _, _, _, _) returned asked {
       printed.difficulty == asked.difficulty and any chosen_outline(given) returned chosen {
         given == asked and printed.outline == chosen
@@ -89,17 +90,17 @@ fn main() -> u8 {
   }
 
   // The reader has something to do, and gets just the help that the editor chose to give.
-  claim before page.print_page(printed, _, kind, hint_count, has_solution, _) {
+  claim before page.print_page(printed, _, choice, has_solution, _) {
     printed.board.wires != printed.solution
       and any cli.read<Options>(_, _, _, _, _) returned asked {
-        hint_count == (asked.hints else printed.hints.size)
-          and (kind is :key) == asked.key_hints
+        choice.limit == asked.hints
+          and (choice.kind is :key) == asked.key_hints
           and has_solution == asked.solution
       }
   }
 
   // The given tiles are those that the command line names.
-  claim before page.print_page(printed, _, _, _, _, _) {
+  claim before page.print_page(printed, _, _, _, _) {
     any cli.read<Options>(_, _, _, _, _) returned asked {
       any tiles_named(shape, names) returned cells {
         shape == printed.outline and names == given_names(asked) and cells == printed.given
@@ -108,14 +109,10 @@ fn main() -> u8 {
   }
 
   // The files have the pages of the terminal's puzzle, with its title and its choice of hints.
-  claim before page.print_page(printed, heading, kind, hint_count, _, _) {
+  claim before page.print_page(printed, heading, choice, _, _) {
     every save_pages(_, puzzle_page, solution_page) returned _ {
-      (any magazine.puzzle_page(shown, its_title, its_kind, its_count) returned text {
-        text == puzzle_page
-          and shown == printed
-          and its_title == heading
-          and its_kind == kind
-          and its_count == hint_count
+      (any magazine.puzzle_page(shown, its_title, its_choice) returned text {
+        text == puzzle_page and shown == printed and its_title == heading and its_choice == choice
       })
         and any magazine.solution_page(solved, its_title) returned text {
           text == solution_page and solved == printed and its_title == heading
@@ -125,7 +122,7 @@ fn main() -> u8 {
 
   // No file is touched unless the page fits, and nothing is printed unless the files were saved.
   claim before save_pages(_, _, _) { magazine.puzzle_page returned _ }
-  claim before page.print_page(_, _, _, _, _, _) {
+  claim before page.print_page(_, _, _, _, _) {
     any cli.read<Options>(_, _, _, _, _) returned asked {
       (save_pages returned _) == (asked.print is not none)
     }
@@ -170,10 +167,9 @@ fn run(options: Options) {
   }
 
   puzzle = made else fail Refusal.no_board(options.difficulty)
-  kind: HintKind = if options.key_hints { :key } else { :full }
-  hint_count = options.hints else puzzle.hints.size
+  choice = HintChoice { kind: if options.key_hints { :key } else { :full }, limit: options.hints }
   if options.print is some(name) {
-    puzzle_page = magazine.puzzle_page(puzzle, title, kind, hint_count) catch e {
+    puzzle_page = magazine.puzzle_page(puzzle, title, choice) catch e {
       fail Refusal.too_many_hints(e.most, if options.seed is none { seed } else { none })
     }
 
@@ -186,7 +182,7 @@ fn run(options: Options) {
   }
 
   io.with_stdout(add => {
-    page.print_page(puzzle, title, kind, hint_count, options.solution, add)
+    page.print_page(puzzle, title, choice, options.solution, add)
   }) catch e {
     fail Refusal.output_lost(e)
   }

@@ -1,21 +1,24 @@
+import ./hint_section { hints_per_part }
 import ./maker
 import ./outline { Outline }
 
-fn printed_hints(puzzle: Puzzle, hint_count: Size) -> List<Text> {
+fn printed_hints(puzzle: Puzzle, limit: Size?) -> List<Text> {
   var page = List<u8>()
-  print_page(puzzle, "Title", :full, hint_count, false, part => page.extend(part))
+  print_page(puzzle, "Title", HintChoice { kind: :full, limit }, false, part => page.extend(part))
   (_, hints) = page.cut_bytes("\nHints\n\n")
   (hints else return []).utf8_lossy().lines().map(line => copy line)
 }
 
 test "hints that are cut short are the first of the whole list, wherever a part ends" {
   puzzle = maker.make(Outline.of_shape(:rectangle, 20, 20), :hard, 1) else panic("no board")
-  all = printed_hints(puzzle, puzzle.hints.size)
+  all = printed_hints(puzzle, none)
   expect all.size == puzzle.hints.size and all.size > 3 * hints_per_part
   expect all.count(line => line.contains(" would ")) == puzzle.trials.size
+  expect printed_hints(puzzle, puzzle.hints.size) == all
   for count in [0, 1, hints_per_part - 1, hints_per_part, hints_per_part + 1, 3 * hints_per_part] {
     expect printed_hints(puzzle, count) == all[..count]
-    expect hint_lines(puzzle, :full, count) == all[..count]
+    section = HintSection.of(puzzle, HintChoice { kind: :full, limit: count })
+    expect (section?.lines() else []) == all[..count]
   }
 }
 
@@ -31,6 +34,12 @@ test "given tiles are listed after the instructions, as hints list tiles" {
 
   puzzle = maker.make(outline, :easy, 1, cells[..count]) else panic("no board")
   var page = List<u8>()
-  print_page(puzzle, "Title", :full, 0, false, part => page.extend(part))
+  print_page(
+    puzzle,
+    "Title",
+    HintChoice { kind: :full, limit: 0 },
+    false,
+    part => page.extend(part),
+  )
   expect page.contains(" North is up.\n{line}\n    A   B")
 }
