@@ -12,7 +12,10 @@ test "a plain reader can verify each key hint, and ends at the solution" (
   difficulty: Difficulty,
   seed: u64,
 ) {
-  puzzle = maker.make(Outline.of_shape(shape, width, height), difficulty, seed) else return
+  puzzle = maker.make(Outline.of_shape(shape, width, height), difficulty, seed) catch :no_board {
+    return
+  }
+
   grid = puzzle.board.grid
   var choices = plain.all_choices(plain.tiles_of(puzzle.board))
   for key in key_hints_for(puzzle) {
@@ -37,7 +40,7 @@ test "a plain reader can verify each key hint, and ends at the solution" (
 }
 
 fn hard_square(side: Int) -> Puzzle {
-  maker.make(Outline.of_shape(:rectangle, side, side), :hard, 1) else panic("no board")
+  maker.make(Outline.of_shape(:rectangle, side, side), :hard, 1)
 }
 
 test "the key hints come to the same conclusions as the whole list's, in the same order" {

@@ -9,7 +9,7 @@ import ./wording { Names }
 const longest_title = "Turn the Wires Home (medium, seed 18446744073709551615)"
 
 fn puzzle_of(width: Int, height: Int, difficulty: Difficulty) -> Puzzle {
-  maker.make(Outline.of_shape(:rectangle, width, height), difficulty, 1) else panic("no board")
+  maker.make(Outline.of_shape(:rectangle, width, height), difficulty, 1)
 }
 
 test "a page has room for 28 columns and 40 rows, and so has the solution's" {
@@ -67,7 +67,7 @@ test "a page with too many hints says just how many would fit" {
 test "the given tiles are listed and shaded on the puzzle's page, and not on the solution's" {
   outline = Outline.of_shape(:rectangle, 10, 10)
   given = List.filled_by(40, at => outline.grid.cell(at % 10, at / 10))
-  puzzle = maker.make(outline, :easy, 1, given) else panic("no board")
+  puzzle = maker.make(outline, :easy, 1, given)
   page = puzzle_page(puzzle, "Title", HintChoice { kind: :full, limit: 0 })
   expect page.contains(">Already turned the right way: A1, B1, ") and page.contains(">and J4.<")
   expect page.count(`class="given"`) == 40

@@ -8,7 +8,7 @@ import ./given { tiles_named }
 import ./grid { Length }
 import ./hint_section { HintChoice }
 import ./magazine
-import ./maker { NothingToTurn, TooEasy }
+import ./maker
 import ./outline { Outline, Problem, Shape }
 import ./page
 import ./refusal { Refusal }
@@ -159,14 +159,14 @@ fn run(options: Options) {
     if not magazine.has_room(outline.grid, title, given) { fail Refusal.list_too_long }
   }
 
-  made = maker.make(outline, options.difficulty, seed, given) catch e {
+  puzzle = maker.make(outline, options.difficulty, seed, given) catch e {
     match e {
-      NothingToTurn(_) => fail Refusal.nothing_to_turn
-      TooEasy { needed } => fail Refusal.too_easy(needed)
+      :no_board => fail Refusal.no_board(options.difficulty)
+      :nothing_to_turn => fail Refusal.nothing_to_turn
+      :too_easy(needed) => fail Refusal.too_easy(needed)
     }
   }
 
-  puzzle = made else fail Refusal.no_board(options.difficulty)
   choice = HintChoice { kind: if options.key_hints { :key } else { :full }, limit: options.hints }
   if options.print is some(name) {
     puzzle_page = magazine.puzzle_page(puzzle, title, choice) catch e {

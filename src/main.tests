@@ -407,7 +407,7 @@ test "as a list grows, it's refused just if a plain reader who uses it finds the
 ) with scenarios {
   set_time_limit(120s)
   asked = each(Difficulty.all)
-  usual = maker.make(Outline.of_shape(shape, width, 7), asked, seed) else return
+  usual = maker.make(Outline.of_shape(shape, width, 7), asked, seed) catch :no_board { return }
   (grid, tiles) = (usual.board.grid, plain.tiles_of(usual.board))
   solved = plain.tiles_of(Board { ..usual.board, wires: usual.solution })
   var places = solved.keys(), rng = random.new(seed)

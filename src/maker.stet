@@ -26,33 +26,37 @@ const min_swept_tiles = 4000
 // The search for a livelier board stops after variations with this many tiles in all.
 const tiles_to_vary = 200_000
 
-// The given tiles are all that lay wrong, so the board would be printed solved.
-pub data NothingToTurn {}
+// If several of these apply, `make` fails with the first.
+pub type NoPuzzle =
+  // The search found no board of that difficulty.
+  | no_board
+  // The given tiles are all that lay wrong, so the board would be printed solved.
+  | nothing_to_turn
+  // A reader who uses the given tiles would need no more than this, which is less than was asked.
+  | too_easy(Difficulty)
 
-// A reader who uses the given tiles would need no more than this, which is less than was asked.
-pub data TooEasy { needed: Difficulty }
-
-// Returns none if no board of that difficulty was found. It uses no port, so the puzzle depends on
-// the arguments alone.
-pub fn make(outline: Outline, difficulty: Difficulty, seed: u64, given: [Cell] = []) -> Puzzle?
+// It uses no port, so the puzzle depends on the arguments alone.
+pub fn make(outline: Outline, difficulty: Difficulty, seed: u64, given: [Cell] = []) -> Puzzle
     uses nothing {
-  claim if succeeds and result is some(puzzle) {
-    puzzle.outline == outline and puzzle.difficulty == difficulty and puzzle.given == given
+  claim if succeeds {
+    result.outline == outline and result.difficulty == difficulty and result.given == given
   }
 
   // The reader has something to do.
-  claim if succeeds and result is some(puzzle) { puzzle.board.wires != puzzle.solution }
+  claim if succeeds { result.board.wires != result.solution }
 
   var rng = random.new(seed)
-  Draft { tree, explainer, .. } = try best_draft(outline, difficulty, edit rng)
-  needed = difficulty_with_given(tree, difficulty, given)
-  solution = tree.into_board()
+  Draft { tree, explainer, .. } =
+    best_draft(outline, difficulty, edit rng) else fail NoPuzzle.no_board
   hints = explainer.into_hints()
 
   // The tiles are given last, so that the seed keeps its puzzle.
-  board = with_given(scrambled(solution, edit rng), solution.wires, given)
-  if board.wires == solution.wires { fail NothingToTurn {} }
-  if needed != difficulty { fail TooEasy { needed } }
+  board = with_given(scrambled(tree.board, edit rng), tree.board.wires, given)
+  if board.wires == tree.board.wires { fail NoPuzzle.nothing_to_turn }
+  needed = difficulty_with_given(tree, difficulty, given)
+  if needed != difficulty { fail NoPuzzle.too_easy(needed) }
+
+  solution = tree.into_board()
   Puzzle.checked(
     outline,
     difficulty,

@@ -5,7 +5,7 @@ import ./plain
 test "a board is exactly as hard as was asked, and has one solution" {
   difficulty = each(Difficulty.all)
   outline = Outline.of_shape(each(Shape.all), 9, 8)
-  puzzle = make(outline, difficulty, each(1, 2)) else panic("no board was found")
+  puzzle = make(outline, difficulty, each(1, 2))
   tiles = plain.tiles_of(puzzle.board)
   expect tiles.size == outline.tile_count and not plain.is_solved(tiles)
   expect plain.level_of(tiles) == Int(difficulty)
@@ -41,7 +41,7 @@ test "a board of a ragged drawing is exactly as hard as was asked, with its supp
     List.filled_by(8, column => if places.has((column, row)) { "#" } else { "." }).join("")
   })
 
-  puzzle = make(Outline.of_drawing(rows.join("\n")), difficulty, seed) else {
+  puzzle = make(Outline.of_drawing(rows.join("\n")), difficulty, seed) catch :no_board {
     expect difficulty is not :easy
     return
   }
@@ -69,7 +69,7 @@ test "a strip of three tiles' width gets a board, whichever way it lies" (
 ) {
   set_time_limit(120s)
   (width, height) = if is_upright { (3, length) } else { (length, 3) }
-  expect make(Outline.of_shape(:rectangle, width, height), difficulty, seed) is not none
+  expect make(Outline.of_shape(:rectangle, width, height), difficulty, seed) succeeds
 }
 
 type Margin = Int where 0 <= it <= 200
@@ -84,17 +84,17 @@ test "a square of the default size gets a board, wherever it's drawn on a blank 
   blank = ".".repeat(207) + "\n"
   row = " ".repeat(left) + "#######\n"
   drawing = blank.repeat(top) + row.repeat(7) + blank.repeat(200 - top)
-  expect make(Outline.of_drawing(drawing), difficulty, seed) is not none
+  expect make(Outline.of_drawing(drawing), difficulty, seed) succeeds
 }
 
 test "so do a strip and a square that take a long search" {
-  expect make(Outline.of_shape(:rectangle, 3, 51), :hard, 0) is not none
+  expect make(Outline.of_shape(:rectangle, 3, 51), :hard, 0) succeeds
   drawing = "#######\n".repeat(7) + (".".repeat(207) + "\n").repeat(200)
-  expect make(Outline.of_drawing(drawing), :hard, 2) is not none
+  expect make(Outline.of_drawing(drawing), :hard, 2) succeeds
 }
 
 test "an outline that's too small for a difficulty gets no board" {
-  expect make(Outline.of_shape(:rectangle, 2, 2), each(:medium, :hard), 1) is none
+  expect make(Outline.of_shape(:rectangle, 2, 2), each(:medium, :hard), 1) fails :no_board
 }
 
 test "every outline within 4 by 4 has an easy board" {
@@ -106,7 +106,7 @@ test "every outline within 4 by 4 has an easy board" {
     }
 
     outline_count += 1
-    puzzle = make(outline, :easy, u64(cells)) else panic("no board was found")
+    puzzle = make(outline, :easy, u64(cells))
     expect plain.level_of(plain.tiles_of(puzzle.board)) == 0
   }
 
@@ -122,8 +122,7 @@ test "even two tiles are scrambled" (seed: u64) {
 
 test "a board of the default size has enough trials to feel its difficulty" {
   (difficulty, least) = each((Difficulty.medium, 2), (Difficulty.hard, 6))
-  puzzle =
-    make(Outline.of_shape(:rectangle, 7, 7), difficulty, u64(each(0..5))) else panic("no board")
+  puzzle = make(Outline.of_shape(:rectangle, 7, 7), difficulty, u64(each(0..5)))
   expect puzzle.hints.count(hint => hint.has_trial()) >= least
 }
 
@@ -135,13 +134,13 @@ test "given tiles lie as in the solution, and nothing else changes, unless they 
   set_time_limit(120s)
   outline = Outline.of_shape(:rectangle, 7, 7)
   given = picks.map(pick => outline.grid.cell(pick % 7, pick / 7 % 7))
-  usual = make(outline, difficulty, seed) else panic("no board was found")
+  usual = make(outline, difficulty, seed)
   wires = List.filled_by(usual.solution.size, cell => {
     if given.has(u32(cell)) { usual.solution[cell] } else { usual.board.wires[cell] }
   })
 
   if wires == usual.solution {
-    expect make(outline, difficulty, seed, given) fails NothingToTurn {}
+    expect make(outline, difficulty, seed, given) fails :nothing_to_turn
     return
   }
 
@@ -149,21 +148,21 @@ test "given tiles lie as in the solution, and nothing else changes, unless they 
   level = plain.level_of(plain.tiles_of(Board { ..usual.board, wires }), places)
   needed = Difficulty.all[level else panic("the reader is stuck")]
   if needed != difficulty {
-    expect make(outline, difficulty, seed, given) fails TooEasy { needed }
+    expect make(outline, difficulty, seed, given) fails NoPuzzle.too_easy(needed)
     return
   }
 
-  puzzle = make(outline, difficulty, seed, given) else panic("no board was found")
+  puzzle = make(outline, difficulty, seed, given)
   expect puzzle.board == Board { ..usual.board, wires } and puzzle.solution == usual.solution
   expect puzzle.hints == usual.hints and puzzle.trials == usual.trials
 }
 
 test "all but one of the tiles that lie wrong can be given, but not all" {
   outline = Outline.of_shape(:rectangle, 4, 3)
-  usual = make(outline, :easy, 2) else panic("no board was found")
+  usual = make(outline, :easy, 2)
   wrong = List
     .filled_by(usual.solution.size, cell => u32(cell))
     .filter(cell => usual.board.wires[cell] != usual.solution[cell])
-  expect make(outline, :easy, 2, wrong[1..]) is not none
-  expect make(outline, :easy, 2, wrong) fails NothingToTurn {}
+  expect make(outline, :easy, 2, wrong[1..]) succeeds
+  expect make(outline, :easy, 2, wrong) fails :nothing_to_turn
 }

@@ -10,7 +10,7 @@ fn printed_hints(puzzle: Puzzle, limit: Size?) -> List<Text> {
 }
 
 test "hints that are cut short are the first of the whole list, wherever a part ends" {
-  puzzle = maker.make(Outline.of_shape(:rectangle, 20, 20), :hard, 1) else panic("no board")
+  puzzle = maker.make(Outline.of_shape(:rectangle, 20, 20), :hard, 1)
   all = printed_hints(puzzle, none)
   expect all.size == puzzle.hints.size and all.size > 3 * hints_per_part
   expect all.count(line => line.contains(" would ")) == puzzle.trials.size
@@ -32,7 +32,7 @@ test "given tiles are listed after the instructions, as hints list tiles" {
     (3, "Already turned the right way: A1, D1 and C3.\n"),
   )
 
-  puzzle = maker.make(outline, :easy, 1, cells[..count]) else panic("no board")
+  puzzle = maker.make(outline, :easy, 1, cells[..count])
   var page = List<u8>()
   print_page(
     puzzle,
