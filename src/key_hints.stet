@@ -55,9 +55,13 @@ fn follow(
     key = KeyHint { cell, from: known[cell], left: trial.survivors(known[cell]), trial_at }
     trial_at += 1
 
-    // Only given tiles can leave a trial with nothing to rule out.
-    if key.left == key.from and not given.is_empty() { continue }
-    if key.left == key.from or not refutes(board, known, cell, trial) { return none }
+    if key.left == key.from {
+      // Given tiles can make a trial needless. With none, each trial has to rule something out.
+      if given.is_empty() { return none }
+      continue
+    }
+
+    if not refutes(board, known, cell, trial) { return none }
     prove can_verify(board, known, key, trial)
     prove follows_fitting(board, given, keys, key, trial)
     fit_after(board, edit known, cell, key.left)

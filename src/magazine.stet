@@ -10,13 +10,16 @@ import ./typeset { Line, wrap }
 // `most` is the largest number of hints that would fit.
 pub data TooManyHints { most: Size }
 
-// Whether a board fits on its page with no hints.
-pub fn has_room(grid: Grid, title: Str, given: [Cell] = []) -> Bool {
+// Whether a board fits on its page with no hints and no list of given tiles.
+pub fn has_room_for_board(grid: Grid, title: Str) -> Bool { has_room_with_list(grid, title, []) }
+
+// Whether it fits below this list of given tiles, with no hints.
+pub fn has_room_with_list(grid: Grid, title: Str, given: [Cell]) -> Bool {
   arrange(opening(title, grid, given), grid, []) is not none
 }
 
 pub fn puzzle_page(puzzle: Puzzle, title: Str, choice: HintChoice) -> Text {
-  require has_room(puzzle.board.grid, title, puzzle.given)
+  require has_room_with_list(puzzle.board.grid, title, puzzle.given)
 
   // It's refused just when it doesn't fit, and the advice is a count that fits when one more won't.
   claim fails == (with_hints(puzzle, title, choice) is none)
@@ -40,7 +43,7 @@ pub fn puzzle_page(puzzle: Puzzle, title: Str, choice: HintChoice) -> Text {
 }
 
 pub fn solution_page(puzzle: Puzzle, title: Str) -> Text {
-  require has_room(puzzle.board.grid, title)
+  require has_room_for_board(puzzle.board.grid, title)
   claim before svg.document(_, board, wiring, shaded) {
     board == puzzle.board and wiring == puzzle.solution and shaded.is_empty()
   }
@@ -61,7 +64,7 @@ fn with_hints(puzzle: Puzzle, title: Str, choice: HintChoice) -> Layout? {
 
 // Some number of hints has to be too many.
 fn most_hints(puzzle: Puzzle, title: Str, kind: HintKind) -> Size {
-  require has_room(puzzle.board.grid, title, puzzle.given)
+  require has_room_with_list(puzzle.board.grid, title, puzzle.given)
   claim with_hints(puzzle, title, HintChoice { kind, limit: result }) is not none
   claim with_hints(puzzle, title, HintChoice { kind, limit: result + 1 }) is none
 

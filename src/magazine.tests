@@ -13,8 +13,10 @@ fn puzzle_of(width: Int, height: Int, difficulty: Difficulty) -> Puzzle {
 }
 
 test "a page has room for 28 columns and 40 rows, and so has the solution's" {
-  expect has_room(Grid(25, 25), longest_title) and has_room(Grid(28, 40), longest_title)
-  expect not has_room(Grid(29, 40), longest_title) and not has_room(Grid(28, 41), longest_title)
+  expect has_room_for_board(Grid(25, 25), longest_title)
+    and has_room_for_board(Grid(28, 40), longest_title)
+  expect not has_room_for_board(Grid(29, 40), longest_title)
+    and not has_room_for_board(Grid(28, 41), longest_title)
   expect solution_page(puzzle_of(28, 40, :easy), longest_title).contains(">Solution</text>")
 }
 
@@ -77,5 +79,6 @@ test "the given tiles are listed and shaded on the puzzle's page, and not on the
 test "the largest board has room for one line of given tiles" {
   grid = Grid(28, 40)
   given = List.filled_by(20, column => grid.cell(column, 0))
-  expect has_room(grid, longest_title, given[..10]) and not has_room(grid, longest_title, given)
+  expect has_room_with_list(grid, longest_title, given[..10])
+    and not has_room_with_list(grid, longest_title, given)
 }

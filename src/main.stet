@@ -155,8 +155,8 @@ fn run(options: Options) {
   seed = options.seed else u64(Random.below(1_000_000_000))
   title = "Turn the Wires Home ({options.difficulty}, seed {seed})"
   if options.print is not none {
-    if not magazine.has_room(outline.grid, title) { fail Refusal.board_too_large }
-    if not magazine.has_room(outline.grid, title, given) { fail Refusal.list_too_long }
+    if not magazine.has_room_for_board(outline.grid, title) { fail Refusal.board_too_large }
+    if not magazine.has_room_with_list(outline.grid, title, given) { fail Refusal.list_too_long }
   }
 
   puzzle = maker.make(outline, options.difficulty, seed, given) catch e {
