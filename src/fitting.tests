@@ -9,7 +9,7 @@ fn expect_same(grid: Grid, known: [Options], choices: Choices) {
   for (column, row), left in choices { expect plain.listed(known[grid.cell(column, row)]) == left }
 }
 
-test "fitting gets stuck where a plain reader does, and again after each tile is given away" (
+test "fitting gets stuck where a plain reader does, and again after each tile is settled for it" (
   shape: Shape,
   width: Small,
   height: Small,

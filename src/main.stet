@@ -83,8 +83,8 @@ fn main() -> u8 {
   // Only a puzzle of the outline and the difficulty on the command line is printed.
   claim before page.print_page(printed, _, _, _, _) {
     any cli.read<Options>(_, _, _, _, _) returned asked {
-      printed.difficulty == asked.difficulty and any chosen_outline(given) returned chosen {
-        given == asked and printed.outline == chosen
+      printed.difficulty == asked.difficulty and any chosen_outline(options) returned chosen {
+        options == asked and printed.outline == chosen
       }
     }
   }

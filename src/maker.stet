@@ -153,7 +153,7 @@ fn enough_trials(difficulty: Difficulty, tile_count: Size) -> Int {
 fn difficulty_with_given(tree: Tree, usually: Difficulty, given: [Cell]) -> Difficulty {
   if given.is_empty() or usually is :easy { return usually }
   var solver = Solver(tree, if usually is :hard { :medium } else { :easy })
-  for cell in given { solver.give_away(cell) }
+  for cell in given { solver.settle(cell) }
   solver.deduce_in_parts(tree, (_, _) => {})
   if solver.first_unsettled(0) is none { solver.needed } else { usually }
 }

@@ -20,7 +20,12 @@ fn noise_in(pass: Int) -> Int { half_known_elbow_cost + pass.pow(3) }
 const max_passes = 60
 
 // This keeps its memory from one tree to the next, so they all have to have the same outline.
-pub type Repairer { pub readonly solver: Solver, search: SwapSearch, given_away: List<Cell> = [] }
+pub type Repairer {
+  pub readonly solver: Solver,
+  search: SwapSearch,
+  // The tiles where this pass got stuck, and found no wire to move nearby.
+  unrepaired: List<Cell> = [],
+}
 
 pub fn Repairer.new(grid: Grid, difficulty: Difficulty) -> Repairer {
   Repairer { solver: Solver.on_grid(grid, difficulty), search: SwapSearch.new() }
@@ -69,7 +74,7 @@ fn Repairer.rewire_where_stuck(
   deduce: fn(edit Solver, Tree),
 ) -> Int {
   var stall_count = 0, stuck: Cell = 0
-  @given_away.clear()
+  @unrepaired.clear()
   loop {
     deduce(edit @solver, tree)
 
@@ -88,13 +93,14 @@ fn Repairer.rewire_where_stuck(
       tree.apply(swap)
       for cell in tree.ends(swap) { @solver.replace_tile(tree, cell) }
     } else {
-      @solver.give_away(stuck)
-      @given_away.push(stuck)
+      // This lets the solver go on to the rest of the board.
+      @solver.settle(stuck)
+      @unrepaired.push(stuck)
     }
   }
 
   // These need a decided edge to change, which had to wait until the solver was finished.
-  for at in 0..@given_away.size { @rewire_at(edit tree, @given_away[at], edit rng, pass) }
+  for at in 0..@unrepaired.size { @rewire_at(edit tree, @unrepaired[at], edit rng, pass) }
   stall_count
 }
 

@@ -124,10 +124,10 @@ pub spec fn is_hint_at(
 ) -> Bool {
   0 <= at < hints.size
     and hint == hints[at]
-    and if trial is some(given) {
+    and if trial is some(paired) {
       hint.has_trial()
         and trial_count(hints[..at]) < trials.size
-        and given == trials[trial_count(hints[..at])]
+        and paired == trials[trial_count(hints[..at])]
     } else {
       not hint.has_trial()
     }

@@ -50,7 +50,7 @@ pub type Solver {
   seal_suspects: List<Cell> = [],
   // The tiles from here on haven't had their first test for sealed groups.
   untested: Cell = 0,
-  // These only tell the whole story if no tile has been replaced or given away.
+  // These only tell the whole story if no tile has been replaced, or settled by `settle`.
   pub readonly steps: List<Step> = [],
   pub readonly findings: List<Finding> = [],
 }
@@ -202,8 +202,8 @@ pub fn Solver.replace_tile(edit self, tree: Tree, cell: Cell) {
   }
 }
 
-// Tells the solver how a tile lies, so that it can go on to the rest of the board.
-pub fn Solver.give_away(edit self, cell: Cell) {
+// Tells the solver how a tile lies, which it then doesn't have to deduce.
+pub fn Solver.settle(edit self, cell: Cell) {
   wires = @planes.wires(cell)
   @planes.set_options(cell, wires, tile.only(wires))
   @forget_steps()

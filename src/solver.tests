@@ -9,7 +9,7 @@ type Small = Int where 2 <= it <= 12
 fn expect_same_as_plain(tree: Tree, allowed: Difficulty, given: [plain.Place] = []) {
   board = tree.board
   var solver = Solver.new(tree, allowed)
-  for (column, row) in given { solver.give_away(board.grid.cell(column, row)) }
+  for (column, row) in given { solver.settle(board.grid.cell(column, row)) }
   solver.deduce(tree)
   tiles = plain.tiles_of(board)
   for (column, row), expected in plain.deduce(tiles, Int(allowed), given) {
@@ -37,7 +37,7 @@ test "so it does on boards that are more than a word wide" {
   expect_same_as_plain(tree, each(Difficulty.all))
 }
 
-test "so it does if it starts with some tiles given away" (
+test "so it does if it starts with some given tiles settled" (
   shape: Shape,
   is_wide: Bool,
   allowed: Difficulty,
