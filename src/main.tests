@@ -17,6 +17,16 @@ fn with_tool(scene: fn()) {
   scenarios.run(main, autostart: false, files: files.map(x => (x.0, x.1.bytes)), scene)
 }
 
+// An editor may keep just a puzzle's seed, so a change that alters one of these has to be
+// deliberate.
+const pages = embed "../test/pages/"
+
+// A run that prints just this page of test/pages.
+fn shows(name: Str) -> CommandResult {
+  (_, page) = pages.first_where(file => file.0 == "{name}.txt") else panic("no such page")
+  CommandResult { stdout: page.utf8_lossy() }
+}
+
 fn refusal(message: Str) -> CommandResult {
   CommandResult { exit_code: 2, stderr: "wires: {message}\n" }
 }
@@ -99,55 +109,42 @@ test "each outline has a board of each difficulty at the default size" with scen
   with_tool(() => { expect run_command(arguments).exit_code == 0 })
 }
 
-// An editor may keep just a puzzle's seed, so a change that alters this page has to be deliberate.
-const example_page: Str = embed "../test/example.txt"
-
 test "the README's example" with scenarios {
   with_tool(() => {
-    expect run_command("--width 4 --height 3 --seed 2 --solution")
-      == CommandResult { stdout: example_page }
+    expect run_command("--width 4 --height 3 --seed 2 --solution") == shows("readme_example")
   })
 }
 
-const hard_house_with_solution: Str = embed "../test/pages/hard_house_with_solution.txt"
-
-test "a hard house has every kind of hint, and its solution" with scenarios {
+test "a hard house has hints about loops and about sealed groups" with scenarios {
   with_tool(() => {
     expect run_command("--outline house --width 6 --difficulty hard --seed 2 --solution")
-      == CommandResult { stdout: hard_house_with_solution }
+      == shows("hard_house_with_solution")
   })
 }
-
-const drawing_with_margins_and_cross: Str = embed "../test/pages/drawing_with_margins_and_cross.txt"
 
 test "a drawing's blank margins are labeled and move the supply, and a cross gets no hint"
     with scenarios {
   with_tool(() => {
     expect run_command("--drawing plus.txt --difficulty easy --seed 1 --solution")
-      == CommandResult { stdout: drawing_with_margins_and_cross }
+      == shows("drawing_with_margins_and_cross")
   })
 }
 
-const small_page: Str = embed "../test/pages/small.txt"
-const frame_page: Str = embed "../test/pages/frame.txt"
-const step_page: Str = embed "../test/pages/step.txt"
-const issue_page: Str = embed "../test/pages/issue.txt"
-const big_page: Str = embed "../test/pages/big.txt"
-
-const key_hint_cases: [(Str, Str); 5] = [
-  ("--width 5 --difficulty hard --seed 4", small_page),
-  ("--outline frame --width 9 --difficulty medium --seed 2 --hints 1 --solution", frame_page),
-  ("--drawing step.txt --difficulty easy --seed 1", step_page),
-  ("--width 10 --difficulty hard --seed 1", issue_page),
-  ("--width 25 --difficulty medium --seed 1 --hints 0", big_page),
-]
-
 test "the editor's examples of key hints, which --print doesn't change" with scenarios {
-  (arguments, expected) = key_hint_cases[each(0..5)]
+  (arguments, page) = each(
+    ("--width 5 --difficulty hard --seed 4", "key_hints_of_hard_board"),
+    (
+      "--outline frame --width 9 --difficulty medium --seed 2 --hints 1 --solution",
+      "first_key_hint_with_solution",
+    ),
+    ("--drawing step.txt --difficulty easy --seed 1", "key_hints_of_easy_board"),
+    ("--width 10 --difficulty hard --seed 1", "key_hints_of_ten_by_ten"),
+    ("--width 25 --difficulty medium --seed 1 --hints 0", "large_board_without_hints"),
+  )
+
   with_tool(() => {
-    expect run_command("{arguments} --key-hints") == CommandResult { stdout: expected }
-    expect run_command("{arguments} --key-hints --print issue")
-      == CommandResult { stdout: expected }
+    expect run_command("{arguments} --key-hints") == shows(page)
+    expect run_command("{arguments} --key-hints --print issue") == shows(page)
     expect read_file("issue.svg") is not none and read_file("issue-solution.svg") is not none
   })
 }
@@ -155,7 +152,7 @@ test "the editor's examples of key hints, which --print doesn't change" with sce
 test "an easy board's key hints are one line, unless no hints are wanted" with scenarios {
   with_tool(() => {
     arguments = "--drawing step.txt -d easy -s 1"
-    expect run_command("{arguments} --key-hints --hints 1").stdout == step_page
+    expect run_command("{arguments} --key-hints --hints 1") == shows("key_hints_of_easy_board")
     expect run_command("{arguments} --key-hints --hints 0") == run_command("{arguments} --hints 0")
   })
 }
@@ -312,42 +309,40 @@ test "a disk with room for just one page leaves both old ones" with scenarios {
   })
 }
 
-const one_given: Str = embed "../test/pages/given_one.txt"
-const several_given: Str = embed "../test/pages/given_several.txt"
-const printed_given: Str = embed "../test/pages/given_printed.txt"
-const wide_given: Str = embed "../test/pages/given_wide.txt"
-const step_given: Str = embed "../test/pages/given_step.txt"
-const given_keys: Str = embed "../test/pages/given_keys.txt"
-const given_first_keys: Str = embed "../test/pages/given_first_keys.txt"
-const given_full: Str = embed "../test/pages/given_full.txt"
-
-const given_cases: [(Str, Str); 8] = [
-  ("--width 4 --height 3 --difficulty easy --seed 2 --given C1", one_given),
-  (
-    "--width 5 --difficulty medium --seed 3 --given c3,D1,a2,B1,d1 --key-hints --solution",
-    several_given,
-  ),
-  ("--width 6 --difficulty hard --seed 1 --given F6,A1 --key-hints --print issue", printed_given),
-  ("--width 28 --height 2 --difficulty easy --seed 5 --given AA2,D2,AB1,Z1 --hints 0", wide_given),
-  ("--drawing step.txt --difficulty easy --seed 1 --given G4,E1 --hints 2", step_given),
-  ("--width 10 --difficulty hard --seed 1 --given F2 --key-hints --print issue", given_keys),
-  ("-w 6 --difficulty hard --seed 3 --given C4 --key-hints --hints 2 --solution", given_first_keys),
-  ("--width 5 --difficulty hard --seed 6 --given D4", given_full),
-]
-
 test "the editor's examples of given tiles" with scenarios {
-  (arguments, expected) = given_cases[each(0..8)]
-  with_tool(() => {
-    expect run_command(arguments) == CommandResult { stdout: expected }
-  })
-}
+  (arguments, page) = each(
+    ("--width 4 --height 3 --difficulty easy --seed 2 --given C1", "given_single_tile"),
+    (
+      "--width 5 --difficulty medium --seed 3 --given c3,D1,a2,B1,d1 --key-hints --solution",
+      "given_unordered_with_repeat",
+    ),
+    (
+      "--width 6 --difficulty hard --seed 1 --given F6,A1 --key-hints --print issue",
+      "given_corners_with_key_hints",
+    ),
+    (
+      "--width 28 --height 2 --difficulty easy --seed 5 --given AA2,D2,AB1,Z1 --hints 0",
+      "given_past_column_z",
+    ),
+    ("--drawing step.txt --difficulty easy --seed 1 --given G4,E1 --hints 2", "given_in_drawing"),
+    (
+      "--width 10 --difficulty hard --seed 1 --given F2 --key-hints --print issue",
+      "given_tile_drops_key_hints",
+    ),
+    (
+      "-w 6 --difficulty hard --seed 3 --given C4 --key-hints --hints 2 --solution",
+      "given_with_first_key_hints",
+    ),
+    ("--width 5 --difficulty hard --seed 6 --given D4", "given_with_full_hints"),
+  )
 
-const given_in_two_lists: Str = embed "../test/pages/given_in_two_lists.txt"
+  with_tool(() => { expect run_command(arguments) == shows(page) })
+}
 
 test "the tiles of several lists are all given" with scenarios {
   with_tool(() => {
     expect run_command("-o oval -w 7 -d hard -s 3 --given e7,C1 --given A4,c1 --key-hints")
-      == CommandResult { stdout: given_in_two_lists }
+      == shows("given_in_two_lists")
     page = run_command("-w 5 -s 3 --given c3,B1 --given A2,b1")
     expect page.exit_code == 0 and page == run_command("-w 5 -s 3 --given B1,A2,C3")
   })
