@@ -1,13 +1,11 @@
 import ./explain
 import ./hint { reason_of }
 import ./plain
+import ./samples { needs_loop, needs_seal, two_solutions }
 import ./solver { Solver }
 
-const needs_loop: List<Text> = ["╶┬┐╷", "╶┤├┤", "╶┘╵╵"]
-const needs_seal: List<Text> = ["╷╶┬╴", "└┬┤╷", "╶┤├┘", "╶┘└╴"]
-
-fn board_and_hints(rows: [Text]) -> (Board, List<Hint>, List<Trial>) {
-  tree = plain.tree_of(rows.map(row => row[..]))
+fn board_and_hints(rows: [Str]) -> (Board, List<Hint>, List<Trial>) {
+  tree = plain.tree_of(rows)
   board = tree.board
   var solver = Solver.new(tree, :hard)
   solver.deduce(tree)
@@ -16,23 +14,23 @@ fn board_and_hints(rows: [Text]) -> (Board, List<Hint>, List<Trial>) {
 }
 
 test "the solver's hints lead to its solution and to no other wiring" {
-  (board, hints, trials) = board_and_hints(each(needs_loop, needs_seal))
+  (board, hints, trials) = board_and_hints(each(needs_loop[..], needs_seal[..]))
   expect lead_to(board, hints, trials, board.wires)
   expect not lead_to(board, hints, trials, board.wires.map(wires => tile.turned(wires, 1)))
 }
 
 test "hints that stop short of one solution are refused" {
-  (board, hints, trials) = board_and_hints(["╶┐┌╴", "┌┤├┐", "╵└┘╵"])
+  (board, hints, trials) = board_and_hints(two_solutions)
   expect not lead_to(board, hints, trials, board.wires)
 }
 
 test "hints in the wrong order are refused, though each is true" {
-  (board, hints, trials) = board_and_hints(each(needs_loop, needs_seal))
+  (board, hints, trials) = board_and_hints(each(needs_loop[..], needs_seal[..]))
   expect not lead_to(board, hints.reversed(), trials.reversed(), board.wires)
 }
 
 test "a hint that lacks any one of its reasons is refused" {
-  (board, hints, trials) = board_and_hints(each(needs_loop, needs_seal))
+  (board, hints, trials) = board_and_hints(each(needs_loop[..], needs_seal[..]))
   for at, hint in hints {
     for side in Side.all {
       if not has(hint.sides(), side) { continue }
@@ -45,7 +43,7 @@ test "a hint that lacks any one of its reasons is refused" {
 }
 
 test "a trial with the wrong group or the wrong fault is refused" {
-  (board, hints, trials) = board_and_hints(each(needs_loop, needs_seal))
+  (board, hints, trials) = board_and_hints(each(needs_loop[..], needs_seal[..]))
   trial = trials[0]
   wrong_trials = [
     Trial { ..trial, group: [] },
@@ -64,7 +62,7 @@ test "a trial with the wrong group or the wrong fault is refused" {
 }
 
 test "a trial that no hint uses is refused, though it's true" {
-  (board, hints, trials) = board_and_hints(each(needs_loop, needs_seal))
+  (board, hints, trials) = board_and_hints(each(needs_loop[..], needs_seal[..]))
   expect not lead_to(board, hints, trials + [trials[0]], board.wires)
 }
 

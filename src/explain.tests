@@ -3,11 +3,10 @@ import ./outline { Outline, Shape }
 import ./plain { Choices, Place }
 import ./reference/hints { reference_hints }
 import ./repair { Repairer }
+import ./samples { Small }
 import ./solver { Difficulty, Solver }
 import ./tile { Facts, Side }
 import ./tree { Tree }
-
-type Small = Int where 2 <= it <= 12
 
 // Whether a reader who knows only the choices that are left can see that this one is wrong.
 fn is_refuted(

@@ -1,9 +1,8 @@
 import random
 import ./outline { Outline, Shape }
 import ./plain { Choices }
+import ./samples { Small, two_solutions }
 import ./tree { Tree }
-
-type Small = Int where 2 <= it <= 12
 
 fn expect_same(grid: Grid, known: [Options], choices: Choices) {
   for (column, row), left in choices { expect plain.listed(known[grid.cell(column, row)]) == left }
@@ -32,6 +31,6 @@ test "fitting gets stuck where a plain reader does, and again after each tile is
 }
 
 test "fitting can't choose between two solutions" {
-  board = plain.board_of(["╶┐┌╴", "┌┤├┐", "╵└┘╵"])
+  board = plain.board_of(two_solutions)
   expect fit_board(board).any(left => left.count_ones() > 1)
 }

@@ -1,9 +1,8 @@
 import ./maker
 import ./outline { Outline, Shape }
 import ./plain
+import ./samples { Magazine }
 import ./solver { Difficulty }
-
-type Magazine = Int where 7 <= it <= 12
 
 test "a plain reader can verify each key hint, and ends at the solution" (
   shape: Shape,

@@ -1,6 +1,7 @@
 import random
 import ./outline { Outline, Shape }
 import ./plain
+import ./samples { needs_loop }
 
 // These put a row's end on each side of a word's.
 table Width | cells: Int {
@@ -54,7 +55,7 @@ fn Planes.changed_words(edit self) -> List<Int> {
 }
 
 test "a choice for one tile spreads, and each changed word is reported once" {
-  tree = plain.tree_of(["╶┬┐╷", "╶┤├┤", "╶┘╵╵"])
+  tree = plain.tree_of(needs_loop)
   (first, last) = (tree.board.grid.cell(0, 1), tree.board.grid.cell(2, 2))
   var planes = Planes.new(tree)
   expect planes.propagate(Int.max_value(), (_, _) => {})

@@ -1,10 +1,7 @@
 import ./hint { Hints }
 import ./plain
 import ./reference/hints { reference_hints }
-
-const needs_fitting: [Str; 2] = ["╶┬╴", " ╵ "]
-const needs_loop: [Str; 3] = ["╶┬┐╷", "╶┤├┤", "╶┘╵╵"]
-const needs_seal: [Str; 4] = ["╷╶┬╴", "└┬┤╷", "╶┤├┘", "╶┘└╴"]
+import ./samples { needs_fitting, needs_loop, needs_seal, two_solutions }
 
 fn passes(outline: Outline, difficulty: Difficulty, board: Board, hints: Hints) -> Bool {
   Puzzle.checked(outline, difficulty, board, hints.list, hints.trials, board.wires) is not none
@@ -19,7 +16,7 @@ fn published_as(rows: [Str]) -> List<Difficulty> {
 
 test "a board is published only if it has one solution" {
   expect published_as(needs_loop) != []
-  expect published_as(["╶┐┌╴", "┌┤├┐", "╵└┘╵"]) == []
+  expect published_as(two_solutions) == []
 }
 
 test "a board is published only at the difficulty of its hints" {

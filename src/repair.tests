@@ -1,8 +1,7 @@
 import random
 import ./outline { Outline, Shape }
 import ./plain
-
-type Small = Int where 2 <= it <= 10
+import ./samples { Small }
 
 fn expect_repairable(outline: Outline, difficulty: Difficulty, seed: u64) {
   var rng = random.new(seed)

@@ -3,8 +3,7 @@ import ./outline { Outline, Shape }
 import ./plain
 import ./planes { each_cell }
 import ./reference/solver as reference
-
-type Small = Int where 2 <= it <= 12
+import ./samples { Small, needs_loop, needs_seal, two_solutions }
 
 fn expect_same_as_plain(tree: Tree, allowed: Difficulty, given: [plain.Place] = []) {
   board = tree.board
@@ -65,13 +64,11 @@ fn needed_for(rows: [Str]) -> Difficulty? {
 
 test "a board needs the hardest reasoning that was used" {
   expect needed_for(["╶╴"]) == :easy
-  expect needed_for(["╶┬┐╷", "╶┤├┤", "╶┘╵╵"]) == :medium
-  expect needed_for(["╷╶┬╴", "└┬┤╷", "╶┤├┘", "╶┘└╴"]) == :hard
+  expect needed_for(needs_loop) == :medium
+  expect needed_for(needs_seal) == :hard
 }
 
-test "a board with two solutions is left unsettled" {
-  expect needed_for(["╶┐┌╴", "┌┤├┐", "╵└┘╵"]) is none
-}
+test "a board with two solutions is left unsettled" { expect needed_for(two_solutions) is none }
 
 test "a sealed group is only a trial if it would leave a lamp dark" {
   is_trial = each(false, true)

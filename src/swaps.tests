@@ -4,8 +4,7 @@ import ./plain
 import ./reference/outline as reference_outline
 import ./reference/repair as reference
 import ./reference/tree as reference_tree
-
-type Small = Int where 2 <= it <= 9
+import ./samples { Small }
 
 test "a tree is still a tree after any swaps" (shape: Shape, width: Small, seed: u64) {
   outline = Outline.of_shape(shape, width, width)

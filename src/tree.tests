@@ -3,8 +3,7 @@ import ./outline { Shape }
 import ./plain
 import ./reference/outline as reference_outline
 import ./reference/tree as reference
-
-type Small = Int where 2 <= it <= 9
+import ./samples { Small }
 
 test "a tree fills its outline" (shape: Shape, width: Small, height: Small, seed: u64) {
   outline = Outline.of_shape(shape, width, height)

@@ -1,6 +1,7 @@
 import ./explain
 import ./hint { reason_of }
 import ./plain
+import ./samples { needs_loop, needs_seal }
 import ./solver { Solver }
 
 fn lines_for(board: Board, hints: [Hint], trials: [Trial], first_number: Size = 1) -> List<Text> {
@@ -20,9 +21,8 @@ fn hint_lines(rows: [Str], first_number: Size = 1) -> List<Text> {
 }
 
 test "hints' numbers can go past 32 bits" {
-  expect hint_lines(["╶┬┐╷", "╶┤├┤", "╶┘╵╵"], 5_000_000_001)[1].starts_with("5000000002. The ")
-  expect hint_lines(["╶┬┐╷", "╶┤├┤", "╶┘╵╵"], 5_000_000_001)
-    .any(line => line.contains("(hint 5000000001)"))
+  expect hint_lines(needs_loop, 5_000_000_001)[1].starts_with("5000000002. The ")
+  expect hint_lines(needs_loop, 5_000_000_001).any(line => line.contains("(hint 5000000001)"))
 }
 
 test "a hint names the border, a cross or the earlier hint that it relies on" {
@@ -36,13 +36,13 @@ test "a hint names the border, a cross or the earlier hint that it relies on" {
 }
 
 test "a trial lists its loop" {
-  expect hint_lines(["╶┬┐╷", "╶┤├┤", "╶┘╵╵"]).filter(line => line.contains("would")) == [
+  expect hint_lines(needs_loop).filter(line => line.contains("would")) == [
     "8. The tee at B2 needs a closer look. Pointing east would close a loop through B2, B1, C1 and C2. So it points north, south and west: ┫.",
   ]
 }
 
 test "a trial lists its sealed group" {
-  expect hint_lines(["╷╶┬╴", "└┬┤╷", "╶┤├┘", "╶┘└╴"]).filter(line => line.contains("would")) == [
+  expect hint_lines(needs_seal).filter(line => line.contains("would")) == [
     "9. The lamp at A3 has the border to its west and no wire from A2 (hint 5). Pointing south would seal off A3 and A4. So it points east: ╺.",
   ]
 }
