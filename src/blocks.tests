@@ -1,6 +1,6 @@
 import random
 import ./outline { Outline, Shape }
-import ./planes { Planes }
+import ./planes { planes_for }
 
 type Few = Int where 2 <= it <= 80
 
@@ -12,7 +12,7 @@ test "blocks end up with the same turns as the planes" (
 ) {
   var rng = random.new(seed), blocks = Blocks()
   tree = Tree.grow(Outline.of_shape(shape, width, height), edit rng)
-  var planes = Planes(tree), is_stale = true
+  var planes = planes_for(tree), is_stale = true
   expect planes.propagate(Int.max_value(), (_, _) => {})
   for row in 0..blocks.cover(tree.board.grid) { blocks.fill_row(tree, row) }
   while is_stale {

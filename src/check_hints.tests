@@ -1,17 +1,7 @@
-import ./explain
+import ./explain { board_and_hints }
 import ./hint { reason_of }
 import ./plain
 import ./samples { needs_loop, needs_seal, two_solutions }
-import ./solver { Solver }
-
-fn board_and_hints(rows: [Str]) -> (Board, List<Hint>, List<Trial>) {
-  tree = plain.tree_of(rows)
-  board = tree.board
-  var solver = Solver.new(tree, :hard)
-  solver.deduce(tree)
-  hints = explain.hints_for(board, solver.steps, solver.findings)
-  (board, hints.list, hints.trials)
-}
 
 test "the solver's hints lead to its solution and to no other wiring" {
   (board, hints, trials) = board_and_hints(each(needs_loop[..], needs_seal[..]))

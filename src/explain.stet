@@ -156,11 +156,3 @@ pub fn Explainer.into_hints(take self) -> Hints {
 
   Hints { list, trials }
 }
-
-pub fn hints_for(board: Board, steps: [Step], findings: [Finding]) -> Hints {
-  var explainer = Explainer()
-  explainer.start(board)
-  explainer.add(steps, findings)
-  _ = explainer.mark_unused()
-  explainer.into_hints()
-}

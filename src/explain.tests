@@ -8,6 +8,23 @@ import ./solver { Difficulty, Solver }
 import ./tile { Facts, Side }
 import ./tree { Tree }
 
+pub fn hints_for(board: Board, steps: [Step], findings: [Finding]) -> Hints {
+  var explainer = Explainer()
+  explainer.start(board)
+  explainer.add(steps, findings)
+  _ = explainer.mark_unused()
+  explainer.into_hints()
+}
+
+// Returns the tree that the rows draw, with the hints for as much of it as can be deduced.
+pub fn board_and_hints(rows: [Str]) -> (Board, List<Hint>, List<Trial>) {
+  tree = plain.tree_of(rows)
+  var solver = Solver.new(tree, :hard)
+  solver.deduce(tree)
+  hints = hints_for(tree.board, solver.steps, solver.findings)
+  (tree.board, hints.list, hints.trials)
+}
+
 // Whether a reader who knows only the choices that are left can see that this one is wrong.
 fn is_refuted(
   edit choices: Choices,

@@ -1,10 +1,11 @@
 import ./plain
+import ./planes { planes_for }
 import ./tile { Side }
 
 test "joined tiles share their open ends, and the smaller group's unsettled tiles move" {
   tree = plain.tree_of(["┌─┐", "╵╶┘"])
   grid = tree.board.grid
-  planes = Planes.new(tree)
+  planes = planes_for(tree)
   var groups = Groups.new(grid.cell_count()), moved = List<Text>()
   groups.separate(0, tree.board.wires)
   wires = [(0, 0, Side.south), (1, 0, :east), (2, 0, :south), (0, 0, :east)].map(

@@ -19,12 +19,6 @@ pub type Planes {
   // No tile ever loses its turn in the hidden wiring, and no edge is wrongly thought to be decided.
   claim every word in @words { word.is_current() }
 
-pub fn Planes.new(tree: Tree) -> Planes {
-  var planes = Planes.blank(tree.board.grid.word_count(), u16(tree.board.grid.words_per_row()))
-  planes.restart(tree)
-  planes
-}
-
 pub fn Planes.blank(size: Size, words_per_row: u16) -> Planes {
   Planes {
     words: List.filled(size, Word.new([0; 4])),
@@ -213,15 +207,6 @@ pub fn Planes.first_unsettled(self, from: Cell) -> Cell? {
 
 // Returns the first word that has changed since it was last returned. At first they all have.
 pub inline fn Planes.pop_changed(edit self) -> Size? { @changed.pop_first() }
-
-pub inline fn each_cell(at: Int, cells: u64, visit: fn(Cell)) {
-  var remaining = cells
-  first = u32(at * 64)
-  while remaining != 0 {
-    visit(first | u32(remaining.trailing_zeros()))
-    remaining &= remaining - 1
-  }
-}
 
 // Writes an item for each of a word's cells, and returns how many there are. It writes at least
 // four, since there are seldom more, and a loop's end would be hard to predict.

@@ -3,6 +3,12 @@ import ./outline { Outline, Shape }
 import ./plain
 import ./samples { needs_loop }
 
+pub fn planes_for(tree: Tree) -> Planes {
+  var planes = Planes.blank(tree.board.grid.word_count(), u16(tree.board.grid.words_per_row()))
+  planes.restart(tree)
+  planes
+}
+
 // These put a row's end on each side of a word's.
 table Width | cells: Int {
   narrow    | 5
@@ -18,7 +24,7 @@ fn expect_same_as_plain(outline: Outline, seed: u64, max_visits: Int) {
   var rng = random.new(seed)
   tree = Tree.grow(outline, edit rng)
   board = tree.board
-  var planes = Planes.new(tree), choices = plain.all_choices(plain.tiles_of(board))
+  var planes = planes_for(tree), choices = plain.all_choices(plain.tiles_of(board))
   var is_done = planes.propagate(max_visits, (_, _) => {})
   expect is_done or max_visits < Int.max_value()
   while not is_done {
@@ -57,7 +63,7 @@ fn Planes.changed_words(edit self) -> List<Int> {
 test "a choice for one tile spreads, and each changed word is reported once" {
   tree = plain.tree_of(needs_loop)
   (first, last) = (tree.board.grid.cell(0, 1), tree.board.grid.cell(2, 2))
-  var planes = Planes.new(tree)
+  var planes = planes_for(tree)
   expect planes.propagate(Int.max_value(), (_, _) => {})
   expect planes.first_unsettled(0) == first and planes.first_unsettled(first + 1) == first + 1
   expect not planes.is_settled(last)
@@ -75,7 +81,7 @@ test "a cell can be given any turns of any tile" {
   tree = plain.tree_of(["╶─╴"])
   supply = tree.board.supply
   for wires in plain.listed(options) {
-    var planes = Planes.new(tree)
+    var planes = planes_for(tree)
     planes.set_options(supply + 1, u8(wires), options)
     expect planes.options(supply + 1) == options
     expect planes.is_settled(supply + 1) == (options.count_ones() == 1)

@@ -1,7 +1,6 @@
 import random
 import ./outline { Outline, Shape }
 import ./plain
-import ./planes { each_cell }
 import ./reference/solver as reference
 import ./samples { Small, needs_loop, needs_seal, two_solutions }
 
@@ -82,6 +81,15 @@ test "a turn is ruled out if two of its wires would enter one group" {
   var rng = random.new(24)
   tree = Tree.grow(Outline.of_shape(:oval, 11, 10), edit rng)
   expect_same_as_plain(tree, each(:medium, :hard))
+}
+
+fn each_cell(at: Int, cells: u64, visit: fn(Cell)) {
+  var remaining = cells
+  first = u32(at * 64)
+  while remaining != 0 {
+    visit(first | u32(remaining.trailing_zeros()))
+    remaining &= remaining - 1
+  }
 }
 
 test "it takes the reference's steps, in the same order" (

@@ -1,8 +1,7 @@
-import ./explain
+import ./explain { board_and_hints }
 import ./hint { reason_of }
 import ./plain
 import ./samples { needs_loop, needs_seal }
-import ./solver { Solver }
 
 fn lines_for(board: Board, hints: [Hint], trials: [Trial], first_number: Size = 1) -> List<Text> {
   var latest = Latest(board.grid, first_number + hints.size), sheet = Sheet()
@@ -13,11 +12,8 @@ fn lines_for(board: Board, hints: [Hint], trials: [Trial], first_number: Size = 
 }
 
 fn hint_lines(rows: [Str], first_number: Size = 1) -> List<Text> {
-  tree = plain.tree_of(rows)
-  var solver = Solver.new(tree, :hard)
-  solver.deduce(tree)
-  hints = explain.hints_for(tree.board, solver.steps, solver.findings)
-  lines_for(tree.board, hints.list, hints.trials, first_number)
+  (board, hints, trials) = board_and_hints(rows)
+  lines_for(board, hints, trials, first_number)
 }
 
 test "hints' numbers can go past 32 bits" {
