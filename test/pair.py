@@ -64,6 +64,7 @@ def put(path, state, folder):
 
 
 def check_run(should_succeed):
+    """Returns the run's message."""
     before = listing()
     code, printed, message = finish(start("work/pages/q", 1))
     after = listing()
@@ -77,12 +78,19 @@ def check_run(should_succeed):
         assert (code, printed) == (3, "") and message.startswith('wires: "work/'), message
     assert after == before
     shutil.rmtree("work")
+    return message
 
 
 def check_obstacles(folder, states):
     print(folder, *states, sep=", ")
     make_folder(Path("work/pages"), folder)
-    check_run(all([put(page, state, folder) for page, state in zip(PAGES, states)]))
+    blocked = {page: state for page, state in zip(PAGES, states) if not put(page, state, folder)}
+    message = check_run(not blocked)
+
+    # A folder in one page's place is named.
+    if list(blocked.values()) == ["folder"]:
+        [page] = blocked
+        assert f'"{page}"' in message, message
 
 
 def check_one_file(link, target, state):
