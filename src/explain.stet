@@ -1,7 +1,7 @@
 // Turns the solver's steps into hints, and leaves out the ones that lead nowhere.
 import ./board { Board }
 import ./grid { Cell }
-import ./hint { Hint, Hints, Reason, Trial, Ways, ways_left, ways_of }
+import ./hint { Hint, Hints, Trial, Ways, unused_bit, ways_left, ways_of }
 import ./planes { list_cells }
 import ./reasons { fit_reason, trial_reason }
 import ./solver { Step }
@@ -103,9 +103,6 @@ fn Explainer.add_trial(edit self, finding: Finding) {
   @findings.push(finding)
 }
 
-// Marks a hint that nothing relies on.
-const unused: Reason = 1 << 15
-
 // Works backward, keeping the hint that settles each tile and the hints that a kept one relies on.
 // It returns how many of those have a trial. No more steps can be added after this.
 pub fn Explainer.mark_unused(edit self) -> Int {
@@ -122,7 +119,7 @@ pub fn Explainer.mark_unused(edit self) -> Int {
     hint = hints[at]
     cell = Int(hint.cell())
     is_kept = is_wanted[cell]
-    hints[at].reason = hint.reason | (u16(is_kept ^ 1) << 15)
+    hints[at].reason = hint.reason | (u16(is_kept ^ 1) << unused_bit)
     is_wanted[cell - stride] |= is_kept & hint.sides()
     is_wanted[cell + 1] |= is_kept & (hint.sides() >> 1)
     is_wanted[cell + stride] |= is_kept & (hint.sides() >> 2)
@@ -146,7 +143,7 @@ pub fn Explainer.mark_unused(edit self) -> Int {
 // Returns the hints that `mark_unused` kept.
 pub fn Explainer.into_hints(take self) -> Hints {
   var list = take @hints
-  list.truncate(keep_if(edit list, hint => hint.reason & unused == 0))
+  list.truncate(keep_if(edit list, hint => hint.reason & (1 << unused_bit) == 0))
   trials = @findings.filter_map(finding => {
     if finding.supposed == 0 { return none }
     var group = copy finding.group.tiles()

@@ -9,25 +9,36 @@ import ./tile { Facts, Options, Sides, allows, fitting, only }
 // of their own, in the same order.
 pub data Hint { cell_low: u16, cell_high: u16, reason: Reason }
 
-// From the lowest bits up, this has the Ways that are left, the four bits of Ways that the tile had
-// lost before, the Sides that there are facts about, and whether there's a trial.
+// The low six bits are the Ways that are left, and the other fields start at these bits.
 pub type Reason = u16
 
-// Options in six bits. The top two choose a row of `tiles_by_kind`, and the others choose from it.
+const lost_bit = 6         // the four low bits of the Ways that the tile had lost before
+const sides_bit = 10       // the Sides that there are facts about
+const trial_bit = 14       // whether there's a trial
+pub const unused_bit = 15  // set by explain.stet, on a hint that it's going to leave out
+
+// Options in six bits. The top two are a Kind's position, and the others choose among its tiles.
 pub type Ways = u8 where it < 64
 
-// Lamps, elbows, tees, and then the two straights with the cross and the blank cell.
-const tiles_by_kind: [[Sides; 4]; 4] = [
-  [1, 2, 4, 8],
-  [3, 6, 9, 12],
-  [7, 11, 13, 14],
-  [5, 10, 15, 0],
-]
+// A hint calls a tile by its kind's name. A straight has just two turns, so the cross and the blank
+// cell, which get no hints, fill its row.
+pub table Kind | tiles: [Sides; 4] {
+  lamp         | [1, 2, 4, 8]
+  elbow        | [3, 6, 9, 12]
+  tee          | [7, 11, 13, 14]
+  straight     | [5, 10, 15, 0]
+}
+
+// Returns the position in `Kind.all`.
+pub inline fn kind_number(ways: Ways) -> Int { ways / 16 }
+
+const kind_mask = 0b11_0000
+const straight_kind = 16 * Int(Kind.straight)
 
 const options_by_ways: List<Options> = List.filled_by(64, ways => {
   var options: Options = 0
   for at in 0..4 {
-    options |= only(tiles_by_kind[ways / 16][at]) * u16((ways >> at) & 1)
+    options |= only(Kind.all[ways / 16].tiles[at]) * u16((ways >> at) & 1)
   }
 
   options
@@ -43,14 +54,17 @@ pub fn ways_of(options: Options) -> Ways {
   }
 
   var ways = 16 * kind
-  for at in 0..4 { ways |= Int(allows(options, tiles_by_kind[kind][at])) << at }
+  for at in 0..4 { ways |= Int(allows(options, Kind.all[kind].tiles[at])) << at }
   u8(ways)
 }
 
 // The facts are the ones about `sides` that hold for all that's left.
 pub fn reason_of(from: Options, sides: Sides, has_trial: Bool, left: Options) -> Reason {
   lost = ways_of(tile.turns_of(u8(left.trailing_zeros()))) & ~ways_of(from)
-  u16(ways_of(left)) | (u16(lost) << 6) | (u16(sides) << 10) | (u16(has_trial) << 14)
+  u16(ways_of(left))
+    | (u16(lost) << lost_bit)
+    | (u16(sides) << sides_bit)
+    | (u16(has_trial) << trial_bit)
 }
 
 pub inline fn ways_left(reason: Reason) -> Ways { u8(reason & 63) }
@@ -66,21 +80,23 @@ pub inline fn Hint.left(self) -> Options { options_of(ways_left(@reason)) }
 pub inline fn Hint.from(self) -> Options { options_of(@ways_from()) }
 
 pub inline fn Hint.ways_from(self) -> Ways {
-  all_turns = if @reason & 0x30 == 0x30 { 0x33 } else { (@reason & 0x30) | 15 }
-  u8(all_turns & ~((@reason >> 6) & 15))
+  // A straight's turns are the first two tiles of its kind, and any other tile's are all four.
+  kind = @reason & kind_mask
+  all_turns = if kind == straight_kind { straight_kind | 0b0011 } else { kind | 0b1111 }
+  u8(all_turns & ~((@reason >> lost_bit) & 15))
 }
 
 // Whether the hint goes on from an earlier one about the same tile.
-pub inline fn Hint.is_narrowed(self) -> Bool { (@reason >> 6) & 15 != 0 }
+pub inline fn Hint.is_narrowed(self) -> Bool { (@reason >> lost_bit) & 15 != 0 }
 
-pub inline fn Hint.sides(self) -> Sides { u8((@reason >> 10) & 15) }
+pub inline fn Hint.sides(self) -> Sides { u8((@reason >> sides_bit) & 15) }
 
 pub inline fn Hint.facts(self) -> Facts {
   wires = u8(@left().trailing_zeros() & 15)
   Facts { wired: @sides() & wires, bare: @sides() & ~wires }
 }
 
-pub inline fn Hint.has_trial(self) -> Bool { (@reason >> 14) & 1 == 1 }
+pub inline fn Hint.has_trial(self) -> Bool { (@reason >> trial_bit) & 1 == 1 }
 
 // An argument that a tile doesn't have wires on all of the `supposed` sides: if it did, the tiles
 // of `group` would be a loop, or be sealed off from the rest.

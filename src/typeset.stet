@@ -22,7 +22,8 @@ pub table Style | size: Int | advance: Int | height: Int | baseline: Int | weigh
 // `indent` is in columns.
 pub data Line { style: Style, indent: u8, text: Text }
 
-// Each of these is drawn, in two columns.
+// Any character beyond ASCII is a symbol, which is drawn in two columns and not set in the font.
+// svg.stet can only draw the tiles, the lamp and the supply, so a page's text may have no other.
 pub fn is_symbol(character: Char) -> Bool { character.utf8_size() > 1 }
 pub const symbol_columns = 2
 

@@ -1,7 +1,7 @@
 // Puts hints into English.
 import ./board { Board }
 import ./grid { Cell, Grid, column_name }
-import ./hint { Hint, Trial, Ways, options_of, ways_left, ways_of }
+import ./hint { Hint, Kind, Trial, Ways, kind_number, options_of, ways_left, ways_of }
 import ./key_hints { KeyHint }
 import ./picture { glyph }
 import ./rules { is_hint_at, trial_count }
@@ -136,17 +136,18 @@ pub fn write_key_hint(names: Names, number: Size, key: KeyHint, trial: Trial, ed
   })
 }
 
-const kinds: [Str; 5] = ["lamp", "elbow", "tee", "straight", "supply"]
+// What a tile can be called. The supply isn't called by its kind, so its name comes after theirs.
+const tile_names: List<Text> = Kind.all.map(kind => copy kind.name) + ["supply"]
 
-// Returns the position in `kinds` of what a tile is called.
+// Returns the position in `tile_names` of what a tile is called.
 inline fn Names.kind(self, cell: Cell, ways: Ways) -> Int {
-  if cell == @supply { 4 } else { ways / 16 }
+  if cell == @supply { Kind.all.size } else { kind_number(ways) }
 }
 
-const openings: List<Piece<32>> = kinds.map(name => piece<32>(". The {name} at "))
+const openings: List<Piece<32>> = tile_names.map(name => piece<32>(". The {name} at "))
 
 const key_openings: List<Piece<64>> =
-  kinds.map(name => piece<64>(". Fitting leaves the {name} at "))
+  tile_names.map(name => piece<64>(". Fitting leaves the {name} at "))
 
 // What comes before an item of a list such as "a, b and c", and before a list that follows a name.
 const separators: [Str; 3] = [" ", ", ", " and "]
