@@ -25,6 +25,9 @@ pub data Step { word: u32, cells: u64 }
 // `end`.
 data Suspect { cell: Cell, sides: Sides = 0, start: Cell = 0, end: Cell = 0 }
 
+// A tile that may have a trial, beside one that a join moved to the larger group.
+data Neighbor { cell: Cell, moved: Cell }
+
 // Wires are laid once there are this many. The last word may have added two for each cell.
 const wire_batch = 128
 const wire_room = wire_batch + 2 * 64 + 4
@@ -45,6 +48,8 @@ pub type Solver {
   // Scratch space for a batch of joins.
   wires: List<Wire> = List.filled(wire_room, Wire { first: 0, second: 0 }),
   made: List<(Group, Cell)> = List.filled(wire_room, (Group { totals: 0 }, 0)),
+  // Scratch space for `name_neighbors`.
+  neighbors: List<Neighbor> = [],
   // A test is only tried again on a tile whose groups have changed, so the work stays linear.
   loop_suspects: List<Suspect> = [],
   seal_suspects: List<Cell> = [],
@@ -328,7 +333,7 @@ fn Solver.name_neighbors(edit self, tree: Tree) {
     first -= 1
   }
 
-  // Until they're in order, each neighbor's `start` is the moved tile that named it.
+  @neighbors.clear()
   for at in first..count {
     moved = @loop_suspects[at].cell
     var unsettled: Sides = 0
@@ -339,24 +344,26 @@ fn Solver.name_neighbors(edit self, tree: Tree) {
     tile.each_side(unsettled & @loop_suspects[at].sides, side => {
       cell = tree.beside(moved, Int(side))
       if possible_loops(tree, @planes, @groups, cell) != 0 {
-        @loop_suspects.push(Suspect { cell, start: moved })
+        @neighbors.push(Neighbor { cell, moved })
       }
     })
   }
 
-  @loop_suspects.remove_range(first, count)
-  if not @keeps_order or not has_several_starts(@loop_suspects[first..]) { return }
-  var named =
-    @loop_suspects.split_off(first).filter(suspect => @loop_at(tree, suspect.cell) is not none)
-  if has_several_starts(named) {
-    named.sort_by(suspect => walk_order(tree, start, suspect.start))
+  if @keeps_order and are_beside_several(@neighbors) {
+    @neighbors = @neighbors.filter(neighbor => @loop_at(tree, neighbor.cell) is not none)
+    if are_beside_several(@neighbors) {
+      @neighbors.sort_by(neighbor => walk_order(tree, start, neighbor.moved))
+    }
   }
 
-  @loop_suspects.append(named)
+  @loop_suspects.truncate(first)
+  for neighbor in @neighbors { @loop_suspects.push(Suspect { cell: neighbor.cell }) }
 }
 
-fn has_several_starts(suspects: [Suspect]) -> Bool {
-  suspects.size > 1 and suspects[0].start != suspects[suspects.size - 1].start
+// Each moved tile's neighbors are listed together, so it's enough to compare the first and the
+// last.
+fn are_beside_several(neighbors: [Neighbor]) -> Bool {
+  neighbors.size > 1 and neighbors[0].moved != neighbors[neighbors.size - 1].moved
 }
 
 // Sorts tiles as a depth-first walk from `start` meets them, if it tries west, south, east and then
