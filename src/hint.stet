@@ -33,7 +33,7 @@ pub table Kind | tiles: [Sides; 4] {
 pub inline fn kind_number(ways: Ways) -> Int { ways / 16 }
 
 const kind_mask = 0b11_0000
-const straight_kind = 16 * Int(Kind.straight)
+const straight_kind: Ways = u8(16 * Int(Kind.straight))
 
 const options_by_ways: List<Options> = List.filled_by(64, ways => {
   var options: Options = 0

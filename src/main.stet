@@ -5,7 +5,7 @@ import cli
 import io
 import system { Fs }
 import ./given { tiles_named }
-import ./grid { Length }
+import ./grid { Cell, Grid, Length }
 import ./hint_section { HintChoice }
 import ./magazine
 import ./maker
@@ -77,6 +77,13 @@ fn chosen_outline(options: Options) -> Outline {
 
 fn given_names(options: Options) -> List<Text> {
   options.given.flat_map(list => list.text().split(',').map(name => copy name))
+}
+
+// The list is only blamed if the board would fit without it.
+fn check_room(grid: Grid, title: Str, given: [Cell]) {
+  if magazine.has_room_with_list(grid, title, given) { return }
+  if magazine.has_room_for_board(grid, title) { fail Refusal.list_too_long }
+  fail Refusal.board_too_large
 }
 
 fn main() -> u8 {
@@ -154,11 +161,7 @@ fn run(options: Options) {
   given = tiles_named(outline, given_names(options)) catch e { fail Refusal.bad_list(e) }
   seed = options.seed else u64(Random.below(1_000_000_000))
   title = "Turn the Wires Home ({options.difficulty}, seed {seed})"
-  if options.print is not none {
-    if not magazine.has_room_for_board(outline.grid, title) { fail Refusal.board_too_large }
-    if not magazine.has_room_with_list(outline.grid, title, given) { fail Refusal.list_too_long }
-  }
-
+  if options.print is not none { check_room(outline.grid, title, given) }
   puzzle = maker.make(outline, options.difficulty, seed, given) catch e {
     match e {
       :no_board => fail Refusal.no_board(options.difficulty)
