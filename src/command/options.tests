@@ -4,10 +4,13 @@ import ../main { file_names, refusal, shows, with_tool }
 import ../outline { Problem, Shape }
 import ../solver { Difficulty }
 
-test "the README's example" with scenarios {
-  with_tool(() => {
-    expect run_command("--width 4 --height 3 --seed 2 --solution") == shows("readme_example")
-  })
+const readme: Str = embed "../../README.md"
+
+test "the README's first example runs exactly as shown" with scenarios {
+  (arguments, expected) = ("--width 4 --height 3 --seed 2 --solution", shows("readme_example"))
+  expect readme.contains("    tmp/wires {arguments}\n")
+  expect readme.contains("```text\n{expected.stdout}```\n")
+  with_tool(() => { expect run_command(arguments) == expected })
 }
 
 test "a seed gives the same puzzle again" with scenarios {
