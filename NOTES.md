@@ -27,35 +27,27 @@ None.
 12. The program reads no file but the drawing.
 
 ## Other rules
-- No hint asks the reader to trace a loop or a sealed group of more than 24 tiles. Larger ones don't
-  count toward a difficulty either, so a reader who traces one can solve about 1 hard board in 200
-  of the default size with no sealed group.
-- The supply is the tile nearest the middle. Every other tile with one wire is a lamp.
-- The printed board is never already solved, though single tiles may be.
 - A cross can't be turned, so it gets no hint, and the maker avoids crosses where it can.
 - On a small board, the maker aims for one loop hint in 25 tiles at medium, and one loop or sealed
   group in 8 tiles at hard. A large board gets about 1 in 130 and 1 in 80.
 - An outline has at least two tiles, all joined edge to edge. A side is at most 65,000 cells, so
   that cell numbers fit in 32 bits.
-- If no board of the difficulty is found, the editor doesn't get an easier one.
 - A drawing's blank margins are part of the board. They're lettered and numbered, they move the
   middle and so the supply, they slow the search, and they take room on a printed page.
 - A built-in shape has the cells whose centers it covers, so a diamond of 8 by 4 is 6 tiles wide.
 - On an easy board, the key hints' section only says that fitting solves it. `--hints 0` leaves that
   out too.
-- A printed page's tiles are as large as the room allows, and the solution's page has its own room.
-  It's the board's columns that are centered, with the rows' numbers to their left.
+- The solution's page sizes its tiles by its own room. On both pages it's the board's columns that
+  are centered, with the rows' numbers to their left.
 - If a link leads both of `--print`'s names to one file, the run exits with 3 and changes nothing.
 - `--print` may write in any folder.
-- Runs that print into one folder take turns, by an flock on it, and wait as long as it takes. If
-  someone may enter the folder but not list it, the lock is on the nearest one above that has no
-  such user.
+- Runs take their turns by an flock on the folder that they print into. If someone may enter the
+  folder but not list it, the lock is on the nearest one above that has no such user.
 - The pages are saved before anything is printed, so they stay if the output is then lost.
 - A row's number has no leading zero, as in the hints, so `A01` is a malformed name. So is the empty
   one in `A1,` or `A1,,B2`.
 - If `--given` is used more than once, the tiles of all its lists are given.
-- The line of given tiles takes room on the puzzle's page, so fewer hints may fit. If the board would
-  fit but for that line, the message says so, and the exit code is 4.
+- The list of given tiles is only blamed for a full page if the board would fit without it.
 - If a run could be refused for several reasons, only the first of these is reported: a folder's
   name for `--print`, a bad outline, a bad name in `--given`, a page with no room for the board or
   the list, no board of that difficulty, nothing left to turn, an easier board, and too many hints.
