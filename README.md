@@ -64,7 +64,7 @@ puzzle each time.
 | `--outline NAME` | `rectangle` (the default), `oval`, `diamond`, `frame`, `house` or `bulb` |
 | `--width N`, `--height N` | The size, which is 7 by 7 by default. The height follows the width. |
 | `--drawing FILE` | An outline of your own, with `#` for a tile and `.` or a space for a gap |
-| `--difficulty NAME` | `easy` only needs tiles to be fitted to their neighbors. `medium` (the default) also needs a loop to be ruled out, and `hard` needs a sealed group to be ruled out. |
+| `--difficulty NAME` | `easy` only needs tiles to be fitted to their neighbors. `medium` (the default) also needs a loop to be ruled out, and `hard` needs a sealed group to be ruled out, which is a few tiles wired only to each other. |
 | `--seed N` | Makes the same puzzle again, given the same outline and difficulty. Each page prints its seed. |
 | `--given A1,C3` | Prints these tiles already turned the right way, and lists them above the board |
 | `--key-hints` | Prints only the hints that rule out a loop or a sealed group. The reader fits tiles to their neighbors in between. |
@@ -120,7 +120,7 @@ Any board of up to 10 by 10 fits with 16 key hints, and one of up to 28 columns 
 with no hints. If there are too many hints, the command says how many would fit, and writes nothing.
 If you gave no seed, it says which one that's for. The list of given tiles takes some of that room.
 
-A run replaces both files or neither, and runs that overlap take turns.
+Unless it's cut short, a run replaces both files or neither. Runs that overlap take turns.
 
 The hints are in 8-point type, and their tile symbols are drawn. All text is in a fixed-width font:
 DejaVu Sans Mono, Menlo, Liberation Mono or Courier, whichever the printer has. The lines are
@@ -156,13 +156,13 @@ The command says what went wrong, and exits with one of these codes.
   size with no sealed group.
 
 ## What's proved and what's tested
-A proof covers every case, while a test covers just the cases that were tried.
+A proof shows that one statement holds in every case, while a test only tries some cases.
 
-**Every puzzle is checked before it's printed, and that check is proved right.** It only passes a
-puzzle that fills your outline and has exactly one solution, which lights every lamp with no loose
-ends or loops. Each hint has to follow from the tiles and the earlier hints, and the hints have to
-solve the board with no harder reasoning than you asked for. That the command comes up with a
-puzzle which passes is only tested. If it didn't, it would stop rather than print that puzzle.
+**Every puzzle is checked before it's printed.** It's proved that the check only passes a puzzle
+that fills your outline and has exactly one solution, which lights every lamp with no loose ends or
+loops. Each hint has to follow from the tiles and the earlier hints, and the hints have to solve the
+board with no harder reasoning than you asked for. That the command comes up with a puzzle which
+passes is only tested. If it didn't, it would stop rather than print that puzzle.
 
 **The proofs are about the puzzle as the program holds it.** That the words and pictures then show
 it rightly is only tested, on the terminal and on paper. It's also only tested that a board is no
@@ -178,8 +178,8 @@ that keeps them:
   there's a lamp.
 - It has exactly one solution, counting turns that look the same as one.
 - That solution has no loose ends or loops, and unbroken wires lead from every tile to the supply.
-- Each hint follows from the earlier hints and the tiles that it names. All the hints together leave
-  just the solution.
+- Each hint follows from the earlier hints, for a reader who looks only around its own tile and any
+  loop or group that it names. All the hints together leave just the solution.
 - When a hint says that a turn would close a loop or seal off a group, that's true, and the loop or
   group has at most 24 tiles.
 - No board is harder than was asked. An easy board's hints only fit tiles to their neighbors. A
